@@ -1,0 +1,124 @@
+// A few sellers who watch one another, and what they do in a day.
+must only panic explicitly
+
+import ./money { Price }
+import ./seller { Reason, Seller, Shop, max_shops }
+
+pub const min_shops = 2
+
+pub data Market { sellers: List<Seller> }
+  where min_shops <= sellers.size <= max_shops and all_have_rivals(sellers)
+
+// A seller moved their price, because of the price that `rival` was asking at that moment.
+pub data Change { from: Price, to: Price, rival: Shop, rival_price: Price, reason: Reason }
+
+// Both lists go by shop. The prices are those at the day's end.
+pub data Day { prices: List<Price>, changes: List<Change?> }
+
+// Nobody watches their own shop, or one that isn't there.
+fn all_have_rivals(sellers: [Seller]) -> Bool {
+  claim result == every shop in 0..sellers.size {
+    if sellers[shop].watch is :shop(rival) { rival != shop and rival < sellers.size }
+  }
+
+  for shop, seller in sellers {
+    if seller.watch is :shop(rival) and (rival == shop or rival >= sellers.size) { return false }
+  }
+
+  true
+}
+
+// The rival whose price a shop goes by. A tie goes to the one who comes first in the market.
+pub fn Market.rival_of(self, shop: Shop, prices: [Price]) -> Shop {
+  require shop < @sellers.size and prices.size == @sellers.size
+  claim result != shop and result < prices.size
+  claim match @sellers[shop].watch {
+    :shop(rival) => result == rival
+    :cheapest => every other in 0..prices.size { other == shop or prices[result] <= prices[other] }
+    :dearest => every other in 0..prices.size { other == shop or prices[result] >= prices[other] }
+  }
+
+  watch = @sellers[shop].watch
+  if watch is :shop(rival) { return rival }
+
+  var best: Shop = if shop == 0 { 1 } else { 0 }
+  for other, price in prices {
+    is_better = if watch == :cheapest { price < prices[best] } else { price > prices[best] }
+    if other != shop and is_better { best = other }
+  }
+
+  best
+}
+
+pub spec fn Market.is_within_limits(self, prices: [Price]) -> Bool {
+  prices.size == @sellers.size and every shop in 0..prices.size {
+    @sellers[shop].floor <= prices[shop] <= @sellers[shop].ceiling
+  }
+}
+
+// Either the shop's price stood still, or a change names the rival whose price explains the new
+// one. A rival with an earlier turn had already updated, and one with a later turn hadn't.
+pub spec fn Market.accounts_for(self, shop: Shop, number: Size, before: [Price], day: Day) -> Bool {
+  seller = @sellers[shop]
+  match day.changes[shop] {
+    none => day.prices[shop] == before[shop]
+    some(change) => change.from == before[shop]
+      and change.to == day.prices[shop]
+      and change.from != change.to
+      and seller.updates_on(number)
+      and change.rival != shop
+      and change.rival < @sellers.size
+      and change.rival_price
+        == (if change.rival < shop { day.prices[change.rival] } else { before[change.rival] })
+      and change.to == seller.answer(change.rival_price).price
+      and change.reason == seller.answer(change.rival_price).reason
+  }
+}
+
+pub fn Market.opening_day(self) -> Day {
+  claim @is_within_limits(result.prices)
+
+  Day {
+    prices: @sellers.map(seller => seller.opening_price()),
+    changes: List.filled(@sellers.size, none),
+  }
+}
+
+// What a shop does when its turn comes on day `number`, and it sees these prices.
+fn Market.take_turn(self, shop: Shop, number: Size, prices: [Price]) -> Change? {
+  require shop < @sellers.size and prices.size == @sellers.size
+
+  // A seller who is due never sits on a price that their rule would change.
+  spec wanted = @sellers[shop].answer(prices[@rival_of(shop, prices)]).price
+  claim (result is not none) == (@sellers[shop].updates_on(number) and wanted != prices[shop])
+  claim if result is some(change) { change.rival == @rival_of(shop, prices) }
+
+  if not @sellers[shop].updates_on(number) { return none }
+  rival = @rival_of(shop, prices)
+  answer = @sellers[shop].answer(prices[rival])
+  if answer.price == prices[shop] { return none }
+
+  Change {
+    from: prices[shop],
+    to: answer.price,
+    rival,
+    rival_price: prices[rival],
+    reason: answer.reason,
+  }
+}
+
+pub fn Market.play_day(self, number: Size, before: [Price]) -> Day {
+  proved require @is_within_limits(before)
+  claim @is_within_limits(result.prices)
+  claim result.changes.size == @sellers.size
+  claim every shop in 0..@sellers.size { @accounts_for(shop, number, before, result) }
+
+  var day = Day { prices: before, changes: [] }
+  for shop in 0..@sellers.size {
+    turn = @take_turn(shop, number, day.prices)
+    if turn is some(change) { day.prices[shop] = change.to }
+    day.changes.push(turn)
+  }
+
+  day
+}
