@@ -122,3 +122,17 @@ pub fn Market.play_day(self, number: Size, before: [Price]) -> Day {
 
   day
 }
+
+// The schedule comes round every week, or every day if nobody cares which day it is.
+pub fn Market.place_in_schedule(self, number: Size) -> Int {
+  if @sellers.any(seller => seller.minds_the_weekday()) { number % 7 } else { 0 }
+}
+
+// From two days at the same place in the schedule, the same sellers are due on every day after.
+pub proof fn same_place_means_same_schedule(market: Market, a: Size, b: Size, later: Size) {
+  require market.place_in_schedule(a) == market.place_in_schedule(b)
+  require Size.of(a + later) is not none and Size.of(b + later) is not none
+  claim every seller in market.sellers {
+    seller.updates_on(a + later) == seller.updates_on(b + later)
+  }
+}

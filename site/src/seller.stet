@@ -41,6 +41,10 @@ pub fn Seller.opening_price(self) -> Price {
 
 pub fn Seller.updates_on(self, day: Size) -> Bool { @days.has(weekday_of(day)) }
 
+pub fn Seller.is_daily(self) -> Bool { Weekday.all.all(weekday => @days.has(weekday)) }
+
+pub fn Seller.minds_the_weekday(self) -> Bool { not @days.is_empty() and not @is_daily() }
+
 // The price that this seller asks on seeing a rival's.
 pub fn Seller.answer(self, rival_price: Price) -> Answer {
   claim @floor <= result.price <= @ceiling
