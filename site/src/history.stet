@@ -82,9 +82,11 @@ pub fn History.new(take market: Market) -> History {
   }
 }
 
+pub fn History.reaches(self, number: Size) -> Bool { number < @days.size or @repeat is not none }
+
 // After a repeat, a day is the same as the one a whole number of laps before it.
 pub fn History.day(self, number: Size) -> read Day {
-  require number < @days.size or @repeat is not none
+  require @reaches(number)
 
   if number >= @days.size and @repeat is some(repeat) {
     return @days[repeat.first + 1 + (number - repeat.again - 1) % repeat.length()]

@@ -1,0 +1,112 @@
+// Follows a price back through the rivals that caused it, to find the loop of rules behind it.
+import ./history { History }
+import ./market { Change, Market }
+import ./money { Price }
+import ./seller { Shop }
+
+// A change, with who made it and when.
+pub data Move { day: Size, shop: Shop, change: Change }
+
+// Each shop here follows the next, and the last follows the first. One lap of the loop, the latest,
+// took a price from `lap_from` to `lap_to`.
+pub data Loop { shops: List<Shop>, lap_from: Price, lap_to: Price }
+
+pub type Direction = up | down | level
+
+spec fn really_happened(history: History, step: Move) -> Bool {
+  history.reaches(step.day)
+    and step.shop < history.market.sellers.size
+    and history.day(step.day).changes[step.shop] == step.change
+}
+
+// The move that set the price which a shop was asking at the end of day `by_day`.
+pub fn latest_move(history: History, shop: Shop, by_day: Size) -> Move? {
+  require history.reaches(by_day) and shop < history.market.sellers.size
+  claim if result is some(found) {
+    found.shop == shop
+      and 1 <= found.day <= by_day
+      and history.day(found.day).changes[shop] == found.change
+  }
+
+  claim every day in (result?.day else 0) + 1..=by_day { history.day(day).changes[shop] is none }
+
+  for day in reverse 1..=by_day {
+    if history.day(day).changes[shop] is some(change) { return Move { day, shop, change } }
+  }
+
+  none
+}
+
+// The rival's move that this one answered. It's none if the rival still had their opening price.
+fn cause_of(history: History, effect: Move) -> Move? {
+  rival = effect.change.rival
+  latest_move(history, rival, if rival < effect.shop { effect.day } else { effect.day - 1 })
+}
+
+// A shop's latest move, then its cause, and so on, until a shop comes up twice or the causes run
+// out.
+pub fn trail(history: History, shop: Shop, day: Size) -> List<Move> {
+  claim every step in result { really_happened(history, step) }
+  claim every i in 1..result.size { result[i].shop == result[i - 1].change.rival }
+
+  var moves = List<Move>()
+  var next = latest_move(history, shop, day)
+  while next is some(step) and not moves.any(it => it.shop == step.shop) {
+    invariant every earlier in moves { really_happened(history, earlier) }
+    invariant every i in 1..moves.size { moves[i].shop == moves[i - 1].change.rival }
+    invariant if next is some(cause) {
+      really_happened(history, cause)
+        and if moves.last() is some(effect) { cause.shop == effect.change.rival }
+    }
+
+    moves.push(step)
+    next = cause_of(history, step)
+  }
+
+  moves
+}
+
+// The part of a trail that closes on itself.
+pub fn loop_in(moves: [Move]) -> Loop? {
+  oldest = (try moves.last()).change
+  start = try moves.find_where(it => it.shop == oldest.rival)
+  shops = moves[start..].map(it => it.shop)
+
+  // A loop begins with its earliest shop, so that it reads the same wherever the trail joined it.
+  lead = try shops.find(try shops.min())
+  Loop {
+    shops: shops[lead..] + shops[..lead],
+    lap_from: oldest.rival_price,
+    lap_to: moves[start].change.to,
+  }
+}
+
+// The different loops that the shops' prices on that day lead back to.
+pub fn loops(history: History, day: Size) -> List<Loop> {
+  var found = List<Loop>()
+  for shop in 0..history.market.sellers.size {
+    circle = loop_in(trail(history, shop, day)) else continue
+    if not found.any(it => it.shops == circle.shops) { found.push(circle) }
+  }
+
+  found
+}
+
+// What one lap multiplies a price by before any rounding or limit, as an exact fraction.
+pub fn Loop.gain(self, market: Market) -> (i128, i128) {
+  var above: i128 = 1, below: i128 = 1
+  for shop in @shops {
+    above *= 1000 + market.sellers[shop].markup
+    below *= 1000
+  }
+
+  (above, below)
+}
+
+// A loop only counts as pushing one way if its percentages and its latest lap agree.
+pub fn Loop.direction(self, market: Market) -> Direction {
+  (above, below) = @gain(market)
+  if above > below and @lap_to > @lap_from { return :up }
+  if above < below and @lap_to < @lap_from { return :down }
+  :level
+}

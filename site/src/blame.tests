@@ -1,0 +1,52 @@
+import ./samples { Sketch, market_from, pair }
+import ./seller { Seller }
+
+fn follower(rival: Shop, markup: Int) -> Seller { Seller { watch: :shop(rival), markup } }
+
+test "a trail leads from a bystander into the loop, which leaves the bystander out" {
+  history = History(Market {
+    sellers: [follower(2, 400), follower(3, 100), follower(1, 0), follower(2, -50)],
+  })
+
+  expect trail(history, 0, 9).map(it => (it.day, it.shop)) == [(9, 0), (8, 2), (8, 1), (7, 3)]
+  [only] = loops(history, 9) else panic("there should be one loop")
+  expect only.shops == [1, 3, 2]
+  expect only.gain(history.market) == (1_045_000_000, 1_000_000_000)
+}
+
+test "two quarrels are two loops, each with its own direction" {
+  market = Market {
+    sellers: [follower(1, -20), follower(0, 150), follower(3, -20), follower(2, 10)],
+  }
+
+  found = loops(History(market), 5)
+  expect found.map(it => it.shops) == [[0, 1], [2, 3]]
+  expect found.map(it => it.direction(market)) == [:up, :down]
+}
+
+test "there's no loop before anyone moves, or through a seller who never does" {
+  expect loops(History(pair(-20, 150)), 0).is_empty()
+  history = History(Market { sellers: [follower(1, -20), Seller { ..follower(0, 150), days: [] }] })
+  expect trail(history, 0, 9).size == 1 and loops(history, 9).is_empty()
+}
+
+test "the largest gain doesn't overflow" {
+  market = Market { sellers: List.filled_by(6, shop => follower((shop + 1) % 6, 500)) }
+  expect loops(History(market), 9)[0].gain(market).0 == 11_390_625_000_000_000_000
+}
+
+test "each step of a trail set the very price that the one after it saw" (
+  a: Sketch,
+  b: Sketch,
+  more: List<Sketch>,
+  day: u8,
+) {
+  history = History(market_from(a, b, more))
+  for shop, price in history.day(day).prices {
+    var explained = price
+    for step in trail(history, shop, day) {
+      expect step.change.to == explained
+      explained = step.change.rival_price
+    }
+  }
+}
