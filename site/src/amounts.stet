@@ -1,0 +1,63 @@
+// Prices and percentages as the reader sees them, types them and drags them.
+import ./money { Markup, Price, lira, max_markup, site_limit }
+
+type Lira = Decimal(2)
+type Percent = Decimal(1)
+
+pub fn lira_text(kurus: Int) -> Text {
+  "₺{(kurus / lira).with_commas()}.{(kurus % lira).zero_pad(2)}"
+}
+
+fn percent_text(tenths: Int) -> Text { "{tenths.abs() / 10}.{tenths.abs() % 10}%" }
+
+// For a sentence, as in "2.0% below".
+pub fn markup_text(markup: Markup) -> Text {
+  "{percent_text(markup)} {if markup < 0 { "below" } else { "above" }}"
+}
+
+// For a label, as in "−2.0%".
+pub fn signed_text(markup: Markup) -> Text {
+  "{if markup < 0 { "−" } else { "+" }}{percent_text(markup)}"
+}
+
+// Takes the English "1,250.50" and the Turkish "1.250,50". Kuruş never have three digits, so a mark
+// that's followed by three always separates thousands.
+pub fn read_price(typed: Str) -> Price? {
+  text = typed.replace("₺", "").replace(",", ".")
+  var groups = text.trim().split('.').list()
+  kurus = if groups.size > 1 and groups[groups.size - 1].size < 3 { try groups.pop() } else { "" }
+  if groups.size > 1 and (groups[0].to_int() else 0) == 0 { return none }
+  if groups[1..].any(group => group.size != 3) { return none }
+  Price.of((try Lira.read("0{groups.join("")}.{kurus.pad_end(2, fill: '0')}")).units)
+}
+
+// Takes a signed number such as "-2,5", or the page's own "2.5% below".
+pub fn read_markup(typed: Str) -> Markup? {
+  var text = typed.lower_ascii().replace("−", "-").replace(",", ".")
+  is_below = text.contains("below")
+  for word in ["below", "above", "%", "+"] { text = text.replace(word, "") }
+  markup = try Markup.of((try Percent.read(text.trim())).units)
+  if is_below { -markup.abs() } else { markup }
+}
+
+pub fn nudged_markup(markup: Markup, steps: Int) -> Markup {
+  (markup + steps).clamp(-max_markup, max_markup)
+}
+
+// Moves along a ladder of round prices, whose rungs get further apart as it goes up.
+pub fn nudged_price(price: Price, steps: Int) -> Price {
+  var nudged: Int = price
+  for _ in 0..steps.abs() {
+    gap = rung_gap(if steps > 0 { nudged } else { nudged - 1 })
+    rung = if steps > 0 { nudged / gap + 1 } else { (nudged - 1) / gap }
+    nudged = (rung * gap).clamp(1, site_limit)
+  }
+
+  nudged
+}
+
+fn rung_gap(kurus: Int) -> Int {
+  var unit = 1
+  while kurus >= 100 * unit { unit *= 10 }
+  unit
+}
