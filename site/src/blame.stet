@@ -93,9 +93,9 @@ pub fn loops(history: History, day: Size) -> List<Loop> {
 }
 
 // What one lap multiplies a price by before any rounding or limit, as an exact fraction.
-pub fn Loop.gain(self, market: Market) -> (i128, i128) {
+pub fn gain(market: Market, shops: [Shop]) -> (i128, i128) {
   var above: i128 = 1, below: i128 = 1
-  for shop in @shops {
+  for shop in shops {
     above *= 1000 + market.sellers[shop].markup
     below *= 1000
   }
@@ -105,7 +105,7 @@ pub fn Loop.gain(self, market: Market) -> (i128, i128) {
 
 // A loop only counts as pushing one way if its percentages and its latest lap agree.
 pub fn Loop.direction(self, market: Market) -> Direction {
-  (above, below) = @gain(market)
+  (above, below) = gain(market, @shops)
   if above > below and @lap_to > @lap_from { return :up }
   if above < below and @lap_to < @lap_from { return :down }
   :level

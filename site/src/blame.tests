@@ -11,7 +11,7 @@ test "a trail leads from a bystander into the loop, which leaves the bystander o
   expect trail(history, 0, 9).map(it => (it.day, it.shop)) == [(9, 0), (8, 2), (8, 1), (7, 3)]
   [only] = loops(history, 9) else panic("there should be one loop")
   expect only.shops == [1, 3, 2]
-  expect only.gain(history.market) == (1_045_000_000, 1_000_000_000)
+  expect gain(history.market, only.shops) == (1_045_000_000, 1_000_000_000)
 }
 
 test "two quarrels are two loops, each with its own direction" {
@@ -32,7 +32,7 @@ test "there's no loop before anyone moves, or through a seller who never does" {
 
 test "the largest gain doesn't overflow" {
   market = Market { sellers: List.filled_by(6, shop => follower((shop + 1) % 6, 500)) }
-  expect loops(History(market), 9)[0].gain(market).0 == 11_390_625_000_000_000_000
+  expect gain(market, loops(History(market), 9)[0].shops).0 == 11_390_625_000_000_000_000
 }
 
 test "each step of a trail set the very price that the one after it saw" (

@@ -1,0 +1,108 @@
+// Sums up what became of a market.
+import ./amounts { lira_text }
+import ./blame { Loop, gain, loops }
+import ./history { History, Repeat, horizon }
+import ./market { Market }
+import ./seller { Seller, Shop }
+import ./money { Price, million_lira, site_limit }
+import ./wording { name_of }
+
+pub type Verdict = cycle(Repeat) | spiral | race | split | standstill | undecided
+
+pub fn verdict_on(history: History) -> Verdict {
+  claim if result is :cycle(repeat) { history.cycle() == repeat } else { history.cycle() is none }
+
+  if history.cycle() is some(repeat) { return :cycle(repeat) }
+
+  pushes = final_loops(history).map(it => it.direction(history.market))
+  match (pushes.has(:up), pushes.has(:down)) {
+    (true, true) => :split
+    (true, false) => :spiral
+    (false, true) => :race
+    (false, false) => if history.repeat is none { :undecided } else { :standstill }
+  }
+}
+
+pub fn final_loops(history: History) -> List<Loop> { loops(history, last_day_to_show(history)) }
+
+// Far enough to see a cycle go round three times, or to see that a standstill lasts.
+pub fn last_day_to_show(history: History) -> Size {
+  if history.cycle() is some(repeat) {
+    return (repeat.again + 2 * repeat.length()).clamp(14, horizon)
+  }
+
+  (history.last_busy_day() * 9 / 8 + 7).clamp(14, horizon)
+}
+
+pub fn Verdict.headline(self) -> Text {
+  match self {
+    :cycle(repeat) => "A cycle of {repeat.length()} days"
+    :spiral => "A spiral upward"
+    :race => "A race downward"
+    :split => "A spiral and a race at once"
+    :standstill => "A standstill"
+    :undecided => "Too soon to tell"
+  }
+}
+
+pub fn summary(history: History) -> Text {
+  if history.cycle() is some(repeat) {
+    return "Day {repeat.again} ends with the same prices and schedule as day {repeat.first}, so it all happens again, forever."
+  }
+
+  match first_million(history) {
+    some(day) if day > 0 => "It reaches a million lira on day {day}. {ending(history)}"
+    else => ending(history)
+  }
+}
+
+// The first day on which anyone asks a million lira or more.
+pub fn first_million(history: History) -> Size? {
+  history.days.find_where(day => day.prices.any(price => price >= million_lira))
+}
+
+fn ending(history: History) -> Text {
+  if history.repeat is none { return "After three years, nothing has repeated yet." }
+
+  number = history.last_busy_day()
+  day = history.day(number)
+  last_mover =
+    day.changes.find_last_where(it => it is not none) else return "No price ever changes."
+  "Nothing moves after day {number}: {brake_on(history.market, last_mover, day.prices)}."
+}
+
+// What holds a shop still in a market that has stopped. It goes from rival to rival, until one is
+// stuck or they form a loop.
+fn brake_on(market: Market, start: Shop, prices: [Price]) -> Text {
+  var chain = List<Shop>()
+  var shop = start
+  loop {
+    if chain.find(shop) is some(at) {
+      (above, below) = gain(market, chain[at..])
+      return if above == below {
+        "the percentages cancel exactly"
+      } else {
+        "what’s left of each step is lost in rounding"
+      }
+    }
+
+    rival = market.rival_of(shop, prices)
+    if why_stuck(market.sellers[shop], name_of(shop), prices[rival]) is some(why) { return why }
+    chain.push(shop)
+    shop = rival
+  }
+}
+
+fn why_stuck(seller: Seller, name: Str, rival_price: Price) -> Text? {
+  if seller.days.is_empty() { return "{name} never updates" }
+
+  answer = seller.answer(rival_price)
+  price = lira_text(answer.price)
+  match answer.reason {
+    :followed => none
+    :held_at_ceiling if answer.price == site_limit =>
+      "the site won’t let {name} ask more than {price}"
+    :held_at_ceiling | :gave_up => "{name} is at a ceiling of {price}"
+    :held_at_floor => "{name} is at a floor of {price}"
+  }
+}

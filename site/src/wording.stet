@@ -1,0 +1,32 @@
+// The shops' names, and the phrases that several parts of the page share.
+import ./amounts { lira_text, markup_text }
+import ./market { Change }
+import ./seller { Seller, Shop }
+import ./week { weekday_of }
+
+const names: List<Text> = ["Ayla", "Burak", "Cem", "Defne", "Emre", "Feride"]
+
+pub fn name_of(shop: Shop) -> Text { names[shop] }
+
+pub fn day_text(day: Size) -> Text { "Day {day}, {weekday_of(day).label}" }
+
+// Why a price changed. Whatever had the last word, it names the rival.
+pub fn cause_text(seller: Seller, change: Change) -> Text {
+  rival = "{name_of(change.rival)}’s {lira_text(change.rival_price)}"
+  match change.reason {
+    :followed if seller.markup == 0 => "matched {rival}"
+    :followed => "went {markup_text(seller.markup)} {rival}"
+    :held_at_floor => "hit the floor chasing {rival}"
+    :held_at_ceiling => "hit the ceiling chasing {rival}"
+    :gave_up => "gave up chasing {rival}"
+  }
+}
+
+// As in "Ayla, Cem and Defne".
+pub fn listed(words: [Text]) -> Text {
+  if words.size < 2 { return words.join("") }
+  "{words[..words.size - 1].join(", ")} and {words[words.size - 1]}"
+}
+
+expect listed(names[..1]) == "Ayla"
+expect listed(names[..3]) == "Ayla, Burak and Cem"
