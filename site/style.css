@@ -48,11 +48,14 @@ body { background: var(--paper); color: var(--ink); }
 .lead h2 { display: flex; gap: 0.7rem; align-items: baseline; font-size: 2.1rem; line-height: 1.1; }
 .numeral { color: var(--primary-text); font-style: italic; font-weight: 400; }
 .name { color: var(--shop); }
-main button { font-family: var(--font-sans); }
+main p, main h2, main h3 { margin: 0; }
+.lead button, .afterword button { font: 600 0.875rem var(--font-sans); }
+.hint { font: 0.8rem/1.4 var(--font-sans); color: var(--faded); }
 
 /* A slip of paper holds whatever the reader can change, and a plate shows what comes of it. */
 .slip, .plate { background: var(--sheet); border: 1px solid var(--hairline); border-radius: 0.5rem; }
 .slip { padding: 1rem 1.2rem; }
+.rules { display: grid; gap: 0.7rem; line-height: 1.8; }
 .plate {
   display: grid;
   grid-template-columns: minmax(0, 1fr);

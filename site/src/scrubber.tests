@@ -1,0 +1,67 @@
+import test_tabs { css, open_tab }
+
+with test_tabs
+
+const number = css("#stairs .shop-1 .scrubber")
+const field = css("#stairs .entry")
+
+test "dragging a percentage through zero turns the spiral into a race" {
+  tab = open_tab("/")
+  tab.point_at(number, 10, 10)
+  tab.pointer_down()
+  tab.point_at(number, -150, 10)
+  expect tab.texts(number) == ["1.0% below"]
+  expect tab.texts(css("#stairs .verdict strong")) == ["A race downward"]
+
+  tab.pointer_up()
+  tab.point_at(number, 30, 10)
+  expect tab.texts(number) == ["1.0% below"]
+}
+
+test "Escape takes back a drag" {
+  tab = open_tab("/")
+  tab.point_at(number, 10, 10)
+  tab.pointer_down()
+  tab.point_at(number, 50, 10)
+  expect tab.texts(number) == ["19.0% above"]
+  tab.press("escape")
+  tab.point_at(number, 70, 10)
+  tab.pointer_up()
+  expect tab.texts(number) == ["15.0% above"]
+}
+
+test "the arrow keys step by a tenth, or by one with Shift, and stop at the end" {
+  tab = open_tab("/")
+  tab.press_in(number, "left")
+  tab.press_in(number, "shift+up")
+  expect tab.texts(number) == ["15.9% above"]
+
+  tab.press("enter")
+  tab.type(field, "49,9")
+  tab.press("enter")
+  expect tab.is_focused(number)
+  tab.press("shift+right")
+  expect tab.texts(number) == ["50.0% above"]
+}
+
+test "a typed number is kept on leaving the field, and dropped by Escape" {
+  tab = open_tab("/")
+  tab.click(number)
+  tab.type(field, "-7.5")
+  tab.press("tab")
+  expect tab.texts(number) == ["7.5% below"]
+
+  tab.click(number)
+  tab.type(field, "30")
+  tab.press("escape")
+  expect tab.texts(number) == ["7.5% below"]
+}
+
+test "a number that can't be used changes nothing, and the reader is told" {
+  tab = open_tab("/")
+  tab.click(number)
+  tab.type(field, each("lots", "80"))
+  tab.press("enter")
+  expect tab.texts(number) == ["15.0% above"]
+  expect tab.has_text(css(".toast"), "from 50.0% below to 50.0% above")
+}
