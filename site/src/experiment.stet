@@ -1,11 +1,48 @@
-// The state of one chapter's market, which the reader can change.
+// The state of one chapter: a market that the reader can change, and the day that they're looking
+// at.
 import ./history { History }
 import ./market { Market }
 import ./seller { Seller, Shop }
+import ./verdict { last_day_to_show }
 
-pub helper experiment(start: Market) {
+pub helper experiment(start: Market, first_look: Size) {
   pub var market = start
+
+  // This is kept as it was chosen, so that it comes back when a drag makes the story longer again.
+  var chosen_day = first_look
+
   pub live history = History(@market)
+  pub live last_day = last_day_to_show(@history)
+  pub live day: Size = min(@chosen_day, @last_day)
+  pub live is_playing = play_between.running
 
   pub fn revise(shop: Shop, take seller: Seller) { @market.sellers[shop] = seller }
+
+  pub fn go_to(number: Size) {
+    pause()
+    @chosen_day = number
+  }
+
+  pub fn pause() { play_between.stop() }
+
+  pub fn play() {
+    play_between(if @day == @last_day { 0 } else { @day }, none)
+  }
+
+  // Starts afresh with another market, and lets its first days unfold.
+  pub fn show(take other: Market) {
+    @market = other
+    play_between(0, first_look)
+  }
+
+  // It begins slowly enough to follow each step, and gathers speed.
+  action play_between(from: Size, until: Size?) {
+    restart if running
+
+    @chosen_day = from
+    while @day < min(until else @last_day, @last_day) {
+      await sleep(if @day < 14 { 250ms } else { 90ms })
+      @chosen_day = @day + 1 + @day / 60
+    }
+  }
 }

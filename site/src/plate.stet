@@ -1,16 +1,60 @@
 // The figure beside a chapter, which shows what comes of its market.
+import icons { Icon }
+import ./amounts { lira_text }
 import ./experiment { experiment }
+import ./history { History }
+import ./prose { Name }
 import ./timeline { Timeline }
-import ./verdict { last_day_to_show, summary, verdict_on }
+import ./verdict { summary, verdict_on }
+import ./wording { cause_text, day_text }
 
 pub view Plate(lab: experiment) {
-  live last_day = last_day_to_show(lab.history)
-
   <figure class="plate">
     <figcaption class="verdict">
       <strong role="status">{verdict_on(lab.history).headline()}</strong>
       <span>{summary(lab.history)}</span>
     </figcaption>
-    <Timeline history={lab.history} last_day={@last_day} day={@last_day}/>
+    <Timeline history={lab.history} last_day={lab.last_day} day={lab.day}/>
+    <Player lab={lab}/>
+    <Shelf history={lab.history} number={lab.day}/>
   </figure>
+}
+
+view Player(lab: experiment) {
+  <div class="player">
+    <button class="primary" on.click={if lab.is_playing { lab.pause() } else { lab.play() }}>
+      <Icon name={if lab.is_playing { icons.pause } else { icons.play }}/>
+      if lab.is_playing { "Pause" } else { "Play" }
+    </button>
+    <input
+      type="range"
+      aria-label="Day"
+      min="0"
+      max={lab.last_day}
+      value={lab.day}
+      on.input={lab.go_to(value)}
+    />
+    <span class="today">{day_text(lab.day)}</span>
+  </div>
+}
+
+// What each shop is asking at the end of a day, and why.
+view Shelf(history: History, number: Size) {
+  live day = history.day(number)
+
+  <ul class="shelf">
+    for shop, seller in history.market.sellers key shop {
+      <li class="shop-{shop}">
+        <Name shop={shop}/> " " <b class="asking">{lira_text(@day.prices[shop])}</b> " "
+        <span class="why">
+          match @day.changes[shop] {
+            some(change) => "{cause_text(seller, change)}"
+            none if number == 0 => "opening price"
+            none if seller.updates_on(number) => "no change"
+            none => "no update today"
+          }
+        </span>
+      </li>
+    }
+  </ul>
 }

@@ -6,7 +6,7 @@ import ../prose { Heading, Name }
 import ../scenes { ayla, burak }
 
 pub view StairsChapter() {
-  live lab = experiment(scenes.spiral)
+  live lab = experiment(scenes.spiral, 12)
 
   <section class="chapter" id="stairs">
     <div class="lead">

@@ -1,0 +1,53 @@
+import test_tabs { css, open_tab, wait }
+
+with test_tabs
+
+const slider = css("#stairs .player input")
+const play = css("#stairs .player button")
+const today = css("#stairs .today")
+
+test "each price on the shelf names the rival that caused it" {
+  tab = open_tab("/")
+  tab.type(slider, "2")
+  expect tab.texts(today) == ["Day 2, Tuesday"]
+  expect tab.texts(css("#stairs .shelf li")) == [
+    "Ayla ₺110.45 went 2.0% below Burak’s ₺112.70",
+    "Burak ₺127.02 went 15.0% above Ayla’s ₺110.45",
+  ]
+
+  tab.type(slider, "0")
+  expect tab.texts(css("#stairs .why")) == ["opening price", "opening price"]
+}
+
+test "Play can be paused, is stopped by the slider, and starts over from the end" {
+  tab = open_tab("/")
+  tab.type(slider, "0")
+  tab.click(play)
+  wait(800ms)
+  tab.click(play)
+  wait(5s)
+  expect tab.texts(today) == ["Day 3, Wednesday"]
+
+  tab.click(play)
+  tab.type(slider, "50")
+  wait(5s)
+  expect tab.texts(today) == ["Day 50, Monday"]
+
+  tab.click(play)
+  wait(20s)
+  expect tab.texts(css("#stairs .asking")) == ["₺9,799,999.99", "₺9,999,999.99"]
+  tab.click(play)
+  expect tab.texts(today) == ["Day 0, Sunday"]
+}
+
+test "a rule that's changed during play can cut the story short" {
+  tab = open_tab("/")
+  tab.type(slider, "50")
+  tab.click(play)
+  tab.click(css("#stairs .shop-1 .scrubber"))
+  tab.type(css("#stairs .entry"), "-50")
+  tab.press("enter")
+  wait(1s)
+  expect tab.texts(play) == ["Play"]
+  expect tab.texts(css("#stairs .asking")) == ["₺0.01", "₺0.01"]
+}
