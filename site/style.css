@@ -50,6 +50,8 @@ body { background: var(--paper); color: var(--ink); }
 .name { color: var(--shop); }
 main p, main h2, main h3 { margin: 0; }
 .lead button, .afterword button { font: 600 0.875rem var(--font-sans); }
+.product { font-family: var(--font-sans); font-weight: 700; font-variant-numeric: tabular-nums; }
+.formula { font-size: 1.6rem; text-align: center; }
 .hint { font: 0.8rem/1.4 var(--font-sans); color: var(--faded); }
 
 /* A slip of paper holds whatever the reader can change, and a plate shows what comes of it. */

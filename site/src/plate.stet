@@ -1,20 +1,44 @@
 // The figure beside a chapter, which shows what comes of its market.
 import icons { Icon }
+import widgets/tabs
 import ./amounts { lira_text }
 import ./experiment { experiment }
 import ./history { History }
 import ./prose { Name }
+import ./staircase { Staircase }
 import ./timeline { Timeline }
 import ./verdict { summary, verdict_on }
 import ./wording { cause_text, day_text }
 
-pub view Plate(lab: experiment) {
+pub table Chart | label: Str {
+  staircase     | "Staircase"
+  timeline      | "Day by day"
+}
+
+// The first of `charts` is the one that it opens with.
+pub view Plate(lab: experiment, id: HtmlName, charts: List<Chart>) {
+  var chart = charts[0]
+
   <figure class="plate">
     <figcaption class="verdict">
       <strong role="status">{verdict_on(lab.history).headline()}</strong>
       <span>{summary(lab.history)}</span>
     </figcaption>
-    <Timeline history={lab.history} last_day={lab.last_day} day={lab.day}/>
+    <tabs.Tabs
+      id={id}
+      aria-label="Chart"
+      items={charts}
+      selected={@chart}
+      on.select={@chart = value}
+    >
+      view label(choice) { {choice.label} }
+    </tabs.Tabs>
+    <tabs.Panel id={id}>
+      match @chart {
+        :staircase => <Staircase history={lab.history} day={lab.day}/>
+        :timeline => <Timeline history={lab.history} last_day={lab.last_day} day={lab.day}/>
+      }
+    </tabs.Panel>
     <Player lab={lab}/>
     <Shelf history={lab.history} number={lab.day}/>
   </figure>

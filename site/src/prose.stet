@@ -1,6 +1,7 @@
 // Small pieces of the essay's text.
+import ./market { Market }
 import ./seller { Shop }
-import ./wording { name_of }
+import ./wording { factor_text, name_of, product_text }
 
 pub view Name(shop: Shop) {
   <b class="name shop-{shop}">{name_of(shop)}</b>
@@ -8,4 +9,15 @@ pub view Name(shop: Shop) {
 
 pub view Heading(number: Int, title: Str) {
   <h2><span class="numeral" aria-hidden="true">"{number}"</span>{title}</h2>
+}
+
+// A loop's percentages, multiplied out.
+pub view Product(market: Market, shops: [Shop]) {
+  <span class="product">
+    for i, shop in shops key i {
+      if i > 0 { " × " }
+      <span class="name shop-{shop}">{factor_text(market.sellers[shop].markup)}</span>
+    }
+    " {product_text(market, shops)}"
+  </span>
 }

@@ -1,6 +1,8 @@
 // The shops' names, and the phrases that several parts of the page share.
 import ./amounts { lira_text, markup_text }
-import ./market { Change }
+import ./blame { gain }
+import ./market { Change, Market }
+import ./money { Markup }
 import ./seller { Seller, Shop }
 import ./week { weekday_of }
 
@@ -30,3 +32,14 @@ pub fn listed(words: [Text]) -> Text {
 
 expect listed(names[..1]) == "Ayla"
 expect listed(names[..3]) == "Ayla, Burak and Cem"
+
+// What a markup multiplies by, as in "0.98".
+pub fn factor_text(markup: Markup) -> Text { "{F64(1000 + markup) / 1000.0}" }
+
+// What a loop multiplies by, as in "= 1.127". It's "≈" if more than six decimals would be needed.
+pub fn product_text(market: Market, shops: [Shop]) -> Text {
+  (above, below) = gain(market, shops)
+  millionths = Int((above * 1_000_000 + below / 2) / below)
+  sign = if above * 1_000_000 % below == 0 { "=" } else { "≈" }
+  "{sign} {F64(millionths) / 1_000_000.0}"
+}

@@ -1,8 +1,8 @@
 // The reader takes over the two percentages.
-import ../controls { Percentage }
+import ../controls { Percentage, Preset }
 import ../experiment { experiment }
 import ../plate { Plate }
-import ../prose { Heading, Name }
+import ../prose { Heading, Name, Product }
 import ../scenes { ayla, burak }
 
 pub view StairsChapter() {
@@ -26,6 +26,25 @@ pub view StairsChapter() {
         </p>
       </div>
     </div>
-    <Plate lab={@lab}/>
+    <Plate lab={@lab} id="stairs-chart" charts={[:staircase, :timeline]}/>
+    <div class="afterword">
+      <p>
+        "Each pale line is one shop’s rule. In the morning Ayla steps up or down onto her line. "
+        "In the afternoon Burak steps sideways onto his, which knocks her off hers. "
+        "A whole day multiplies the price by"
+      </p>
+      <p class="formula"><Product market={@lab.market} shops={[ayla, burak]}/></p>
+      <p>
+        "That one number decides everything. Above 1, the stairs climb, each step taller than "
+        "the last. Below 1, they lead to the cellar. You might expect 10% below and 10% above "
+        "to cancel out. Try it."
+      </p>
+      <div class="row">
+        <Preset lab={@lab} market={scenes.slow_leak} label="10% below, 10% above"/>
+        <Preset lab={@lab} market={scenes.balance} label="20% below, 25% above"/>
+        <Preset lab={@lab} market={scenes.race} label="Both undercut"/>
+        <Preset lab={@lab} market={scenes.spiral} label="The original spiral"/>
+      </div>
+    </div>
   </section>
 }
