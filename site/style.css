@@ -50,6 +50,9 @@ body { background: var(--paper); color: var(--ink); }
 .name { color: var(--shop); }
 main p, main h2, main h3 { margin: 0; }
 .lead button, .afterword button { font: 600 0.875rem var(--font-sans); }
+.chapter .row > button { border: 1px solid var(--faded); border-radius: 2rem; background: var(--sheet); color: var(--ink); }
+.chapter .row > button:hover { background: var(--hairline); }
+.chapter .row > button[aria-pressed="true"] { border-color: transparent; background: var(--shop, var(--ink)); color: var(--sheet); }
 .product { font-family: var(--font-sans); font-weight: 700; font-variant-numeric: tabular-nums; }
 .formula { font-size: 1.6rem; text-align: center; }
 .hint { font: 0.8rem/1.4 var(--font-sans); color: var(--faded); }

@@ -1,7 +1,7 @@
 // The parts of a seller's rule, as controls that sit in a sentence.
 import ./experiment { experiment }
 import ./market { Market }
-import ./money { max_markup }
+import ./money { max_markup, site_limit }
 import ./scrubber { Scrubber }
 import ./seller { Seller, Shop }
 import ./wording { name_of }
@@ -24,4 +24,43 @@ pub view Preset(lab: experiment, market: Market, label: Str) {
   <button type="button" aria-pressed={lab.market == market} on.click={lab.show(market)}>
     {label}
   </button>
+}
+
+pub view Floor(lab: experiment, shop: Shop) {
+  live seller = lab.market.sellers[shop]
+
+  <Scrubber
+    label="{name_of(shop)}’s floor"
+    unit={:price}
+    amount={@seller.floor}
+    low={1}
+    high={@seller.ceiling}
+    on.change={lab.revise(shop, Seller { ..@seller, floor: value })}
+  />
+}
+
+pub view Ceiling(lab: experiment, shop: Shop) {
+  live seller = lab.market.sellers[shop]
+
+  <Scrubber
+    label="{name_of(shop)}’s ceiling"
+    unit={:price}
+    amount={@seller.ceiling}
+    low={@seller.floor}
+    high={site_limit}
+    on.change={lab.revise(shop, Seller { ..@seller, ceiling: value })}
+  />
+}
+
+pub view FloorHabit(lab: experiment, shop: Shop) {
+  live seller = lab.market.sellers[shop]
+
+  <select
+    aria-label="What {name_of(shop)} does at the floor"
+    value={@seller.at_floor}
+    on.change={lab.revise(shop, Seller { ..@seller, at_floor: value })}
+  >
+    <option value="hold">"stays on the floor"</option>
+    <option value="give_up">"jumps to the ceiling"</option>
+  </select>
 }

@@ -1,7 +1,7 @@
 // The markets that the essay tells its story with.
 import ./market { Market }
 import ./money { Markup }
-import ./seller { Seller, Shop }
+import ./seller { AtFloor, Seller, Shop }
 
 pub const ayla: Shop = 0
 pub const burak: Shop = 1
@@ -16,6 +16,19 @@ fn pair(aylas: Markup, buraks: Markup) -> Market {
     sellers: [
       Seller { watch: :shop(burak), markup: aylas },
       Seller { watch: :shop(ayla), markup: buraks },
+    ],
+  }
+}
+
+pub const floored_race = limited_pair(-100, -50, :hold)
+pub const capped_spiral = limited_pair(-20, 150, :hold)
+pub const price_war = limited_pair(-100, -50, :give_up)
+
+fn limited_pair(aylas: Markup, buraks: Markup, at_floor: AtFloor) -> Market {
+  Market {
+    sellers: [
+      Seller { watch: :shop(burak), markup: aylas, floor: 40_00, ceiling: 150_00, at_floor },
+      Seller { watch: :shop(ayla), markup: buraks, floor: 30_00, ceiling: 200_00 },
     ],
   }
 }

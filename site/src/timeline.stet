@@ -1,10 +1,10 @@
 // Every shop's price, day by day.
 import ./axis { Axis, fitting_axis }
-import ./history { History }
-import ./money { Price }
+import ./history { History, Repeat }
+import ./money { Price, million_lira, site_limit }
 import ./plot { BottomTick, BottomTitle, PriceGrid, x_at, y_at }
 import ./amounts { lira_text }
-import ./seller { Shop }
+import ./seller { Seller, Shop }
 
 // The days after `day` are drawn faintly.
 pub view Timeline(history: History, last_day: Size, day: Size, guess: Price? = none, ...svg) {
@@ -17,6 +17,7 @@ pub view Timeline(history: History, last_day: Size, day: Size, guess: Price? = n
     aria-label="Each shop’s price over {last_day} days"
     ...
   >
+    if history.cycle() is some(repeat) { <Laps repeat={repeat} last_day={last_day}/> }
     <PriceGrid
       axis={@axis}
       title={
@@ -26,8 +27,14 @@ pub view Timeline(history: History, last_day: Size, day: Size, guess: Price? = n
     for tick in day_ticks(last_day) { <BottomTick x={day_x(tick, last_day)} label="{tick}"/> }
     <BottomTitle title="Day"/>
     if guess is some(price) {
-      <Level y={y_at(@axis.fraction(price))} label="Your guess, {lira_text(price)}"/>
+      <Level
+        axis={@axis}
+        price={price}
+        label="Your guess, {lira_text(price)}"
+        indent={if price < 1000_00 { 270.0 } else { 0.0 }}
+      />
     }
+    <Level axis={@axis} price={million_lira} label="a million lira"/>
     <line
       class="cursor"
       x1={day_x(day, last_day)}
@@ -37,6 +44,7 @@ pub view Timeline(history: History, last_day: Size, day: Size, guess: Price? = n
     />
     for shop, price in history.day(day).prices key shop {
       <g class="shop-{shop}">
+        <Limits axis={@axis} seller={history.market.sellers[shop]} indent={75.0 * F64(shop)}/>
         <path class="price-line ahead" d={price_path(history, shop, last_day, last_day, @axis)}/>
         <path class="price-line so-far" d={price_path(history, shop, day, last_day, @axis)}/>
         <circle class="dot" cx={day_x(day, last_day)} cy={y_at(@axis.fraction(price))} r="5"/>
@@ -45,9 +53,31 @@ pub view Timeline(history: History, last_day: Size, day: Size, guess: Price? = n
   </svg>
 }
 
-view Level(y: F64, label: Str) {
-  <line class="level" x1={plot.left} x2={plot.right} y1={y} y2={y}/>
-  <text class="note" x={plot.right - 10.0} y={y - 7.0} text-anchor="end">{label}</text>
+view Laps(repeat: Repeat, last_day: Size) {
+  for lap in 0..(last_day - repeat.first).ceil_div(repeat.length()) {
+    start = repeat.first + lap * repeat.length()
+    (from, to) = (day_x(start, last_day), day_x(min(start + repeat.length(), last_day), last_day))
+    <rect class="lap" x={from} y={plot.top} width={to - from} height={plot.bottom - plot.top}/>
+  }
+}
+
+// The site's own limits are everyone's, so they aren't marked.
+view Limits(axis: Axis, seller: Seller, indent: F64) {
+  if seller.floor > 1 {
+    <Level axis={axis} price={seller.floor} label="floor" indent={indent}/>
+  }
+  if seller.ceiling < site_limit {
+    <Level axis={axis} price={seller.ceiling} label="ceiling" indent={indent}/>
+  }
+}
+
+// A dashed line across the chart. `indent` moves its label clear of the others and of the prices.
+view Level(axis: Axis, price: Price, label: Str, indent: F64 = 0.0) {
+  if axis.covers(price) {
+    y = y_at(axis.fraction(price))
+    <line class="level" x1={plot.left} x2={plot.right} y1={y} y2={y}/>
+    <text class="note" x={plot.left + 6.0 + indent} y={y - 5.0}>{label}</text>
+  }
 }
 
 fn axis_for(history: History, last_day: Size, guess: Price?) -> Axis {
