@@ -1,6 +1,7 @@
 import widgets/toasts
 import ./chapters/guess { GuessChapter }
 import ./chapters/limits { LimitsChapter }
+import ./chapters/schedules { SchedulesChapter }
 import ./chapters/stairs { StairsChapter }
 
 view Page() {
@@ -8,6 +9,7 @@ view Page() {
     <GuessChapter/>
     <StairsChapter/>
     <LimitsChapter/>
+    <SchedulesChapter/>
   </main>
   <toasts.ToastList/>
 }

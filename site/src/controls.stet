@@ -4,6 +4,7 @@ import ./market { Market }
 import ./money { max_markup, site_limit }
 import ./scrubber { Scrubber }
 import ./seller { Seller, Shop }
+import ./week { Weekday }
 import ./wording { name_of }
 
 pub view Percentage(lab: experiment, shop: Shop) {
@@ -63,4 +64,28 @@ pub view FloorHabit(lab: experiment, shop: Shop) {
     <option value="hold">"stays on the floor"</option>
     <option value="give_up">"jumps to the ceiling"</option>
   </select>
+}
+
+pub view UpdateDays(lab: experiment, shop: Shop) {
+  live seller = lab.market.sellers[shop]
+
+  fn toggle(pressed: Weekday) {
+    days = Weekday.all.filter(weekday => @seller.days.has(weekday) != (weekday == pressed))
+    lab.revise(shop, Seller { ..@seller, days })
+  }
+
+  <span class="week">
+    for weekday in Weekday.all {
+      <button
+        type="button"
+        class="plain"
+        aria-label="{name_of(shop)} updates on {weekday.label}"
+        title={weekday.label}
+        aria-pressed={@seller.days.has(weekday)}
+        on.click={toggle(weekday)}
+      >
+        {weekday.label.first_bytes(2)}
+      </button>
+    }
+  </span>
 }

@@ -112,3 +112,21 @@ pub fn History.cycle(self) -> Repeat? {
   repeat = try @repeat
   if @last_busy_day() > repeat.first { repeat } else { none }
 }
+
+// The first two days that look like a cycle and aren't one. The prices left and came back, but at
+// another place in the schedule, and the next day went differently.
+pub fn History.false_alarm(self) -> (Size, Size)? {
+  var last_seen = Map<List<Price>, Size>()
+  for number in 0..@days.size - 1 {
+    prices = @days[number].prices
+    if last_seen.get(prices) is some(earlier)
+        and earlier + 1 < number
+        and @days[earlier + 1].prices != @days[number + 1].prices {
+      return (earlier, number)
+    }
+
+    last_seen[prices] = number
+  }
+
+  none
+}

@@ -2,9 +2,11 @@
 import ./market { Market }
 import ./money { Markup }
 import ./seller { AtFloor, Seller, Shop }
+import ./week { Weekday }
 
 pub const ayla: Shop = 0
 pub const burak: Shop = 1
+pub const cem: Shop = 2
 
 pub const spiral = pair(-20, 150)
 pub const race = pair(-100, -100)
@@ -31,4 +33,25 @@ fn limited_pair(aylas: Markup, buraks: Markup, at_floor: AtFloor) -> Market {
       Seller { watch: :shop(ayla), markup: buraks, floor: 30_00, ceiling: 200_00 },
     ],
   }
+}
+
+const working_week: List<Weekday> = [:monday, :tuesday, :wednesday, :thursday, :friday]
+
+pub const weekly_war = Market {
+  sellers: [
+    Seller {
+      watch: :cheapest,
+      markup: -100,
+      floor: 60_00,
+      ceiling: 150_00,
+      at_floor: :give_up,
+      days: working_week,
+    },
+    Seller { watch: :shop(ayla), markup: -50, days: [:monday, :wednesday, :friday] },
+    Seller { watch: :dearest, markup: 100, days: [:saturday] },
+  ],
+}
+
+pub const daily_war = Market {
+  sellers: weekly_war.sellers.map(it => Seller { ..it, days: Weekday.all }),
 }
