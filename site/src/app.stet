@@ -1,4 +1,5 @@
 import widgets/toasts
+import ./chapters/culprit { CulpritChapter }
 import ./chapters/guess { GuessChapter }
 import ./chapters/limits { LimitsChapter }
 import ./chapters/schedules { SchedulesChapter }
@@ -10,6 +11,7 @@ view Page() {
     <StairsChapter/>
     <LimitsChapter/>
     <SchedulesChapter/>
+    <CulpritChapter/>
   </main>
   <toasts.ToastList/>
 }

@@ -110,3 +110,8 @@ pub fn Loop.direction(self, market: Market) -> Direction {
   if above < below and @lap_to < @lap_from { return :down }
   :level
 }
+
+pub fn Loop.links(self, shop: Shop, rival: Shop) -> Bool {
+  at = @shops.find(shop) else return false
+  @shops[(at + 1) % @shops.size] == rival
+}

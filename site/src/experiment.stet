@@ -5,18 +5,31 @@ import ./market { Market }
 import ./seller { Seller, Shop }
 import ./verdict { last_day_to_show }
 
-pub helper experiment(start: Market, first_look: Size) {
+pub table Chart | label: Str {
+  staircase     | "Staircase"
+  timeline      | "Day by day"
+  loop_map      | "The loop"
+}
+
+// It opens on the day `first_look`, with the first of the charts that are offered.
+pub helper experiment(start: Market, first_look: Size, offered: List<Chart>) {
   pub var market = start
+  pub var chart = offered[0]
 
   // This is kept as it was chosen, so that it comes back when a drag makes the story longer again.
   var chosen_day = first_look
 
+  pub live charts = offered
   pub live history = History(@market)
   pub live last_day = last_day_to_show(@history)
   pub live day: Size = min(@chosen_day, @last_day)
   pub live is_playing = play_between.running
 
   pub fn revise(shop: Shop, take seller: Seller) { @market.sellers[shop] = seller }
+
+  pub fn set_market(take other: Market) { @market = other }
+
+  pub fn choose_chart(choice: Chart) { @chart = choice }
 
   pub fn go_to(number: Size) {
     pause()

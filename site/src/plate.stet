@@ -4,21 +4,14 @@ import widgets/tabs
 import ./amounts { lira_text }
 import ./experiment { experiment }
 import ./history { History }
+import ./loop_map { LoopMap }
 import ./prose { Name }
 import ./staircase { Staircase }
 import ./timeline { Timeline }
 import ./verdict { summary, verdict_on }
 import ./wording { cause_text, day_text }
 
-pub table Chart | label: Str {
-  staircase     | "Staircase"
-  timeline      | "Day by day"
-}
-
-// The first of `charts` is the one that it opens with.
-pub view Plate(lab: experiment, id: HtmlName, charts: List<Chart>) {
-  var chart = charts[0]
-
+pub view Plate(lab: experiment, id: HtmlName) {
   <figure class="plate">
     <figcaption class="verdict">
       <strong role="status">{verdict_on(lab.history).headline()}</strong>
@@ -27,15 +20,16 @@ pub view Plate(lab: experiment, id: HtmlName, charts: List<Chart>) {
     <tabs.Tabs
       id={id}
       aria-label="Chart"
-      items={charts}
-      selected={@chart}
-      on.select={@chart = value}
+      items={lab.charts}
+      selected={lab.chart}
+      on.select={lab.choose_chart(value)}
     >
       view label(choice) { {choice.label} }
     </tabs.Tabs>
     <tabs.Panel id={id}>
-      match @chart {
+      match lab.chart {
         :staircase => <Staircase history={lab.history} day={lab.day}/>
+        :loop_map => <LoopMap history={lab.history} day={lab.day}/>
         :timeline => <Timeline history={lab.history} last_day={lab.last_day} day={lab.day}/>
       }
     </tabs.Panel>

@@ -7,6 +7,8 @@ import ./week { Weekday }
 pub const ayla: Shop = 0
 pub const burak: Shop = 1
 pub const cem: Shop = 2
+const defne: Shop = 3
+const emre: Shop = 4
 
 pub const spiral = pair(-20, 150)
 pub const race = pair(-100, -100)
@@ -54,4 +56,15 @@ pub const weekly_war = Market {
 
 pub const daily_war = Market {
   sellers: weekly_war.sellers.map(it => Seller { ..it, days: Weekday.all }),
+}
+
+// The two greediest sellers are only passengers.
+pub const mystery = Market {
+  sellers: [
+    Seller { watch: :shop(defne), markup: -50 },
+    Seller { watch: :shop(emre), markup: 400 },
+    Seller { watch: :shop(ayla), markup: 140 },
+    Seller { watch: :shop(cem), markup: -20 },
+    Seller { watch: :cheapest, markup: 250 },
+  ],
 }

@@ -3,7 +3,7 @@ import ./amounts { lira_text, markup_text }
 import ./blame { gain }
 import ./market { Change, Market }
 import ./money { Markup }
-import ./seller { Seller, Shop }
+import ./seller { Seller, Shop, Watch }
 import ./week { weekday_of }
 
 const names: List<Text> = ["Ayla", "Burak", "Cem", "Defne", "Emre", "Feride"]
@@ -42,4 +42,12 @@ pub fn product_text(market: Market, shops: [Shop]) -> Text {
   millionths = Int((above * 1_000_000 + below / 2) / below)
   sign = if above * 1_000_000 % below == 0 { "=" } else { "≈" }
   "{sign} {F64(millionths) / 1_000_000.0}"
+}
+
+pub fn watch_text(watch: Watch) -> Text {
+  match watch {
+    :shop(rival) => name_of(rival)
+    :cheapest => "the cheapest rival"
+    :dearest => "the dearest rival"
+  }
 }

@@ -1,0 +1,49 @@
+import test_tabs { css, open_tab }
+import ../reader { go_to_day, verdict_in }
+
+with test_tabs
+
+test "switching off a passenger leaves the spiral going" {
+  name = each("Burak", "Emre")
+  tab = open_tab("/")
+  tab.click("Switch off Ayla’s robot")
+  tab.click("Switch off {name}’s robot")
+  expect tab.has_text(css(".remark"), "No use. {name} is only a passenger.")
+  expect verdict_in(tab, "culprit").starts_with("A spiral upward.")
+}
+
+test "switching off any link of the loop stops it, until it's switched on again" {
+  name = each("Ayla", "Cem", "Defne")
+  tab = open_tab("/")
+  tab.click("Switch off {name}’s robot")
+  expect tab.has_text(css(".remark"), "Good call. {name} was one link")
+  expect verdict_in(tab, "culprit").starts_with("A standstill.")
+  expect verdict_in(tab, "culprit").ends_with("{name} never updates.")
+  expect tab.texts(css(".trail p")) == ["That was {name}’s opening price, so the trail ends."]
+
+  tab.click("Switch off {name}’s robot")
+  expect verdict_in(tab, "culprit").starts_with("A spiral upward.")
+}
+
+test "the trail and the map lead to the same three shops" {
+  tab = open_tab("/")
+  tab.click("Switch off Cem’s robot")
+  tab.click("Switch everyone on, and draw the loop")
+  go_to_day(tab, "culprit", 3)
+  expect tab.texts(css(".trail li, .trail p")) == [
+    "On day 3, Burak went 40.0% above Emre’s ₺126.03.",
+    "On day 2, Emre went 25.0% above Ayla’s ₺100.82.",
+    "On day 2, Ayla went 5.0% below Defne’s ₺106.13.",
+    "On day 1, Defne went 2.0% below Cem’s ₺108.30.",
+    "On day 1, Cem went 14.0% above Ayla’s ₺95.00.",
+    "Ayla again. That’s the loop.",
+  ]
+  expect tab.texts(css("#culprit .loops p"))
+    == ["The loop: Ayla → Defne → Cem → Ayla. 0.95 × 0.98 × 1.14 = 1.06134"]
+  expect tab.texts(css("#culprit .node.driving .who")) == ["Ayla", "Cem", "Defne"]
+  expect tab.texts(css("#culprit .node.driving .markup")) == ["−5.0%", "+14.0%", "−2.0%"]
+  expect tab.count(css("#culprit .arrow")) == 5 and tab.count(css("#culprit .arrow.driving")) == 3
+
+  go_to_day(tab, "culprit", 0)
+  expect tab.count(css("#culprit .arrow")) == 0 and tab.has_text(css("#culprit .loops"), "No loop")
+}

@@ -1,0 +1,86 @@
+// The shops in a ring, each pointing at the rival who caused its latest change.
+import ./amounts { signed_text }
+import ./blame { Loop, latest_move, loops }
+import ./history { History }
+import ./prose { Name, Product }
+import ./seller { Shop }
+import ./wording { name_of }
+import ./plot
+
+const height = 296.0
+const radius = 35.0
+const full_turn = 6.283185307179586
+
+data Point { x: F64, y: F64 }
+
+fn Point.toward(self, other: Point, distance: F64) -> Point {
+  (dx, dy) = (other.x - @x, other.y - @y)
+  share = distance / (dx * dx + dy * dy).sqrt()
+  Point { x: @x + dx * share, y: @y + dy * share }
+}
+
+fn place_of(shop: Shop, count: Size) -> Point {
+  first = if count % 2 == 0 { 0.5 } else { 0.75 }
+  angle = full_turn * (first + F64(shop) / F64(count))
+  Point { x: plot.width / 2.0 + 190.0 * angle.cos(), y: 161.0 + 98.0 * angle.sin() }
+}
+
+pub view LoopMap(history: History, day: Size) {
+  live sellers = history.market.sellers
+  live found = loops(history, day)
+  live members = @found.flat_map(it => it.shops)
+
+  <svg
+    class="chart"
+    viewBox="0 0 {plot.width} {height}"
+    role="img"
+    aria-label="Who caused whose latest change"
+  >
+    <text class="axis-title" x="4" y="14">
+      "Each shop points at the rival who last moved its price"
+    </text>
+    for shop in 0..@sellers.size {
+      rival = latest_move(history, shop, day)?.change.rival else continue
+      <g class="arrow shop-{shop}" class.driving={@found.any(it => it.links(shop, rival))}>
+        <title>"{name_of(shop)} blames {name_of(rival)}"</title>
+        <Arrow from={place_of(shop, @sellers.size)} to={place_of(rival, @sellers.size)}/>
+      </g>
+    }
+    for shop, seller in @sellers key shop {
+      place = place_of(shop, @sellers.size)
+      <g class="node shop-{shop}" class.driving={@members.has(shop)}>
+        <circle cx={place.x} cy={place.y} r={radius}/>
+        <text class="who" x={place.x} y={place.y - 2.0}>{name_of(shop)}</text>
+        <text class="markup" x={place.x} y={place.y + 15.0}>{signed_text(seller.markup)}</text>
+      </g>
+    }
+  </svg>
+  <div class="loops">
+    for i, circle in @found key i {
+      <p>
+        "The loop: "
+        for shop in circle.shops { <Name shop={shop}/> " → " }
+        <Name shop={circle.shops[0]}/> ". " <Product market={history.market} shops={circle.shops}/>
+      </p>
+    }
+    if @found.is_empty() {
+      <p>"No loop: every price on this day leads back to someone’s opening price."</p>
+    }
+  </div>
+}
+
+// It bows to one side, so that two shops can point at each other.
+view Arrow(from: Point, to: Point) {
+  live middle = Point { x: (from.x + to.x) / 2.0, y: (from.y + to.y) / 2.0 }
+  live bend =
+    @middle.toward(Point { x: @middle.x + from.y - to.y, y: @middle.y + to.x - from.x }, 36.0)
+  live tip = to.toward(@bend, radius + 3.0)
+  live neck = to.toward(@bend, radius + 17.0)
+  live barb = Point { x: (@tip.y - @neck.y) / 2.0, y: (@neck.x - @tip.x) / 2.0 }
+
+  <path class="shaft" d="M{from.x} {from.y} Q{@bend.x} {@bend.y} {@neck.x} {@neck.y}"/>
+  <path
+    class="head"
+    d="M{@tip.x} {@tip.y} L{@neck.x + @barb.x} {@neck.y + @barb.y} L{@neck.x - @barb.x} {@neck.y - @barb.y} Z"
+  />
+}
