@@ -1,3 +1,6 @@
+.chart-bar { position: relative; }
+.chart-bar > button { position: absolute; top: 0.2rem; right: 0; }
+
 .player { display: grid; grid-template-columns: 5.4rem minmax(0, 1fr) 8.6rem; gap: 0.6rem; align-items: center; }
 .player input { width: 100%; }
 .today { font-size: 0.82rem; font-weight: 600; text-align: end; white-space: nowrap; }

@@ -4,6 +4,7 @@ import widgets/tabs
 import ./amounts { lira_text }
 import ./experiment { experiment }
 import ./history { History }
+import ./ledger { Ledger }
 import ./loop_map { LoopMap }
 import ./prose { Name }
 import ./staircase { Staircase }
@@ -12,20 +13,27 @@ import ./verdict { summary, verdict_on }
 import ./wording { cause_text, day_text }
 
 pub view Plate(lab: experiment, id: HtmlName) {
+  var is_ledger_open = false
+
   <figure class="plate">
     <figcaption class="verdict">
       <strong role="status">{verdict_on(lab.history).headline()}</strong>
       <span>{summary(lab.history)}</span>
     </figcaption>
-    <tabs.Tabs
-      id={id}
-      aria-label="Chart"
-      items={lab.charts}
-      selected={lab.chart}
-      on.select={lab.choose_chart(value)}
-    >
-      view label(choice) { {choice.label} }
-    </tabs.Tabs>
+    <div class="chart-bar">
+      <tabs.Tabs
+        id={id}
+        aria-label="Chart"
+        items={lab.charts}
+        selected={lab.chart}
+        on.select={lab.choose_chart(value)}
+      >
+        view label(choice) { {choice.label} }
+      </tabs.Tabs>
+      <button type="button" class="ghost small" on.click={@is_ledger_open = true}>
+        <Icon name={icons.scroll_text}/>"Ledger"
+      </button>
+    </div>
     <tabs.Panel id={id}>
       match lab.chart {
         :staircase => <Staircase history={lab.history} day={lab.day}/>
@@ -36,6 +44,9 @@ pub view Plate(lab: experiment, id: HtmlName) {
     <Player lab={lab}/>
     <Shelf history={lab.history} number={lab.day}/>
   </figure>
+  if @is_ledger_open {
+    <Ledger history={lab.history} last_day={lab.last_day} on.close={@is_ledger_open = false}/>
+  }
 }
 
 view Player(lab: experiment) {

@@ -1,0 +1,61 @@
+// Every price change in the days that a chapter shows, each with the rival that caused it.
+import fields
+import extra/data_table { DataTable, column }
+import widgets/dialog
+import ./amounts { lira_text }
+import ./history { History }
+import ./wording { cause_text, day_text, name_of }
+
+data Entry { day: Int, shop: Text, from: Int, to: Int, rival: Text, why: Text }
+Entry is fields.Fields
+
+fn entries(history: History, last_day: Size) -> List<Entry> {
+  var found = List<Entry>()
+  for day in 1..=last_day {
+    for shop, seller in history.market.sellers {
+      change = history.day(day).changes[shop] else continue
+      found.push(Entry {
+        day,
+        shop: name_of(shop),
+        from: change.from,
+        to: change.to,
+        rival: name_of(change.rival),
+        why: cause_text(seller, change),
+      })
+    }
+  }
+
+  found
+}
+
+pub view Ledger(history: History, last_day: Size, on.close) {
+  live rows = entries(history, last_day)
+  live columns = [
+    column("day", "When"),
+    column("shop", "Shop", filter: true),
+    column("from", "From", numeric: true, searchable: false),
+    column("to", "To", numeric: true, searchable: false),
+    column("rival", "Caused by", filter: true),
+    column("why", "How", sortable: false),
+  ]
+  live table = data_table.table(@rows, entry => "{entry.day} {entry.shop}", @columns)
+
+  <dialog.Dialog class="ledger" aria-label="Ledger" on.close={on.close()}>
+    <header>
+      <h2>
+        "{@rows.size.with_noun("price change", "price changes")} in {last_day.with_commas()} days"
+      </h2>
+      <button type="button" on.click={on.close()}>"Close"</button>
+    </header>
+    <DataTable table={@table} label="Price changes" empty="Nobody has changed a price.">
+      view cell(entry, field) {
+        match field {
+          "day" => "{day_text(entry.day)}"
+          "from" => "{lira_text(entry.from)}"
+          "to" => "{lira_text(entry.to)}"
+          else => "{@table.cell_text(entry, field)}"
+        }
+      }
+    </DataTable>
+  </dialog.Dialog>
+}

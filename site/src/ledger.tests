@@ -1,0 +1,30 @@
+import test_tabs { css, open_tab }
+import ./reader { set_number }
+
+with test_tabs
+
+test "the ledger lists every change, and the rival behind each" {
+  tab = open_tab("/")
+  tab.click(css("#limits button", text: "Ledger"))
+  expect tab.is_visible("14 price changes in 14 days")
+  expect tab.count(css("dialog tbody tr")) == 14
+  expect tab.texts(css("dialog tbody tr:nth-child(13) > *")) == [
+    "Day 7, Sunday",
+    "Ayla",
+    "₺41.13",
+    "₺40.00",
+    "Burak",
+    "hit the floor chasing Burak’s ₺39.07",
+  ]
+
+  tab.click("Close")
+  expect tab.count(css("dialog")) == 0
+}
+
+test "the ledger says so when nothing has happened" {
+  tab = open_tab("/")
+  set_number(tab, "stairs", "Ayla’s percentage", "0")
+  set_number(tab, "stairs", "Burak’s percentage", "0")
+  tab.click(css("#stairs button", text: "Ledger"))
+  expect tab.has_text(css("dialog"), "Nobody has changed a price.")
+}
