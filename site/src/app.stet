@@ -2,6 +2,7 @@ import widgets/toasts
 import ./chapters/culprit { CulpritChapter }
 import ./chapters/guess { GuessChapter }
 import ./chapters/limits { LimitsChapter }
+import ./chapters/sandbox { SandboxChapter }
 import ./chapters/schedules { SchedulesChapter }
 import ./chapters/stairs { StairsChapter }
 
@@ -12,6 +13,7 @@ view Page() {
     <LimitsChapter/>
     <SchedulesChapter/>
     <CulpritChapter/>
+    <SandboxChapter/>
   </main>
   <toasts.ToastList/>
 }

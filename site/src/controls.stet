@@ -3,9 +3,9 @@ import ./experiment { experiment }
 import ./market { Market }
 import ./money { max_markup, site_limit }
 import ./scrubber { Scrubber }
-import ./seller { Seller, Shop }
+import ./seller { Seller, Shop, Watch }
 import ./week { Weekday }
-import ./wording { name_of }
+import ./wording { name_of, watch_text }
 
 pub view Percentage(lab: experiment, shop: Shop) {
   live seller = lab.market.sellers[shop]
@@ -88,4 +88,44 @@ pub view UpdateDays(lab: experiment, shop: Shop) {
       </button>
     }
   </span>
+}
+
+pub view Opening(lab: experiment, shop: Shop) {
+  live seller = lab.market.sellers[shop]
+
+  <Scrubber
+    label="{name_of(shop)}’s opening price"
+    unit={:price}
+    amount={@seller.opening_price()}
+    low={@seller.floor}
+    high={@seller.ceiling}
+    on.change={lab.revise(shop, Seller { ..@seller, opening: value })}
+  />
+}
+
+pub view Rival(lab: experiment, shop: Shop) {
+  live seller = lab.market.sellers[shop]
+  live choices = watches_open_to(shop, lab.market)
+
+  fn choose(words: Str) {
+    watch = @choices.first_where(it => watch_text(it) == words) else return
+    lab.revise(shop, Seller { ..@seller, watch })
+  }
+
+  <select
+    aria-label="Whom {name_of(shop)} watches"
+    value={watch_text(@seller.watch)}
+    on.change={choose(value)}
+  >
+    for words in @choices.map(it => watch_text(it)) { <option value={words}>{words}</option> }
+  </select>
+}
+
+fn watches_open_to(shop: Shop, market: Market) -> List<Watch> {
+  var watches: List<Watch> = [:cheapest, :dearest]
+  for rival in 0..market.sellers.size {
+    if rival != shop { watches.push(:shop(rival)) }
+  }
+
+  watches
 }

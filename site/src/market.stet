@@ -136,3 +136,24 @@ pub proof fn same_place_means_same_schedule(market: Market, a: Size, b: Size, la
     seller.updates_on(a + later) == seller.updates_on(b + later)
   }
 }
+
+pub fn Market.with_newcomer(self) -> Market {
+  require @sellers.size < max_shops
+
+  Market {
+    sellers: @sellers + [Seller { watch: :cheapest, markup: -10, floor: 20_00, ceiling: 500_00 }],
+  }
+}
+
+// Anyone who watched the shop that closes turns to the cheapest rival.
+pub fn Market.without_last_shop(self) -> Market {
+  require @sellers.size > min_shops
+
+  last = @sellers.size - 1
+  Market {
+    sellers: @sellers[..last].map(it => Seller {
+      ..it,
+      watch: if it.watch == :shop(last) { :cheapest } else { it.watch },
+    }),
+  }
+}

@@ -68,3 +68,31 @@ pub const mystery = Market {
     Seller { watch: :cheapest, markup: 250 },
   ],
 }
+
+pub const bazaar = Market {
+  sellers: [
+    Seller { watch: :cheapest, markup: -30, floor: 50_00, ceiling: 240_00, at_floor: :give_up },
+    Seller {
+      watch: :dearest,
+      markup: 150,
+      floor: 80_00,
+      ceiling: 400_00,
+      days: [:tuesday, :saturday],
+    },
+    Seller { watch: :shop(ayla), markup: -50, floor: 30_00, ceiling: 300_00, days: working_week },
+  ],
+}
+
+// Nobody adds anything, but two prices chase each other round the ring.
+pub const copycats = Market {
+  sellers: [
+    Seller { watch: :shop(burak), markup: 0, opening: 60_00, days: [:monday] },
+    Seller { watch: :shop(cem), markup: 0, opening: 140_00, days: [:wednesday] },
+    Seller { watch: :shop(ayla), markup: 0, opening: 60_00, days: [:friday] },
+  ],
+}
+
+pub const two_quarrels = Market {
+  sellers: spiral.sellers
+    + [Seller { watch: :shop(defne), markup: -50 }, Seller { watch: :shop(cem), markup: -20 }],
+}

@@ -1,0 +1,52 @@
+import test_tabs { css, open_tab }
+import ../reader { go_to_day, set_number, shelf_in, verdict_in }
+
+with test_tabs
+
+test "a new shop joins in, and can be watched" {
+  tab = open_tab("/")
+  tab.click("Open another shop")
+  set_number(tab, "sandbox", "Defne’s opening price", "200")
+  tab.type("Whom Ayla watches", "Defne")
+  go_to_day(tab, "sandbox", 1)
+  expect shelf_in(tab, "sandbox") == [
+    "Ayla ₺194.00 went 3.0% below Defne’s ₺200.00",
+    "Burak ₺100.00 no update today",
+    "Cem ₺184.30 went 5.0% below Ayla’s ₺194.00",
+    "Defne ₺99.00 went 1.0% below Burak’s ₺100.00",
+  ]
+}
+
+test "closing a watched shop turns its watcher to the cheapest, until it's undone" {
+  tab = open_tab("/")
+  tab.click(css("#sandbox [role=tab]", text: each("Day by day", "The loop")))
+  tab.type("Whom Burak watches", "Cem")
+  tab.click("Close Cem’s shop")
+  expect tab.value("Whom Burak watches") == "the cheapest rival"
+  expect tab.is_disabled("Close Burak’s shop")
+
+  tab.click("Undo")
+  expect tab.value("Whom Burak watches") == "Cem"
+}
+
+test "there's room for six shops" {
+  tab = open_tab("/")
+  for _ in 0..3 { tab.click("Open another shop") }
+  expect shelf_in(tab, "sandbox").size == 6 and tab.is_disabled("Open another shop")
+}
+
+test "the examples show a cycle with no limits, and two loops at once" {
+  tab = open_tab("/")
+  tab.click("Copycats")
+  expect verdict_in(tab, "sandbox").starts_with("A cycle of 14 days.")
+
+  tab.click("Two quarrels")
+  tab.click(css("#sandbox [role=tab]", text: "The loop"))
+  expect tab.texts(css("#sandbox .loops p")) == [
+    "The loop: Ayla → Burak → Ayla. 0.98 × 1.15 = 1.127",
+    "The loop: Cem → Defne → Cem. 0.95 × 0.98 = 0.931",
+  ]
+
+  tab.click("Undo")
+  expect verdict_in(tab, "sandbox").starts_with("A cycle of 14 days.")
+}
