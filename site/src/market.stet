@@ -16,7 +16,7 @@ pub data Change { from: Price, to: Price, rival: Shop, rival_price: Price, reaso
 pub data Day { prices: List<Price>, changes: List<Change?> }
 
 // Nobody watches their own shop, or one that isn't there.
-fn all_have_rivals(sellers: [Seller]) -> Bool {
+pub fn all_have_rivals(sellers: [Seller]) -> Bool {
   claim result == every shop in 0..sellers.size {
     if sellers[shop].watch is :shop(rival) { rival != shop and rival < sellers.size }
   }

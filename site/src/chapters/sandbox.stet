@@ -8,6 +8,7 @@ import ../plate { Plate }
 import ../prose { Heading, Name }
 import ../scenes
 import ../seller { Shop, max_shops }
+import ../sharing { Sharing, market_in_address }
 import ../wording { name_of }
 
 const examples: List<(Text, Market)> = [
@@ -17,7 +18,7 @@ const examples: List<(Text, Market)> = [
 ]
 
 pub view SandboxChapter() {
-  live lab = experiment(scenes.bazaar, horizon, [:timeline, :loop_map])
+  live lab = experiment(market_in_address() else scenes.bazaar, horizon, [:timeline, :loop_map])
   live count = @lab.market.sellers.size
 
   // These changes throw some of the reader's work away, so each can be taken back.
@@ -67,6 +68,7 @@ pub view SandboxChapter() {
         >
           "Close {name_of(@count - 1)}’s shop"
         </button>
+        <Sharing market={@lab.market} usual={scenes.bazaar}/>
       </div>
     </div>
     <Plate lab={@lab} id="sandbox-chart"/>

@@ -1,0 +1,43 @@
+import test_tabs { css, open_tab, wait }
+import ./reader { set_number, shelf_in, verdict_in }
+
+with test_tabs
+
+test "the address is left alone until the market changes, and then survives a reload" {
+  tab = open_tab("/")
+  wait(1s)
+  expect tab.address() == "/"
+
+  set_number(tab, "sandbox", "Cem’s floor", "77.77")
+  wait(1s)
+  tab.reload()
+  expect tab.texts(css("#sandbox [aria-label='Cem’s floor']")) == ["₺77.77"]
+}
+
+test "a link that's copied straight after a change opens that market for a friend" {
+  tab = open_tab("/")
+  tab.click("Two quarrels")
+  tab.click("Copy a link")
+  copied = tab.copied() else ""
+  expect copied.starts_with("http") and copied.ends_with("#sandbox")
+
+  friend = open_tab("/?{copied.cut('?').1 else ""}", browser: "friend")
+  expect shelf_in(friend, "sandbox") == shelf_in(tab, "sandbox")
+  expect verdict_in(friend, "sandbox").starts_with("A spiral and a race at once.")
+}
+
+test "a damaged link opens the usual market, and says so" {
+  tab = open_tab("/?market=1.-20.100")
+  expect tab.has_text(css(".toast"), "damaged")
+  expect tab.attribute("The bazaar", "aria-pressed") == "true"
+}
+
+test "saving the address doesn't move the page or the focus" {
+  tab = open_tab("/")
+  number = css("#sandbox [aria-label='Cem’s floor']")
+  tab.press_in(number, "up")
+  before = tab.bounding_box(number)
+  wait(1s)
+  expect tab.address() != "/" and tab.is_focused(number)
+  expect tab.bounding_box(number) == before
+}
