@@ -1,12 +1,18 @@
+import site
 import widgets/toasts
 import ./chapters/culprit { CulpritChapter }
+import ./chapters/ending { Ending }
 import ./chapters/guess { GuessChapter }
 import ./chapters/limits { LimitsChapter }
 import ./chapters/sandbox { SandboxChapter }
 import ./chapters/schedules { SchedulesChapter }
 import ./chapters/stairs { StairsChapter }
+import ./masthead { Masthead }
+
+const config = site.Config { base: "./" }
 
 view Page() {
+  <Masthead/>
   <main>
     <GuessChapter/>
     <StairsChapter/>
@@ -14,6 +20,7 @@ view Page() {
     <SchedulesChapter/>
     <CulpritChapter/>
     <SandboxChapter/>
+    <Ending/>
   </main>
   <toasts.ToastList/>
 }

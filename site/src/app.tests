@@ -1,0 +1,20 @@
+import test_tabs { css, open_tab }
+
+with test_tabs
+
+test "the stickers on the cover run from a hundred lira to a million" {
+  stickers = open_tab("/").texts(css(".sticker"))
+  expect stickers.first() == "₺100.00" and stickers.last() == "₺1,122,217.07"
+}
+
+test "the essay fits a small phone" {
+  tab = open_tab("/")
+  tab.resize(340, 700)
+  tab.click("Two quarrels")
+  expect not tab.overflows_horizontally(css("html"))
+}
+
+test "a reader who presses things at random can't break it" {
+  set_time_limit(120s)
+  open_tab("/").run_random_steps(150)
+}
