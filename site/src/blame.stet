@@ -7,9 +7,9 @@ import ./seller { Shop }
 // A change, with who made it and when.
 pub data Move { day: Size, shop: Shop, change: Change }
 
-// Each shop here follows the next, and the last follows the first. One lap of the loop, the latest,
-// took a price from `lap_from` to `lap_to`.
-pub data Loop { shops: List<Shop>, lap_from: Price, lap_to: Price }
+// Each shop here follows the next, and the last follows the first. Its latest lap began with the
+// price `lap_from`, and ended when `closer` replaced that price.
+pub data Loop { shops: List<Shop>, lap_from: Price, closer: Move }
 
 pub type Direction = up | down | level
 
@@ -74,22 +74,24 @@ pub fn loop_in(moves: [Move]) -> Loop? {
 
   // A loop begins with its earliest shop, so that it reads the same wherever the trail joined it.
   lead = try shops.find(try shops.min())
-  Loop {
-    shops: shops[lead..] + shops[..lead],
-    lap_from: oldest.rival_price,
-    lap_to: moves[start].change.to,
-  }
+  Loop { shops: shops[lead..] + shops[..lead], lap_from: oldest.rival_price, closer: moves[start] }
 }
 
-// The different loops that the shops' prices on that day lead back to.
+// The loops that the shops' prices on that day lead back to. A shop that stopped moving long ago
+// may lead to a loop whose members have since joined another, and then only the newer one counts.
 pub fn loops(history: History, day: Size) -> List<Loop> {
-  var found = List<Loop>()
+  var candidates = List<Loop>()
   for shop in 0..history.market.sellers.size {
-    circle = loop_in(trail(history, shop, day)) else continue
-    if not found.any(it => it.shops == circle.shops) { found.push(circle) }
+    if loop_in(trail(history, shop, day)) is some(circle) { candidates.push(circle) }
   }
 
-  found
+  var found = List<Loop>()
+  for circle in candidates.sorted_by(it => (-it.closer.day, -it.closer.shop)) {
+    is_outdated = found.any(newer => newer.shops.any(shop => circle.shops.has(shop)))
+    if not is_outdated { found.push(circle) }
+  }
+
+  found.sorted_by(it => it.shops[0])
 }
 
 // What one lap multiplies a price by before any rounding or limit, as an exact fraction.
@@ -106,12 +108,13 @@ pub fn gain(market: Market, shops: [Shop]) -> (i128, i128) {
 // A loop only counts as pushing one way if its percentages and its latest lap agree.
 pub fn Loop.direction(self, market: Market) -> Direction {
   (above, below) = gain(market, @shops)
-  if above > below and @lap_to > @lap_from { return :up }
-  if above < below and @lap_to < @lap_from { return :down }
+  if above > below and @closer.change.to > @lap_from { return :up }
+  if above < below and @closer.change.to < @lap_from { return :down }
   :level
 }
 
-pub fn Loop.links(self, shop: Shop, rival: Shop) -> Bool {
-  at = @shops.find(shop) else return false
-  @shops[(at + 1) % @shops.size] == rival
+// The rival that a shop follows in this loop, if it's in it.
+pub fn Loop.rival_of(self, shop: Shop) -> Shop? {
+  at = try @shops.find(shop)
+  @shops[(at + 1) % @shops.size]
 }

@@ -30,6 +30,13 @@ test "there's no loop before anyone moves, or through a seller who never does" {
   expect trail(history, 0, 9).size == 1 and loops(history, 9).is_empty()
 }
 
+test "a loop that its members have left isn't listed" {
+  racer = Seller { watch: :cheapest, markup: -50 }
+  history = History(Market { sellers: [Seller { ..racer, floor: 50_00 }, racer, racer] })
+  expect loops(history, 3).map(it => it.shops) == [[0, 2, 1]]
+  expect loops(history, 20).map(it => it.shops) == [[1, 2]]
+}
+
 test "the largest gain doesn't overflow" {
   market = Market { sellers: List.filled_by(6, shop => follower((shop + 1) % 6, 500)) }
   expect gain(market, loops(History(market), 9)[0].shops).0 == 11_390_625_000_000_000_000

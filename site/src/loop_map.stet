@@ -1,4 +1,4 @@
-// The shops in a ring, each pointing at the rival who caused its latest change.
+// The shops in a ring, each pointing at the rival who made it move.
 import ./amounts { signed_text }
 import ./blame { Loop, latest_move, loops }
 import ./history { History }
@@ -25,6 +25,14 @@ fn place_of(shop: Shop, count: Size) -> Point {
   Point { x: plot.width / 2.0 + 190.0 * angle.cos(), y: 161.0 + 98.0 * angle.sin() }
 }
 
+fn blamed_by(shop: Shop, found: [Loop], history: History, day: Size) -> Shop? {
+  for circle in found {
+    if circle.rival_of(shop) is some(rival) { return rival }
+  }
+
+  latest_move(history, shop, day)?.change.rival
+}
+
 pub view LoopMap(history: History, day: Size) {
   live sellers = history.market.sellers
   live found = loops(history, day)
@@ -37,11 +45,11 @@ pub view LoopMap(history: History, day: Size) {
     aria-label="Who caused whose latest change"
   >
     <text class="axis-title" x="4" y="14">
-      "Each shop points at the rival who last moved its price"
+      "Each shop points at the rival it blames"
     </text>
     for shop in 0..@sellers.size {
-      rival = latest_move(history, shop, day)?.change.rival else continue
-      <g class="arrow shop-{shop}" class.driving={@found.any(it => it.links(shop, rival))}>
+      rival = blamed_by(shop, @found, history, day) else continue
+      <g class="arrow shop-{shop}" class.driving={@members.has(shop)}>
         <title>"{name_of(shop)} blames {name_of(rival)}"</title>
         <Arrow from={place_of(shop, @sellers.size)} to={place_of(rival, @sellers.size)}/>
       </g>
