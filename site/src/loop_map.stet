@@ -44,9 +44,7 @@ pub view LoopMap(history: History, day: Size) {
     role="img"
     aria-label="Who caused whose latest change"
   >
-    <text class="axis-title" x="4" y="14">
-      "Each shop points at the rival it blames"
-    </text>
+    <text class="axis-title" x="4" y="14">"Each shop points at the rival it blames"</text>
     for shop in 0..@sellers.size {
       rival = blamed_by(shop, @found, history, day) else continue
       <g class="arrow shop-{shop}" class.driving={@members.has(shop)}>

@@ -1,6 +1,8 @@
 .chart-bar { position: relative; }
 .chart-bar > button { position: absolute; top: 0.2rem; right: 0; }
 
+.picker { cursor: col-resize; touch-action: pan-y; }
+
 .player { display: grid; grid-template-columns: 5.4rem minmax(0, 1fr) 8.6rem; gap: 0.6rem; align-items: center; }
 .player input { width: 100%; }
 .today { font-size: 0.82rem; font-weight: 600; text-align: end; white-space: nowrap; }
@@ -16,6 +18,7 @@
 }
 .asking { text-align: end; }
 .why { color: var(--faded); }
+.why.fresh { color: inherit; }
 
 @media (max-width: 32rem) {
   .shelf li { grid-template-columns: 1fr 1fr; }

@@ -2,13 +2,14 @@
 import icons { Icon }
 import widgets/tabs
 import ./amounts { lira_text }
+import ./blame { latest_move }
 import ./experiment { experiment }
 import ./history { History }
 import ./ledger { Ledger }
 import ./loop_map { LoopMap }
 import ./prose { Name }
 import ./staircase { Staircase }
-import ./timeline { Timeline }
+import ./timeline { Timeline, day_under }
 import ./verdict { summary, verdict_on }
 import ./wording { cause_text, day_text }
 
@@ -38,7 +39,7 @@ pub view Plate(lab: experiment, id: HtmlName) {
       match lab.chart {
         :staircase => <Staircase history={lab.history} day={lab.day}/>
         :loop_map => <LoopMap history={lab.history} day={lab.day}/>
-        :timeline => <Timeline history={lab.history} last_day={lab.last_day} day={lab.day}/>
+        :timeline => <DayPicker lab={lab}/>
       }
     </tabs.Panel>
     <Player lab={lab}/>
@@ -47,6 +48,23 @@ pub view Plate(lab: experiment, id: HtmlName) {
   if @is_ledger_open {
     <Ledger history={lab.history} last_day={lab.last_day} on.close={@is_ledger_open = false}/>
   }
+}
+
+// The timeline, on which a press or a drag chooses the day.
+view DayPicker(lab: experiment) {
+  var is_held = false
+
+  <Timeline
+    history={lab.history}
+    last_day={lab.last_day}
+    day={lab.day}
+    class="picker"
+    on.click={lab.go_to(day_under(event, lab.last_day))}
+    on.pointerdown={@is_held = event.button == 0}
+    on.pointermove={if @is_held { lab.go_to(day_under(event, lab.last_day)) }}
+    on.pointerup={@is_held = false}
+    on.pointercancel={@is_held = false}
+  />
 }
 
 view Player(lab: experiment) {
@@ -75,12 +93,11 @@ view Shelf(history: History, number: Size) {
     for shop, seller in history.market.sellers key shop {
       <li class="shop-{shop}">
         <Name shop={shop}/> " " <b class="asking">{lira_text(@day.prices[shop])}</b> " "
-        <span class="why">
-          match @day.changes[shop] {
-            some(change) => "{cause_text(seller, change)}"
-            none if number == 0 => "opening price"
-            none if seller.updates_on(number) => "no change"
-            none => "no update today"
+        <span class="why" class.fresh={@day.changes[shop] is not none}>
+          match latest_move(history, shop, number) {
+            none => "opening price"
+            some(latest) if latest.day == number => "{cause_text(seller, latest.change)}"
+            some(latest) => "on day {latest.day}, {cause_text(seller, latest.change)}"
           }
         </span>
       </li>

@@ -51,3 +51,20 @@ test "a rule that's changed during play can cut the story short" {
   expect tab.texts(play) == ["Play"]
   expect tab.texts(css("#stairs .asking")) == ["₺0.01", "₺0.01"]
 }
+
+test "a drag along the timeline chooses the day, and the line steps through each price" {
+  chart = css("#schedules .timeline")
+  tab = open_tab("/")
+  tab.hover(chart)
+  scale = tab.bounding_box(chart).width / 560.0
+
+  // Days 0 to 55 run from 68 to 532, and ₺40 to ₺180 from 294 to 28.
+  tab.point_at(chart, 400.0 * scale, 100)
+  tab.pointer_down()
+  tab.point_at(chart, 186.0 * scale, 100)
+  expect tab.texts(css("#schedules .today")) == ["Day 14, Sunday"]
+  tab.pointer_up()
+  tab.point_at(chart, 300.0 * scale, 100)
+  expect tab.attribute(css("#schedules .shop-2 .so-far"), "d")
+    == "M68 180 H118.6 V232.5 H177.7 V56.5 H186.1"
+}

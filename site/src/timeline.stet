@@ -89,6 +89,11 @@ fn axis_for(history: History, last_day: Size, guess: Price?) -> Axis {
 
 fn day_x(day: Size, last_day: Size) -> F64 { x_at(F64(day) / F64(last_day)) }
 
+pub fn day_under(event: PointerEvent, last_day: Size) -> Size {
+  fraction = (event.x * plot.width / event.width - plot.left) / (plot.right - plot.left)
+  (fraction * F64(last_day)).round().to_int_clamped(0, last_day)
+}
+
 fn day_ticks(last_day: Size) -> List<Size> {
   gap = [7, 14, 30, 60, 90].first_where(it => it * 8 > last_day) else 180
   List.filled_by(last_day / gap + 1, i => i * gap)

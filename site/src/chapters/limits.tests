@@ -13,7 +13,10 @@ test "a floor stops the race, and the change that hits it still names the rival"
     "Burak ₺38.00 went 5.0% below Ayla’s ₺40.00",
   ]
   go_to_day(tab, "limits", 8)
-  expect shelf_in(tab, "limits") == ["Ayla ₺40.00 no change", "Burak ₺38.00 no change"]
+  expect shelf_in(tab, "limits") == [
+    "Ayla ₺40.00 on day 7, hit the floor chasing Burak’s ₺39.07",
+    "Burak ₺38.00 on day 7, went 5.0% below Ayla’s ₺40.00",
+  ]
 }
 
 test "the lower ceiling stops the spiral" {

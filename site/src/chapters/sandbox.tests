@@ -11,7 +11,7 @@ test "a new shop joins in, and can be watched" {
   go_to_day(tab, "sandbox", 1)
   expect shelf_in(tab, "sandbox") == [
     "Ayla ₺194.00 went 3.0% below Defne’s ₺200.00",
-    "Burak ₺100.00 no update today",
+    "Burak ₺100.00 opening price",
     "Cem ₺184.30 went 5.0% below Ayla’s ₺194.00",
     "Defne ₺99.00 went 1.0% below Burak’s ₺100.00",
   ]

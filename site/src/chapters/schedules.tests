@@ -17,8 +17,8 @@ test "matching prices are a false alarm until the weekday matches too" {
 
   tab.click(css(".true-cycle .snapshot:first-of-type"))
   expect shelf_in(tab, "schedules") == [
-    "Ayla ₺150.00 no update today",
-    "Burak ₺142.50 no update today",
+    "Ayla ₺150.00 on day 11, gave up chasing Burak’s ₺61.87",
+    "Burak ₺142.50 on day 12, went 5.0% below Ayla’s ₺150.00",
     "Cem ₺165.00 went 10.0% above Ayla’s ₺150.00",
   ]
 }
@@ -31,7 +31,7 @@ test "a day can be switched on, and off again" {
   expect shelf_in(tab, "schedules")[2] == "Cem ₺99.00 went 10.0% above Ayla’s ₺90.00"
   expect tab.texts(css("#schedules .shop-2 [aria-pressed=true]")) == ["Mo", "Sa"]
   tab.click(monday)
-  expect shelf_in(tab, "schedules")[2] == "Cem ₺100.00 no update today"
+  expect shelf_in(tab, "schedules")[2] == "Cem ₺100.00 opening price"
 }
 
 test "when everyone updates daily there can be no false alarm" {
