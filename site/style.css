@@ -25,8 +25,8 @@ body { background: var(--paper); color: var(--ink); }
 
 /* A chapter is its lead, a plate and its afterword. On a wide screen the plate stays beside them. */
 .chapter {
-  display: grid;
-  grid-template-columns: minmax(0, 1fr);
+  display: flex;
+  flex-direction: column;
   gap: 1.2rem 3.5rem;
   max-width: 40rem;
   margin: 0 auto;
@@ -34,8 +34,21 @@ body { background: var(--paper); color: var(--ink); }
 }
 .chapter + .chapter { border-top: 1px solid var(--hairline); }
 
-@media (min-width: 62rem) {
+/* On a narrow screen, the top of the plate rises into view for as long as a number is dragged. */
+@media (width < 62rem) {
+  .chapter:has(.dragging) > .plate {
+    position: sticky;
+    bottom: 0;
+    z-index: 1;
+    max-height: min(9rem + 56vw, 32rem);
+    overflow: clip;
+    box-shadow: 0 0 2rem #0006;
+  }
+}
+
+@media (width >= 62rem) {
   .chapter {
+    display: grid;
     grid-template-columns: minmax(0, 5fr) minmax(0, 6fr);
     grid-template-rows: auto 1fr;
     max-width: 76rem;

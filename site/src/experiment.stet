@@ -12,13 +12,14 @@ pub table Chart | label: Str {
 }
 
 // It opens on the day `first_look`, with the first of the charts that are offered.
-pub helper experiment(start: Market, first_look: Size, offered: List<Chart>) {
+pub helper experiment(chapter: Literal, start: Market, first_look: Size, offered: List<Chart>) {
   pub var market = start
   pub var chart = offered[0]
 
   // This is kept as it was chosen, so that it comes back when a drag makes the story longer again.
   var chosen_day = first_look
 
+  pub live plate_id: HtmlName = "{chapter}-plate"
   pub live charts = offered
   pub live history = History(@market)
   pub live last_day = last_day_to_show(@history)
@@ -42,9 +43,13 @@ pub helper experiment(start: Market, first_look: Size, offered: List<Chart>) {
     play_between(if @day == @last_day { 0 } else { @day }, none)
   }
 
+  // On a phone, the plate isn't beside the buttons that change it.
+  pub fn bring_into_view() { Window.scroll_into_view(@plate_id) }
+
   // Starts afresh with another market, and lets its first days unfold.
   pub fn show(take other: Market) {
     @market = other
+    bring_into_view()
     play_between(0, first_look)
   }
 

@@ -13,17 +13,17 @@ import ./timeline { Timeline, day_under }
 import ./verdict { summary, verdict_on }
 import ./wording { cause_text, day_text }
 
-pub view Plate(lab: experiment, id: HtmlName) {
+pub view Plate(lab: experiment) {
   var is_ledger_open = false
 
-  <figure class="plate">
+  <figure class="plate" id={lab.plate_id}>
     <figcaption class="verdict">
       <strong role="status">{verdict_on(lab.history).headline()}</strong>
       <span>{summary(lab.history)}</span>
     </figcaption>
     <div class="chart-bar">
       <tabs.Tabs
-        id={id}
+        id="{lab.plate_id}-chart"
         aria-label="Chart"
         items={lab.charts}
         selected={lab.chart}
@@ -35,7 +35,7 @@ pub view Plate(lab: experiment, id: HtmlName) {
         <Icon name={icons.scroll_text}/>"Ledger"
       </button>
     </div>
-    <tabs.Panel id={id}>
+    <tabs.Panel id="{lab.plate_id}-chart">
       match lab.chart {
         :staircase => <Staircase history={lab.history} day={lab.day}/>
         :loop_map => <LoopMap history={lab.history} day={lab.day}/>

@@ -15,6 +15,7 @@
 }
 .scrubber::before { content: "‹ "; opacity: 0.5; }
 .scrubber::after { content: " ›"; opacity: 0.5; }
-.scrubber:hover, .scrubber.held { background: var(--shop); color: var(--sheet); border-color: transparent; }
+.scrubber:hover, .scrubber.dragging { background: var(--shop); color: var(--sheet); border-color: transparent; }
+.scrubber.dragging { position: relative; z-index: 2; }
 
 .entry { display: inline-block; width: 7.6em; height: 1.7em; min-height: 0; padding: 0 0.4em; }

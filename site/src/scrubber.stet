@@ -96,7 +96,7 @@ pub view Scrubber(label: Str, unit: Unit, amount: Int, low: Int, high: Int, on.c
     <span
       id="number-{@id}"
       class="scrubber"
-      class.held={@grip is not none}
+      class.dragging={@grip is not none and @has_dragged}
       role="slider"
       tabindex="0"
       aria-label={label}

@@ -1,4 +1,4 @@
-import test_tabs { css, open_tab }
+import test_tabs { css, open_blank_tab, open_tab }
 
 with test_tabs
 
@@ -64,4 +64,22 @@ test "a number that can't be used changes nothing, and the reader is told" {
   tab.press("enter")
   expect tab.texts(number) == ["15.0% above"]
   expect tab.has_text(css(".toast"), "from 50.0% below to 50.0% above")
+}
+
+test "on a phone the chart rises during a drag, and a drag that's interrupted is taken back" {
+  opening = css("#sandbox [aria-label='Ayla’s opening price']")
+  chart = css("#sandbox .timeline")
+  tab = open_blank_tab()
+  tab.add_touch_screen()
+  tab.resize(390, 700)
+  tab.visit("/#sandbox")
+  expect tab.bounding_box(chart).y > 700.0
+
+  tab.finger_down(opening, 10, 10)
+  tab.finger_move(opening, 50, 10)
+  expect tab.texts(opening) == ["₺200.00"]
+  expect tab.bounding_box(chart).y + tab.bounding_box(chart).height <= 700.0
+
+  tab.cancel_touch()
+  expect tab.texts(opening) == ["₺100.00"] and tab.bounding_box(chart).y > 700.0
 }

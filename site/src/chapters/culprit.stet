@@ -30,7 +30,7 @@ fn remark_on(market: Market, suspect: Shop) -> Text {
 }
 
 pub view CulpritChapter() {
-  live lab = experiment(scenes.mystery, 150, [:timeline, :loop_map])
+  live lab = experiment("culprit", scenes.mystery, 150, [:timeline, :loop_map])
   live silenced: Shop? = @lab.market.sellers.find_where(seller => seller.days.is_empty())
   var has_phoned = false
 
@@ -73,7 +73,7 @@ pub view CulpritChapter() {
         if @silenced is some(suspect) { {remark_on(@lab.market, suspect)} }
       </p>
     </div>
-    <Plate lab={@lab} id="culprit-chart"/>
+    <Plate lab={@lab}/>
     if @has_phoned { <Solution lab={@lab}/> }
   </section>
 }
@@ -82,7 +82,7 @@ view Solution(lab: experiment) {
   fn draw_loop() {
     lab.set_market(with_robot_off(lab.market, none))
     lab.choose_chart(:loop_map)
-    Window.scroll_into_view("culprit-chart")
+    lab.bring_into_view()
   }
 
   <div class="afterword">

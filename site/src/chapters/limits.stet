@@ -7,7 +7,7 @@ import ../scenes { ayla, burak }
 import ../wording { name_of }
 
 pub view LimitsChapter() {
-  live lab = experiment(scenes.floored_race, 30, [:staircase, :timeline])
+  live lab = experiment("limits", scenes.floored_race, 30, [:staircase, :timeline])
 
   <section class="chapter" id="limits">
     <div class="lead">
@@ -29,7 +29,7 @@ pub view LimitsChapter() {
         </p>
       </div>
     </div>
-    <Plate lab={@lab} id="limits-chart"/>
+    <Plate lab={@lab}/>
     <div class="afterword">
       <p>
         "A limit puts a bend in a shop’s line. Where the two lines cross, both robots are content, "

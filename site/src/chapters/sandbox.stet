@@ -18,7 +18,8 @@ const examples: List<(Text, Market)> = [
 ]
 
 pub view SandboxChapter() {
-  live lab = experiment(market_in_address() else scenes.bazaar, horizon, [:timeline, :loop_map])
+  live lab =
+    experiment("sandbox", market_in_address() else scenes.bazaar, horizon, [:timeline, :loop_map])
   live count = @lab.market.sellers.size
 
   // These changes throw some of the reader's work away, so each can be taken back.
@@ -71,7 +72,7 @@ pub view SandboxChapter() {
         <Sharing market={@lab.market} usual={scenes.bazaar}/>
       </div>
     </div>
-    <Plate lab={@lab} id="sandbox-chart"/>
+    <Plate lab={@lab}/>
   </section>
 }
 

@@ -9,7 +9,7 @@ import ../scenes { ayla, burak, cem }
 import ../wording { day_text }
 
 pub view SchedulesChapter() {
-  live lab = experiment(scenes.weekly_war, horizon, [:timeline])
+  live lab = experiment("schedules", scenes.weekly_war, horizon, [:timeline])
 
   <section class="chapter" id="schedules">
     <div class="lead">
@@ -36,7 +36,7 @@ pub view SchedulesChapter() {
         </p>
       </div>
     </div>
-    <Plate lab={@lab} id="schedules-chart"/>
+    <Plate lab={@lab}/>
     <div class="afterword">
       <p>
         "Now a cycle is easy to imagine. The same prices on a Monday and on a Friday are different situations, because different robots are about to wake up. It only counts when the prices and the schedule come back together."

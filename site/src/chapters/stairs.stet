@@ -6,7 +6,7 @@ import ../prose { Heading, Name, Product }
 import ../scenes { ayla, burak }
 
 pub view StairsChapter() {
-  live lab = experiment(scenes.spiral, 12, [:staircase, :timeline])
+  live lab = experiment("stairs", scenes.spiral, 12, [:staircase, :timeline])
 
   <section class="chapter" id="stairs">
     <div class="lead">
@@ -26,7 +26,7 @@ pub view StairsChapter() {
         </p>
       </div>
     </div>
-    <Plate lab={@lab} id="stairs-chart"/>
+    <Plate lab={@lab}/>
     <div class="afterword">
       <p>
         "Each pale line is one shop’s rule. In the morning Ayla steps up or down onto her line. "
