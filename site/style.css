@@ -10,7 +10,7 @@
   --ink: light-dark(#29221a, #efe6d6);
   --faded: light-dark(#6d6150, #b0a38e);
   --hairline: light-dark(#e3d8c2, #413a31);
-  --gold: light-dark(#f3c948, #d9ae35);
+  --lap: light-dark(#f3c948, #8a8172);
 }
 
 /* Each shop has one color, wherever it appears. */

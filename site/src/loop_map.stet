@@ -79,7 +79,7 @@ pub view LoopMap(history: History, day: Size) {
 view Arrow(from: Point, to: Point) {
   live middle = Point { x: (from.x + to.x) / 2.0, y: (from.y + to.y) / 2.0 }
   live bend =
-    @middle.toward(Point { x: @middle.x + from.y - to.y, y: @middle.y + to.x - from.x }, 36.0)
+    @middle.toward(Point { x: @middle.x + from.y - to.y, y: @middle.y + to.x - from.x }, 28.0)
   live tip = to.toward(@bend, radius + 3.0)
   live neck = to.toward(@bend, radius + 17.0)
   live barb = Point { x: (@tip.y - @neck.y) / 2.0, y: (@neck.x - @tip.x) / 2.0 }

@@ -31,7 +31,7 @@ a { color: #f3c948; font: italic 1.2rem var(--serif); }
   box-shadow: 0 0.1em 0.35em #0006;
   color: #29221a;
   font-weight: 700;
-  text-decoration: line-through #b5382a 0.1em;
+  text-decoration: line-through #b5382aaa 0.07em;
 }
 .sticker-0 { --turn: 0; top: 33%; right: -3%; rotate: 7deg; }
 .sticker-1 { --turn: 1; top: 41%; right: -6%; rotate: -6deg; }

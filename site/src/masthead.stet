@@ -17,7 +17,7 @@ pub view Masthead() {
           "The spine is cracked, and there’s a tea ring on the cover. It isn’t signed, and it isn’t rare. "
           "Yet on a Turkish used book site it costs as much as a car, and the man who’s selling it is as baffled as you are."
         </p>
-        <a href="#guess">"Nobody typed that price. So who did? ↓"</a>
+        <a href="#guess">"Nobody typed that price. So where did it come from? ↓"</a>
       </div>
       <div class="book">
         <Cover/>

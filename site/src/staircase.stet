@@ -11,6 +11,13 @@ pub view Staircase(history: History, day: Size) {
   live opening = history.day(0).prices
   live latest = history.day(day).prices
 
+  // Once a cycle has closed, the steps that led into it fade, so that the lap stands out.
+  live lead_in: Size = if history.cycle() is some(repeat) and day >= repeat.again {
+    repeat.first
+  } else {
+    0
+  }
+
   <svg
     class="chart staircase"
     viewBox="0 0 {plot.width} {plot.height}"
@@ -36,7 +43,8 @@ pub view Staircase(history: History, day: Size) {
         >
           <path class="rule" d={@frame.rule_path(shop, seller)}/>
         </svg>
-        <path class="steps earlier" d={@frame.steps_path(history, shop, 1, day - 1)}/>
+        <path class="steps lead-in" d={@frame.steps_path(history, shop, 1, @lead_in)}/>
+        <path class="steps earlier" d={@frame.steps_path(history, shop, @lead_in + 1, day - 1)}/>
         <path
           class="steps newest"
           key={day}

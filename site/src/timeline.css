@@ -1,6 +1,6 @@
 .price-line { fill: none; stroke: var(--shop); stroke-width: 2; stroke-linejoin: round; }
 .ahead { opacity: 0.18; }
-.lap { fill: var(--gold); opacity: 0.07; }
+.lap { fill: var(--lap); opacity: 0.07; }
 .lap:nth-of-type(odd) { opacity: 0.2; }
 .cursor { stroke: var(--faded); }
 .level { stroke: var(--shop, var(--ink)); stroke-dasharray: 3 4; }

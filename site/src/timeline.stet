@@ -31,7 +31,7 @@ pub view Timeline(history: History, last_day: Size, day: Size, guess: Price? = n
         axis={@axis}
         price={price}
         label="Your guess, {lira_text(price)}"
-        indent={if price < 1000_00 { 270.0 } else { 0.0 }}
+        indent={if price < 400_00 { 270.0 } else { 0.0 }}
       />
     }
     <Level axis={@axis} price={million_lira} label="a million lira"/>
@@ -64,19 +64,25 @@ view Laps(repeat: Repeat, last_day: Size) {
 // The site's own limits are everyone's, so they aren't marked.
 view Limits(axis: Axis, seller: Seller, indent: F64) {
   if seller.floor > 1 {
-    <Level axis={axis} price={seller.floor} label="floor" indent={indent}/>
+    <Level
+      axis={axis}
+      price={seller.floor}
+      label="floor"
+      drop={if axis.fraction(seller.floor) > 0.06 { 14.0 } else { -5.0 }}
+      indent={indent}
+    />
   }
   if seller.ceiling < site_limit {
     <Level axis={axis} price={seller.ceiling} label="ceiling" indent={indent}/>
   }
 }
 
-// A dashed line across the chart. `indent` moves its label clear of the others and of the prices.
-view Level(axis: Axis, price: Price, label: Str, indent: F64 = 0.0) {
+// A dashed line across the chart. `indent` and `drop` move its label clear of other things.
+view Level(axis: Axis, price: Price, label: Str, indent: F64 = 0.0, drop: F64 = -5.0) {
   if axis.covers(price) {
     y = y_at(axis.fraction(price))
     <line class="level" x1={plot.left} x2={plot.right} y1={y} y2={y}/>
-    <text class="note" x={plot.left + 6.0 + indent} y={y - 5.0}>{label}</text>
+    <text class="note" x={plot.left + 6.0 + indent} y={y + drop}>{label}</text>
   }
 }
 

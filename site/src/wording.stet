@@ -24,15 +24,6 @@ pub fn cause_text(seller: Seller, change: Change) -> Text {
   }
 }
 
-// As in "Ayla, Cem and Defne".
-pub fn listed(words: [Text]) -> Text {
-  if words.size < 2 { return words.join("") }
-  "{words[..words.size - 1].join(", ")} and {words[words.size - 1]}"
-}
-
-expect listed(names[..1]) == "Ayla"
-expect listed(names[..3]) == "Ayla, Burak and Cem"
-
 // What a markup multiplies by, as in "0.98".
 pub fn factor_text(markup: Markup) -> Text { "{F64(1000 + markup) / 1000.0}" }
 

@@ -37,6 +37,9 @@ test "giving up makes a cycle, whose laps are marked on the chart" {
   go_to_day(tab, "limits", 25)
   expect shelf_in(tab, "limits")[0] == "Ayla ₺150.00 gave up chasing Burak’s ₺40.70"
 
+  expect (tab.attribute(css("#limits .shop-0 .lead-in"), "d") else "").bytes.count(it => it == 'M')
+    == 7
+
   // Days 0 to 34 run from 68 to 532, and the laps begin on days 7, 16 and 25.
   tab.click(css("#limits [role=tab]", text: "Day by day"))
   expect tab.count(css("#limits .lap")) == 3

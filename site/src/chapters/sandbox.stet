@@ -79,11 +79,9 @@ pub view SandboxChapter() {
 view SellerSlip(lab: experiment, shop: Shop) {
   <div class="slip rules seller shop-{shop}">
     <p class="nameplate"><Name shop={shop}/> <UpdateDays lab={lab} shop={shop}/></p>
-    <p>
-      "opens at " <Opening lab={lab} shop={shop}/>
-      ", then asks " <Percentage lab={lab} shop={shop}/> " " <Rival lab={lab} shop={shop}/>
-      ", keeps between " <Floor lab={lab} shop={shop}/> " and " <Ceiling lab={lab} shop={shop}/>
-      ", and when pushed too low " <FloorHabit lab={lab} shop={shop}/> "."
-    </p>
+    <p>"Opens at " <Opening lab={lab} shop={shop}/></p>
+    <p>"Asks " <Percentage lab={lab} shop={shop}/> " " <Rival lab={lab} shop={shop}/></p>
+    <p>"Ranges from " <Floor lab={lab} shop={shop}/> " to " <Ceiling lab={lab} shop={shop}/></p>
+    <p>"Pushed too low, " <FloorHabit lab={lab} shop={shop}/></p>
   </div>
 }

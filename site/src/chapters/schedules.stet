@@ -39,7 +39,7 @@ pub view SchedulesChapter() {
     <Plate lab={@lab}/>
     <div class="afterword">
       <p>
-        "Now a cycle is easy to imagine. The same prices on a Monday and on a Friday are different situations, because different robots are about to wake up. It only counts when the prices and the schedule come back together."
+        "Now it’s easy to see a cycle that isn’t there. The same prices on a Monday and on a Friday are different situations, because different robots are about to wake up. It only counts when the prices and the schedule come back together. The chart shades each lap."
       </p>
       <Evidence lab={@lab}/>
       <div class="row">

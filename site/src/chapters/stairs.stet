@@ -22,7 +22,7 @@ pub view StairsChapter() {
           <Name shop={burak}/> " asks " <Percentage lab={@lab} shop={burak}/> " Ayla’s price."
         </p>
         <p class="hint">
-          "Drag a number left or right, or click it to type. The arrow keys work too."
+          "Drag a number left or right, or click it to type. Then press Play, and the stairs unfold."
         </p>
       </div>
     </div>
