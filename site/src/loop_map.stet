@@ -47,14 +47,14 @@ pub view LoopMap(history: History, day: Size) {
     <text class="axis-title" x="4" y="14">"Each shop points at the rival it blames"</text>
     for shop in 0..@sellers.size {
       rival = blamed_by(shop, @found, history, day) else continue
-      <g class="arrow shop-{shop}" class.driving={@members.has(shop)}>
+      <g class="arrow shop-{shop}" class.driving={@members.has(Shop(shop))}>
         <title>"{name_of(shop)} blames {name_of(rival)}"</title>
         <Arrow from={place_of(shop, @sellers.size)} to={place_of(rival, @sellers.size)}/>
       </g>
     }
     for shop, seller in @sellers key shop {
       place = place_of(shop, @sellers.size)
-      <g class="node shop-{shop}" class.driving={@members.has(shop)}>
+      <g class="node shop-{shop}" class.driving={@members.has(Shop(shop))}>
         <circle cx={place.x} cy={place.y} r={radius}/>
         <text class="who" x={place.x} y={place.y - 2.0}>{name_of(shop)}</text>
         <text class="markup" x={place.x} y={place.y + 15.0}>{signed_text(seller.markup)}</text>

@@ -1,11 +1,10 @@
 // The title, and the paperback with its price stickers.
 import ./amounts { lira_text }
-import ./history { History }
-import ./scenes { burak }
+import ./scenes { burak, first_story }
 
 // These are prices that Burak really asks in the first chapter's market.
-const story = History(scenes.spiral)
-const stickers = [0, 9, 22, 41, 60, 78].map(day => story.day(day).prices[burak])
+live story = first_story()
+live stickers = [0, 9, 22, 41, 60, 78].map(day => @story.day(day).prices[burak])
 
 pub view Masthead() {
   <header>
@@ -21,7 +20,7 @@ pub view Masthead() {
       </div>
       <div class="book">
         <Cover/>
-        for i, price in stickers key i {
+        for i, price in @stickers key i {
           <span class="sticker sticker-{i}">{lira_text(price)}</span>
         }
       </div>

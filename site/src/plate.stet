@@ -54,15 +54,21 @@ pub view Plate(lab: experiment) {
 view DayPicker(lab: experiment) {
   var is_held = false
 
+  fn follow(event: PointerEvent) {
+    if @is_held { lab.go_to(day_under(event, lab.last_day)) }
+  }
+
   <Timeline
     history={lab.history}
     last_day={lab.last_day}
     day={lab.day}
     class="picker"
-    on.click={lab.go_to(day_under(event, lab.last_day))}
     on.pointerdown={@is_held = event.button == 0}
-    on.pointermove={if @is_held { lab.go_to(day_under(event, lab.last_day)) }}
-    on.pointerup={@is_held = false}
+    on.pointermove={follow(event)}
+    on.pointerup={
+      follow(event)
+      @is_held = false
+    }
     on.pointercancel={@is_held = false}
   />
 }

@@ -1,4 +1,5 @@
 // The markets that the essay tells its story with.
+import ./history { History }
 import ./market { Market }
 import ./money { Markup }
 import ./seller { AtFloor, Seller, Shop }
@@ -14,6 +15,9 @@ pub const spiral = pair(-20, 150)
 pub const race = pair(-100, -100)
 pub const slow_leak = pair(-100, 100)
 pub const balance = pair(-200, 250)
+
+// What becomes of the two shops that the essay opens with.
+pub fn first_story() -> History { History(spiral) }
 
 fn pair(aylas: Markup, buraks: Markup) -> Market {
   Market {

@@ -1,14 +1,12 @@
 // The reader meets two shops, and guesses what the book will cost in a month.
 import ../amounts { lira_text }
-import ../history { History }
 import ../money { Price, site_limit }
 import ../prose { Heading, Name }
-import ../scenes { ayla, burak }
+import ../scenes { ayla, burak, first_story }
 import ../timeline { Timeline }
 
 const month = 30
-const story = History(scenes.spiral)
-const answer = story.day(month).prices[burak]
+const answer = first_story().day(month).prices[burak]
 
 // The slider's stops between ₺10 and ₺100, in lira. They repeat for each factor of ten.
 const stops = [10, 11, 12, 13, 15, 17, 20, 23, 26, 30, 33, 36, 40, 45, 50, 55, 60, 70, 80, 90]
@@ -17,6 +15,7 @@ var stop = stops.size
 var is_locked_in = false
 var day: Size = 0
 
+live story = first_story()
 live guess: Price = stops[@stop % stops.size] * Int(10).pow(2 + @stop / stops.size)
 
 action run_month() {
@@ -94,7 +93,7 @@ view Month() {
       }
     </figcaption>
     if @is_locked_in {
-      <Timeline history={story} last_day={month} day={@day} guess={@guess}/>
+      <Timeline history={@story} last_day={month} day={@day} guess={@guess}/>
       <Tags number={@day}/>
     } else {
       for number in 0..=3 { <Tags number={number}/> }
@@ -107,7 +106,7 @@ view Month() {
 view Tags(number: Size, is_secret: Bool = false) {
   <p class="tags">
     <span class="muted">"Day {number}"</span>
-    for shop, price in story.day(number).prices key shop {
+    for shop, price in @story.day(number).prices key shop {
       <span class="tag shop-{shop}" class.secret={is_secret}>
         <Name shop={shop}/> " "
         <span>
