@@ -1,4 +1,4 @@
-import test_tabs { css, open_tab }
+import test_tabs { css, open_tab, wait }
 
 with test_tabs
 
@@ -17,4 +17,11 @@ test "the essay fits a small phone" {
 test "a reader who presses things at random can't break it" {
   set_time_limit(120s)
   open_tab("/").run_random_steps(150)
+}
+
+test "the link under the title leads to the first chapter" {
+  tab = open_tab("/")
+  tab.click(css("header a"))
+  wait(1s)
+  expect tab.bounding_box(css("#guess")).y.abs() < 50.0
 }

@@ -1,4 +1,4 @@
-import test_tabs { css, open_tab }
+import test_tabs { BrowserTab, css, open_tab }
 import ../reader { go_to_day, verdict_in }
 
 with test_tabs
@@ -46,4 +46,27 @@ test "the trail and the map lead to the same three shops" {
 
   go_to_day(tab, "culprit", 0)
   expect tab.count(css("#culprit .arrow")) == 0 and tab.has_text(css("#culprit .loops"), "No loop")
+}
+
+// The shop on the map that's nearest to where a path begins.
+fn shop_at(tab: BrowserTab, path: Str) -> Int? {
+  words = (try tab.attribute(css("#culprit {path}"), "d")).replace("M", "")
+  [x, y, ..] = words.words().list().filter_map(word => word.to_float()) else return none
+  for shop in 0..5 {
+    circle = css("#culprit .node.shop-{shop} circle")
+    dx = x - (try (try tab.attribute(circle, "cx")).to_float())
+    dy = y - (try (try tab.attribute(circle, "cy")).to_float())
+    if dx * dx + dy * dy < 40.0 * 40.0 { return shop }
+  }
+
+  none
+}
+
+test "each arrow runs from a shop to the rival it blames" {
+  tab = open_tab("/")
+  tab.click(css("#culprit [role=tab]", text: "The loop"))
+  for shop, rival in [3, 4, 0, 2, 0] {
+    expect shop_at(tab, ".shop-{shop} .shaft") == shop
+    expect shop_at(tab, ".shop-{shop} .head") == rival
+  }
 }

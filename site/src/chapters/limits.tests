@@ -45,6 +45,10 @@ test "giving up makes a cycle, whose laps are marked on the chart" {
   expect tab.count(css("#limits .lap")) == 3
   expect tab.attribute(css("#limits .lap:first-of-type"), "x") == "163.5"
   expect tab.texts(css("#limits .shop-0 .note")) == ["floor", "ceiling"]
+
+  // ₺20 to ₺160 runs from 294 to 28.
+  expect tab.attribute(css("#limits .shop-0 .level:first-of-type"), "y1") == "256"
+  expect tab.attribute(css("#limits .shop-0 .level:last-of-type"), "y1") == "47"
 }
 
 test "a floor can meet the ceiling, but never pass it" {
@@ -58,4 +62,13 @@ test "a floor can meet the ceiling, but never pass it" {
   expect tab.texts(css("#limits .shop-0 .scrubber")) == ["10.0% below", "₺150.00", "₺150.00"]
   go_to_day(tab, "limits", 0)
   expect shelf_in(tab, "limits")[0] == "Ayla ₺150.00 opening price"
+}
+
+test "giving up breaks Ayla's line in two, and the slider follows the longer story" {
+  tab = open_tab("/")
+  expect tab.value(css("#limits .player input")) == "14"
+  tab.type(css("#limits select"), "jumps to the ceiling")
+  expect tab.value(css("#limits .player input")) == "30"
+  expect (tab.attribute(css("#limits .shop-0 .rule"), "d") else "").bytes.count(it => it == 'M')
+    == 2
 }

@@ -34,3 +34,10 @@ test "each suggestion does what the essay says, and unfolds from the start" {
   wait(10s)
   expect tab.texts(css("#stairs .today")) == ["Day 12, Friday"]
 }
+
+test "the timeline marks a million lira on its stretched scale" {
+  tab = open_tab("/")
+  tab.click(css("#stairs [role=tab]", text: "Day by day"))
+  expect tab.texts(css("#stairs .price-tick")).join(" ") == "₺10 ₺100 ₺1,000 ₺10k ₺100k ₺1M ₺10M"
+  expect tab.attribute(css("#stairs .level"), "y1") == "72.3"
+}
