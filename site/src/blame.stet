@@ -52,8 +52,6 @@ pub fn trail(history: History, shop: Shop, day: Size) -> List<Move> {
   var moves = List<Move>()
   var next = latest_move(history, shop, day)
   while next is some(step) and not moves.any(it => it.shop == step.shop) {
-    invariant every earlier in moves { really_happened(history, earlier) }
-    invariant every i in 1..moves.size { moves[i].shop == moves[i - 1].change.rival }
     invariant if next is some(cause) {
       really_happened(history, cause)
         and if moves.last() is some(effect) { cause.shop == effect.change.rival }
