@@ -87,7 +87,7 @@ view Solution(lab: experiment) {
 
   <div class="afterword">
     <p>
-      "There’s no need to guess. Every change was an answer to one rival’s price, so keep asking “and who made you do it?” until a name comes up twice."
+      "There’s no need to guess. Every change was an answer to one rival’s price, so start with the dearest shop and keep asking “and who made you do it?” until a name comes up twice."
     </p>
     <Trail lab={lab}/>
     <p>
@@ -99,8 +99,11 @@ view Solution(lab: experiment) {
   </div>
 }
 
+// It explains the highest price of the day.
 view Trail(lab: experiment) {
-  live moves = trail(lab.history, scenes.burak, lab.day)
+  live prices = lab.history.day(lab.day).prices
+  live dearest: Shop = @prices.find_where(it => it == @prices.max()) else panic("no shops")
+  live moves = trail(lab.history, @dearest, lab.day)
 
   <div class="slip trail">
     <ol>
@@ -114,7 +117,7 @@ view Trail(lab: experiment) {
     </ol>
     <p>
       match @moves.last() {
-        none => "Burak hasn’t moved yet."
+        none => "{name_of(@dearest)} hasn’t moved yet."
         some(oldest)
           if loop_in(@moves)
             is none => "That was {name_of(oldest.change.rival)}’s opening price, so the trail ends."

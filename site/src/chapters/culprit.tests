@@ -9,6 +9,7 @@ test "switching off a passenger leaves the spiral going" {
   tab.click("Switch off Ayla’s robot")
   tab.click("Switch off {name}’s robot")
   expect tab.has_text(css(".remark"), "No use. {name} is only a passenger.")
+  expect tab.has_text(css(".trail"), "Cem again. That’s the loop.")
   expect verdict_in(tab, "culprit").starts_with("A spiral upward.")
 }
 
