@@ -13,7 +13,7 @@
 .loops { display: grid; align-content: center; min-height: 2.75rem; text-align: center; }
 
 @media (prefers-reduced-motion: no-preference) {
-  .arrow.driving .shaft { animation: march 900ms linear infinite; }
+  .arrow.driving .shaft { animation: march 900ms linear 6; }
 }
 
 @keyframes march { to { stroke-dashoffset: -15; } }
