@@ -21,6 +21,7 @@ spec fn is_played_out(market: Market, days: [Day]) -> Bool {
     and (every day in days {
       market.is_within_limits(day.prices) and day.changes.size == market.sellers.size
     })
+    and (every shop, seller in market.sellers { days[0].prices[shop] == seller.opening_price() })
     and (every change in days[0].changes { change is none })
     and every number in 1..days.size {
       every shop in 0..market.sellers.size {
@@ -34,7 +35,8 @@ pub type History {
   pub readonly days: List<Day>,
   pub readonly repeat: Repeat?,
 }
-  // Every price is within its seller's limits, and every change names the rival that caused it.
+  // Every price is within its seller's limits, nobody who is due skips a turn, and every change
+  // names the rival that caused it.
   claim is_played_out(@market, @days)
   // A repeat is declared only when all the prices and the schedule have returned.
   claim match @repeat {

@@ -1,4 +1,6 @@
-import ./samples { Sketch, copycats, market_from, pair }
+import ./market { Change }
+import ./samples { Sketch, copycats, lively_market, market_from, pair }
+import ./seller { Reason, Seller, Shop }
 import ./week { Weekday }
 
 test "daily sellers cycle as soon as their prices return" {
@@ -25,39 +27,47 @@ test "a slow drift is never declared anything" {
 }
 
 // The rules again, written the long way and sharing no code with the market.
-fn plain_day(market: Market, number: Int, edit prices: List<Int>) {
-  for shop, seller in market.sellers {
-    if not seller.days.has(Weekday.all[(number - 1) % 7]) { continue }
+fn plain_turn(seller: Seller, shop: Shop, number: Int, prices: [Price]) -> Change? {
+  if not seller.days.has(Weekday.all[(number - 1) % 7]) { return none }
 
-    var others = copy prices
-    _ = others.remove(shop)
-    others.sort()
-    watched = match seller.watch {
-      :shop(rival) => prices[rival]
-      :cheapest => others[0]
-      :dearest => others[others.size - 1]
-    }
-
-    thousandths = watched * 1000 + watched * seller.markup
-    var price = thousandths / 1000 + (if thousandths % 1000 >= 500 { 1 } else { 0 })
-    if price < seller.floor {
-      price = if seller.at_floor == :hold { seller.floor } else { seller.ceiling }
-    }
-
-    prices[shop] = min(price, seller.ceiling)
+  others = List.filled_by(prices.size, other => other).filter(other => other != shop)
+  rival: Shop = match seller.watch {
+    :shop(named) => named
+    :cheapest => others.sorted_by(other => (prices[other], other))[0]
+    :dearest => others.sorted_by(other => (-prices[other], other))[0]
   }
+
+  thousandths = prices[rival] * 1000 + prices[rival] * seller.markup
+  var to = thousandths / 1000 + (if thousandths % 1000 >= 500 { 1 } else { 0 })
+  var reason = Reason.followed
+  if to > seller.ceiling { (to, reason) = (seller.ceiling, :held_at_ceiling) }
+  if to < seller.floor and seller.at_floor == :hold {
+    (to, reason) = (seller.floor, :held_at_floor)
+  }
+
+  if to < seller.floor { (to, reason) = (seller.ceiling, :gave_up) }
+  if to == prices[shop] { return none }
+
+  Change { from: prices[shop], to, rival, rival_price: prices[rival], reason }
 }
 
-test "every day matches a plain model, even long after a repeat" (
+test "every price and change matches a plain model, even long after a repeat" (
   a: Sketch,
   b: Sketch,
   more: List<Sketch>,
+  seed: u32,
 ) {
-  market = market_from(a, b, more)
+  market = each(market_from(a, b, more), lively_market(seed))
   history = History(market)
-  var prices = market.sellers.map(it => Int(max(it.floor, min(it.opening, it.ceiling))))
+  var prices: List<Price> = market.sellers.map(it => max(it.floor, min(it.opening, it.ceiling)))
+  expect history.day(0).prices == prices
   for number in 1..=(if history.repeat is none { horizon } else { 3 * history.days.size }) {
-    plain_day(market, number, edit prices)
-    expect history.day(number).prices.map(price => Int(price)) == prices
+    for shop, seller in market.sellers {
+      turn = plain_turn(seller, shop, number, prices)
+      if turn is some(change) { prices[shop] = change.to }
+      expect history.day(number).changes[shop] == turn
+    }
+
+    expect history.day(number).prices == prices
   }
 }

@@ -28,15 +28,27 @@ pub fn all_have_rivals(sellers: [Seller]) -> Bool {
   true
 }
 
-// The rival whose price a shop goes by. A tie goes to the one who comes first in the market.
+// Whether `rival` is the one that a shop goes by when it sees these prices. A tie goes to the one
+// who comes first in the market.
+pub spec fn Market.watches(self, shop: Shop, rival: Shop, prices: [Price]) -> Bool {
+  rival != shop and rival < prices.size and match @sellers[shop].watch {
+    :shop(named) => rival == named
+    :cheapest => every other in 0..prices.size {
+      other == shop
+        or prices[rival] < prices[other]
+        or (prices[rival] == prices[other] and rival <= other)
+    }
+    :dearest => every other in 0..prices.size {
+      other == shop
+        or prices[rival] > prices[other]
+        or (prices[rival] == prices[other] and rival <= other)
+    }
+  }
+}
+
 pub fn Market.rival_of(self, shop: Shop, prices: [Price]) -> Shop {
   require shop < @sellers.size and prices.size == @sellers.size
-  claim result != shop and result < prices.size
-  claim match @sellers[shop].watch {
-    :shop(rival) => result == rival
-    :cheapest => every other in 0..prices.size { other == shop or prices[result] <= prices[other] }
-    :dearest => every other in 0..prices.size { other == shop or prices[result] >= prices[other] }
-  }
+  claim @watches(shop, result, prices)
 
   watch = @sellers[shop].watch
   if watch is :shop(rival) { return rival }
@@ -56,20 +68,33 @@ pub spec fn Market.is_within_limits(self, prices: [Price]) -> Bool {
   }
 }
 
-// Either the shop's price stood still, or a change names the rival whose price explains the new
-// one. A rival with an earlier turn had already updated, and one with a later turn hadn't.
+// The prices that a shop sees when its turn comes. Those with an earlier turn have already updated,
+// and the rest haven't.
+pub spec fn prices_seen(shop: Shop, before: [Price], after: [Price]) -> [Price] {
+  after[..shop] + before[shop..]
+}
+
+// A shop's rule would leave its price where it is.
+pub spec fn Market.is_content(self, shop: Shop, prices: [Price]) -> Bool {
+  every rival in 0..@sellers.size {
+    if @watches(shop, rival, prices) { prices[shop] == @sellers[shop].answer(prices[rival]).price }
+  }
+}
+
+// A price stands still only if its seller isn't due or is content. Otherwise a change names the
+// rival that the seller watches, and answers what that rival was asking at that moment.
 pub spec fn Market.accounts_for(self, shop: Shop, number: Size, before: [Price], day: Day) -> Bool {
   seller = @sellers[shop]
+  seen = prices_seen(shop, before, day.prices)
   match day.changes[shop] {
     none => day.prices[shop] == before[shop]
+      and (not seller.updates_on(number) or @is_content(shop, seen))
     some(change) => change.from == before[shop]
       and change.to == day.prices[shop]
       and change.from != change.to
       and seller.updates_on(number)
-      and change.rival != shop
-      and change.rival < @sellers.size
-      and change.rival_price
-        == (if change.rival < shop { day.prices[change.rival] } else { before[change.rival] })
+      and @watches(shop, change.rival, seen)
+      and change.rival_price == seen[change.rival]
       and change.to == seller.answer(change.rival_price).price
       and change.reason == seller.answer(change.rival_price).reason
   }
@@ -77,6 +102,7 @@ pub spec fn Market.accounts_for(self, shop: Shop, number: Size, before: [Price],
 
 pub fn Market.opening_day(self) -> Day {
   claim @is_within_limits(result.prices)
+  claim every shop, seller in @sellers { result.prices[shop] == seller.opening_price() }
 
   Day {
     prices: @sellers.map(seller => seller.opening_price()),

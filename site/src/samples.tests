@@ -1,6 +1,7 @@
 // Markets for the tests to share.
+import random
 import ./market { Market }
-import ./money { Markup, Price }
+import ./money { Markup, Price, site_limit }
 import ./seller { AtFloor, Seller, Watch, max_shops }
 import ./week { Weekday }
 
@@ -52,6 +53,39 @@ pub fn market_from(first: Sketch, second: Sketch, more: [Sketch]) -> Market {
       ceiling: max(sketch.limits.0, sketch.limits.1),
       at_floor: sketch.at_floor,
       days: sketch.days else Weekday.all,
+    })
+  }
+
+  Market { sellers }
+}
+
+// A market such as a reader might build. Sketches lean to the extremes, where little happens, but
+// these prices are round and close together, so shops tie, meet their limits and change rivals.
+pub fn lively_market(seed: Int) -> Market {
+  var rng = random.new(seed)
+  count = 2 + rng.below(max_shops - 1)
+
+  // At a few kuruş, rounding matters as much as the percentages do.
+  unit = if rng.chance(0.2) { 1 } else { 10_00 }
+  var sellers = List<Seller>()
+  for shop in 0..count {
+    floor = if rng.chance(0.5) { 1 } else { unit * (1 + rng.below(10)) }
+    sellers.push(Seller {
+      watch: match rng.below(4) {
+        0 => :cheapest
+        1 => :dearest
+        else => :shop((shop + 1 + rng.below(count - 1)) % count)
+      },
+      markup: 50 * (rng.below(11) - 5),
+      opening: unit * (if rng.chance(0.5) { 10 } else { 1 + rng.below(30) }),
+      floor,
+      ceiling: if rng.chance(0.5) { site_limit } else { floor + unit * rng.below(40) },
+      at_floor: if rng.chance(0.25) { :give_up } else { :hold },
+      days: match rng.below(10) {
+        0 => []
+        1..=3 => Weekday.all.filter(_ => rng.chance(0.4))
+        else => Weekday.all
+      },
     })
   }
 
