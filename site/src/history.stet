@@ -1,7 +1,7 @@
 // A market's days, played until its whole state comes round again.
 must only panic explicitly
 
-import ./market { Day, Market }
+import ./market { Day, Market, state_settles_next_day }
 import ./money { Price }
 
 // The page gives up looking for a repeat after three years.
@@ -24,9 +24,7 @@ spec fn is_played_out(market: Market, days: [Day]) -> Bool {
     and (every shop, seller in market.sellers { days[0].prices[shop] == seller.opening_price() })
     and (every change in days[0].changes { change is none })
     and every number in 1..days.size {
-      every shop in 0..market.sellers.size {
-        market.accounts_for(shop, number, days[number - 1].prices, days[number])
-      }
+      market.leads_to(number, days[number - 1].prices, days[number])
     }
 }
 
@@ -118,12 +116,32 @@ pub fn History.cycle(self) -> Repeat? {
 // The first two days that look like a cycle and aren't one. The prices left and came back, but at
 // another place in the schedule, and the next day went differently.
 pub fn History.false_alarm(self) -> (Size, Size)? {
+  claim if result is some((earlier, later)) {
+    earlier + 1 < later < @days.size - 1
+      and @days[earlier].prices == @days[later].prices
+      and @days[earlier + 1].prices != @days[later + 1].prices
+      and @market.place_in_schedule(earlier) != @market.place_in_schedule(later)
+  }
+
   var last_seen = Map<List<Price>, Size>()
   for number in 0..@days.size - 1 {
+    invariant every key, earlier in last_seen { earlier < number and key == @days[earlier].prices }
+
     prices = @days[number].prices
     if last_seen.get(prices) is some(earlier)
         and earlier + 1 < number
         and @days[earlier + 1].prices != @days[number + 1].prices {
+      proof if @market.place_in_schedule(earlier) == @market.place_in_schedule(number) {
+        state_settles_next_day(
+          @market,
+          earlier,
+          number,
+          prices,
+          @days[earlier + 1],
+          @days[number + 1],
+        )
+      }
+
       return (earlier, number)
     }
 

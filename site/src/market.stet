@@ -100,6 +100,14 @@ pub spec fn Market.accounts_for(self, shop: Shop, number: Size, before: [Price],
   }
 }
 
+// The rules turn the prices `before` into `day`, on the day with this number.
+pub spec fn Market.leads_to(self, number: Size, before: [Price], day: Day) -> Bool {
+  @is_within_limits(before)
+    and @is_within_limits(day.prices)
+    and day.changes.size == @sellers.size
+    and every shop in 0..@sellers.size { @accounts_for(shop, number, before, day) }
+}
+
 pub fn Market.opening_day(self) -> Day {
   claim @is_within_limits(result.prices)
   claim every shop, seller in @sellers { result.prices[shop] == seller.opening_price() }
@@ -135,12 +143,14 @@ fn Market.take_turn(self, shop: Shop, number: Size, prices: [Price]) -> Change? 
 
 pub fn Market.play_day(self, number: Size, before: [Price]) -> Day {
   proved require @is_within_limits(before)
-  claim @is_within_limits(result.prices)
-  claim result.changes.size == @sellers.size
-  claim every shop in 0..@sellers.size { @accounts_for(shop, number, before, result) }
+  claim @leads_to(number, before, result)
 
   var day = Day { prices: before, changes: [] }
   for shop in 0..@sellers.size {
+    invariant @is_within_limits(day.prices) and day.changes.size == shop
+    invariant day.prices[shop..] == before[shop..]
+    invariant every earlier in 0..shop { @accounts_for(earlier, number, before, day) }
+
     turn = @take_turn(shop, number, day.prices)
     if turn is some(change) { day.prices[shop] = change.to }
     day.changes.push(turn)
@@ -160,6 +170,48 @@ pub proof fn same_place_means_same_schedule(market: Market, a: Size, b: Size, la
   require Size.of(a + later) is not none and Size.of(b + later) is not none
   claim every seller in market.sellers {
     seller.updates_on(a + later) == seller.updates_on(b + later)
+  }
+}
+
+// The prices and the place in the schedule leave only one way for the next day to go.
+pub proof fn state_settles_next_day(
+  market: Market,
+  a: Size,
+  b: Size,
+  prices: [Price],
+  after_a: Day,
+  after_b: Day,
+) {
+  require market.place_in_schedule(a) == market.place_in_schedule(b)
+  require Size.of(a + 1) is not none and Size.of(b + 1) is not none
+  require market.leads_to(a + 1, prices, after_a) and market.leads_to(b + 1, prices, after_b)
+  claim after_a == after_b
+
+  same_place_means_same_schedule(market, a, b, 1)
+  first_turns_agree(market, a + 1, prices, after_a, after_b, market.sellers.size)
+}
+
+proof fn first_turns_agree(
+  market: Market,
+  number: Size,
+  before: [Price],
+  one: Day,
+  other: Day,
+  turns: Size,
+) {
+  require market.leads_to(number, before, one) and market.leads_to(number, before, other)
+  require turns <= market.sellers.size
+  claim one.prices[..turns] == other.prices[..turns]
+  claim one.changes[..turns] == other.changes[..turns]
+
+  if turns > 0 {
+    first_turns_agree(market, number, before, one, other, turns - 1)
+    shop = turns - 1
+    seen = prices_seen(shop, before, one.prices)
+    prove seen == prices_seen(shop, before, other.prices)
+    prove market.accounts_for(shop, number, before, one)
+      and market.accounts_for(shop, number, before, other)
+    prove one.changes[shop] == other.changes[shop]
   }
 }
 
