@@ -1,7 +1,7 @@
 // A market's days, played until its whole state comes round again.
 must only panic explicitly
 
-import ./market { Day, Market, state_settles_next_day }
+import ./market { Day, Market, same_place_means_same_schedule, state_settles_next_day }
 import ./money { Price }
 
 // The page gives up looking for a repeat after three years.
@@ -22,7 +22,7 @@ spec fn is_played_out(market: Market, days: [Day]) -> Bool {
       market.is_within_limits(day.prices) and day.changes.size == market.sellers.size
     })
     and (every shop, seller in market.sellers { days[0].prices[shop] == seller.opening_price() })
-    and (every change in days[0].changes { change is none })
+    and days[0].is_quiet()
     and every number in 1..days.size {
       market.leads_to(number, days[number - 1].prices, days[number])
     }
@@ -45,6 +45,7 @@ pub type History {
   claim @days.size <= horizon + 1
 
 pub fn History.new(take market: Market) -> History {
+  claim terminates
   claim result.market == market
 
   // No repeat is overlooked: if two days ended in the same state, they're the two that it names.
@@ -59,6 +60,7 @@ pub fn History.new(take market: Market) -> History {
   var days: List<Day> = [market.opening_day()]
   var seen = Map<(List<Price>, Int), Size>()
   loop {
+    decreases horizon + 1 - days.size
     invariant is_played_out(market, days) and days.size <= horizon + 1
 
     // The map holds exactly the days before today, each under its own state.
@@ -84,19 +86,88 @@ pub fn History.new(take market: Market) -> History {
 
 pub fn History.reaches(self, number: Size) -> Bool { number < @days.size or @repeat is not none }
 
-// After a repeat, a day is the same as the one a whole number of laps before it.
-pub fn History.day(self, number: Size) -> read Day {
+// The day that was played in place of this one. After a repeat, it's a whole number of laps
+// earlier.
+fn History.played_as(self, number: Size) -> Size {
   require @reaches(number)
+  claim result < @days.size
 
   if number >= @days.size and @repeat is some(repeat) {
-    return @days[repeat.first + 1 + (number - repeat.again - 1) % repeat.length()]
+    return repeat.first + 1 + (number - repeat.again - 1) % repeat.length()
   }
 
-  @days[number]
+  number
+}
+
+// The page reads every day through this, including those after a repeat, which are never played.
+pub fn History.day(self, number: Size) -> read Day {
+  require @reaches(number)
+  claim @market.is_within_limits(result.prices) and result.changes.size == @market.sellers.size
+  claim if number < @days.size { result == @days[number] }
+
+  @days[@played_as(number)]
+}
+
+// Played or not, each day is the one that the rules make of the day before.
+pub proof fn every_day_follows_the_rules(history: History, number: Size) {
+  require number >= 1 and history.reaches(number)
+  claim history.market.leads_to(number, history.day(number - 1).prices, history.day(number))
+
+  if number >= history.days.size and history.repeat is some(repeat) {
+    (today, yesterday) = (history.played_as(number), history.played_as(number - 1))
+    laps_keep_the_schedule(history, number - 1)
+    laps_go_round(history, number)
+    prove is_same_state(history.market, history.days, today - 1, yesterday)
+    prove history.market.leads_to(today, history.day(number - 1).prices, history.day(number))
+    same_place_means_same_schedule(history.market, today - 1, number - 1, 1)
+  }
+}
+
+proof fn laps_go_round(history: History, number: Size) {
+  require number >= history.days.size and history.reaches(number)
+
+  spec yesterday = history.played_as(number - 1)
+  claim if history.repeat is some(repeat) {
+    history.played_as(number)
+      == (if yesterday == repeat.again { repeat.first } else { yesterday }) + 1
+  }
+}
+
+proof fn laps_keep_the_schedule(history: History, number: Size) {
+  require history.reaches(number)
+  claim history.market.place_in_schedule(history.played_as(number))
+    == history.market.place_in_schedule(number)
+
+  if number >= history.days.size {
+    laps_keep_the_schedule(history, number - 1)
+    laps_go_round(history, number)
+  }
+}
+
+// "It all happens again, forever": each later day comes back a lap on, with the same changes.
+pub proof fn a_repeat_lasts_forever(history: History, repeat: Repeat, number: Size) {
+  require history.repeat == repeat and number > repeat.first
+  require Size.of(number + repeat.length()) is not none
+  claim history.day(number + repeat.length()) == history.day(number)
+
+  if number > repeat.again {
+    remainder_comes_round(number - repeat.again - 1, repeat.length())
+  }
+
+  prove history.played_as(number + repeat.length()) == history.played_as(number)
+}
+
+proof fn remainder_comes_round(count: Int, length: Int) {
+  require count >= 0 and length > 0
+  claim (count + length) % length == count % length
 }
 
 // This is 0 if no price ever changed.
 pub fn History.last_busy_day(self) -> Size {
+  claim result < @days.size
+  claim result == 0 or @days[result].prices != @days[result - 1].prices
+  claim every number in result + 1..@days.size { @days[number].is_quiet() }
+
   @days.find_last_where(day => day.changes.any(change => change is not none)) else 0
 }
 
@@ -104,13 +175,28 @@ pub fn History.last_busy_day(self) -> Size {
 pub fn History.cycle(self) -> Repeat? {
   claim result is none or result == @repeat
   claim if @repeat is some(repeat) {
-    (result is none) == every number in repeat.first + 1..=repeat.again {
-      every change in @days[number].changes { change is none }
-    }
+    (result is none) == every number in repeat.first + 1..=repeat.again { @days[number].is_quiet() }
   }
 
   repeat = try @repeat
   if @last_busy_day() > repeat.first { repeat } else { none }
+}
+
+// Its state has come round again with nothing moving in between.
+pub fn History.has_stopped(self) -> Bool { @repeat is not none and @cycle() is none }
+
+// "Nothing moves after day N".
+pub proof fn a_stop_lasts_forever(history: History, number: Size) {
+  require history.has_stopped() and number > history.last_busy_day()
+  claim history.day(number).is_quiet()
+  claim history.day(number).prices == history.day(history.last_busy_day()).prices
+
+  prove history.played_as(number) > history.last_busy_day()
+  prove history.day(number).is_quiet()
+
+  every_day_follows_the_rules(history, number)
+  prove history.day(number).prices == history.day(number - 1).prices
+  if number - 1 > history.last_busy_day() { a_stop_lasts_forever(history, number - 1) }
 }
 
 // The first two days that look like a cycle and aren't one. The prices left and came back, but at

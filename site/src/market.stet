@@ -15,6 +15,10 @@ pub data Change { from: Price, to: Price, rival: Shop, rival_price: Price, reaso
 // Both lists go by shop. The prices are those at the day's end.
 pub data Day { prices: List<Price>, changes: List<Change?> }
 
+pub spec fn Day.is_quiet(self) -> Bool {
+  every change in @changes { change is none }
+}
+
 // Nobody watches their own shop, or one that isn't there.
 pub fn all_have_rivals(sellers: [Seller]) -> Bool {
   claim result == every shop in 0..sellers.size {
