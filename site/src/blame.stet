@@ -1,15 +1,34 @@
 // Follows a price back through the rivals that caused it, to find the loop of rules behind it.
 import ./history { History, every_day_follows_the_rules }
 import ./market { Change, Market }
-import ./money { Price }
-import ./seller { Shop }
+import ./seller { Shop, max_shops }
 
 // A change, with who made it and when.
 pub data Move { day: Size, shop: Shop, change: Change }
 
-// Each shop here follows the next, and the last follows the first. Its latest lap began with the
-// price `lap_from`, and ended when `closer` replaced that price.
-pub data Loop { shops: List<Shop>, lap_from: Price, closer: Move }
+// Each shop here follows the next, and the last follows the first. `lap` has one move by each of
+// them, newest first.
+pub type Loop { pub readonly shops: List<Shop>, pub readonly lap: List<Move> }
+  claim @lap.size >= 2 and are_different(@shops)
+  claim @lap[@lap.size - 1].change.rival == @lap[0].shop
+  claim is_permutation(@shops, @lap.map(it => it.shop))
+  claim every at, shop in @shops {
+    every step in @lap {
+      if step.shop == shop { step.change.rival == next_round(@shops, at) }
+    }
+  }
+  // It begins with its earliest shop, so that it reads the same wherever a trail joined it.
+  claim every shop in @shops { @shops[0] <= shop }
+
+pub spec fn are_different(shops: [Shop]) -> Bool {
+  every i in 0..shops.size {
+    every j in 0..i { shops[i] != shops[j] }
+  }
+}
+
+spec fn next_round(shops: [Shop], at: Size) -> Shop {
+  shops[if at + 1 == shops.size { 0 } else { at + 1 }]
+}
 
 pub type Direction = up | down | level
 
@@ -45,13 +64,24 @@ spec fn answers_an_opening_price(history: History, effect: Move) -> Bool {
     and effect.change.rival_price == history.market.sellers[effect.change.rival].opening_price()
 }
 
-// Real moves by different shops, each of which was caused by the next.
-pub spec fn is_chain(history: History, moves: [Move]) -> Bool {
-  (every step in moves { really_happened(history, step) })
-    and (every i in 1..moves.size { caused(history, moves[i], moves[i - 1]) })
+// Moves by different shops, each of which names the next one's shop, and never its own.
+spec fn is_linked(moves: [Move]) -> Bool {
+  (every step in moves { step.change.rival != step.shop })
+    and (every i in 1..moves.size { moves[i].shop == moves[i - 1].change.rival })
     and every i in 0..moves.size {
       every j in 0..i { moves[i].shop != moves[j].shop }
     }
+}
+
+// Real moves, each of which was caused by the next.
+spec fn is_chain(history: History, moves: [Move]) -> Bool {
+  (every step in moves { really_happened(history, step) })
+    and every i in 1..moves.size { caused(history, moves[i], moves[i - 1]) }
+}
+
+// The oldest move names a shop that has come up already.
+spec fn closes(moves: [Move]) -> Bool {
+  moves.last() is some(oldest) and moves.any(it => it.shop == oldest.change.rival)
 }
 
 // The move that set the price which a shop was asking at the end of day `by_day`.
@@ -94,17 +124,23 @@ fn cause_of(history: History, effect: Move) -> Move? {
 // out.
 pub fn trail(history: History, shop: Shop, day: Size) -> List<Move> {
   require history.reaches(day) and shop < history.market.sellers.size
+  claim terminates
+  claim never panics
   claim result.first() == latest_move(history, shop, day)
-  claim is_chain(history, result)
+  claim is_chain(history, result) and is_linked(result)
+  claim every step in result { step.day <= day }
   claim if result.last() is some(oldest) {
-    result.any(it => it.shop == oldest.change.rival) or answers_an_opening_price(history, oldest)
+    closes(result) or answers_an_opening_price(history, oldest)
   }
 
   var moves = List<Move>()
   var next = latest_move(history, shop, day)
   while next is some(step) and not moves.any(it => it.shop == step.shop) {
-    invariant is_chain(history, moves)
-    invariant if next is some(cause) { really_happened(history, cause) }
+    decreases max_shops - moves.size
+    invariant moves.size <= max_shops
+    invariant is_chain(history, moves) and is_linked(moves)
+    invariant every earlier in moves { earlier.day <= day }
+    invariant if next is some(cause) { really_happened(history, cause) and cause.day <= day }
     invariant (if moves.is_empty() { next } else { moves.first() })
       == latest_move(history, shop, day)
     invariant if moves.last() is some(effect) {
@@ -114,39 +150,122 @@ pub fn trail(history: History, shop: Shop, day: Size) -> List<Move> {
       }
     }
 
+    proof every_day_follows_the_rules(history, step.day)
     moves.push(step)
+    proof pigeonhole_in_range(moves, it => it.shop, 0, max_shops)
     next = cause_of(history, step)
   }
 
   moves
 }
 
+spec fn is_end_of(lap: [Move], moves: [Move]) -> Bool {
+  lap.size <= moves.size and lap == moves[moves.size - lap.size..]
+}
+
+pub spec fn Loop.went_round(self, history: History, by_day: Size) -> Bool {
+  is_chain(history, @lap) and @lap[0].day <= by_day
+}
+
 // The part of a trail that closes on itself.
-pub fn loop_in(moves: [Move]) -> Loop? {
+fn loop_in(moves: [Move]) -> Loop? {
+  proved require is_linked(moves)
+  claim (result is not none) == closes(moves)
+  claim if result is some(circle) { is_end_of(circle.lap, moves) }
+
   oldest = (try moves.last()).change
   start = try moves.find_where(it => it.shop == oldest.rival)
   shops = moves[start..].map(it => it.shop)
-
-  // A loop begins with its earliest shop, so that it reads the same wherever the trail joined it.
   lead = try shops.find(try shops.min())
-  Loop { shops: shops[lead..] + shops[..lead], lap_from: oldest.rival_price, closer: moves[start] }
+  Loop { shops: shops[lead..] + shops[..lead], lap: moves[start..] }
+}
+
+// The loop that a shop's price on that day leads back to.
+pub fn loop_behind(history: History, shop: Shop, day: Size) -> Loop? {
+  require history.reaches(day) and shop < history.market.sellers.size
+
+  spec moves = trail(history, shop, day)
+  claim (result is not none) == closes(moves)
+  claim match result {
+    some(circle) => is_end_of(circle.lap, moves) and circle.went_round(history, day)
+    none => if moves.last() is some(oldest) { answers_an_opening_price(history, oldest) }
+  }
+
+  loop_in(trail(history, shop, day))
+}
+
+fn Loop.overlaps(self, other: Loop) -> Bool {
+  claim result == any shop in @shops {
+    any another in other.shops { shop == another }
+  }
+
+  @shops.any(shop => other.shops.has(shop))
+}
+
+spec fn are_apart(listed: [Loop]) -> Bool {
+  every i in 0..listed.size {
+    every j in 0..listed.size { i == j or not listed[i].overlaps(listed[j]) }
+  }
+}
+
+// It's listed, or it shares a shop with a listed loop that's at least as new.
+spec fn is_covered(circle: Loop, listed: [Loop]) -> Bool {
+  any other in listed {
+    other.overlaps(circle) and not is_before(other.lap[0].day, other.lap[0].shop, circle.lap[0])
+  }
 }
 
 // The loops that the shops' prices on that day lead back to. A shop that stopped moving long ago
 // may lead to a loop whose members have since joined another, and then only the newer one counts.
 pub fn loops(history: History, day: Size) -> List<Loop> {
+  require history.reaches(day)
+
+  // Each had really gone round by that day, and is behind some shop's price.
+  claim every circle in result { circle.went_round(history, day) }
+  claim every circle in result {
+    any shop in 0..history.market.sellers.size { loop_behind(history, shop, day) == circle }
+  }
+
+  claim are_apart(result)
+  claim every shop in 0..history.market.sellers.size {
+    if loop_behind(history, shop, day) is some(circle) { is_covered(circle, result) }
+  }
+
   var candidates = List<Loop>()
   for shop in 0..history.market.sellers.size {
-    if loop_in(trail(history, shop, day)) is some(circle) { candidates.push(circle) }
+    invariant every circle in candidates {
+      circle.went_round(history, day)
+        and any earlier in 0..shop { loop_behind(history, earlier, day) == circle }
+    }
+
+    invariant every earlier in 0..shop {
+      if loop_behind(history, earlier, day) is some(circle) { candidates.has(circle) }
+    }
+
+    if loop_behind(history, shop, day) is some(circle) { candidates.push(circle) }
   }
 
+  listed = without_outdated(candidates).sorted_by(it => it.shops[0])
+  prove every circle in candidates { is_covered(circle, listed) }
+  listed
+}
+
+fn without_outdated(candidates: [Loop]) -> List<Loop> {
+  claim every circle in result { candidates.has(circle) }
+  claim are_apart(result)
+  claim every circle in candidates { is_covered(circle, result) }
+
+  newest_first = candidates.sorted_by(it => (-it.lap[0].day, -it.lap[0].shop))
   var found = List<Loop>()
-  for circle in candidates.sorted_by(it => (-it.closer.day, -it.closer.shop)) {
-    is_outdated = found.any(newer => newer.shops.any(shop => circle.shops.has(shop)))
-    if not is_outdated { found.push(circle) }
+  for at, circle in newest_first {
+    invariant every newer in found { newest_first[..at].has(newer) }
+    invariant every newer in newest_first[..at] { is_covered(newer, found) }
+
+    prove circle.overlaps(circle)
+    if not found.any(newer => newer.overlaps(circle)) { found.push(circle) }
   }
 
-  found.sorted_by(it => it.shops[0])
+  found
 }
 
 // What one lap multiplies a price by before any rounding or limit, as an exact fraction.
@@ -163,13 +282,19 @@ pub fn gain(market: Market, shops: [Shop]) -> (i128, i128) {
 // A loop only counts as pushing one way if its percentages and its latest lap agree.
 pub fn Loop.direction(self, market: Market) -> Direction {
   (above, below) = gain(market, @shops)
-  if above > below and @closer.change.to > @lap_from { return :up }
-  if above < below and @closer.change.to < @lap_from { return :down }
+  (from, to) = (@lap[@lap.size - 1].change.rival_price, @lap[0].change.to)
+  if above > below and to > from { return :up }
+  if above < below and to < from { return :down }
   :level
 }
 
 // The rival that a shop follows in this loop, if it's in it.
 pub fn Loop.rival_of(self, shop: Shop) -> Shop? {
+  claim (result is none) == not @shops.has(shop)
+  claim every step in @lap {
+    if step.shop == shop { result == step.change.rival }
+  }
+
   at = try @shops.find(shop)
   @shops[(at + 1) % @shops.size]
 }

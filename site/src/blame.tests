@@ -1,4 +1,4 @@
-import ./samples { Sketch, market_from, pair }
+import ./samples { Sketch, lively_market, market_from, pair }
 import ./seller { Seller }
 
 fn follower(rival: Shop, markup: Int) -> Seller { Seller { watch: :shop(rival), markup } }
@@ -55,5 +55,42 @@ test "each step of a trail set the very price that the one after it saw" (
       expect step.change.to == explained
       explained = step.change.rival_price
     }
+  }
+}
+
+// Every move up to the end of that day, in the order that they were made.
+fn all_moves(history: History, last_day: Size) -> List<Move> {
+  var moves = List<Move>()
+  for day in 1..=last_day {
+    for shop, turn in history.day(day).changes {
+      if turn is some(change) { moves.push(Move { day, shop, change }) }
+    }
+  }
+
+  moves
+}
+
+// Reads the moves backward, asking "and who made you do it?" until a name comes up twice.
+fn plain_loop(moves: [Move], shop: Shop) -> List<Shop>? {
+  var asked: List<Shop> = [shop]
+  for step in reverse moves {
+    if step.shop != asked.last() { continue }
+    if asked.find(step.change.rival) is some(at) {
+      var ring: List<Shop> = asked[at..]
+      while ring[0] != ring.min() { ring.push(ring.remove(0)) }
+      return ring
+    }
+
+    asked.push(step.change.rival)
+  }
+
+  none
+}
+
+test "a price's loop is the one that reading the ledger backward finds" (seed: u32, day: u8) {
+  history = History(lively_market(seed))
+  moves = all_moves(history, day)
+  for shop in 0..history.market.sellers.size {
+    expect loop_behind(history, shop, day)?.shops == plain_loop(moves, shop)
   }
 }

@@ -1,5 +1,5 @@
 // The reader hunts for the loop that drives five shops' prices.
-import ../blame { loop_in, trail }
+import ../blame { loop_behind, trail }
 import ../controls { Percentage }
 import ../experiment { experiment }
 import ../history { History }
@@ -104,6 +104,7 @@ view Trail(lab: experiment) {
   live prices = lab.history.day(lab.day).prices
   live dearest: Shop = @prices.find_where(it => it == @prices.max()) else panic("no shops")
   live moves = trail(lab.history, @dearest, lab.day)
+  live is_closed = loop_behind(lab.history, @dearest, lab.day) is not none
 
   <div class="slip trail">
     <ol>
@@ -118,10 +119,10 @@ view Trail(lab: experiment) {
     <p>
       match @moves.last() {
         none => "{name_of(@dearest)} hasn’t moved yet."
-        some(oldest)
-          if loop_in(@moves)
-            is none => "That was {name_of(oldest.change.rival)}’s opening price, so the trail ends."
-        some(oldest) => "{name_of(oldest.change.rival)} again. That’s the loop."
+        some(oldest) if @is_closed => "{name_of(oldest.change.rival)} again. That’s the loop."
+        some(
+          oldest
+        ) => "That was {name_of(oldest.change.rival)}’s opening price, so the trail ends."
       }
     </p>
   </div>
