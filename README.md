@@ -56,6 +56,10 @@ These are only tested.
 - The search for a repeat stops after three years, and the page then says that it found none.
 - The loop that drives a price is found by following each change back to the rival's change before
   it, until a shop comes up twice. If two such loops share a shop, the newer is shown.
+- A loop drives prices up if its percentages multiply to more than 1, its latest lap raised a price,
+  and some price ends higher than it was on the eve of that lap. Down is the reverse. A market that
+  doesn't cycle is named for the last day on which a loop drove it, so a spiral that turns into a race
+  is called a race. A standstill is a market that has stopped, and that no loop ever drove.
 - Only the last chapter's market survives a reload, by way of the address.
 
 ## The code

@@ -279,10 +279,13 @@ pub fn gain(market: Market, shops: [Shop]) -> (i128, i128) {
   (above, below)
 }
 
+// The move that began its lap, in answer to the shop that ended it.
+pub fn Loop.first_move(self) -> Move { @lap[@lap.size - 1] }
+
 // A loop only counts as pushing one way if its percentages and its latest lap agree.
 pub fn Loop.direction(self, market: Market) -> Direction {
   (above, below) = gain(market, @shops)
-  (from, to) = (@lap[@lap.size - 1].change.rival_price, @lap[0].change.to)
+  (from, to) = (@first_move().change.rival_price, @lap[0].change.to)
   if above > below and to > from { return :up }
   if above < below and to < from { return :down }
   :level

@@ -162,6 +162,9 @@ proof fn remainder_comes_round(count: Int, length: Int) {
   claim (count + length) % length == count % length
 }
 
+// The prices on the last day that was played.
+pub fn History.final_prices(self) -> [Price] { @days[@days.size - 1].prices }
+
 // This is 0 if no price ever changed.
 pub fn History.last_busy_day(self) -> Size {
   claim result < @days.size

@@ -1,6 +1,6 @@
 // Sums up what became of a market.
 import ./amounts { lira_text }
-import ./blame { Loop, gain, loops }
+import ./blame { Direction, Loop, gain, loops }
 import ./history { History, Repeat, horizon }
 import ./market { Market }
 import ./seller { Seller, Shop }
@@ -14,13 +14,40 @@ pub fn verdict_on(history: History) -> Verdict {
 
   if history.cycle() is some(repeat) { return :cycle(repeat) }
 
-  pushes = final_loops(history).map(it => it.direction(history.market))
+  pushes = pushes_on(history, last_driven_day(history))
   match (pushes.has(:up), pushes.has(:down)) {
     (true, true) => :split
     (true, false) => :spiral
     (false, true) => :race
     (false, false) => if history.repeat is none { :undecided } else { :standstill }
   }
+}
+
+// A spiral often ends with a level lap, or by turning to a shop outside its loop. So the verdict
+// goes by the last day on which a loop was still driving prices. That's 0 if none ever did.
+fn last_driven_day(history: History) -> Size {
+  for day in reverse 1..history.days.size {
+    if pushes_on(history, day).any(push => push != :level) { return day }
+  }
+
+  0
+}
+
+fn pushes_on(history: History, day: Size) -> List<Direction> {
+  loops(history, day).map(circle => lasting_push(history, circle))
+}
+
+// A lap only counts if some price ends up further that way than it was on the eve of that lap.
+fn lasting_push(history: History, circle: Loop) -> Direction {
+  direction = circle.direction(history.market)
+  for shop, was in history.day(circle.first_move().day - 1).prices {
+    ends_at = history.final_prices()[shop]
+    if (direction == :up and ends_at > was) or (direction == :down and ends_at < was) {
+      return direction
+    }
+  }
+
+  :level
 }
 
 pub fn final_loops(history: History) -> List<Loop> { loops(history, last_day_to_show(history)) }

@@ -1,5 +1,6 @@
 import ./market { Market }
-import ./samples { Sketch, copycats, market_from, pair }
+import ./money { Markup }
+import ./samples { Sketch, copycats, lively_market, market_from, pair }
 import ./seller { Seller }
 
 fn said_of(market: Market) -> Text {
@@ -38,6 +39,106 @@ test "a cycle names its two days, and a slow climb names none" {
 test "two loops can pull opposite ways" {
   racers = [Seller { watch: :shop(3), markup: -100 }, Seller { watch: :shop(2), markup: 0 }]
   expect verdict_on(History(Market { sellers: pair(-20, 150).sellers + racers })) == :split
+}
+
+test "a spiral or a race isn't a standstill for ending at a bystander's price" {
+  var climb = pair(-20, 150)
+  climb.sellers.push(Seller { watch: :cheapest, markup: 0, opening: 2 * million_lira, days: [] })
+  climb.sellers[0].watch = :cheapest
+  expect said_of(climb) == "A spiral upward. Nothing moves after day 84: Cem never updates."
+
+  var slide = pair(-100, -100)
+  slide.sellers.push(Seller { watch: :cheapest, markup: 0, opening: 1_00, days: [] })
+  slide.sellers[0].watch = :dearest
+  expect said_of(slide) == "A race downward. Nothing moves after day 23: Cem never updates."
+}
+
+test "a race isn't a standstill for having a level last lap" {
+  history = History(Market {
+    sellers: [
+      Seller { watch: :shop(1), markup: 200, opening: 240_00 },
+      Seller { watch: :cheapest, markup: 50, opening: 80_00 },
+      Seller { watch: :shop(0), markup: -250, opening: 120_00 },
+    ],
+  })
+
+  expect history.day(233).prices == [22, 18, 17]
+  expect verdict_on(history) == :race
+}
+
+test "one lap upward isn't a spiral if every price ends lower" {
+  // Defne's only move leads back to Ayla and Burak's first lap, of 0.95 × 1.1. Then Cem joins their
+  // loop with 0.8.
+  history = History(Market {
+    sellers: [
+      Seller { watch: :cheapest, markup: -50, floor: 70_00 },
+      Seller { watch: :shop(0), markup: 100 },
+      Seller { watch: :dearest, markup: -200 },
+      Seller { watch: :cheapest, markup: -250, floor: 90_00 },
+      Seller { watch: :cheapest, markup: 0, days: [] },
+    ],
+  })
+
+  expect history.day(9).prices == [76_00, 83_60, 80_00, 90_00, 100_00]
+  expect verdict_on(history) == :race
+}
+
+test "a race is still a race if a seller gives up, and leaves others at the bottom" {
+  history = History(Market {
+    sellers: [
+      Seller { watch: :cheapest, markup: 250, opening: 110_00 },
+      Seller {
+        watch: :cheapest,
+        markup: 100,
+        floor: 10_00,
+        ceiling: 170_00,
+        at_floor: :give_up,
+        days: [:wednesday, :sunday],
+      },
+      Seller { watch: :shop(1), markup: -100, ceiling: 90_01 },
+      Seller { watch: :shop(2), markup: -150, days: [:wednesday, :thursday, :friday] },
+      Seller { watch: :shop(0), markup: -200, opening: 80_00, days: [:monday] },
+    ],
+  })
+
+  expect history.final_prices().map(price => price < 20_00) == [true, false, false, false, true]
+  expect verdict_on(history) == :race
+}
+
+test "two shops with no limits go the way that their percentages multiply" (a: Markup, b: Markup) {
+  // Within a thousandth of 1, rounding can have the last word.
+  millionths = (1000 + a) * (1000 + b)
+  verdict = verdict_on(History(pair(a, b)))
+  if millionths >= 1_001_000 { expect verdict == :spiral }
+  if millionths <= 999_000 { expect verdict == :race }
+  if millionths >= 1_000_000 { expect verdict is :spiral | :standstill }
+  if millionths <= 1_000_000 { expect verdict is :race | :standstill }
+}
+
+// It only looks at prices. The seeds are fixed since the cases that matter are a few in a thousand.
+test "a headline never contradicts the prices" {
+  var met = Set<Text>()
+  for seed in 0..2000 {
+    history = History(lively_market(seed))
+    verdict = verdict_on(history)
+    if verdict is :cycle(_) | :undecided { continue }
+
+    var has_risen = false, has_fallen = false, has_run_away = false
+    for shop in 0..history.market.sellers.size {
+      line = history.days.map(day => day.prices[shop])
+      (first, last) = (line[0], line[line.size - 1])
+      has_risen = has_risen or line.any(price => price < last)
+      has_fallen = has_fallen or line.any(price => price > last)
+      if Set.of(line).size > 15 and max(first, last) > 2 * min(first, last) { has_run_away = true }
+    }
+
+    if verdict is :spiral | :split { expect has_risen }
+    if verdict is :race | :split { expect has_fallen }
+    if verdict is :standstill { expect not has_run_away }
+    _ = met.add(verdict.headline())
+  }
+
+  expect met.size == 4
 }
 
 test "the days that are shown include every change, and none that's unknown" (
