@@ -1,4 +1,6 @@
 // Follows a price back through the rivals that caused it, to find the loop of rules behind it.
+must only panic explicitly
+
 import ./history { History, every_day_follows_the_rules }
 import ./market { Change, Market }
 import ./seller { Shop, max_shops }
@@ -9,7 +11,7 @@ pub data Move { day: Size, shop: Shop, change: Change }
 // Each shop here follows the next, and the last follows the first. `lap` has one move by each of
 // them, newest first.
 pub type Loop { pub readonly shops: List<Shop>, pub readonly lap: List<Move> }
-  claim @lap.size >= 2 and are_different(@shops)
+  claim 2 <= @lap.size <= max_shops and are_different(@shops)
   claim @lap[@lap.size - 1].change.rival == @lap[0].shop
   claim is_permutation(@shops, @lap.map(it => it.shop))
   claim every at, shop in @shops {
@@ -33,7 +35,8 @@ spec fn next_round(shops: [Shop], at: Size) -> Shop {
 pub type Direction = up | down | level
 
 spec fn really_happened(history: History, step: Move) -> Bool {
-  history.reaches(step.day)
+  step.day >= 1
+    and history.reaches(step.day)
     and step.shop < history.market.sellers.size
     and step.change.rival < history.market.sellers.size
     and history.day(step.day).changes[step.shop] == step.change
@@ -66,7 +69,8 @@ spec fn answers_an_opening_price(history: History, effect: Move) -> Bool {
 
 // Moves by different shops, each of which names the next one's shop, and never its own.
 spec fn is_linked(moves: [Move]) -> Bool {
-  (every step in moves { step.change.rival != step.shop })
+  moves.size <= max_shops
+    and (every step in moves { step.change.rival != step.shop })
     and (every i in 1..moves.size { moves[i].shop == moves[i - 1].change.rival })
     and every i in 0..moves.size {
       every j in 0..i { moves[i].shop != moves[j].shop }
@@ -137,7 +141,6 @@ pub fn trail(history: History, shop: Shop, day: Size) -> List<Move> {
   var next = latest_move(history, shop, day)
   while next is some(step) and not moves.any(it => it.shop == step.shop) {
     decreases max_shops - moves.size
-    invariant moves.size <= max_shops
     invariant is_chain(history, moves) and is_linked(moves)
     invariant every earlier in moves { earlier.day <= day }
     invariant if next is some(cause) { really_happened(history, cause) and cause.day <= day }
@@ -164,7 +167,9 @@ spec fn is_end_of(lap: [Move], moves: [Move]) -> Bool {
 }
 
 pub spec fn Loop.went_round(self, history: History, by_day: Size) -> Bool {
-  is_chain(history, @lap) and @lap[0].day <= by_day
+  is_chain(history, @lap)
+    and @lap[0].day <= by_day
+    and every shop in @shops { shop < history.market.sellers.size }
 }
 
 // The part of a trail that closes on itself.
@@ -268,10 +273,26 @@ fn without_outdated(candidates: [Loop]) -> List<Loop> {
   found
 }
 
+// The shops' percentages multiply to `numerator / denominator`.
+pub spec fn numerator(market: Market, shops: [Shop]) -> Int {
+  require every shop in shops { shop < market.sellers.size }
+
+  last = shops.last() else return 1
+  numerator(market, shops[..shops.size - 1]) * (1000 + market.sellers[last].markup)
+}
+
+pub spec fn denominator(shops: [Shop]) -> Int { Int(1000).power(shops.size) }
+
 // What one lap multiplies a price by before any rounding or limit, as an exact fraction.
 pub fn gain(market: Market, shops: [Shop]) -> (i128, i128) {
+  require shops.size <= max_shops and shops.all(shop => shop < market.sellers.size)
+  claim result.0 == numerator(market, shops) and result.1 == denominator(shops)
+
   var above: i128 = 1, below: i128 = 1
-  for shop in shops {
+  for at, shop in shops {
+    invariant above == numerator(market, shops[..at]) and below == Int(1000).power(at)
+    invariant 0 < above <= Int(1500).power(at)
+
     above *= 1000 + market.sellers[shop].markup
     below *= 1000
   }
@@ -282,8 +303,23 @@ pub fn gain(market: Market, shops: [Shop]) -> (i128, i128) {
 // The move that began its lap, in answer to the shop that ended it.
 pub fn Loop.first_move(self) -> Move { @lap[@lap.size - 1] }
 
+pub spec fn goes(way: Direction, from: Int, to: Int) -> Bool {
+  (way == :up and to > from) or (way == :down and to < from)
+}
+
 // A loop only counts as pushing one way if its percentages and its latest lap agree.
+pub spec fn Loop.pushes(self, market: Market, way: Direction) -> Bool {
+  opaque
+  (every shop in @shops { shop < market.sellers.size })
+    and goes(way, denominator(@shops), numerator(market, @shops))
+    and goes(way, @first_move().change.rival_price, @lap[0].change.to)
+}
+
 pub fn Loop.direction(self, market: Market) -> Direction {
+  require @shops.all(shop => shop < market.sellers.size)
+  claim (result == :up) == @pushes(market, :up)
+  claim (result == :down) == @pushes(market, :down)
+
   (above, below) = gain(market, @shops)
   (from, to) = (@first_move().change.rival_price, @lap[0].change.to)
   if above > below and to > from { return :up }

@@ -1,6 +1,6 @@
 // Sums up what became of a market.
 import ./amounts { lira_text }
-import ./blame { Direction, Loop, gain, loops }
+import ./blame { Direction, Loop, gain, goes, loops }
 import ./history { History, Repeat, horizon }
 import ./market { Market }
 import ./seller { Seller, Shop }
@@ -9,8 +9,52 @@ import ./wording { name_of }
 
 pub type Verdict = cycle(Repeat) | spiral | race | split | standstill | undecided
 
+// The loop's lap pushed that way, and some price ended up further that way than it was on the eve
+// of that lap.
+spec fn drives(history: History, circle: Loop, way: Direction) -> Bool {
+  eve = circle.first_move().day - 1
+  circle.pushes(history.market, way) and eve >= 0 and ends_beyond(history, eve, way)
+}
+
+spec fn ends_beyond(history: History, day: Size, way: Direction) -> Bool {
+  history.reaches(day) and any shop in 0..history.market.sellers.size {
+    goes(way, history.day(day).prices[shop], history.days[history.days.size - 1].prices[shop])
+  }
+}
+
+spec fn is_driven(history: History, day: Size, way: Direction) -> Bool {
+  history.reaches(day) and any circle in loops(history, day) { drives(history, circle, way) }
+}
+
+spec fn is_calm_after(history: History, day: Size) -> Bool {
+  every later in day + 1..history.days.size {
+    not is_driven(history, later, :up) and not is_driven(history, later, :down)
+  }
+}
+
 pub fn verdict_on(history: History) -> Verdict {
   claim if result is :cycle(repeat) { history.cycle() == repeat } else { history.cycle() is none }
+
+  spec is_up = is_driven(history, last_driven_day(history), :up)
+  spec is_down = is_driven(history, last_driven_day(history), :down)
+  claim match result {
+    :cycle(_) => true
+    :spiral => is_up and not is_down
+    :race => is_down and not is_up
+    :split => is_up and is_down
+    :standstill => history.has_stopped() and is_calm_after(history, 0)
+    :undecided => history.repeat is none and is_calm_after(history, 0)
+  }
+
+  // Whatever the loops did, the chart bears the headline out: some price ends above or below where
+  // it once was.
+  claim if result is :spiral | :split {
+    any day: Size { ends_beyond(history, day, :up) }
+  }
+
+  claim if result is :race | :split {
+    any day: Size { ends_beyond(history, day, :down) }
+  }
 
   if history.cycle() is some(repeat) { return :cycle(repeat) }
 
@@ -26,19 +70,39 @@ pub fn verdict_on(history: History) -> Verdict {
 // A spiral often ends with a level lap, or by turning to a shop outside its loop. So the verdict
 // goes by the last day on which a loop was still driving prices. That's 0 if none ever did.
 fn last_driven_day(history: History) -> Size {
+  claim result < history.days.size and is_calm_after(history, result)
+  claim result == 0 or is_driven(history, result, :up) or is_driven(history, result, :down)
+
   for day in reverse 1..history.days.size {
-    if pushes_on(history, day).any(push => push != :level) { return day }
+    pushes = pushes_on(history, day)
+    if pushes.has(:up) or pushes.has(:down) { return day }
   }
 
   0
 }
 
 fn pushes_on(history: History, day: Size) -> List<Direction> {
-  loops(history, day).map(circle => lasting_push(history, circle))
+  require day < history.days.size
+  claim result.has(:up) == is_driven(history, day, :up)
+  claim result.has(:down) == is_driven(history, day, :down)
+
+  found = loops(history, day)
+  var pushes = List<Direction>()
+  for at, circle in found {
+    invariant pushes.has(:up) == any earlier in found[..at] { drives(history, earlier, :up) }
+    invariant pushes.has(:down) == any earlier in found[..at] { drives(history, earlier, :down) }
+
+    pushes.push(lasting_push(history, circle))
+  }
+
+  pushes
 }
 
-// A lap only counts if some price ends up further that way than it was on the eve of that lap.
 fn lasting_push(history: History, circle: Loop) -> Direction {
+  proved require circle.went_round(history, history.days.size - 1)
+  claim (result == :up) == drives(history, circle, :up)
+  claim (result == :down) == drives(history, circle, :down)
+
   direction = circle.direction(history.market)
   for shop, was in history.day(circle.first_move().day - 1).prices {
     ends_at = history.final_prices()[shop]
@@ -54,6 +118,9 @@ pub fn final_loops(history: History) -> List<Loop> { loops(history, last_day_to_
 
 // Far enough to see a cycle go round three times, or to see that a standstill lasts.
 pub fn last_day_to_show(history: History) -> Size {
+  claim history.reaches(result) and result >= history.last_busy_day()
+  claim if history.cycle() is some(repeat) { result >= repeat.again }
+
   if history.cycle() is some(repeat) {
     return (repeat.again + 2 * repeat.length()).clamp(14, horizon)
   }
