@@ -1,8 +1,10 @@
 // A market's days, played until its whole state comes round again.
 must only panic explicitly
 
-import ./market { Day, Market, same_place_means_same_schedule, state_settles_next_day }
+import ./market { Day, Market, prices_seen, same_place_means_same_schedule, state_settles_next_day }
 import ./money { Price }
+import ./seller { Shop }
+import ./week { weekday_of }
 
 // The page gives up looking for a repeat after three years.
 pub const horizon = 3 * 365
@@ -200,6 +202,23 @@ pub proof fn a_stop_lasts_forever(history: History, number: Size) {
   every_day_follows_the_rules(history, number)
   prove history.day(number).prices == history.day(number - 1).prices
   if number - 1 > history.last_busy_day() { a_stop_lasts_forever(history, number - 1) }
+}
+
+// A market only stops when nobody who updates has anything left to do, whatever their day.
+pub proof fn a_stop_contents_everyone(history: History, shop: Shop) {
+  require history.has_stopped() and shop < history.market.sellers.size
+  claim history.market.sellers[shop].days.is_empty()
+    or history.market.is_content(shop, history.day(history.last_busy_day()).prices)
+
+  if history.market.sellers[shop].days.first() is some(weekday) {
+    due = 7 * history.days.size + Int(weekday) + 1
+    prove weekday_of(due) == weekday
+    a_stop_lasts_forever(history, due - 1)
+    a_stop_lasts_forever(history, due)
+    every_day_follows_the_rules(history, due)
+    prices = history.day(due).prices
+    prove prices_seen(shop, history.day(due - 1).prices, prices) == prices
+  }
 }
 
 // The first two days that look like a cycle and aren't one. The prices left and came back, but at

@@ -1,6 +1,9 @@
 // Sums up what became of a market.
+must only panic explicitly
+
 import ./amounts { lira_text }
 import ./blame { Direction, Loop, gain, goes, loops }
+import ./brake { why_stopped }
 import ./history { History, Repeat, horizon }
 import ./market { Market }
 import ./seller { Seller, Shop }
@@ -156,47 +159,21 @@ pub fn first_million(history: History) -> Size? {
 }
 
 fn ending(history: History) -> Text {
+  proved require history.cycle() is none
+
   if history.repeat is none { return "After three years, nothing has repeated yet." }
 
+  stop = why_stopped(history) else return "No price ever changes."
   number = history.last_busy_day()
-  day = history.day(number)
-  last_mover =
-    day.changes.find_last_where(it => it is not none) else return "No price ever changes."
-  "Nothing moves after day {number}: {brake_on(history.market, last_mover, day.prices)}."
-}
-
-// What holds a shop still in a market that has stopped. It goes from rival to rival, until one is
-// stuck or they form a loop.
-fn brake_on(market: Market, start: Shop, prices: [Price]) -> Text {
-  var chain = List<Shop>()
-  var shop = start
-  loop {
-    if chain.find(shop) is some(at) {
-      (above, below) = gain(market, chain[at..])
-      return if above == below {
-        "the percentages cancel exactly"
-      } else {
-        "what’s left of each step is lost in rounding"
-      }
-    }
-
-    rival = market.rival_of(shop, prices)
-    if why_stuck(market.sellers[shop], name_of(shop), prices[rival]) is some(why) { return why }
-    chain.push(shop)
-    shop = rival
+  (name, price) = (name_of(stop.shop()), lira_text(history.day(number).prices[stop.shop()]))
+  reason: Text = match stop.brake {
+    :never_updates => "{name} never updates"
+    :at_site_limit => "the site won’t let {name} ask more than {price}"
+    :at_ceiling => "{name} is at a ceiling of {price}"
+    :at_floor => "{name} is at a floor of {price}"
+    :canceling => "the percentages cancel exactly"
+    :rounding => "what’s left of each step is lost in rounding"
   }
-}
 
-fn why_stuck(seller: Seller, name: Str, rival_price: Price) -> Text? {
-  if seller.days.is_empty() { return "{name} never updates" }
-
-  answer = seller.answer(rival_price)
-  price = lira_text(answer.price)
-  match answer.reason {
-    :followed => none
-    :held_at_ceiling if answer.price == site_limit =>
-      "the site won’t let {name} ask more than {price}"
-    :held_at_ceiling | :gave_up => "{name} is at a ceiling of {price}"
-    :held_at_floor => "{name} is at a floor of {price}"
-  }
+  "Nothing moves after day {number}: {reason}."
 }

@@ -30,6 +30,32 @@ test "balanced rules are a standstill" {
   expect said_of(pair(0, 0)) == "A standstill. No price ever changes."
 }
 
+test "a stop is put down to the shop that holds the last mover, however far off" {
+  var market = Market {
+    sellers: [
+      Seller { watch: :shop(1), markup: 100 },
+      Seller { watch: :shop(2), markup: 100 },
+      Seller { watch: :shop(3), markup: -500, floor: 60_00, ceiling: 200_00 },
+      Seller { watch: :shop(0), markup: 0, days: [] },
+    ],
+  }
+
+  expect said_of(market) == "A standstill. Nothing moves after day 3: Cem is at a floor of ₺60.00."
+  market.sellers[2].at_floor = :give_up
+  expect said_of(market)
+    == "A standstill. Nothing moves after day 3: Cem is at a ceiling of ₺200.00."
+  market.sellers[2].floor = 50_00
+  expect said_of(market) == "A standstill. Nothing moves after day 3: Defne never updates."
+}
+
+test "exactly a million counts as a million" {
+  var market = pair(-20, 150)
+  market.sellers[1].ceiling = million_lira
+  expect first_million(History(market)) == 78
+  market.sellers[1].ceiling = million_lira - 1
+  expect first_million(History(market)) is none
+}
+
 test "a cycle names its two days, and a slow climb names none" {
   expect said_of(copycats([:friday]))
     .starts_with("A cycle of 14 days. Day 14 ends with the same prices and schedule as day 0,")
