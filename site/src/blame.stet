@@ -142,7 +142,6 @@ pub fn trail(history: History, shop: Shop, day: Size) -> List<Move> {
   while next is some(step) and not moves.any(it => it.shop == step.shop) {
     decreases max_shops - moves.size
     invariant is_chain(history, moves) and is_linked(moves)
-    invariant every earlier in moves { earlier.day <= day }
     invariant if next is some(cause) { really_happened(history, cause) and cause.day <= day }
     invariant (if moves.is_empty() { next } else { moves.first() })
       == latest_move(history, shop, day)
@@ -266,7 +265,6 @@ fn without_outdated(candidates: [Loop]) -> List<Loop> {
     invariant every newer in found { newest_first[..at].has(newer) }
     invariant every newer in newest_first[..at] { is_covered(newer, found) }
 
-    prove circle.overlaps(circle)
     if not found.any(newer => newer.overlaps(circle)) { found.push(circle) }
   }
 
@@ -289,10 +287,7 @@ pub fn gain(market: Market, shops: [Shop]) -> (i128, i128) {
   claim result.0 == numerator(market, shops) and result.1 == denominator(shops)
 
   var above: i128 = 1, below: i128 = 1
-  for at, shop in shops {
-    invariant above == numerator(market, shops[..at]) and below == Int(1000).power(at)
-    invariant 0 < above <= Int(1500).power(at)
-
+  for shop in shops {
     above *= 1000 + market.sellers[shop].markup
     below *= 1000
   }

@@ -96,7 +96,6 @@ fn brake_on(market: Market, start: Shop, prices: [Price]) -> Stop {
   var chain: List<Shop> = [start]
   loop {
     decreases max_shops - chain.size
-    invariant 1 <= chain.size <= max_shops and chain[0] == start
     invariant each_follows_the_next(market, prices, chain)
 
     shop = chain[chain.size - 1]
@@ -105,7 +104,6 @@ fn brake_on(market: Market, start: Shop, prices: [Price]) -> Stop {
       return Stop { chain, brake }
     }
 
-    prove follows(market, prices, shop, rival)
     if chain.find(rival) is some(at) {
       (above, below) = gain(market, chain[at..])
       return Stop { chain, brake: if above == below { :canceling } else { :rounding } }

@@ -119,8 +119,13 @@ pub proof fn every_day_follows_the_rules(history: History, number: Size) {
     (today, yesterday) = (history.played_as(number), history.played_as(number - 1))
     laps_keep_the_schedule(history, number - 1)
     laps_go_round(history, number)
+
+    // Even where one lap meets the next, today's copy was played from the state that yesterday's
+    // ended in.
     prove is_same_state(history.market, history.days, today - 1, yesterday)
     prove history.market.leads_to(today, history.day(number - 1).prices, history.day(number))
+
+    // The same sellers were due then as now.
     same_place_means_same_schedule(history.market, today - 1, number - 1, 1)
   }
 }
@@ -197,10 +202,8 @@ pub proof fn a_stop_lasts_forever(history: History, number: Size) {
   claim history.day(number).prices == history.day(history.last_busy_day()).prices
 
   prove history.played_as(number) > history.last_busy_day()
-  prove history.day(number).is_quiet()
 
   every_day_follows_the_rules(history, number)
-  prove history.day(number).prices == history.day(number - 1).prices
   if number - 1 > history.last_busy_day() { a_stop_lasts_forever(history, number - 1) }
 }
 
@@ -211,13 +214,12 @@ pub proof fn a_stop_contents_everyone(history: History, shop: Shop) {
     or history.market.is_content(shop, history.day(history.last_busy_day()).prices)
 
   if history.market.sellers[shop].days.first() is some(weekday) {
+    // One of the seller's own days, after the stop.
     due = 7 * history.days.size + Int(weekday) + 1
     prove weekday_of(due) == weekday
     a_stop_lasts_forever(history, due - 1)
     a_stop_lasts_forever(history, due)
     every_day_follows_the_rules(history, due)
-    prices = history.day(due).prices
-    prove prices_seen(shop, history.day(due - 1).prices, prices) == prices
   }
 }
 

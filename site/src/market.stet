@@ -191,6 +191,7 @@ pub proof fn state_settles_next_day(
   require market.leads_to(a + 1, prices, after_a) and market.leads_to(b + 1, prices, after_b)
   claim after_a == after_b
 
+  // The same sellers are due on both days, and each turn is settled by the ones before it.
   same_place_means_same_schedule(market, a, b, 1)
   first_turns_agree(market, a + 1, prices, after_a, after_b, market.sellers.size)
 }
@@ -210,12 +211,6 @@ proof fn first_turns_agree(
 
   if turns > 0 {
     first_turns_agree(market, number, before, one, other, turns - 1)
-    shop = turns - 1
-    seen = prices_seen(shop, before, one.prices)
-    prove seen == prices_seen(shop, before, other.prices)
-    prove market.accounts_for(shop, number, before, one)
-      and market.accounts_for(shop, number, before, other)
-    prove one.changes[shop] == other.changes[shop]
   }
 }
 

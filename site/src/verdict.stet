@@ -2,12 +2,10 @@
 must only panic explicitly
 
 import ./amounts { lira_text }
-import ./blame { Direction, Loop, gain, goes, loops }
+import ./blame { Direction, Loop, goes, loops }
 import ./brake { why_stopped }
 import ./history { History, Repeat, horizon }
-import ./market { Market }
-import ./seller { Seller, Shop }
-import ./money { Price, million_lira, site_limit }
+import ./money { million_lira }
 import ./wording { name_of }
 
 pub type Verdict = cycle(Repeat) | spiral | race | split | standstill | undecided
@@ -89,16 +87,7 @@ fn pushes_on(history: History, day: Size) -> List<Direction> {
   claim result.has(:up) == is_driven(history, day, :up)
   claim result.has(:down) == is_driven(history, day, :down)
 
-  found = loops(history, day)
-  var pushes = List<Direction>()
-  for at, circle in found {
-    invariant pushes.has(:up) == any earlier in found[..at] { drives(history, earlier, :up) }
-    invariant pushes.has(:down) == any earlier in found[..at] { drives(history, earlier, :down) }
-
-    pushes.push(lasting_push(history, circle))
-  }
-
-  pushes
+  loops(history, day).map(circle => lasting_push(history, circle))
 }
 
 fn lasting_push(history: History, circle: Loop) -> Direction {
