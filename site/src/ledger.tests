@@ -21,6 +21,15 @@ test "the ledger lists every change, and the rival behind each" {
   expect tab.count(css("dialog")) == 0
 }
 
+test "the ledger goes on through a cycle's later laps, to the last day shown" {
+  tab = open_tab("/")
+  tab.type(css("#limits select"), "jumps to the ceiling")
+  tab.click(css("#limits button", text: "Ledger"))
+
+  // Both shops move every day, and the repeat is found on day 16.
+  expect tab.is_visible("68 price changes in 34 days")
+}
+
 test "the ledger says so when nothing has happened" {
   tab = open_tab("/")
   set_number(tab, "stairs", "Ayla’s percentage", "0")

@@ -3,6 +3,7 @@ must only panic explicitly
 
 import ./money { Price }
 import ./seller { Reason, Seller, Shop, max_shops }
+import ./week { Weekday }
 
 pub const min_shops = 2
 
@@ -165,6 +166,12 @@ pub fn Market.play_day(self, number: Size, before: [Price]) -> Day {
 
 // The schedule comes round every week, or every day if nobody cares which day it is.
 pub fn Market.place_in_schedule(self, number: Size) -> Int {
+  spec are_days_alike = every seller in @sellers {
+    every weekday: Weekday { seller.days.has(weekday) == seller.days.has(:monday) }
+  }
+
+  claim result == if are_days_alike { 0 } else { number % 7 }
+
   if @sellers.any(seller => seller.minds_the_weekday()) { number % 7 } else { 0 }
 }
 

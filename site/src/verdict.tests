@@ -62,6 +62,19 @@ test "a cycle names its two days, and a slow climb names none" {
   expect said_of(pair(0, 1)) == "A spiral upward. After three years, nothing has repeated yet."
 }
 
+test "a race that's undone on the very last day is too soon to tell" {
+  var market = pair(0, -1)
+  market.sellers[0] = Seller {
+    ..market.sellers[0],
+    floor: 33_56,
+    ceiling: 200_00,
+    at_floor: :give_up,
+  }
+
+  expect History(market).final_prices() == [200_00, 199_80]
+  expect said_of(market) == "Too soon to tell. After three years, nothing has repeated yet."
+}
+
 test "two loops can pull opposite ways" {
   racers = [Seller { watch: :shop(3), markup: -100 }, Seller { watch: :shop(2), markup: 0 }]
   expect verdict_on(History(Market { sellers: pair(-20, 150).sellers + racers })) == :split

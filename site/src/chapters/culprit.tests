@@ -45,7 +45,14 @@ test "the trail and the map lead to the same three shops" {
   expect tab.texts(css("#culprit .node.driving .markup")) == ["−5.0%", "+14.0%", "−2.0%"]
   expect tab.count(css("#culprit .arrow")) == 5 and tab.count(css("#culprit .arrow.driving")) == 3
 
+  go_to_day(tab, "culprit", 1)
+  expect tab.texts(css(".trail li, .trail p")) == [
+    "On day 1, Burak went 40.0% above Emre’s ₺100.00.",
+    "That was Emre’s opening price, so the trail ends.",
+  ]
+
   go_to_day(tab, "culprit", 0)
+  expect tab.texts(css(".trail li, .trail p")) == ["Ayla hasn’t moved yet."]
   expect tab.count(css("#culprit .arrow")) == 0 and tab.has_text(css("#culprit .loops"), "No loop")
 }
 
