@@ -18,29 +18,54 @@ Chromium.
 
 ## The rules that it keeps
 
-These are proved for every market that the page can hold.
+These are proved for every market that the page can hold. "Every day" includes the days after a
+repeat, which are copied from its first lap.
 
 - **Prices are exact.** A price is a whole number of kuruş, and a percentage of one is rounded to the
   nearest kuruş, with a half going up.
-- **Floors and ceilings hold.** On every day that's played, the opening day included, each price is
-  within its seller's limits.
-- **Every change names its rival.** No price moves without a change that names another shop and what
-  that shop was asking at that moment. The new price is the seller's answer to that one, and comes on
-  one of the seller's own days.
-- **A cycle is real.** One is declared only when every price and the place in the schedule match an
-  earlier day's, and something moved in between. From the same place in the schedule, the same
-  sellers are due ever after. No earlier repeat is overlooked.
-- **A trail of blame is made of real changes,** each by the rival that the one before it named.
+- **Floors and ceilings hold.** On every day, the opening day included, each price is within its
+  seller's limits.
+- **Every change names its rival.** No price moves without a change that names the rival whom the
+  seller watches, or the earlier of two that tie, and what that rival was asking at that moment. It
+  goes from the day before's price to the seller's answer, on one of the seller's own days.
+- **Nobody skips a turn.** A seller who is due keeps a price only if their rule gives it again. So the
+  prices and the place in the schedule settle the next day.
+- **A cycle is real, and lasts forever.** One is declared only when every price and the place in the
+  schedule match an earlier day's, and something moved in between. Every later lap has the same prices
+  and changes. No repeat in the first three years is overlooked. A false alarm has the same prices at
+  another place in the schedule, and a different day after.
+- **A stop is final, and its reason is true.** Nothing moves after the day that's named. The shop that
+  moved last leads, from rival to rival, to one that never updates, to one that's on the limit named
+  because its percentage would take it out of range, or to a loop of shops that each ask just what
+  their percentage rounds to. That loop's percentages are said to cancel only if they multiply to
+  exactly 1, and otherwise rounding is blamed.
+- **A trail of blame is unbroken.** It starts with the change that set the price. Each further step is
+  the named rival's last change, and set the very price that was answered. It ends only at a shop that
+  has come up already, or at an opening price.
+- **A loop is real, and none is missed.** Its shops are just those on the part of a trail that closes,
+  in the order that they blamed each other, and its product is exact. Each shop's loop is listed,
+  unless it shares a shop with a listed one that's at least as new. No shop is in two.
+- **The verdict follows the loops and the prices,** by the rule given below. So after a spiral, some
+  price ends higher than it once was, and after a race, lower. It isn't proved that they moved far, or
+  that they moved little in a standstill.
 
-These are only tested.
+The proofs stop at those values. These are only tested.
 
-- That every seller who is due gets their turn, and that the days after a repeat, which are copied
-  from its first lap, are the ones that the rules would give. Generated markets are compared with a
-  plain model.
-- Which weekday a day is, and who is blamed when two rivals tie.
-- That a trail picks the very change that set the price it's explaining, and finding the loop in it.
-- Calling a result a spiral, a race or a standstill, and saying what stopped it.
-- Reading typed numbers and links, and everything that's drawn or printed.
+- Turning them into words, ledger rows, arrows and charts, and that each figure is given the right
+  market and day. That includes rounding a loop's product for print.
+- That a standstill never hides a price which more than doubled or halved, passing through over 15
+  values on the way. It's tried on 2,000 markets.
+- That two shops with no limits spiral or race as their percentages multiply, unless the product is
+  within a thousandth of 1.
+- Which weekday a day is, and that an opening price outside the limits goes to the nearer one.
+  Generated markets are compared with a plain model, change by change.
+- That the first false alarm is found, and the first day at a million lira.
+- The order in which several loops are listed, and what's said of a robot that the reader switches off.
+- Reading typed numbers and links.
+
+Two things are checked as the page runs, wherever the compiler can't prove them: that a control leaves
+a valid market, with each floor at or under its ceiling and a rival for everyone, and that a figure
+only asks about a shop and a day that the history has.
 
 ## What the brief left open
 
@@ -68,7 +93,7 @@ It's all in site/src, with each file's tests and styles beside it.
 
 | Part | Files |
 |-|-|
-| The rules and their claims | money, week, seller, market, history, blame, verdict |
+| The rules and their claims | money, week, seller, market, history, blame, brake, verdict |
 | Text and geometry | amounts, wording, link, axis, steps |
 | A chapter's state and controls | experiment, controls, scrubber, sharing |
 | The figures | plate, plot, staircase, timeline, loop_map, ledger |
