@@ -80,6 +80,22 @@ test "two loops can pull opposite ways" {
   expect verdict_on(History(Market { sellers: pair(-20, 150).sellers + racers })) == :split
 }
 
+test "a race elsewhere doesn't hide a spiral whose last lap is level" {
+  market = Market {
+    sellers: [
+      Seller { watch: :shop(1), markup: 100 },
+      Seller { watch: :shop(2), markup: -50 },
+      Seller { watch: :shop(0), markup: 50 },
+      Seller { watch: :shop(4), markup: 100 },
+      Seller { watch: :shop(3), markup: -250, floor: 10_00 },
+    ],
+  }
+
+  history = History(market)
+  expect history.final_prices() == [9_999_999_99, 9_499_999_99, 9_999_999_99, 11_00, 10_00]
+  expect verdict_on(history) == :split
+}
+
 test "a spiral or a race isn't a standstill for ending at a bystander's price" {
   var climb = pair(-20, 150)
   climb.sellers.push(Seller { watch: :cheapest, markup: 0, opening: 2 * million_lira, days: [] })
