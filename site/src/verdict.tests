@@ -1,7 +1,9 @@
+import random
 import ./market { Market }
 import ./money { Markup }
 import ./samples { Sketch, copycats, lively_market, market_from, pair }
 import ./seller { Seller }
+import ./week { Weekday }
 
 fn said_of(market: Market) -> Text {
   history = History(market)
@@ -168,6 +170,34 @@ test "two shops with no limits go the way that their percentages multiply" (a: M
   if millionths <= 999_000 { expect verdict == :race }
   if millionths >= 1_000_000 { expect verdict is :spiral | :standstill }
   if millionths <= 1_000_000 { expect verdict is :race | :standstill }
+}
+
+test "two rings of shops that run away in opposite directions are both in the headline" {
+  var met = 0
+  for seed in 0..1000 {
+    var rng = random.new(seed)
+    var sellers = List<Seller>()
+    for _ in 0..2 {
+      (first, count) = (sellers.size, 2 + rng.below(2))
+      for place in 0..count {
+        sellers.push(Seller {
+          watch: :shop(first + (place + 1) % count),
+          markup: 50 * (rng.below(11) - 5),
+          days: Weekday.all.filter(_ => rng.chance(0.8)),
+        })
+      }
+    }
+
+    // Everyone opens at ₺100.
+    history = History(Market { sellers })
+    prices = history.final_prices()
+    if prices.any(it => it > 1000_00) and prices.any(it => it < 10_00) and history.cycle() is none {
+      expect verdict_on(history) == :split
+      met += 1
+    }
+  }
+
+  expect met > 300
 }
 
 // It only looks at prices. The seeds are fixed since the cases that matter are a few in a thousand.
