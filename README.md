@@ -84,7 +84,9 @@ only asks about a shop and a day that the history has.
 - A loop drives prices up if its percentages multiply to more than 1, its latest lap raised a price,
   and some price ends higher than it was on the eve of that lap. Down is the reverse. A market that
   doesn't cycle is named for the last day on which a loop drove it, so a spiral that turns into a race
-  is called a race. A standstill is a market that has stopped, and that no loop ever drove.
+  is called a race. An earlier loop among other shops counts too, if it drove prices one way and each
+  of its shops ends further that way than it opened. A standstill is a market that has stopped, and
+  that no loop ever drove.
 - Only the last chapter's market survives a reload, by way of the address.
 
 ## The code

@@ -198,7 +198,7 @@ pub fn loop_behind(history: History, shop: Shop, day: Size) -> Loop? {
   loop_in(trail(history, shop, day))
 }
 
-fn Loop.overlaps(self, other: Loop) -> Bool {
+pub fn Loop.overlaps(self, other: Loop) -> Bool {
   claim result == any shop in @shops {
     any another in other.shops { shop == another }
   }

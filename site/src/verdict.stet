@@ -2,7 +2,7 @@
 must only panic explicitly
 
 import ./amounts { lira_text }
-import ./blame { Direction, Loop, goes, loops }
+import ./blame { Direction, Loop, goes, loop_behind, loops }
 import ./brake { why_stopped }
 import ./history { History, Repeat, horizon }
 import ./money { million_lira }
@@ -13,6 +13,7 @@ pub type Verdict = cycle(Repeat) | spiral | race | split | standstill | undecide
 // The loop's lap pushed that way, and some price ended up further that way than it was on the eve
 // of that lap.
 spec fn drives(history: History, circle: Loop, way: Direction) -> Bool {
+  opaque
   eve = circle.first_move().day - 1
   circle.pushes(history.market, way) and eve >= 0 and ends_beyond(history, eve, way)
 }
@@ -36,8 +37,8 @@ spec fn is_calm_after(history: History, day: Size) -> Bool {
 pub fn verdict_on(history: History) -> Verdict {
   claim if result is :cycle(repeat) { history.cycle() == repeat } else { history.cycle() is none }
 
-  spec is_up = is_driven(history, last_driven_day(history), :up)
-  spec is_down = is_driven(history, last_driven_day(history), :down)
+  spec is_up = driver(history, :up) is not none
+  spec is_down = driver(history, :down) is not none
   claim match result {
     :cycle(_) => true
     :spiral => is_up and not is_down
@@ -59,13 +60,96 @@ pub fn verdict_on(history: History) -> Verdict {
 
   if history.cycle() is some(repeat) { return :cycle(repeat) }
 
-  pushes = pushes_on(history, last_driven_day(history))
-  match (pushes.has(:up), pushes.has(:down)) {
+  match (driver(history, :up) is not none, driver(history, :down) is not none) {
     (true, true) => :split
     (true, false) => :spiral
     (false, true) => :race
     (false, false) => if history.repeat is none { :undecided } else { :standstill }
   }
+}
+
+// The loop that makes a market a spiral, or a race. It drove prices that way on the last day that
+// any loop did, or else it ran its course earlier among other shops.
+fn driver(history: History, way: Direction) -> Loop? {
+  require way != :level
+
+  spec last_day = last_driven_day(history)
+  spec newest = loops(history, last_day)
+  claim match result {
+    some(circle) => circle.went_round(history, last_day)
+      and drives(history, circle, way)
+      and (newest.has(circle) or ran_apart(history, circle, way, newest))
+    none => not is_driven(history, last_day, way)
+      and every day in 0..last_day { driver_apart(history, day, way, newest) is none }
+  }
+
+  last = last_driven_day(history)
+  latest = loops(history, last)
+  for circle in latest {
+    if lasting_push(history, circle) == way { return circle }
+  }
+
+  for day in reverse 0..last {
+    if driver_apart(history, day, way, latest) is some(circle) { return circle }
+  }
+
+  none
+}
+
+// It drove prices that way. Each of its shops ends further that way than it opened, and isn't in
+// any of the others that drive prices.
+spec fn ran_apart(history: History, circle: Loop, way: Direction, others: [Loop]) -> Bool {
+  opaque
+  (opening, closing) = (history.days[0].prices, history.days[history.days.size - 1].prices)
+  drives(history, circle, way)
+    and (every shop in circle.shops {
+      shop < opening.size and goes(way, opening[shop], closing[shop])
+    })
+    and every other in others {
+      if other.overlaps(circle) {
+        not drives(history, other, :up) and not drives(history, other, :down)
+      }
+    }
+}
+
+// Such a loop, if one of its shops moved on this day. Asking only those keeps a drag quick, since
+// an idle shop's last move is slow to find.
+fn driver_apart(history: History, day: Size, way: Direction, others: [Loop]) -> Loop? {
+  require day < history.days.size and way != :level
+  proved require every other in others { other.went_round(history, history.days.size - 1) }
+  claim match result {
+    some(circle) => circle.went_round(history, day) and ran_apart(history, circle, way, others)
+    none => every shop, change in history.days[day].changes {
+      if change is not none and loop_behind(history, shop, day) is some(circle) {
+        not ran_apart(history, circle, way, others)
+      }
+    }
+  }
+
+  for shop, change in history.days[day].changes {
+    if change is none { continue }
+    circle = loop_behind(history, shop, day) else continue
+    if has_run_apart(history, circle, way, others) { return circle }
+  }
+
+  none
+}
+
+fn has_run_apart(history: History, circle: Loop, way: Direction, others: [Loop]) -> Bool {
+  proved require way != :level and circle.went_round(history, history.days.size - 1)
+  proved require every other in others { other.went_round(history, history.days.size - 1) }
+  claim result == ran_apart(history, circle, way, others)
+
+  for shop in circle.shops {
+    (from, to) = (history.days[0].prices[shop], history.final_prices()[shop])
+    if from == to or (to > from) != (way == :up) { return false }
+  }
+
+  for other in others {
+    if other.overlaps(circle) and lasting_push(history, other) != :level { return false }
+  }
+
+  lasting_push(history, circle) == way
 }
 
 // A spiral often ends with a level lap, or by turning to a shop outside its loop. So the verdict
