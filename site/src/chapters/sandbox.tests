@@ -50,3 +50,21 @@ test "the examples show a cycle with no limits, and two loops at once" {
   tab.click("Undo")
   expect verdict_in(tab, "sandbox").starts_with("A cycle of 14 days.")
 }
+
+test "a spiral that ends at a bystander's price still has its loop named" {
+  tab = open_tab("/")
+  tab.click("Two quarrels")
+  tab.click("Close Defne’s shop")
+  set_number(tab, "sandbox", "Cem’s floor", "2,000,000")
+  tab.type("Whom Ayla watches", "the cheapest rival")
+  tab.click(css("#sandbox [role=tab]", text: "The loop"))
+  expect verdict_in(tab, "sandbox").starts_with("A spiral upward.")
+  expect tab.texts(css("#sandbox .loops p")) == [
+    "No loop: every price on this day leads back to someone’s opening price.",
+    "The loop behind the result: Ayla → Burak → Ayla. 0.98 × 1.15 = 1.127",
+  ]
+
+  go_to_day(tab, "sandbox", 30)
+  expect tab.texts(css("#sandbox .loops p"))
+    == ["The loop: Ayla → Burak → Ayla. 0.98 × 1.15 = 1.127"]
+}
