@@ -1,4 +1,7 @@
+import test_tabs { css, open_tab }
+import ./link
 import ./samples { lively_market }
+import ./verdict { final_loops, verdict_on }
 
 test "a loop's arrows go round it, and any other shop's follows its latest change" {
   var strays = 0
@@ -22,4 +25,29 @@ test "a loop's arrows go round it, and any other shop's follows its latest chang
   // Some shop had turned to another rival since its part in the lap, which is the case to get
   // wrong.
   expect strays > 0
+}
+
+test "the map names a loop that accounts for the headline" with test_tabs {
+  // The page is opened once for each verdict and each mix of loops that are left on the last day.
+  var met = Set<Text>()
+  for seed in 0..3000 {
+    history = History(lively_market(seed))
+    outcome = verdict_on(history)
+    if outcome is :standstill | :undecided { continue }
+
+    left = final_loops(history).map(it => it.direction(history.market).name).sorted().join(" ")
+    if not met.add("{if outcome is :cycle(_) { "cycle" } else { outcome.headline() }} {left}") {
+      continue
+    }
+
+    tab = open_tab("/?market={link.encode(history.market)}")
+    tab.click(css("#sandbox [role=tab]", text: "The loop"))
+    products = tab.texts(css("#sandbox .product")).filter_map(it => it.cut_last(' ').1?.to_float())
+    expect not products.is_empty()
+    if outcome is :spiral | :split { expect products.any(it => it > 1.0) }
+    if outcome is :race | :split { expect products.any(it => it < 1.0) }
+    tab.close()
+  }
+
+  expect met.size > 20 and met.has("cycle ")
 }
