@@ -80,7 +80,8 @@ only asks about a shop and a day that the history has.
   or never. A repeat in which nothing moves isn't called a cycle.
 - The search for a repeat stops after three years, and the page then says that it found none.
 - The loop that drives a price is found by following each change back to the rival's change before
-  it, until a shop comes up twice. If two such loops share a shop, the newer is shown.
+  it, until a shop comes up twice. If two such loops share a shop, the newer is shown. The map also
+  names the loop behind the verdict, on a day when no price leads back to it.
 - A loop drives prices up if its percentages multiply to more than 1, its latest lap raised a price,
   and some price ends higher than it was on the eve of that lap. Down is the reverse. A market that
   doesn't cycle is named for the last day on which a loop drove it, so a spiral that turns into a race

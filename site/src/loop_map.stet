@@ -2,8 +2,10 @@
 import ./amounts { signed_text }
 import ./blame { Loop, latest_move, loops }
 import ./history { History }
+import ./market { Market }
 import ./prose { Name, Product }
 import ./seller { Shop }
+import ./verdict { loops_behind_verdict }
 import ./wording { name_of }
 import ./plot
 
@@ -36,6 +38,7 @@ fn blamed_by(shop: Shop, found: [Loop], history: History, day: Size) -> Shop? {
 pub view LoopMap(history: History, day: Size) {
   live sellers = history.market.sellers
   live found = loops(history, day)
+  live culprits = loops_behind_verdict(history)
   live members = @found.flat_map(it => it.shops)
 
   <svg
@@ -63,16 +66,24 @@ pub view LoopMap(history: History, day: Size) {
   </svg>
   <div class="loops">
     for i, circle in @found key i {
-      <p>
-        "The loop: "
-        for shop in circle.shops { <Name shop={shop}/> " → " }
-        <Name shop={circle.shops[0]}/> ". " <Product market={history.market} shops={circle.shops}/>
-      </p>
+      <Round label="The loop" market={history.market} circle={circle}/>
     }
     if @found.is_empty() {
       <p>"No loop: every price on this day leads back to someone’s opening price."</p>
     }
+    for i, circle in @culprits key i {
+      if @found.any(it => it.shops == circle.shops) { continue }
+      <Round label="The loop behind the result" market={history.market} circle={circle}/>
+    }
   </div>
+}
+
+view Round(label: Str, market: Market, circle: Loop) {
+  <p>
+    "{label}: "
+    for shop in circle.shops { <Name shop={shop}/> " → " }
+    <Name shop={circle.shops[0]}/> ". " <Product market={market} shops={circle.shops}/>
+  </p>
 }
 
 // It bows to one side, so that two shops can point at each other.

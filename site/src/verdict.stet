@@ -190,6 +190,43 @@ fn lasting_push(history: History, circle: Loop) -> Direction {
   :level
 }
 
+// The loops that account for the verdict. The last day's prices may no longer lead back to them.
+pub fn loops_behind_verdict(history: History) -> List<Loop> {
+  claim every circle in result { circle.went_round(history, horizon) }
+  claim if history.cycle() is some(repeat) {
+    every circle in result { circle.first_move().day > repeat.first }
+  }
+
+  claim if history.cycle() is none {
+    (verdict_on(history) is :spiral | :split) == any circle in result { drives(history, circle, :up) }
+  }
+
+  claim if history.cycle() is none {
+    (verdict_on(history) is :race | :split) == any circle in result { drives(history, circle, :down) }
+  }
+
+  if history.cycle() is some(repeat) { return loops_within(history, repeat) }
+
+  var found = List<Loop>()
+  if driver(history, :up) is some(circle) { found.push(circle) }
+  if driver(history, :down) is some(circle) { found.push(circle) }
+  found
+}
+
+// The newest loops whose moves are all part of the cycle, and so come round with it.
+fn loops_within(history: History, repeat: Repeat) -> List<Loop> {
+  claim every circle in result {
+    circle.went_round(history, horizon) and circle.first_move().day > repeat.first
+  }
+
+  for day in reverse repeat.first..=last_day_to_show(history) {
+    found = loops(history, day).filter(circle => circle.first_move().day > repeat.first)
+    if not found.is_empty() { return found }
+  }
+
+  []
+}
+
 pub fn final_loops(history: History) -> List<Loop> { loops(history, last_day_to_show(history)) }
 
 // Far enough to see a cycle go round three times, or to see that a standstill lasts.
