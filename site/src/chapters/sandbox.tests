@@ -1,4 +1,4 @@
-import test_tabs { css, open_tab }
+import test_tabs { BrowserTab, css, open_tab, wait }
 import ../reader { go_to_day, set_number, shelf_in, verdict_in }
 
 with test_tabs
@@ -67,4 +67,38 @@ test "a spiral that ends at a bystander's price still has its loop named" {
   go_to_day(tab, "sandbox", 30)
   expect tab.texts(css("#sandbox .loops p"))
     == ["The loop: Ayla → Burak → Ayla. 0.98 × 1.15 = 1.127"]
+}
+
+fn link_in(tab: BrowserTab) -> Text {
+  tab.click("Copy a link")
+  tab.address()
+}
+
+// The markets that the buttons above the sellers lead to.
+fn links_on_offer(tab: BrowserTab) -> List<Text> {
+  var links = List<Text>()
+  for label in tab.texts(css("#sandbox .row > [aria-pressed]")) {
+    tab.click(label)
+    links.push(link_in(tab))
+  }
+
+  links
+}
+
+test "the reader's market outlasts a look at the examples" {
+  tab = open_tab("/")
+  set_number(tab, "sandbox", "Ayla’s floor", "51")
+  own = link_in(tab)
+  tab.click("Copycats")
+  if each(true, false) { tab.click("Two quarrels") } else { wait(1m) }
+  expect links_on_offer(tab).has(own)
+}
+
+test "Undo doesn't throw away what was changed since" {
+  tab = open_tab("/")
+  tab.click("Close Cem’s shop")
+  set_number(tab, "sandbox", "Ayla’s floor", "51")
+  own = link_in(tab)
+  tab.click("Undo")
+  expect links_on_offer(tab).has(own)
 }
