@@ -1,3 +1,4 @@
+import random
 import test_tabs { BrowserTab, css, open_tab, wait }
 import ../reader { go_to_day, set_number, shelf_in, verdict_in }
 
@@ -101,4 +102,35 @@ test "Undo doesn't throw away what was changed since" {
   own = link_in(tab)
   tab.click("Undo")
   expect links_on_offer(tab).has(own)
+}
+
+test "whatever replaces a market that the reader made, it can be brought back" {
+  var rng = random.new(each(0..6))
+  tab = open_tab("/")
+  var replaced = List<Text>()
+  var is_own = false
+  for step in 0..14 {
+    if rng.chance(0.4) {
+      set_number(tab, "sandbox", "Ayla’s floor", "{step + 1}")
+      is_own = true
+    }
+
+    if rng.chance(0.2) { wait(1m) }
+    labels = tab.texts(css("#sandbox .row > button:enabled"))
+    label = if tab.is_visible("Undo") and rng.chance(0.3) {
+      "Undo"
+    } else {
+      labels[rng.below(labels.size)]
+    }
+
+    before = link_in(tab)
+    tab.click(label)
+    if label is "Open another shop" | "Copy a link" { continue }
+    if is_own { replaced.push(before) }
+    is_own = false
+  }
+
+  offered = links_on_offer(tab)
+  expect not replaced.is_empty()
+  for own in replaced { expect offered.has(own) }
 }
