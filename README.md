@@ -88,7 +88,9 @@ only asks about a shop and a day that the history has.
   is called a race. An earlier loop among other shops counts too, if it drove prices one way and each
   of its shops ends further that way than it opened. A standstill is a market that has stopped, and
   that no loop ever drove.
-- Only the last chapter's market survives a reload, by way of the address.
+- Only the last chapter's market survives a reload, by way of the address. If an example, a closed
+  shop or Undo replaces one that the reader made, it's kept as a draft beside the examples, until the
+  page is reloaded.
 
 ## The code
 

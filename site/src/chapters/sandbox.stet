@@ -22,13 +22,27 @@ pub view SandboxChapter() {
     experiment("sandbox", market_in_address() else scenes.bazaar, horizon, [:timeline, :loop_map])
   live count = @lab.market.sellers.size
 
-  // These changes throw some of the reader's work away, so each can be taken back.
+  // The examples, and then each of the reader's markets that another has replaced.
+  var on_offer = examples
+
+  fn keep_draft() {
+    if @on_offer.any(((_, market)) => market == @lab.market) { return }
+
+    label = "Draft {@on_offer.size - examples.size + 1}"
+    toasts.show("The market that you had is kept as {label}.")
+    @on_offer.push((label, @lab.market))
+  }
+
   action replace_market(other: Market, notice: Text) {
     restart if running
 
     before = copy @lab.market
+    keep_draft()
     @lab.set_market(other)
-    if await toasts.show_with_button(notice, "Undo") { @lab.set_market(before) }
+    if await toasts.show_with_button(notice, "Undo") {
+      if @lab.market != other { keep_draft() }
+      @lab.set_market(before)
+    }
   }
 
   <section class="chapter" id="sandbox">
@@ -38,12 +52,12 @@ pub view SandboxChapter() {
         "Now everything is loose. Can you reach a million with no markup over 3%? Build a cycle that takes a whole season? Tame a spiral with a single ceiling?"
       </p>
       <div class="row">
-        for (label, example) in examples key label {
+        for (label, market) in @on_offer key label {
           <button
             type="button"
-            aria-pressed={@lab.market == example}
+            aria-pressed={@lab.market == market}
             on.click={
-              if @lab.market != example { replace_market(example, "Your market was replaced.") }
+              if @lab.market != market { replace_market(market, "Your market was replaced.") }
             }
           >
             {label}
