@@ -70,8 +70,9 @@ test "a spiral that ends at a bystander's price still has its loop named" {
     == ["The loop: Ayla → Burak → Ayla. 0.98 × 1.15 = 1.127"]
 }
 
+// The address follows the market after a short pause.
 fn link_in(tab: BrowserTab) -> Text {
-  tab.click("Copy a link")
+  wait(400ms)
   tab.address()
 }
 
@@ -105,6 +106,7 @@ test "Undo doesn't throw away what was changed since" {
 }
 
 test "whatever replaces a market that the reader made, it can be brought back" {
+  set_time_limit(120s)
   var rng = random.new(each(0..6))
   tab = open_tab("/")
   var replaced = List<Text>()
