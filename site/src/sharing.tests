@@ -41,3 +41,14 @@ test "saving the address doesn't move the page or the focus" {
   expect tab.address() != "/" and tab.is_focused(number)
   expect tab.bounding_box(number) == before
 }
+
+test "a market survives Back and then a reload" {
+  tab = open_tab("/")
+  tab.click(css("header a"))
+  set_number(tab, "sandbox", "Cem’s floor", "77.77")
+  wait(1s)
+  tab.back()
+  wait(1s)
+  tab.reload()
+  expect tab.texts(css("#sandbox [aria-label='Cem’s floor']")) == ["₺77.77"]
+}
