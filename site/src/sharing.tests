@@ -1,5 +1,7 @@
+import random
 import test_tabs { css, open_tab, wait }
 import ./reader { set_number, shelf_in, verdict_in }
+import ./scenes
 
 with test_tabs
 
@@ -51,4 +53,34 @@ test "a market survives Back and then a reload" {
   wait(1s)
   tab.reload()
   expect tab.texts(css("#sandbox [aria-label='Cem’s floor']")) == ["₺77.77"]
+}
+
+test "however the reader moves about, the address comes to hold the market that's shown" {
+  var rng = random.new(each(0..5))
+  tab = open_tab("/")
+  var floor = 30_00, behind = 0, ahead = 0
+  for step in 1..=25 {
+    match rng.below(4) {
+      0 if not tab.address().ends_with("#guess") => {
+        tab.click(css("header a"))
+        (behind, ahead) = (behind + 1, 0)
+      }
+      1 if behind > 0 => {
+        tab.back()
+        (behind, ahead) = (behind - 1, ahead + 1)
+      }
+      2 if ahead > 0 => {
+        tab.forward()
+        (behind, ahead) = (behind + 1, ahead - 1)
+      }
+      else => {
+        set_number(tab, "sandbox", "Cem’s floor", "{step}")
+        floor = step * 100
+      }
+    }
+
+    wait(1s)
+    saved = link.decode(tab.address().cut('#').0.cut('=').1 else "") else scenes.bazaar
+    expect saved.sellers[scenes.cem].floor == floor
+  }
 }
