@@ -16,9 +16,10 @@ pub view Sharing(market: Market, usual: Market) {
     }
   }
 
-  // It waits for a drag to pause, since browsers limit how often the address may change.
+  // Back can bring an older address, as a change brings a newer market. It waits for a drag to
+  // pause, since browsers limit how often the address may change.
   task keep_address {
-    restart on market
+    restart on market, router.url
 
     await sleep(300ms)
     if market != (market_in_address() else usual) { write_address() }
