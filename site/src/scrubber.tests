@@ -83,3 +83,17 @@ test "on a phone the chart rises during a drag, and a drag that's interrupted is
   tab.cancel_touch()
   expect tab.texts(opening) == ["₺100.00"] and tab.bounding_box(chart).y > 700.0
 }
+
+test "Escape doesn't put a floor back above a ceiling that has come down meanwhile" {
+  floor = css("#limits [aria-label='Ayla’s floor']")
+  ceiling = css("#limits [aria-label='Ayla’s ceiling']")
+  tab = open_tab("/")
+  tab.point_at(floor, 50, 10)
+  tab.pointer_down()
+  tab.point_at(floor, 10, 10)
+  for _ in 0..7 { tab.press_in(ceiling, "shift+left") }
+  expect tab.texts(floor) + tab.texts(ceiling) == ["₺30.00", "₺35.00"]
+
+  tab.press_in(floor, "escape")
+  expect tab.texts(floor) + tab.texts(ceiling) == ["₺35.00", "₺35.00"]
+}
