@@ -97,3 +97,33 @@ test "Escape doesn't put a floor back above a ceiling that has come down meanwhi
   tab.press_in(floor, "escape")
   expect tab.texts(floor) + tab.texts(ceiling) == ["₺35.00", "₺35.00"]
 }
+
+test "however a drag ends, it respects a limit that has moved since it began" {
+  set_time_limit(120s)
+
+  // Ayla's floor is ₺50, her opening price ₺100 and her ceiling ₺240. The limit is moved to between
+  // where the drag began and where it has got to.
+  (held, pixels, limit, typed) = each(
+    ("floor", -40.0, "ceiling", "₺45.00"),
+    ("ceiling", 40.0, "floor", "₺300.00"),
+    ("opening price", -40.0, "ceiling", "₺95.00"),
+    ("opening price", 40.0, "floor", "₺150.00"),
+  )
+  handle = css("#sandbox [aria-label='Ayla’s {held}']")
+  tab = open_blank_tab()
+  tab.add_touch_screen()
+  tab.visit("/#sandbox")
+  tab.finger_down(handle, 45, 10)
+  tab.finger_move(handle, 45.0 + pixels, 10)
+  tab.press_in(css("#sandbox [aria-label='Ayla’s {limit}']"), "enter")
+  tab.type(css("#sandbox .entry"), typed)
+  tab.press("enter")
+
+  match each("escape", "interrupt", "drag back") {
+    "escape" => tab.press_in(handle, "escape")
+    "interrupt" => tab.cancel_touch()
+    else => tab.finger_move(handle, 45.0 - pixels, 10)
+  }
+
+  expect tab.texts(handle) == [typed]
+}
