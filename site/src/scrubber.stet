@@ -51,9 +51,10 @@ pub view Scrubber(label: Str, unit: Unit, amount: Int, low: Int, high: Int, on.c
     }
   }
 
+  // The limits may have moved since the drag began.
   fn cancel_drag() {
     held = @grip.take() else return
-    on.change(held.amount)
+    on.change(held.amount.clamp(low, high))
   }
 
   fn press(event: KeyEvent) {
