@@ -12,6 +12,11 @@ test "what isn't a price is refused, and never rounded" {
   expect read_price(each("", "0", "-5", "five", "0.005", "1.2345", "1,2,3", "10000000")) is none
 }
 
+test "a slip in typing is refused, and isn't read as a far larger number" {
+  expect read_price(each("1,250.505", "1.250,500", "1234.567", "12₺50")) is none
+  expect read_markup(each("1+2", "2%5")) is none
+}
+
 test "a percentage takes a sign or a word" {
   expect read_markup(each("-2.5", "−2,5%", "2.5% below", "-2.5 Below")) == -25
   expect read_markup(each("15", "+15", "%15", "15.0% above")) == 150
