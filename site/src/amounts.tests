@@ -28,6 +28,46 @@ test "whatever the page prints reads back" (price: Price, markup: Markup) {
   expect read_markup(markup_text(markup)) == markup
 }
 
+// Every way to write a price in English and in Turkish, without a sign or leading zeros.
+fn spellings(price: Price) -> List<Text> {
+  (liras, kurus) = (price / 100, price % 100)
+  var endings: List<Text> = [".{kurus.zero_pad(2)}"]
+  if kurus % 10 == 0 { endings.push(".{kurus / 10}") }
+  if kurus == 0 { endings += [".", ""] }
+
+  wholes: List<Text> = if liras == 0 { [""] } else { ["{liras}", liras.with_commas()] }
+  english = wholes.flat_map(whole => endings.map(ending => whole + ending))
+  english + english.map(it => it.replace(",", "_").replace(".", ",").replace("_", "."))
+}
+
+test "every way to write a price is read as that price" (price: Price) {
+  for typed in spellings(price) { expect read_price(typed) == price }
+}
+
+test "whatever is read as a price is a way to write that price" {
+  var texts: List<Text> = [""]
+  for _ in 0..5 {
+    texts = texts.flat_map(text => ["", "0", "5", "125", ".", ",", "₺", "e"].map(it => text + it))
+  }
+
+  for typed in texts {
+    price = read_price(typed) else continue
+    var bare = typed.strip_prefix("₺") else typed.strip_suffix("₺") else typed
+    while bare.strip_prefix("0") is some(rest) { bare = rest }
+    expect spellings(price).has(bare)
+  }
+}
+
+test "a sign or a word may stand beside a percentage, but never inside it" (markup: Markup) {
+  number = "{markup.abs() / 10}.{markup.abs() % 10}".replace(".0", "")
+  stray = each("%", "+", "-", " ", "above", "below")
+  for at in 1..number.size {
+    expect read_markup("{number[..at]}{stray}{number[at..]}") is none
+  }
+
+  expect read_markup("{stray}{number}")?.abs() == markup.abs()
+}
+
 test "no typing makes it panic" (typed: Text) {
   _ = read_price(typed)
   _ = read_markup(typed)
