@@ -1,7 +1,6 @@
 // Prices and percentages as the reader sees them, types them and drags them.
 import ./money { Markup, Price, lira, max_markup, site_limit }
 
-type Lira = Decimal(2)
 type Percent = Decimal(1)
 
 pub fn lira_text(kurus: Int) -> Text {
@@ -23,19 +22,24 @@ pub fn signed_text(markup: Markup) -> Text {
 // Takes the English "1,250.50" and the Turkish "1.250,50". Kuruş never have three digits, so a mark
 // that's followed by three always separates thousands.
 pub fn read_price(typed: Str) -> Price? {
-  text = typed.replace("₺", "").replace(",", ".")
-  var groups = text.trim().split('.').list()
-  kurus = if groups.size > 1 and groups[groups.size - 1].size < 3 { try groups.pop() } else { "" }
-  if groups.size > 1 and (groups[0].to_int() else 0) == 0 { return none }
-  if groups[1..].any(group => group.size != 3) { return none }
-  Price.of((try Lira.read("0{groups.join("")}.{kurus.pad_end(2, fill: '0')}")).units)
+  text = typed.trim()
+  number = (text.strip_prefix("₺") else text.strip_suffix("₺") else text).trim()
+  read_with_marks(number, ',', '.') else read_with_marks(number, '.', ',')
 }
 
-// Takes a signed number such as "-2,5", or the page's own "2.5% below".
+fn read_with_marks(text: Str, thousands: u8, point: u8) -> Price? {
+  (whole, fraction) = text.cut(point)
+  (groups, kurus) = (whole.split(thousands).list(), fraction else "")
+  if groups.size > 1 and (groups[0].to_int() else 0) is not 1..=999 { return none }
+  if groups[1..].any(group => group.size != 3) or kurus.size > 2 { return none }
+  Price.of(try "{groups.join("")}{kurus.pad_end(2, fill: '0')}".parse_digits(10))
+}
+
+// Takes a signed number such as "-2,5" or "-%2,5", or the page's own "2.5% below".
 pub fn read_markup(typed: Str) -> Markup? {
-  var text = typed.lower_ascii().replace("−", "-").replace(",", ".")
+  var text = typed.lower_ascii().replace("−", "-").replace("-%", "-").replace(",", ".")
   is_below = text.contains("below")
-  for word in ["below", "above", "%", "+"] { text = text.replace(word, "") }
+  for word in ["below", "above", "%", "+"] { text = text.replace(word, " ") }
   markup = try Markup.of((try Percent.read(text.trim())).units)
   if is_below { -markup.abs() } else { markup }
 }

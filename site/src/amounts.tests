@@ -18,7 +18,7 @@ test "a slip in typing is refused, and isn't read as a far larger number" {
 }
 
 test "a percentage takes a sign or a word" {
-  expect read_markup(each("-2.5", "−2,5%", "2.5% below", "-2.5 Below")) == -25
+  expect read_markup(each("-2.5", "−2,5%", "-%2,5", "2.5% below", "-2.5 Below")) == -25
   expect read_markup(each("15", "+15", "%15", "15.0% above")) == 150
   expect read_markup(each("", "50.1", "-51", "2.55", "lots")) is none
 }
