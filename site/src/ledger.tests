@@ -1,4 +1,4 @@
-import test_tabs { css, open_tab }
+import test_tabs { css, open_tab, wait }
 import ./reader { set_number }
 
 with test_tabs
@@ -36,4 +36,14 @@ test "the ledger says so when nothing has happened" {
   set_number(tab, "stairs", "Burak’s percentage", "0")
   tab.click(css("#stairs button", text: "Ledger"))
   expect tab.has_text(css("dialog"), "Nobody has changed a price.")
+}
+
+const search = css("dialog input[type=search]")
+
+test "a search for a weekday finds its changes" {
+  tab = open_tab("/")
+  tab.click(css("#limits button", text: "Ledger"))
+  tab.type(search, "Sunday")
+  wait(1s)
+  expect tab.texts(css("dialog tbody tr > :first-child")) == ["Day 7, Sunday", "Day 7, Sunday"]
 }
