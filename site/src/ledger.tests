@@ -47,3 +47,15 @@ test "a search for a weekday finds its changes" {
   wait(1s)
   expect tab.texts(css("dialog tbody tr > :first-child")) == ["Day 7, Sunday", "Day 7, Sunday"]
 }
+
+test "a row is found by what any of its cells says" {
+  tab = open_tab("/")
+  tab.click(css("#limits button", text: "Ledger"))
+  place = each(1, 8, 13, 14)
+  row = tab.texts(css("dialog tbody tr"))[place - 1]
+  for cell in tab.texts(css("dialog tbody tr:nth-child({place}) > *")) {
+    tab.type(search, cell)
+    wait(1s)
+    expect tab.texts(css("dialog tbody tr")).has(row)
+  }
+}
