@@ -6,7 +6,19 @@ import ./amounts { lira_text }
 import ./history { History }
 import ./wording { cause_text, day_text, name_of }
 
-data Entry { day: Int, shop: Text, from: Int, to: Int, rival: Text, why: Text }
+// The table sorts by the numbers, and searches the words that they're shown as.
+data Entry {
+  day: Int,
+  day_shown: Text,
+  shop: Text,
+  from: Int,
+  from_shown: Text,
+  to: Int,
+  to_shown: Text,
+  rival: Text,
+  why: Text,
+}
+
 Entry is fields.Fields
 
 fn entries(history: History, last_day: Size) -> List<Entry> {
@@ -16,9 +28,12 @@ fn entries(history: History, last_day: Size) -> List<Entry> {
       change = history.day(day).changes[shop] else continue
       found.push(Entry {
         day,
+        day_shown: day_text(day),
         shop: name_of(shop),
         from: change.from,
+        from_shown: lira_text(change.from),
         to: change.to,
+        to_shown: lira_text(change.to),
         rival: name_of(change.rival),
         why: cause_text(seller, change),
       })
@@ -31,10 +46,10 @@ fn entries(history: History, last_day: Size) -> List<Entry> {
 pub view Ledger(history: History, last_day: Size, on.close) {
   live rows = entries(history, last_day)
   live columns = [
-    column("day", "When"),
+    column("day", "When", also_shows: ["day_shown"]),
     column("shop", "Shop", filter: true),
-    column("from", "From", numeric: true, searchable: false),
-    column("to", "To", numeric: true, searchable: false),
+    column("from", "From", numeric: true, searchable: false, also_shows: ["from_shown"]),
+    column("to", "To", numeric: true, searchable: false, also_shows: ["to_shown"]),
     column("rival", "Caused by", filter: true),
     column("why", "How", sortable: false),
   ]
@@ -50,9 +65,9 @@ pub view Ledger(history: History, last_day: Size, on.close) {
     <DataTable table={@table} label="Price changes" empty="Nobody has changed a price.">
       view cell(entry, field) {
         match field {
-          "day" => "{day_text(entry.day)}"
-          "from" => "{lira_text(entry.from)}"
-          "to" => "{lira_text(entry.to)}"
+          "day" => "{entry.day_shown}"
+          "from" => "{entry.from_shown}"
+          "to" => "{entry.to_shown}"
           else => "{@table.cell_text(entry, field)}"
         }
       }
