@@ -1,5 +1,6 @@
 import ./market { Change }
 import ./samples { Sketch, copycats, lively_market, market_from, pair }
+import ./scenes
 import ./seller { Reason, Seller, Shop }
 import ./week { Weekday }
 
@@ -13,6 +14,18 @@ test "prices that return on another weekday aren't a cycle yet" {
   history = History(copycats([:monday, :tuesday, :wednesday]))
   expect history.day(2).prices == history.day(0).prices
   expect history.cycle() == Repeat { first: 0, again: 14 }
+}
+
+test "a false alarm is found when the prices had stood for several days" {
+  var market = scenes.weekly_war
+  market.sellers[0].days = [:tuesday, :wednesday, :thursday, :friday]
+  market.sellers[1].days = [:monday, :tuesday, :wednesday, :thursday, :friday]
+  market.sellers[2].days = [:wednesday, :friday, :sunday]
+  history = History(market)
+
+  // They stand from day 5 to day 8. When they return on day 17, they last only a day.
+  expect history.day(each(5, 8, 17)).prices == [150_00, 142_50, 165_00]
+  expect history.false_alarm() == (7, 17)
 }
 
 test "a market that has stopped repeats, but isn't a cycle" {
