@@ -223,14 +223,23 @@ pub proof fn a_stop_contents_everyone(history: History, shop: Shop) {
   }
 }
 
-// The first two days that look like a cycle and aren't one. The prices left and came back, but at
-// another place in the schedule, and the next day went differently.
+// The prices left and came back, and the next day went differently.
+spec fn is_false_alarm(days: [Day], earlier: Size, later: Size) -> Bool {
+  earlier < later < days.size - 1
+    and days[earlier].prices == days[later].prices
+    and (any between in earlier + 1..later { days[between].prices != days[later].prices })
+    and days[earlier + 1].prices != days[later + 1].prices
+}
+
+// The first two days that look like a cycle, but are at different places in the schedule.
 pub fn History.false_alarm(self) -> (Size, Size)? {
   claim if result is some((earlier, later)) {
-    earlier + 1 < later < @days.size - 1
-      and @days[earlier].prices == @days[later].prices
-      and @days[earlier + 1].prices != @days[later + 1].prices
+    is_false_alarm(@days, earlier, later)
       and @market.place_in_schedule(earlier) != @market.place_in_schedule(later)
+  }
+
+  claim every later in 0..(result else (0, @days.size)).1 {
+    every earlier in 0..later { not is_false_alarm(@days, earlier, later) }
   }
 
   var last_seen = Map<List<Price>, Size>()

@@ -198,11 +198,13 @@ pub fn loops_behind_verdict(history: History) -> List<Loop> {
   }
 
   claim if history.cycle() is none {
-    (verdict_on(history) is :spiral | :split) == any circle in result { drives(history, circle, :up) }
+    (verdict_on(history) is :spiral | :split)
+      == any circle in result { drives(history, circle, :up) }
   }
 
   claim if history.cycle() is none {
-    (verdict_on(history) is :race | :split) == any circle in result { drives(history, circle, :down) }
+    (verdict_on(history) is :race | :split)
+      == any circle in result { drives(history, circle, :down) }
   }
 
   if history.cycle() is some(repeat) { return loops_within(history, repeat) }
