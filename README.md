@@ -32,8 +32,9 @@ repeat, which are copied from its first lap.
   prices and the place in the schedule settle the next day.
 - **A cycle is real, and lasts forever.** One is declared only when every price and the place in the
   schedule match an earlier day's, and something moved in between. Every later lap has the same prices
-  and changes. No repeat in the first three years is overlooked. A false alarm has the same prices at
-  another place in the schedule, and a different day after.
+  and changes. No repeat in the first three years is overlooked. In a false alarm the prices leave,
+  and come back at another place in the schedule with a different day after. The one that's shown is
+  the first, if there's any before the search ends.
 - **A stop is final, and its reason is true.** Nothing moves after the day that's named. The shop that
   moved last leads, from rival to rival, to one that never updates, to one that's on the limit named
   because its percentage would take it out of range, or to a loop of shops that each ask just what
@@ -59,7 +60,7 @@ The proofs stop at those values. These are only tested.
   within a thousandth of 1.
 - Which weekday a day is, and that an opening price outside the limits goes to the nearer one.
   Generated markets are compared with a plain model, change by change.
-- That the first false alarm is found, and the first day at a million lira.
+- The first day at a million lira.
 - The order in which several loops are listed, and what's said of a robot that the reader switches off.
 - Reading typed numbers and links.
 

@@ -242,29 +242,42 @@ pub fn History.false_alarm(self) -> (Size, Size)? {
     every earlier in 0..later { not is_false_alarm(@days, earlier, later) }
   }
 
-  var last_seen = Map<List<Price>, Size>()
-  for number in 0..@days.size - 1 {
-    invariant every key, earlier in last_seen { earlier < number and key == @days[earlier].prices }
-
-    prices = @days[number].prices
-    if last_seen.get(prices) is some(earlier)
-        and earlier + 1 < number
-        and @days[earlier + 1].prices != @days[number + 1].prices {
-      proof if @market.place_in_schedule(earlier) == @market.place_in_schedule(number) {
-        state_settles_next_day(
-          @market,
-          earlier,
-          number,
-          prices,
-          @days[earlier + 1],
-          @days[number + 1],
-        )
-      }
-
-      return (earlier, number)
+  for later in 0..@days.size - 1 {
+    earlier = @false_match_for(later) else continue
+    proof if @market.place_in_schedule(earlier) == @market.place_in_schedule(later) {
+      state_settles_next_day(
+        @market,
+        earlier,
+        later,
+        @days[later].prices,
+        @days[earlier + 1],
+        @days[later + 1],
+      )
     }
 
-    last_seen[prices] = number
+    return (earlier, later)
+  }
+
+  none
+}
+
+fn History.false_match_for(self, later: Size) -> Size? {
+  require later < @days.size - 1
+  claim match result {
+    some(earlier) => is_false_alarm(@days, earlier, later)
+    none => every earlier in 0..later { not is_false_alarm(@days, earlier, later) }
+  }
+
+  var has_left = false
+  for earlier in reverse 0..later {
+    invariant has_left
+      == any between in earlier..later { @days[between].prices != @days[later].prices }
+
+    if @days[earlier].prices != @days[later].prices {
+      has_left = true
+    } else if has_left and @days[earlier + 1].prices != @days[later + 1].prices {
+      return earlier
+    }
   }
 
   none
