@@ -123,6 +123,8 @@ pub proof fn every_day_follows_the_rules(history: History, number: Size) {
     // Even where one lap meets the next, today's copy was played from the state that yesterday's
     // ended in.
     prove is_same_state(history.market, history.days, today - 1, yesterday)
+
+    // So the rules led from yesterday's prices to today's, on the day that was played.
     prove history.market.leads_to(today, history.day(number - 1).prices, history.day(number))
 
     // The same sellers were due then as now.
