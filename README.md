@@ -16,6 +16,18 @@ Chromium.
     stet test --thorough --scripts    # runs the tests, some of them in Chromium
     stet release                      # writes the site to site/dist
 
+## Questions for the owner
+
+- Should a headline need prices to move far? Today, 32.7% below against 48.6% above is "A spiral
+  upward" that gains two kuruş and stops. With a threshold, it would be a standstill.
+- Should a seller with no ceiling of their own be able to give up? Today they jump to ₺9,999,999.99,
+  so a market can be "A race downward" that reaches a million lira and ends above where it opened.
+- When the cheapest rival jumps away, and a shop turns to the next cheapest, who caused its change?
+  Today it names the rival whose price it used, who may not have moved. It could name the jumper too.
+- Should typing "5" over "2.0% below" keep the "below"? Today it gives 5.0% above, as "-5" gives below.
+- Should drafts, and the earlier chapters' numbers, survive a reload? Today they don't, and nor does a
+  change to the last chapter in the 0.3 seconds before one.
+
 ## The rules that it keeps
 
 These are proved for every market that the page can hold. "Every day" includes the days after a
@@ -47,8 +59,9 @@ repeat, which are copied from its first lap.
   in the order that they blamed each other, and its product is exact. Each shop's loop is listed,
   unless it shares a shop with a listed one that's at least as new. No shop is in two.
 - **The verdict follows the loops and the prices,** by the rule given below. So after a spiral, some
-  price ends higher than it once was, and after a race, lower. It isn't proved that they moved far, or
-  that they moved little in a standstill.
+  price ends higher than it once was, and after a race, lower, and a loop that really drove prices that
+  way is named. It isn't proved that they moved far, that they end beyond where they opened, or that
+  they moved little in a standstill.
 
 The proofs stop at those values. These are only tested.
 
@@ -56,13 +69,15 @@ The proofs stop at those values. These are only tested.
   market and day. That includes rounding a loop's product for print.
 - That a standstill never hides a price which more than doubled or halved, passing through over 15
   values on the way. It's tried on 2,000 markets.
+- That two rings of shops which run far apart are both in the headline.
+- That a loop is named for a cycle. About one generated cycle in 6,000 has no trail that closes.
 - That two shops with no limits spiral or race as their percentages multiply, unless the product is
   within a thousandth of 1.
 - Which weekday a day is, and that an opening price outside the limits goes to the nearer one.
   Generated markets are compared with a plain model, change by change.
 - The first day at a million lira.
 - The order in which several loops are listed, and what's said of a robot that the reader switches off.
-- Reading typed numbers and links.
+- Reading typed numbers and links, and keeping the reader's market in the address and in drafts.
 
 Two things are checked as the page runs, wherever the compiler can't prove them: that a control leaves
 a valid market, with each floor at or under its ceiling and a rival for everyone, and that a figure
