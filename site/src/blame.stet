@@ -141,6 +141,7 @@ pub fn trail(history: History, shop: Shop, day: Size) -> List<Move> {
   var next = latest_move(history, shop, day)
   while next is some(step) and not moves.any(it => it.shop == step.shop) {
     decreases max_shops - moves.size
+
     // The trail so far is unbroken, and `next` is the move that would extend it.
     invariant is_chain(history, moves) and is_linked(moves)
     invariant if next is some(cause) { really_happened(history, cause) and cause.day <= day }

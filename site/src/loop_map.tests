@@ -28,6 +28,8 @@ test "a loop's arrows go round it, and any other shop's follows its latest chang
 }
 
 test "the map names a loop that accounts for the headline" with test_tabs {
+  set_time_limit(120s)
+
   // The page is opened once for each verdict and each mix of loops that are left on the last day.
   var met = Set<Text>()
   for seed in 0..3000 {

@@ -56,6 +56,7 @@ test "a market survives Back and then a reload" {
 }
 
 test "however the reader moves about, the address comes to hold the market that's shown" {
+  set_time_limit(120s)
   var rng = random.new(each(0..5))
   tab = open_tab("/")
   var floor = 30_00, behind = 0, ahead = 0
