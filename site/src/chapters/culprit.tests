@@ -1,5 +1,5 @@
 import test_tabs { BrowserTab, css, open_tab }
-import ../reader { go_to_day, verdict_in }
+import ../reader { go_to_day, set_number, verdict_in }
 
 with test_tabs
 
@@ -24,6 +24,38 @@ test "switching off any link of the loop stops it, until it's switched on again"
 
   tab.click("Switch off {name}’s robot")
   expect verdict_in(tab, "culprit").starts_with("A spiral upward.")
+}
+
+// Switches off each robot in turn, and lists those that aren't called passengers.
+fn links_in(tab: BrowserTab) -> List<Text> {
+  var links = List<Text>()
+  for shop in 0..5 {
+    name = name_of(shop)
+    tab.click("Switch off {name}’s robot")
+    if tab.has_text(css(".remark"), "Good call. {name} was one link") {
+      links.push(name)
+    } else {
+      expect tab.has_text(css(".remark"), "No use. {name} is only a passenger.")
+    }
+  }
+
+  links
+}
+
+test "a loop whose percentages cancel exactly still has its links" {
+  tab = open_tab("/")
+  set_number(tab, "culprit", "Ayla’s percentage", "20% below")
+  set_number(tab, "culprit", "Cem’s percentage", "25% above")
+  set_number(tab, "culprit", "Defne’s percentage", "0%")
+  expect links_in(tab) == ["Ayla", "Cem", "Defne"]
+}
+
+test "two shops that stand still watching each other are links too" {
+  tab = open_tab("/")
+  set_number(tab, "culprit", "Burak’s percentage", "20% below")
+  expect tab.texts(css("#culprit .shop-1 .asking, #culprit .shop-4 .asking"))
+    == ["₺80.00", "₺100.00"]
+  expect links_in(tab) == ["Ayla", "Burak", "Cem", "Defne", "Emre"]
 }
 
 test "the trail and the map lead to the same three shops" {
