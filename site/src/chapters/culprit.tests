@@ -1,5 +1,8 @@
+import random
 import test_tabs { BrowserTab, css, open_tab }
+import ../money { Price }
 import ../reader { go_to_day, set_number, verdict_in }
+import ../verdict { last_day_to_show }
 
 with test_tabs
 
@@ -56,6 +59,40 @@ test "two shops that stand still watching each other are links too" {
   expect tab.texts(css("#culprit .shop-1 .asking, #culprit .shop-4 .asking"))
     == ["₺80.00", "₺100.00"]
   expect links_in(tab) == ["Ayla", "Burak", "Cem", "Defne", "Emre"]
+}
+
+// Sends away whoever nobody is watching, until only the rings of watchers are left.
+fn shops_in_rings(market: Market, prices: [Price]) -> List<Int> {
+  var left = List.filled_by(prices.size, shop => Int(shop))
+  for _ in prices {
+    watched = left.map(shop => Int(market.rival_of(shop, prices)))
+    left.retain(shop => watched.has(shop))
+  }
+
+  left
+}
+
+test "a shop is a link just when the rules or the price changes put it on a loop" {
+  set_time_limit(120s)
+  var by_rules_alone = 0, by_changes_alone = 0
+  for seed in 0..300 {
+    var rng = random.new(seed)
+    var market = scenes.mystery
+
+    // These often cancel, or leave two shops level.
+    for edit seller in market.sellers { seller.markup = [-500, -200, 0, 100, 250][rng.below(5)] }
+    history = History(market)
+    rings = shops_in_rings(market, history.day(last_day_to_show(history)).prices)
+    for shop in 0..5 {
+      is_blamed = final_loops(history).any(it => it.shops.has(shop))
+      remark = remark_on(with_robot_off(market, shop), shop)
+      expect remark.starts_with("Good call.") == (rings.has(shop) or is_blamed)
+      if rings.has(shop) and not is_blamed { by_rules_alone += 1 }
+      if is_blamed and not rings.has(shop) { by_changes_alone += 1 }
+    }
+  }
+
+  expect by_rules_alone > 0 and by_changes_alone > 0
 }
 
 test "the trail and the map lead to the same three shops" {
