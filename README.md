@@ -104,6 +104,9 @@ only asks about a shop and a day that the history has.
   is called a race. An earlier loop among other shops counts too, if it drove prices one way and each
   of its shops ends further that way than it opened. A standstill is a market that has stopped, and
   that no loop ever drove.
+- In chapter 5, a shop that's switched off is judged with every robot on, on the last day shown. It's a
+  link if it's in one of that day's loops, or if going from each shop to the rival that it watches at
+  that day's prices leads back to it. Otherwise it's a passenger.
 - Only the last chapter's market survives a reload, by way of the address. If an example, a closed
   shop or Undo replaces one that the reader made, it's kept as a draft beside the examples, until the
   page is reloaded.

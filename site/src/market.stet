@@ -67,6 +67,19 @@ pub fn Market.rival_of(self, shop: Shop, prices: [Price]) -> Shop {
   best
 }
 
+// Going from each shop to the rival that it watches at these prices leads back to this one.
+pub fn Market.leads_back_to(self, shop: Shop, prices: [Price]) -> Bool {
+  require shop < @sellers.size and prices.size == @sellers.size
+
+  var reached = shop
+  for _ in @sellers {
+    reached = @rival_of(reached, prices)
+    if reached == shop { return true }
+  }
+
+  false
+}
+
 pub spec fn Market.is_within_limits(self, prices: [Price]) -> Bool {
   prices.size == @sellers.size and every shop in 0..prices.size {
     @sellers[shop].floor <= prices[shop] <= @sellers[shop].ceiling

@@ -7,7 +7,7 @@ import ../market { Market }
 import ../plate { Plate }
 import ../prose { Heading, Name }
 import ../seller { Shop }
-import ../verdict { final_loops }
+import ../verdict { final_loops, last_day_to_show }
 import ../week { Weekday }
 import ../wording { cause_text, name_of, watch_text }
 import ../scenes
@@ -21,8 +21,14 @@ fn with_robot_off(take market: Market, silenced: Shop?) -> Market {
   market
 }
 
+// A loop at rest makes no changes to follow, so the rules are asked too.
+fn is_link(history: History, shop: Shop) -> Bool {
+  final_loops(history).any(it => it.shops.has(shop))
+    or history.market.leads_back_to(shop, history.day(last_day_to_show(history)).prices)
+}
+
 fn remark_on(market: Market, suspect: Shop) -> Text {
-  if final_loops(History(with_robot_off(market, none))).any(it => it.shops.has(suspect)) {
+  if is_link(History(with_robot_off(market, none)), suspect) {
     "Good call. {name_of(suspect)} was one link in a loop, and cutting any link breaks it."
   } else {
     "No use. {name_of(suspect)} is only a passenger. Try someone else."

@@ -2,7 +2,6 @@ import random
 import test_tabs { BrowserTab, css, open_tab }
 import ../money { Price }
 import ../reader { go_to_day, set_number, verdict_in }
-import ../verdict { last_day_to_show }
 
 with test_tabs
 
