@@ -1,4 +1,5 @@
 import test_tabs { css, open_blank_tab, open_tab }
+import ./reader { set_number }
 
 with test_tabs
 
@@ -55,6 +56,24 @@ test "a typed number is kept on leaving the field, and dropped by Escape" {
   tab.type(field, "30")
   tab.press("escape")
   expect tab.texts(number) == ["7.5% below"]
+}
+
+test "a bare number keeps the side that was showing, and a sign or a word chooses one" {
+  tab = open_tab("/")
+  for (typed, shown) in [
+    ("5", "5.0% below"),
+    ("%2,5", "2.5% below"),
+    ("+5", "5.0% above"),
+    ("7", "7.0% above"),
+    ("-3", "3.0% below"),
+    ("4 above", "4.0% above"),
+    ("2%5", "4.0% above"),
+  ] {
+    set_number(tab, "stairs", "Ayla’s percentage", typed)
+    expect tab.texts(css("#stairs .shop-0 .scrubber")) == [shown]
+  }
+
+  expect tab.has_text(css(".toast"), "Ayla’s percentage wasn’t changed.")
 }
 
 test "a number that can't be used changes nothing, and the reader is told" {
