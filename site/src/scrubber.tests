@@ -76,6 +76,31 @@ test "a bare number keeps the side that was showing, and a sign or a word choose
   expect tab.has_text(css(".toast"), "Ayla’s percentage wasn’t changed.")
 }
 
+test "only a sign or a word moves a percentage to the other side" {
+  set_time_limit(120s)
+  (showing, side) = each(("0.1% below", "below"), ("0.0% above", "above"), ("50.0% above", "above"))
+  tab = open_tab("/")
+  for (before, after, wanted) in [
+    ("", "", side),
+    ("%", "", side),
+    (" ", " % ", side),
+    ("-", "", "below"),
+    ("−%", "", "below"),
+    ("", "% Below", "below"),
+    ("-", " above", "below"),
+    ("+", " below", "below"),
+    ("+", "%", "above"),
+    ("%+", "", "above"),
+    ("", " ABOVE", "above"),
+  ] {
+    for (digits, size) in [("0,3", "0.3%"), ("12", "12.0%")] {
+      set_number(tab, "stairs", "Burak’s percentage", showing)
+      set_number(tab, "stairs", "Burak’s percentage", "{before}{digits}{after}")
+      expect tab.texts(number) == ["{size} {wanted}"]
+    }
+  }
+}
+
 test "a number that can't be used changes nothing, and the reader is told" {
   tab = open_tab("/")
   tab.click(number)
