@@ -24,7 +24,6 @@ Chromium.
   so a market can be "A race downward" that reaches a million lira and ends above where it opened.
 - When the cheapest rival jumps away, and a shop turns to the next cheapest, who caused its change?
   Today it names the rival whose price it used, who may not have moved. It could name the jumper too.
-- Should typing "5" over "2.0% below" keep the "below"? Today it gives 5.0% above, as "-5" gives below.
 - Should drafts, and the earlier chapters' numbers, survive a reload? Today they don't, and nor does a
   change to the last chapter in the 0.3 seconds before one.
 
@@ -104,6 +103,8 @@ only asks about a shop and a day that the history has.
   is called a race. An earlier loop among other shops counts too, if it drove prices one way and each
   of its shops ends further that way than it opened. A standstill is a market that has stopped, and
   that no loop ever drove.
+- A percentage that's typed with a minus or "below" is below. Otherwise a plus or "above" makes it
+  above, and a bare number keeps the side that was showing. Zero is shown as above, and counts as above.
 - In chapter 5, a shop that's switched off is judged with every robot on, on the last day shown. It's a
   link if it's in one of that day's loops, or if going from each shop to the rival that it watches at
   that day's prices leads back to it. Otherwise it's a passenger.

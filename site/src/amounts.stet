@@ -35,11 +35,21 @@ fn read_with_marks(text: Str, thousands: u8, point: u8) -> Price? {
   Price.of(try "{groups.join("")}{kurus.pad_end(2, fill: '0')}".parse_digits(10))
 }
 
-// Takes a signed number such as "-2,5" or "-%2,5", or the page's own "2.5% below".
-pub fn read_markup(typed: Str) -> Markup? {
+// Takes a signed number such as "-2,5" or "-%2,5", or the page's own "2.5% below". A number with no
+// sign and no word stays on the side that's `showing`.
+pub fn read_markup(typed: Str, showing: Markup) -> Markup? {
+  spec is_bare = every byte in typed.bytes { byte is '0'..='9' | '.' | ',' | '%' | ' ' }
+  claim if is_bare and result is some(markup) { markup == 0 or (markup < 0) == (showing < 0) }
+
   var text = typed.lower_ascii().replace("−", "-").replace("-%", "-").replace(",", ".")
-  is_below = text.contains("below")
-  for word in ["below", "above", "%", "+"] { text = text.replace(word, " ") }
+  says_above = text.contains("above") or text.contains("+")
+  is_below = text.contains("below") or (showing < 0 and not says_above)
+  for word in ["below", "above", "%", "+"] {
+    invariant if is_bare { not text.bytes.has('-') }
+
+    text = text.replace(word, " ")
+  }
+
   markup = try Markup.of((try Percent.read(text.trim())).units)
   if is_below { -markup.abs() } else { markup }
 }

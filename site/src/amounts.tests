@@ -14,18 +14,27 @@ test "what isn't a price is refused, and never rounded" {
 
 test "a slip in typing is refused, and isn't read as a far larger number" {
   expect read_price(each("1,250.505", "1.250,500", "1234.567", "12₺50")) is none
-  expect read_markup(each("1+2", "2%5")) is none
+  expect read_markup(each("1+2", "2%5"), each(-20, 20)) is none
 }
 
 test "a percentage takes a sign or a word" {
-  expect read_markup(each("-2.5", "−2,5%", "-%2,5", "2.5% below", "-2.5 Below")) == -25
-  expect read_markup(each("15", "+15", "%15", "15.0% above")) == 150
-  expect read_markup(each("", "50.1", "-51", "2.55", "lots")) is none
+  expect read_markup(each("-2.5", "−2,5%", "-%2,5", "2.5% below", "-2.5 Below"), each(-20, 20))
+    == -25
+  expect read_markup(each("+15", "15.0% above"), each(-20, 20)) == 150
+  expect read_markup(each("15", "%15"), 20) == 150
+  expect read_markup(each("", "50.1", "-51", "2.55", "lots"), each(-20, 20)) is none
 }
 
-test "whatever the page prints reads back" (price: Price, markup: Markup) {
+test "a bare number stays on the side that was showing" (markup: Markup, showing: Markup) {
+  (whole, tenth) = (markup.abs() / 10, markup.abs() % 10)
+  typed = each("{whole}.{tenth}", "%{whole},{tenth}", " {whole}.{tenth}% ")
+  side = if markup_text(showing).ends_with("below") { -1 } else { 1 }
+  expect read_markup(typed, showing) == side * markup.abs()
+}
+
+test "whatever the page prints reads back" (price: Price, markup: Markup, showing: Markup) {
   expect read_price(lira_text(price)) == price
-  expect read_markup(markup_text(markup)) == markup
+  expect read_markup(markup_text(markup), showing) == markup
 }
 
 // Every way to write a price in English and in Turkish, without a sign or leading zeros.
@@ -58,19 +67,22 @@ test "whatever is read as a price is a way to write that price" {
   }
 }
 
-test "a sign or a word may stand beside a percentage, but never inside it" (markup: Markup) {
+test "a sign or a word may stand beside a percentage, but never inside it" (
+  markup: Markup,
+  showing: Markup,
+) {
   number = "{markup.abs() / 10}.{markup.abs() % 10}".replace(".0", "")
   stray = each("%", "+", "-", " ", "above", "below")
   for at in 1..number.size {
-    expect read_markup("{number[..at]}{stray}{number[at..]}") is none
+    expect read_markup("{number[..at]}{stray}{number[at..]}", showing) is none
   }
 
-  expect read_markup("{stray}{number}")?.abs() == markup.abs()
+  expect read_markup("{stray}{number}", showing)?.abs() == markup.abs()
 }
 
-test "no typing makes it panic" (typed: Text) {
+test "no typing makes it panic" (typed: Text, showing: Markup) {
   _ = read_price(typed)
-  _ = read_markup(typed)
+  _ = read_markup(typed, showing)
 }
 
 test "dragging a price visits round numbers, and stops at the ends" {

@@ -12,8 +12,8 @@ fn Unit.show(self, amount: Int) -> Text {
   if self == :markup { markup_text(amount) } else { lira_text(amount) }
 }
 
-fn Unit.parse(self, typed: Str) -> Int? {
-  if self == :markup { Int(try read_markup(typed)) } else { Int(try read_price(typed)) }
+fn Unit.parse(self, typed: Str, showing: Int) -> Int? {
+  if self == :markup { Int(try read_markup(typed, showing)) } else { Int(try read_price(typed)) }
 }
 
 fn Unit.nudge(self, amount: Int, steps: Int) -> Int {
@@ -71,7 +71,7 @@ pub view Scrubber(label: Str, unit: Unit, amount: Int, low: Int, high: Int, on.c
   }
 
   fn accept(typed: Str) {
-    if unit.parse(typed) is some(wanted) and low <= wanted <= high {
+    if unit.parse(typed, amount) is some(wanted) and low <= wanted <= high {
       on.change(wanted)
     } else {
       toasts.show(

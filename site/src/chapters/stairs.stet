@@ -22,7 +22,7 @@ pub view StairsChapter() {
           <Name shop={burak}/> " asks " <Percentage lab={@lab} shop={burak}/> " Ayla’s price."
         </p>
         <p class="hint">
-          "Drag a number left or right, or click it to type. Then press Play, and the stairs unfold."
+          "Drag a number left or right, or click it to type. A plain number keeps its “below” or “above”, and a minus or a plus chooses the side. Then press Play, and the stairs unfold."
         </p>
       </div>
     </div>
