@@ -64,6 +64,19 @@ test "a floor can meet the ceiling, but never pass it" {
   expect shelf_in(tab, "limits")[0] == "Ayla ₺150.00 opening price"
 }
 
+test "a price can be typed with TL, but with one currency mark at most" {
+  floor = css("#limits [aria-label='Ayla’s floor']")
+  tab = open_tab("/")
+  for (typed, shown) in [("50 TL", "₺50.00"), ("45,50tl", "₺45.50"), ("TL 60", "₺60.00")] {
+    set_number(tab, "limits", "Ayla’s floor", typed)
+    expect tab.texts(floor) == [shown]
+  }
+
+  set_number(tab, "limits", "Ayla’s floor", each("₺50 TL", "5TL0", "TL"))
+  expect tab.texts(floor) == ["₺60.00"]
+  expect tab.has_text(css(".toast"), "Ayla’s floor wasn’t changed.")
+}
+
 test "giving up breaks Ayla's line in two, and the slider follows the longer story" {
   tab = open_tab("/")
   expect tab.value(css("#limits .player input")) == "14"
