@@ -60,10 +60,27 @@ test "whatever is read as a price is a way to write that price" {
   }
 
   for typed in texts {
+    expect read_price(typed.replace("₺", "TL")) == read_price(typed)
     price = read_price(typed) else continue
     var bare = typed.strip_prefix("₺") else typed.strip_suffix("₺") else typed
     while bare.strip_prefix("0") is some(rest) { bare = rest }
     expect spellings(price).has(bare)
+  }
+}
+
+test "one currency mark may stand on either side of a price, but never two" (price: Price) {
+  marks: List<Text> = ["₺", "TL", "tl", "Tl"]
+  space = each("", " ")
+  for number in spellings(price) {
+    for mark in marks {
+      expect read_price("{mark}{space}{number}") == price
+      expect read_price("{number}{space}{mark}") == price
+      for other in marks {
+        expect read_price("{mark}{space}{other}{number}") is none
+        expect read_price("{mark}{number}{space}{other}") is none
+        expect read_price("{number}{mark}{space}{other}") is none
+      }
+    }
   }
 }
 
