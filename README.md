@@ -103,6 +103,7 @@ only asks about a shop and a day that the history has.
   is called a race. An earlier loop among other shops counts too, if it drove prices one way and each
   of its shops ends further that way than it opened. A standstill is a market that has stopped, and
   that no loop ever drove.
+- A typed price may have one currency mark, before or after it: "₺", or "TL" in either case.
 - A percentage that's typed with a minus or "below" is below. Otherwise a plus or "above" makes it
   above, and a bare number keeps the side that was showing. Zero is shown as above, and counts as above.
 - In chapter 5, a shop that's switched off is judged with every robot on, on the last day shown. It's a

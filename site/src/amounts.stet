@@ -20,9 +20,9 @@ pub fn signed_text(markup: Markup) -> Text {
 }
 
 // Takes the English "1,250.50" and the Turkish "1.250,50". Kuruş never have three digits, so a mark
-// that's followed by three always separates thousands.
+// that's followed by three always separates thousands. One "₺" or "TL" may stand on either side.
 pub fn read_price(typed: Str) -> Price? {
-  text = typed.trim()
+  text = typed.trim().lower_ascii().replace("tl", "₺")
   number = (text.strip_prefix("₺") else text.strip_suffix("₺") else text).trim()
   read_with_marks(number, ',', '.') else read_with_marks(number, '.', ',')
 }
