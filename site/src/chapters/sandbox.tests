@@ -4,6 +4,9 @@ import ../reader { go_to_day, set_number, shelf_in, verdict_in }
 
 with test_tabs
 
+// Ayla sits on her floor from day 2, while the other three go up and down.
+const loopless_cycle = "low.0.8000.8000.999999999.0.1111111_low.200.12000.1.999999999.0.1111111_low.-200.10000.6000.15000.1.1111111_1.-300.12000.6000.15000.1.1111111"
+
 test "a new shop joins in, and can be watched" {
   tab = open_tab("/")
   tab.click("Open another shop")
@@ -68,6 +71,42 @@ test "a spiral that ends at a bystander's price still has its loop named" {
   go_to_day(tab, "sandbox", 30)
   expect tab.texts(css("#sandbox .loops p"))
     == ["The loop: Ayla → Burak → Ayla. 0.98 × 1.15 = 1.127"]
+}
+
+test "the verdict ends with the jump that explains it" {
+  (address, verdict) = each(
+    (
+      "/?market=1.-10.10000.8000.999999999.1.1111111_0.0.10000.1.999999999.0.1111111",
+      "A race downward. It reaches a million lira on day 23. After three years, nothing has repeated yet. On day 23, Ayla gives up and jumps to ₺9,999,999.99.",
+    ),
+    (
+      "/?market=1.-1.10000.4000.15000.1.1111111_0.0.10000.3000.20000.0.1111111",
+      "A race downward. After three years, nothing has repeated yet. On day 921, Ayla gives up and jumps to ₺150.00.",
+    ),
+    (
+      "/",
+      "A cycle of 28 days. Day 40 ends with the same prices and schedule as day 12, so it all happens again, forever. Each lap, Ayla gives up and jumps to ₺240.00.",
+    ),
+  )
+  expect verdict_in(open_tab(address), "sandbox") == verdict
+}
+
+test "of two jumps on one day, the verdict names the earlier shop's" {
+  tab = open_tab("/?market={loopless_cycle}")
+  expect verdict_in(tab, "sandbox")
+    == "A cycle of 2 days. Day 4 ends with the same prices and schedule as day 2, so it all happens again, forever. Each lap, Cem gives up and jumps to ₺150.00."
+  go_to_day(tab, "sandbox", 3)
+  expect shelf_in(tab, "sandbox")[2..] == [
+    "Cem ₺150.00 gave up chasing Defne’s ₺67.20",
+    "Defne ₺150.00 gave up chasing Burak’s ₺76.80",
+  ]
+}
+
+test "the verdict names no jump where nobody gives up" {
+  tab = open_tab("/")
+  tab.click("Copycats")
+  expect verdict_in(tab, "sandbox")
+    == "A cycle of 14 days. Day 14 ends with the same prices and schedule as day 0, so it all happens again, forever."
 }
 
 // The address follows the market after a short pause.
