@@ -226,6 +226,43 @@ test "a headline never contradicts the prices" {
   expect met.size == 4
 }
 
+// Each jump on these days, in the order that they were made, as its day and its words.
+fn jumps_between(history: History, first: Size, last: Size) -> List<(Int, Text)> {
+  var jumps = List<(Int, Text)>()
+  for day in first..=last {
+    for shop, price in history.day(day).prices {
+      if history.day(day).changes[shop]?.reason == :gave_up {
+        jumps.push((day, "{name_of(shop)} gives up and jumps to {lira_text(price)}."))
+      }
+    }
+  }
+
+  jumps
+}
+
+test "the words end with the first jump of the market or of every lap, and name no other" {
+  var met = Set<Text>()
+  for seed in 0..2000 {
+    history = History(lively_market(seed))
+    words = summary(history)
+    jumps = jumps_between(history, 0, history.days.size - 1)
+    var named: Text? = jumps.first().map(((day, jump)) => "On day {day}, {jump}")
+    if history.cycle() is some(repeat) {
+      // This lap is long past those that were played.
+      eve = repeat.again + 5 * repeat.length()
+      lap = jumps_between(history, eve + 1, eve + repeat.length())
+      named = lap.first().map(((_, jump)) => "Each lap, {jump}")
+      if lap.first()?.1 != jumps.first()?.1 { _ = met.add("another jump before the cycle") }
+    }
+
+    expect words.split_text("gives up").list().size == (if named is none { 1 } else { 2 })
+    if named is some(sentence) { expect words.ends_with(". {sentence}") }
+    _ = met.add("{history.cycle() is none} {named is none}")
+  }
+
+  expect met.size == 5
+}
+
 test "the days that are shown include every change, and none that's unknown" (
   a: Sketch,
   b: Sketch,
