@@ -61,6 +61,9 @@ repeat, which are copied from its first lap.
   price ends higher than it once was, and after a race, lower, and a loop that really drove prices that
   way is named. It isn't proved that they moved far, that they end beyond where they opened, or that
   they moved little in a standstill.
+- **A jump that the verdict names really happens.** That shop gives up, and its price rises to the one
+  that's named, on that day or in every lap of the cycle. It's the first, by the rule given below, and
+  none is named only if there's none.
 
 The proofs stop at those values. These are only tested.
 
@@ -103,6 +106,9 @@ only asks about a shop and a day that the history has.
   is called a race. An earlier loop among other shops counts too, if it drove prices one way and each
   of its shops ends further that way than it opened. A standstill is a market that has stopped, and
   that no loop ever drove.
+- A jump is a price change made by giving up. The words under a headline end with the market's first
+  jump, or in a cycle, with the first after the earlier of the two matching days. Of two on one day,
+  the earlier shop's is first. With no such jump, they add nothing.
 - A typed price may have one currency mark, before or after it: "₺", or "TL" in either case.
 - A percentage that's typed with a minus or "below" is below. Otherwise a plus or "above" makes it
   above, and a bare number keeps the side that was showing. Zero is shown as above, and counts as above.
@@ -119,7 +125,7 @@ It's all in site/src, with each file's tests and styles beside it.
 
 | Part | Files |
 |-|-|
-| The rules and their claims | money, week, seller, market, history, blame, brake, verdict |
+| The rules and their claims | money, week, seller, market, history, blame, brake, jump, verdict |
 | Text and geometry | amounts, wording, link, axis, steps |
 | A chapter's state and controls | experiment, controls, scrubber, sharing |
 | The figures | plate, plot, staircase, timeline, loop_map, ledger |

@@ -5,6 +5,7 @@ import ./amounts { lira_text }
 import ./blame { Direction, Loop, goes, loop_behind, loops }
 import ./brake { why_stopped }
 import ./history { History, Repeat, horizon }
+import ./jump { first_jump }
 import ./money { million_lira }
 import ./wording { name_of }
 
@@ -255,6 +256,13 @@ pub fn Verdict.headline(self) -> Text {
 }
 
 pub fn summary(history: History) -> Text {
+  story = outline(history)
+  jump = first_jump(history) else return story
+  when: Text = if history.cycle() is none { "On day {jump.day}" } else { "Each lap" }
+  "{story} {when}, {name_of(jump.shop)} gives up and jumps to {lira_text(jump.change.to)}."
+}
+
+fn outline(history: History) -> Text {
   if history.cycle() is some(repeat) {
     return "Day {repeat.again} ends with the same prices and schedule as day {repeat.first}, so it all happens again, forever."
   }

@@ -45,7 +45,7 @@ test "a stop is put down to the shop that holds the last mover, however far off"
   expect said_of(market) == "A standstill. Nothing moves after day 3: Cem is at a floor of ₺60.00."
   market.sellers[2].at_floor = :give_up
   expect said_of(market)
-    == "A standstill. Nothing moves after day 3: Cem is at a ceiling of ₺200.00."
+    == "A standstill. Nothing moves after day 3: Cem is at a ceiling of ₺200.00. On day 1, Cem gives up and jumps to ₺200.00."
   market.sellers[2].floor = 50_00
   expect said_of(market) == "A standstill. Nothing moves after day 3: Defne never updates."
 }
@@ -74,7 +74,8 @@ test "a race that's undone on the very last day is too soon to tell" {
   }
 
   expect History(market).final_prices() == [200_00, 199_80]
-  expect said_of(market) == "Too soon to tell. After three years, nothing has repeated yet."
+  expect said_of(market)
+    == "Too soon to tell. After three years, nothing has repeated yet. On day 1095, Ayla gives up and jumps to ₺200.00."
 }
 
 test "two loops can pull opposite ways" {
@@ -242,8 +243,8 @@ fn jumps_between(history: History, first: Size, last: Size) -> List<(Int, Text)>
 
 test "the words end with the first jump of the market or of every lap, and name no other" {
   var met = Set<Text>()
-  for seed in 0..2000 {
-    history = History(lively_market(seed))
+  for market in List.filled_by(2000, seed => lively_market(seed)) + [copycats([:friday])] {
+    history = History(market)
     words = summary(history)
     jumps = jumps_between(history, 0, history.days.size - 1)
     var named: Text? = jumps.first().map(((day, jump)) => "On day {day}, {jump}")
