@@ -25,6 +25,9 @@ pub fn copycats(days: List<Weekday>) -> Market {
   }
 }
 
+// As a link. Ayla sits on her floor from day 2, while the other three go up and down.
+pub const loopless_cycle = "low.0.8000.8000.999999999.0.1111111_low.200.12000.1.999999999.0.1111111_low.-200.10000.6000.15000.1.1111111_1.-300.12000.6000.15000.1.1111111"
+
 // A generated seller, which `market_from` makes fit its market.
 pub data Sketch {
   watch: Watch,

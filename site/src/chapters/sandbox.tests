@@ -1,11 +1,9 @@
 import random
 import test_tabs { BrowserTab, css, open_tab, wait }
 import ../reader { go_to_day, set_number, shelf_in, verdict_in }
+import ../samples { loopless_cycle }
 
 with test_tabs
-
-// Ayla sits on her floor from day 2, while the other three go up and down.
-const loopless_cycle = "low.0.8000.8000.999999999.0.1111111_low.200.12000.1.999999999.0.1111111_low.-200.10000.6000.15000.1.1111111_1.-300.12000.6000.15000.1.1111111"
 
 test "a new shop joins in, and can be watched" {
   tab = open_tab("/")
@@ -107,6 +105,19 @@ test "the verdict names no jump where nobody gives up" {
   tab.click("Copycats")
   expect verdict_in(tab, "sandbox")
     == "A cycle of 14 days. Day 14 ends with the same prices and schedule as day 0, so it all happens again, forever."
+}
+
+test "the map says on every day that no single loop explains a cycle" {
+  tab = open_tab("/?market={loopless_cycle}")
+  tab.click(css("#sandbox [role=tab]", text: "The loop"))
+  for day in 0..=14 {
+    go_to_day(tab, "sandbox", day)
+    expect tab.texts(css("#sandbox .loops p")).last()
+      == "No single loop of rules explains this cycle."
+  }
+
+  expect tab.count(css("#sandbox .loops p")) == 2
+  expect tab.has_text(css("#sandbox .loops"), "The loop: Ayla → Cem → Ayla")
 }
 
 // The address follows the market after a short pause.
