@@ -1,7 +1,10 @@
+import random
 import test_tabs { css, open_tab }
+import ./history { Repeat }
 import ./link
-import ./samples { lively_market }
-import ./verdict { final_loops, verdict_on }
+import ./reader { go_to_day }
+import ./samples { lively_market, loopless_cycle }
+import ./verdict { final_loops, last_day_to_show, verdict_on }
 
 test "a loop's arrows go round it, and any other shop's follows its latest change" {
   var strays = 0
@@ -52,4 +55,54 @@ test "the map names a loop that accounts for the headline" with test_tabs {
   }
 
   expect met.size > 20 and met.has("cycle ")
+}
+
+// The shops whose prices change in each lap.
+fn movers_in(history: History, repeat: Repeat) -> List<Text> {
+  var names = List<Text>()
+  for day in history.days[repeat.first + 1..] {
+    for shop, change in day.changes {
+      if change is not none { names.push(name_of(shop)) }
+    }
+  }
+
+  names
+}
+
+test "a cycle's map names a loop of shops that keep moving, or else says that it has none"
+    with test_tabs {
+  set_time_limit(120s)
+
+  // Cycles without a loop are rare, so these markets are drawn from around one.
+  var met = Map<Text, Int>()
+  for seed in 0..400 {
+    var rng = random.new(seed)
+    var market = link.decode(loopless_cycle) else panic("it's a valid link")
+    for edit seller in market.sellers {
+      if rng.chance(0.4) { seller.markup = 50 * (rng.below(13) - 6) }
+    }
+
+    history = History(market)
+    kind = "{history.cycle() is none} {loops_behind_verdict(history).is_empty()}"
+    met.get_or_insert(kind, 0) += 1
+    if (met.get(kind) else 0) > 6 { continue }
+
+    tab = open_tab("/?market={link.encode(market)}")
+    tab.click(css("#sandbox [role=tab]", text: "The loop"))
+    go_to_day(tab, "sandbox", rng.below(15))
+    says_none = tab.has_text(css("#sandbox .loops"), "No single loop of rules explains this cycle.")
+    if history.cycle() is some(repeat) {
+      go_to_day(tab, "sandbox", last_day_to_show(history))
+      movers = movers_in(history, repeat)
+      rounds = tab.texts(css("#sandbox .loops p:has(.product)"))
+      idlers = List.filled_by(4, shop => name_of(shop)).filter(name => not movers.has(name))
+      expect says_none == rounds.all(words => idlers.any(name => words.contains(name)))
+    } else {
+      expect not says_none
+    }
+
+    tab.close()
+  }
+
+  expect met.size == 4
 }
