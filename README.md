@@ -57,6 +57,8 @@ repeat, which are copied from its first lap.
 - **A loop is real, and none is missed.** Its shops are just those on the part of a trail that closes,
   in the order that they blamed each other, and its product is exact. Each shop's loop is listed,
   unless it shares a shop with a listed one that's at least as new. No shop is in two.
+- **A cycle's loop goes round within it.** The loop behind a cycle has all its moves after the earlier
+  of the two matching days. There's none only if no day shown from then on lists such a loop.
 - **The verdict follows the loops and the prices,** by the rule given below. So after a spiral, some
   price ends higher than it once was, and after a race, lower, and a loop that really drove prices that
   way is named. It isn't proved that they moved far, that they end beyond where they opened, or that
@@ -72,7 +74,6 @@ The proofs stop at those values. These are only tested.
 - That a standstill never hides a price which more than doubled or halved, passing through over 15
   values on the way. It's tried on 2,000 markets.
 - That two rings of shops which run far apart are both in the headline.
-- That a loop is named for a cycle. About one generated cycle in 6,000 has no trail that closes.
 - That two shops with no limits spiral or race as their percentages multiply, unless the product is
   within a thousandth of 1.
 - Which weekday a day is, and that an opening price outside the limits goes to the nearer one.
@@ -100,6 +101,10 @@ only asks about a shop and a day that the history has.
 - The loop that drives a price is found by following each change back to the rival's change before
   it, until a shop comes up twice. If two such loops share a shop, the newer is shown. The map also
   names the loop behind the verdict, on a day when no price leads back to it.
+- Not every cycle has a loop to name: about one generated cycle in 6,000 has none that goes round
+  within it. The map then adds, on every day, "No single loop of rules explains this cycle.", and
+  doesn't guess at a better one. This goes by the loops that the map shows. So it's also said where a
+  trail closes within the cycle, but always gives way to a newer loop through a shop that has stopped.
 - A loop drives prices up if its percentages multiply to more than 1, its latest lap raised a price,
   and some price ends higher than it was on the eve of that lap. Down is the reverse. A market that
   doesn't cycle is named for the last day on which a loop drove it, so a spiral that turns into a race

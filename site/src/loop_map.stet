@@ -75,6 +75,9 @@ pub view LoopMap(history: History, day: Size) {
       if @found.any(it => it.shops == circle.shops) { continue }
       <Round label="The loop behind the result" market={history.market} circle={circle}/>
     }
+    if history.cycle() is not none and @culprits.is_empty() {
+      <p>"No single loop of rules explains this cycle."</p>
+    }
   </div>
 }
 

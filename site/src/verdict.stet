@@ -195,7 +195,8 @@ fn lasting_push(history: History, circle: Loop) -> Direction {
 pub fn loops_behind_verdict(history: History) -> List<Loop> {
   claim every circle in result { circle.went_round(history, horizon) }
   claim if history.cycle() is some(repeat) {
-    every circle in result { circle.first_move().day > repeat.first }
+    (every circle in result { circle.first_move().day > repeat.first })
+      and (not result.is_empty() or lists_no_loop_within(history, repeat))
   }
 
   claim if history.cycle() is none {
@@ -216,11 +217,20 @@ pub fn loops_behind_verdict(history: History) -> List<Loop> {
   found
 }
 
+// Whichever day of the cycle is shown, each loop that's listed has a move from before the cycle.
+spec fn lists_no_loop_within(history: History, repeat: Repeat) -> Bool {
+  every day in repeat.first..=last_day_to_show(history) {
+    every circle in loops(history, day) { circle.first_move().day <= repeat.first }
+  }
+}
+
 // The newest loops whose moves are all part of the cycle, and so come round with it.
 fn loops_within(history: History, repeat: Repeat) -> List<Loop> {
   claim every circle in result {
     circle.went_round(history, horizon) and circle.first_move().day > repeat.first
   }
+
+  claim result.is_empty() == lists_no_loop_within(history, repeat)
 
   for day in reverse repeat.first..=last_day_to_show(history) {
     found = loops(history, day).filter(circle => circle.first_move().day > repeat.first)
