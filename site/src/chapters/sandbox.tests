@@ -120,6 +120,16 @@ test "the map says on every day that no single loop explains a cycle" {
   expect tab.has_text(css("#sandbox .loops"), "The loop: Ayla → Cem → Ayla")
 }
 
+test "the bazaar's loop has its product on the line below" {
+  tab = open_tab("/")
+  tab.click(css("#sandbox [role=tab]", text: "The loop"))
+  go_to_day(tab, "sandbox", 96)
+  expect tab.texts(css("#sandbox .loops p")) == ["The loop: Ayla → Cem → Ayla 0.97 × 0.95 = 0.9215"]
+
+  names = tab.bounding_box(css("#sandbox .loops b:last-of-type"))
+  expect tab.bounding_box(css("#sandbox .loops .product")).y >= names.y + names.height
+}
+
 // The address follows the market after a short pause.
 fn link_in(tab: BrowserTab) -> Text {
   wait(400ms)
