@@ -4,6 +4,7 @@ import ./history { Repeat }
 import ./link
 import ./reader { go_to_day }
 import ./samples { lively_market, loopless_cycle }
+import ./scenes
 import ./verdict { final_loops, last_day_to_show, verdict_on }
 
 test "a loop's arrows go round it, and any other shop's follows its latest change" {
@@ -105,4 +106,25 @@ test "a cycle's map names a loop of shops that keep moving, or else says that it
   }
 
   expect met.size == 4
+}
+
+test "every loop's product is on a line of its own, on any screen" with test_tabs {
+  set_time_limit(120s)
+
+  // On day 0 these are the loops behind the result, and on day 9 they're the day's own.
+  tab = open_tab("/?market={link.encode(scenes.two_quarrels)}")
+  tab.click(css("#sandbox [role=tab]", text: "The loop"))
+  for width in [340, 700, 1400] {
+    tab.resize(width, 800)
+    for day in [0, 9] {
+      go_to_day(tab, "sandbox", day)
+      rounds = tab.texts(css("#sandbox .loops p:has(.product)"))
+      expect rounds.size == 2 and not rounds.any(words => words.contains(". "))
+      for place in 1..=2 {
+        round = "#sandbox .loops p:nth-last-child({place})"
+        names = tab.bounding_box(css("{round} b:last-of-type"))
+        expect tab.bounding_box(css("{round} .product")).y >= names.y + names.height
+      }
+    }
+  }
 }
