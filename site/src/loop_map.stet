@@ -85,7 +85,7 @@ view Round(label: Str, market: Market, circle: Loop) {
   <p>
     "{label}: "
     for shop in circle.shops { <Name shop={shop}/> " → " }
-    <Name shop={circle.shops[0]}/> ". " <Product market={market} shops={circle.shops}/>
+    <Name shop={circle.shops[0]}/> " " <br/> <Product market={market} shops={circle.shops}/>
   </p>
 }
 

@@ -108,7 +108,7 @@ test "the trail and the map lead to the same three shops" {
     "Ayla again. That’s the loop.",
   ]
   expect tab.texts(css("#culprit .loops p"))
-    == ["The loop: Ayla → Defne → Cem → Ayla. 0.95 × 0.98 × 1.14 = 1.06134"]
+    == ["The loop: Ayla → Defne → Cem → Ayla 0.95 × 0.98 × 1.14 = 1.06134"]
   expect tab.texts(css("#culprit .node.driving .who")) == ["Ayla", "Cem", "Defne"]
   expect tab.texts(css("#culprit .node.driving .markup")) == ["−5.0%", "+14.0%", "−2.0%"]
   expect tab.count(css("#culprit .arrow")) == 5 and tab.count(css("#culprit .arrow.driving")) == 3

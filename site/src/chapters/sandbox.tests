@@ -45,8 +45,8 @@ test "the examples show a cycle with no limits, and two loops at once" {
   tab.click("Two quarrels")
   tab.click(css("#sandbox [role=tab]", text: "The loop"))
   expect tab.texts(css("#sandbox .loops p")) == [
-    "The loop: Ayla → Burak → Ayla. 0.98 × 1.15 = 1.127",
-    "The loop: Cem → Defne → Cem. 0.95 × 0.98 = 0.931",
+    "The loop: Ayla → Burak → Ayla 0.98 × 1.15 = 1.127",
+    "The loop: Cem → Defne → Cem 0.95 × 0.98 = 0.931",
   ]
 
   tab.click("Undo")
@@ -63,12 +63,12 @@ test "a spiral that ends at a bystander's price still has its loop named" {
   expect verdict_in(tab, "sandbox").starts_with("A spiral upward.")
   expect tab.texts(css("#sandbox .loops p")) == [
     "No loop: every price on this day leads back to someone’s opening price.",
-    "The loop behind the result: Ayla → Burak → Ayla. 0.98 × 1.15 = 1.127",
+    "The loop behind the result: Ayla → Burak → Ayla 0.98 × 1.15 = 1.127",
   ]
 
   go_to_day(tab, "sandbox", 30)
   expect tab.texts(css("#sandbox .loops p"))
-    == ["The loop: Ayla → Burak → Ayla. 0.98 × 1.15 = 1.127"]
+    == ["The loop: Ayla → Burak → Ayla 0.98 × 1.15 = 1.127"]
 }
 
 test "the verdict ends with the jump that explains it" {
