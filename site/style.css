@@ -40,7 +40,7 @@ body { background: var(--paper); color: var(--ink); }
     position: sticky;
     bottom: 0;
     z-index: 1;
-    max-height: min(9rem + 56vw, 32rem);
+    max-height: min(10.25rem + 56vw, 33.25rem);
     overflow: clip;
     box-shadow: 0 0 2rem #0006;
   }
@@ -84,7 +84,7 @@ main p, main h2, main h3 { margin: 0; }
 }
 
 /* Its height is fixed, so that the chart doesn't jump as the words change. */
-.verdict { display: grid; align-content: start; min-height: 4.6rem; color: var(--faded); font-size: 0.9rem; line-height: 1.4; }
+.verdict { display: grid; align-content: start; min-height: 5.85rem; color: var(--faded); font-size: 0.9rem; line-height: 1.4; }
 .verdict strong { font: 700 1.5rem/1.35 var(--serif); color: var(--ink); }
 
 /* What the charts share. */

@@ -10,7 +10,7 @@
 .node.driving circle { fill: var(--shop); }
 .node.driving text { fill: var(--sheet); }
 
-.loops { display: grid; align-content: center; min-height: 2.75rem; text-align: center; }
+.loops { display: grid; align-content: center; min-height: 4rem; text-align: center; }
 
 @media (prefers-reduced-motion: no-preference) {
   .arrow.driving .shaft { animation: march 900ms linear 6; }

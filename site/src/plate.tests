@@ -52,6 +52,24 @@ test "a rule that's changed during play can cut the story short" {
   expect tab.texts(css("#stairs .asking")) == ["₺0.01", "₺0.01"]
 }
 
+test "the chart stays put when the words above it gain a jump" {
+  tab = open_tab("/")
+  tab.resize(each(390, 1000, 1280), 800)
+  height = tab.bounding_box(css("#limits .verdict")).height
+  tab.type(css("#limits select"), "jumps to the ceiling")
+  expect tab.has_text(css("#limits .verdict"), "Each lap, Ayla gives up")
+  expect tab.bounding_box(css("#limits .verdict")).height == height
+}
+
+test "the slider under the map stays put as the days go by" {
+  tab = open_tab("/")
+  tab.click(css("#sandbox [role=tab]", text: "The loop"))
+  height = tab.bounding_box(css("#sandbox .loops")).height
+  tab.type(css("#sandbox .player input"), "0")
+  expect tab.has_text(css("#sandbox .loops"), "The loop behind the result")
+  expect tab.bounding_box(css("#sandbox .loops")).height == height
+}
+
 test "a drag along the timeline chooses the day, and the line steps through each price" {
   chart = css("#schedules .timeline")
   tab = open_tab("/")
