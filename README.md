@@ -16,17 +16,6 @@ Chromium.
     stet test --thorough --scripts    # runs the tests, some of them in Chromium
     stet release                      # writes the site to site/dist
 
-## Questions for the owner
-
-- Should a headline need prices to move far? Today, 32.7% below against 48.6% above is "A spiral
-  upward" that gains two kuruş and stops. With a threshold, it would be a standstill.
-- Should a seller with no ceiling of their own be able to give up? Today they jump to ₺9,999,999.99,
-  so a market can be "A race downward" that reaches a million lira and ends above where it opened.
-- When the cheapest rival jumps away, and a shop turns to the next cheapest, who caused its change?
-  Today it names the rival whose price it used, who may not have moved. It could name the jumper too.
-- Should drafts, and the earlier chapters' numbers, survive a reload? Today they don't, and nor does a
-  change to the last chapter in the 0.3 seconds before one.
-
 ## The rules that it keeps
 
 These are proved for every market that the page can hold. "Every day" includes the days after a
@@ -67,6 +56,9 @@ repeat, which are copied from its first lap.
   that's named, on that day or in every lap of the cycle. It's the first, by the rule given below, and
   none is named only if there's none.
 
+It's also proved that a percentage which is read from just digits, points, commas, spaces and "%" is
+zero, or on the side that was showing. That it's the number that was typed is only tested.
+
 The proofs stop at those values. These are only tested.
 
 - Turning them into words, ledger rows, arrows and charts, and that each figure is given the right
@@ -80,7 +72,8 @@ The proofs stop at those values. These are only tested.
   Generated markets are compared with a plain model, change by change.
 - The first day at a million lira.
 - The order in which several loops are listed, and what's said of a robot that the reader switches off.
-- Reading typed numbers and links, and keeping the reader's market in the address and in drafts.
+- The rest of reading typed numbers and links, and keeping the reader's market in the address and in
+  drafts.
 
 Two things are checked as the page runs, wherever the compiler can't prove them: that a control leaves
 a valid market, with each floor at or under its ceiling and a rival for everyone, and that a figure
@@ -94,7 +87,10 @@ only asks about a shop and a day that the history has.
 - Shops take turns in alphabetical order, and each sees what the earlier ones did that day. When
   rivals tie for cheapest or dearest, the earlier is named.
 - A seller who would go under their floor either stays on it or jumps to their ceiling. The jump is
-  what makes most cycles.
+  what makes most cycles. A seller with no ceiling of their own may give up too, and jumps to the
+  marketplace's limit.
+- A change names only the rival whose price was used, even if another's jump made that rival the
+  cheapest.
 - Update days are weekdays. The schedule returns every week, or every day if each shop updates daily
   or never. A repeat in which nothing moves isn't called a cycle.
 - The search for a repeat stops after three years, and the page then says that it found none.
@@ -111,6 +107,7 @@ only asks about a shop and a day that the history has.
   is called a race. An earlier loop among other shops counts too, if it drove prices one way and each
   of its shops ends further that way than it opened. A standstill is a market that has stopped, and
   that no loop ever drove.
+- A headline doesn't need prices to move far. The words under it say when rounding stopped them.
 - A jump is a price change made by giving up. The words under a headline end with the market's first
   jump, or in a cycle, with the first after the earlier of the two matching days. Of two on one day,
   the earlier shop's is first. With no such jump, they add nothing.
