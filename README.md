@@ -99,8 +99,8 @@ only asks about a shop and a day that the history has.
   names the loop behind the verdict, on a day when no price leads back to it.
 - Not every cycle has a loop to name: about one generated cycle in 6,000 has none that goes round
   within it. The map then adds, on every day, "No single loop of rules explains this cycle.", and
-  doesn't guess at a better one. This goes by the loops that the map shows. So it's also said where a
-  trail closes within the cycle, but always gives way to a newer loop through a shop that has stopped.
+  doesn't guess at a better one. This goes by the loops that the map shows. In most such cycles a
+  trail does close, but its loop always gives way to a newer one through a shop that has stopped.
 - A loop drives prices up if its percentages multiply to more than 1, its latest lap raised a price,
   and some price ends higher than it was on the eve of that lap. Down is the reverse. A market that
   doesn't cycle is named for the last day on which a loop drove it, so a spiral that turns into a race
