@@ -121,6 +121,47 @@ only asks about a shop and a day that the history has.
   shop or Undo replaces one that the reader made, it's kept as a draft beside the examples, until the
   page is reloaded.
 
+## Rewrites
+
+- A rewrite gives one shop a whole new rule from a day between 1 and 365: percentage, rival, floor,
+  ceiling, what it does at the floor, and update days. A market has up to four. A shop may have
+  several, but a second on the same day is refused.
+- In the last chapter, each shop has a button that adds one on the day shown, or the nearest in range.
+  It starts as a copy of the rule then in force, and is independent afterward. It can be edited, day
+  included, or removed.
+- The new rule holds from that shop's turn on that day. If its price is outside the new limits, its
+  robot takes that turn even if it isn't due, and names its rival as usual. Otherwise it waits for its
+  next update day.
+- Both matching days of a cycle or a stop are on or after the last rewrite's day. The last rules
+  settle the schedule, and the reason for a stop. The search still ends on day 1,095.
+- The headline and the jump that's named count only moves made on or after that day, as if the market
+  had opened the night before. The headline reads "From day 60: a standstill", and a line beneath
+  gives the unrewritten market's: "Without rewrites: a spiral upward." The first million and the day
+  of the last move go by the whole story.
+- The days shown run at least a week past the last rewrite. The chart marks each rewrite in its shop's
+  color, and draws each limit only over the days when it holds. A switch, on at first, adds pale lines
+  for the prices without rewrites.
+- The prices under the chart, the ledger, the map and a loop's product use the percentage with which
+  each change was made.
+- Links, reloads, drafts and Undo carry rewrites. Closing a shop drops its rewrites, and a rewrite that
+  watched it turns to the cheapest rival.
+
+## A link's form
+
+A link ends with `?market=`, the shops in order with `_` between them, and then each rewrite after a `~`.
+
+    a shop      RIVAL.PERCENTAGE.OPENING.FLOOR.CEILING.AT_FLOOR.DAYS
+    a rewrite   SHOP.DAY.RIVAL.PERCENTAGE.FLOOR.CEILING.AT_FLOOR.DAYS
+
+Shops count from 0, and a rival is a shop, `low` or `high`. A percentage is in tenths, and prices are
+in kuruş. AT_FLOOR is 0 to stay and 1 to jump, and DAYS has a 0 or a 1 for each day from Monday. This
+is the first spiral, with Burak only 2% above from day 60:
+
+    ?market=1.-20.10000.1.999999999.0.1111111_0.150.10000.1.999999999.0.1111111~1.60.0.20.1.999999999.0.1111111
+
+A market with no rewrites has the link that it always had. A link with an impossible rewrite is
+damaged, so the page says so and opens the bazaar.
+
 ## The code
 
 It's all in site/src, with each file's tests and styles beside it.
