@@ -1,9 +1,12 @@
+import crc
 import random
+import ./link
 import ./market { Market }
 import ./money { Markup }
 import ./samples { Sketch, copycats, lively_market, market_from, pair }
 import ./seller { Seller }
 import ./week { Weekday }
+import ./wording { cause_text, product_text }
 
 fn said_of(market: Market) -> Text {
   history = History(market)
@@ -273,4 +276,29 @@ test "the days that are shown include every change, and none that's unknown" (
   expect last_day_to_show(history) >= history.days.size - 1
   expect history.reaches(last_day_to_show(history))
   expect summary(history).ends_with(".")
+}
+
+// The checksum was taken from the page as it was before it had rewrites.
+test "a market with no rewrites has the prices, causes and words that it always had" {
+  set_time_limit(120s)
+  var checksum: u32 = 0
+  for seed in 0..1000 {
+    history = History(lively_market(seed))
+    var told = "{link.encode(history.market)} {said_of(history.market)}"
+    for circle in loops_behind_verdict(history) + final_loops(history) {
+      told.add(" {circle.shops.map(it => name_of(it)).join(" ")}")
+      told.add(" {product_text(history.market, circle.shops)}")
+    }
+
+    for day in 1..=last_day_to_show(history) {
+      for shop, turn in history.day(day).changes {
+        change = turn else continue
+        told.add(" {day} {shop} {change.to} {cause_text(history.market.sellers[shop], change)}")
+      }
+    }
+
+    checksum = crc.crc32(checksum, told)
+  }
+
+  expect checksum == 416_724_835
 }
