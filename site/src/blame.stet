@@ -2,21 +2,31 @@
 must only panic explicitly
 
 import ./history { History, every_day_follows_the_rules }
-import ./market { Change, Market }
+import ./market { Change }
+import ./money { Markup }
 import ./seller { Shop, max_shops }
 
 // A change, with who made it and when.
 pub data Move { day: Size, shop: Shop, change: Change }
 
 // Each shop here follows the next, and the last follows the first. `lap` has one move by each of
-// them, newest first.
-pub type Loop { pub readonly shops: List<Shop>, pub readonly lap: List<Move> }
+// them, newest first, and `markups` has those moves' percentages, in the order of `shops`.
+pub type Loop {
+  pub readonly shops: List<Shop>,
+  pub readonly markups: List<Markup>,
+  pub readonly lap: List<Move>,
+}
   claim 2 <= @lap.size <= max_shops and are_different(@shops)
   claim @lap[@lap.size - 1].change.rival == @lap[0].shop
   claim is_permutation(@shops, @lap.map(it => it.shop))
   claim every at, shop in @shops {
     every step in @lap {
       if step.shop == shop { step.change.rival == next_round(@shops, at) }
+    }
+  }
+  claim @markups.size == @shops.size and every at, shop in @shops {
+    every step in @lap {
+      if step.shop == shop { step.change.markup == @markups[at] }
     }
   }
   // It begins with its earliest shop, so that it reads the same wherever a trail joined it.
@@ -182,8 +192,13 @@ fn loop_in(moves: [Move]) -> Loop? {
   oldest = (try moves.last()).change
   start = try moves.find_where(it => it.shop == oldest.rival)
   shops = moves[start..].map(it => it.shop)
+  markups = moves[start..].map(it => it.change.markup)
   lead = try shops.find(try shops.min())
-  Loop { shops: shops[lead..] + shops[..lead], lap: moves[start..] }
+  Loop {
+    shops: shops[lead..] + shops[..lead],
+    markups: markups[lead..] + markups[..lead],
+    lap: moves[start..],
+  }
 }
 
 // The loop that a shop's price on that day leads back to.
@@ -273,24 +288,22 @@ fn without_outdated(candidates: [Loop]) -> List<Loop> {
   found
 }
 
-// The shops' percentages multiply to `numerator / denominator`.
-pub spec fn numerator(market: Market, shops: [Shop]) -> Int {
-  require every shop in shops { shop < market.sellers.size }
-
-  last = shops.last() else return 1
-  numerator(market, shops[..shops.size - 1]) * (1000 + market.sellers[last].markup)
+// The percentages multiply to `numerator / denominator`.
+pub spec fn numerator(markups: [Markup]) -> Int {
+  last = markups.last() else return 1
+  numerator(markups[..markups.size - 1]) * (1000 + last)
 }
 
-pub spec fn denominator(shops: [Shop]) -> Int { Int(1000).power(shops.size) }
+pub spec fn denominator(markups: [Markup]) -> Int { Int(1000).power(markups.size) }
 
 // What one lap multiplies a price by before any rounding or limit, as an exact fraction.
-pub fn gain(market: Market, shops: [Shop]) -> (i128, i128) {
-  require shops.size <= max_shops and shops.all(shop => shop < market.sellers.size)
-  claim result.0 == numerator(market, shops) and result.1 == denominator(shops)
+pub fn gain(markups: [Markup]) -> (i128, i128) {
+  require markups.size <= max_shops
+  claim result.0 == numerator(markups) and result.1 == denominator(markups)
 
   var above: i128 = 1, below: i128 = 1
-  for shop in shops {
-    above *= 1000 + market.sellers[shop].markup
+  for markup in markups {
+    above *= 1000 + markup
     below *= 1000
   }
 
@@ -305,19 +318,17 @@ pub spec fn goes(way: Direction, from: Int, to: Int) -> Bool {
 }
 
 // A loop only counts as pushing one way if its percentages and its latest lap agree.
-pub spec fn Loop.pushes(self, market: Market, way: Direction) -> Bool {
+pub spec fn Loop.pushes(self, way: Direction) -> Bool {
   opaque
-  (every shop in @shops { shop < market.sellers.size })
-    and goes(way, denominator(@shops), numerator(market, @shops))
+  goes(way, denominator(@markups), numerator(@markups))
     and goes(way, @first_move().change.rival_price, @lap[0].change.to)
 }
 
-pub fn Loop.direction(self, market: Market) -> Direction {
-  require @shops.all(shop => shop < market.sellers.size)
-  claim (result == :up) == @pushes(market, :up)
-  claim (result == :down) == @pushes(market, :down)
+pub fn Loop.direction(self) -> Direction {
+  claim (result == :up) == @pushes(:up)
+  claim (result == :down) == @pushes(:down)
 
-  (above, below) = gain(market, @shops)
+  (above, below) = gain(@markups)
   (from, to) = (@first_move().change.rival_price, @lap[0].change.to)
   if above > below and to > from { return :up }
   if above < below and to < from { return :down }

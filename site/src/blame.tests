@@ -1,3 +1,4 @@
+import ./market { Market }
 import ./samples { Sketch, lively_market, market_from, pair }
 import ./seller { Seller }
 
@@ -10,8 +11,8 @@ test "a trail leads from a bystander into the loop, which leaves the bystander o
 
   expect trail(history, 0, 9).map(it => (it.day, it.shop)) == [(9, 0), (8, 2), (8, 1), (7, 3)]
   [only] = loops(history, 9) else panic("there should be one loop")
-  expect only.shops == [1, 3, 2]
-  expect gain(history.market, only.shops) == (1_045_000_000, 1_000_000_000)
+  expect only.shops == [1, 3, 2] and only.markups == [100, -50, 0]
+  expect gain(only.markups) == (1_045_000_000, 1_000_000_000)
 }
 
 test "two quarrels are two loops, each with its own direction" {
@@ -21,7 +22,7 @@ test "two quarrels are two loops, each with its own direction" {
 
   found = loops(History(market), 5)
   expect found.map(it => it.shops) == [[0, 1], [2, 3]]
-  expect found.map(it => it.direction(market)) == [:up, :down]
+  expect found.map(it => it.direction()) == [:up, :down]
 }
 
 test "there's no loop before anyone moves, or through a seller who never does" {
@@ -39,7 +40,7 @@ test "a loop that its members have left isn't listed" {
 
 test "the largest gain doesn't overflow" {
   market = Market { sellers: List.filled_by(6, shop => follower((shop + 1) % 6, 500)) }
-  expect gain(market, loops(History(market), 9)[0].shops).0 == 11_390_625_000_000_000_000
+  expect gain(loops(History(market), 9)[0].markups).0 == 11_390_625_000_000_000_000
 }
 
 test "each step of a trail set the very price that the one after it saw" (

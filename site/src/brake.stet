@@ -47,9 +47,9 @@ pub spec fn Stop.is_true_of(self, market: Market, prices: [Price]) -> Bool {
     and each_follows_the_next(market, prices, @chain)
     and match @brake {
       :canceling | :rounding => any at in 0..@chain.size {
+        markups = @chain[at..].map(it => market.sellers[it].markup)
         follows(market, prices, @shop(), @chain[at])
-          and (@brake == :canceling)
-            == (numerator(market, @chain[at..]) == denominator(@chain[at..]))
+          and (@brake == :canceling) == (numerator(markups) == denominator(markups))
       }
       else => is_held(
         market.sellers[@shop()],
@@ -105,7 +105,7 @@ fn brake_on(market: Market, start: Shop, prices: [Price]) -> Stop {
     }
 
     if chain.find(rival) is some(at) {
-      (above, below) = gain(market, chain[at..])
+      (above, below) = gain(chain[at..].map(it => market.sellers[it].markup))
       return Stop { chain, brake: if above == below { :canceling } else { :rounding } }
     }
 

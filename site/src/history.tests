@@ -61,7 +61,14 @@ fn plain_turn(seller: Seller, shop: Shop, number: Int, prices: [Price]) -> Chang
   if to < seller.floor { (to, reason) = (seller.ceiling, :gave_up) }
   if to == prices[shop] { return none }
 
-  Change { from: prices[shop], to, rival, rival_price: prices[rival], reason }
+  Change {
+    from: prices[shop],
+    to,
+    rival,
+    rival_price: prices[rival],
+    markup: seller.markup,
+    reason,
+  }
 }
 
 test "every price and change matches a plain model, even long after a repeat" (

@@ -24,8 +24,8 @@ Entry is fields.Fields
 fn entries(history: History, last_day: Size) -> List<Entry> {
   var found = List<Entry>()
   for day in 1..=last_day {
-    for shop, seller in history.market.sellers {
-      change = history.day(day).changes[shop] else continue
+    for shop, turn in history.day(day).changes {
+      change = turn else continue
       found.push(Entry {
         day,
         day_shown: day_text(day),
@@ -35,7 +35,7 @@ fn entries(history: History, last_day: Size) -> List<Entry> {
         to: change.to,
         to_shown: lira_text(change.to),
         rival: name_of(change.rival),
-        why: cause_text(seller, change),
+        why: cause_text(change),
       })
     }
   }

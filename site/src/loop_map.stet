@@ -2,7 +2,6 @@
 import ./amounts { signed_text }
 import ./blame { Loop, latest_move, loops }
 import ./history { History }
-import ./market { Market }
 import ./prose { Name, Product }
 import ./seller { Shop }
 import ./verdict { loops_behind_verdict }
@@ -66,14 +65,14 @@ pub view LoopMap(history: History, day: Size) {
   </svg>
   <div class="loops">
     for i, circle in @found key i {
-      <Round label="The loop" market={history.market} circle={circle}/>
+      <Round label="The loop" circle={circle}/>
     }
     if @found.is_empty() {
       <p>"No loop: every price on this day leads back to someone’s opening price."</p>
     }
     for i, circle in @culprits key i {
       if @found.any(it => it.shops == circle.shops) { continue }
-      <Round label="The loop behind the result" market={history.market} circle={circle}/>
+      <Round label="The loop behind the result" circle={circle}/>
     }
     if history.cycle() is not none and @culprits.is_empty() {
       <p>"No single loop of rules explains this cycle."</p>
@@ -81,11 +80,12 @@ pub view LoopMap(history: History, day: Size) {
   </div>
 }
 
-view Round(label: Str, market: Market, circle: Loop) {
+view Round(label: Str, circle: Loop) {
   <p>
     "{label}: "
     for shop in circle.shops { <Name shop={shop}/> " → " }
-    <Name shop={circle.shops[0]}/> " " <br/> <Product market={market} shops={circle.shops}/>
+    <Name shop={circle.shops[0]}/> " "
+    <br/> <Product shops={circle.shops} markups={circle.markups}/>
   </p>
 }
 

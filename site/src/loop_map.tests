@@ -41,7 +41,7 @@ test "the map names a loop that accounts for the headline" with test_tabs {
     outcome = verdict_on(history)
     if outcome is :standstill | :undecided { continue }
 
-    left = final_loops(history).map(it => it.direction(history.market).name).sorted().join(" ")
+    left = final_loops(history).map(it => it.direction().name).sorted().join(" ")
     if not met.add("{if outcome is :cycle(_) { "cycle" } else { outcome.headline() }} {left}") {
       continue
     }

@@ -1,7 +1,7 @@
 // A few sellers who watch one another, and what they do in a day.
 must only panic explicitly
 
-import ./money { Price }
+import ./money { Markup, Price }
 import ./seller { Reason, Seller, Shop, max_shops }
 import ./week { Weekday }
 
@@ -10,8 +10,16 @@ pub const min_shops = 2
 pub data Market { sellers: List<Seller> }
   where min_shops <= sellers.size <= max_shops and all_have_rivals(sellers)
 
-// A seller moved their price, because of the price that `rival` was asking at that moment.
-pub data Change { from: Price, to: Price, rival: Shop, rival_price: Price, reason: Reason }
+// A seller moved their price, because of the price that `rival` was asking at that moment. `markup`
+// is the percentage that it was made with.
+pub data Change {
+  from: Price,
+  to: Price,
+  rival: Shop,
+  rival_price: Price,
+  markup: Markup,
+  reason: Reason,
+}
 
 // Both lists go by shop. The prices are those at the day's end.
 pub data Day { prices: List<Price>, changes: List<Change?> }
@@ -113,6 +121,7 @@ pub spec fn Market.accounts_for(self, shop: Shop, number: Size, before: [Price],
       and seller.updates_on(number)
       and @watches(shop, change.rival, seen)
       and change.rival_price == seen[change.rival]
+      and change.markup == seller.markup
       and change.to == seller.answer(change.rival_price).price
       and change.reason == seller.answer(change.rival_price).reason
   }
@@ -155,6 +164,7 @@ fn Market.take_turn(self, shop: Shop, number: Size, prices: [Price]) -> Change? 
     to: answer.price,
     rival,
     rival_price: prices[rival],
+    markup: @sellers[shop].markup,
     reason: answer.reason,
   }
 }

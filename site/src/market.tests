@@ -4,10 +4,23 @@ const premium = Seller { watch: :shop(0), markup: 150 }
 test "a later seller sees what an earlier one has just done" {
   day = Market { sellers: [undercutter, premium] }.play_day(1, [100_00, 100_00])
   expect day.prices == [98_00, 112_70]
-  expect day.changes[0]
-    == Change { from: 100_00, to: 98_00, rival: 1, rival_price: 100_00, reason: :followed }
-  expect day.changes[1]
-    == Change { from: 100_00, to: 112_70, rival: 0, rival_price: 98_00, reason: :followed }
+  expect day.changes[0] == Change {
+    from: 100_00,
+    to: 98_00,
+    rival: 1,
+    rival_price: 100_00,
+    markup: -20,
+    reason: :followed,
+  }
+
+  expect day.changes[1] == Change {
+    from: 100_00,
+    to: 112_70,
+    rival: 0,
+    rival_price: 98_00,
+    markup: 150,
+    reason: :followed,
+  }
 }
 
 test "a seller only moves on their own days, and a price that stays put isn't a change" {

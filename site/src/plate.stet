@@ -96,14 +96,14 @@ view Shelf(history: History, number: Size) {
   live day = history.day(number)
 
   <ul class="shelf">
-    for shop, seller in history.market.sellers key shop {
+    for shop, price in @day.prices key shop {
       <li class="shop-{shop}">
-        <Name shop={shop}/> " " <b class="asking">{lira_text(@day.prices[shop])}</b> " "
+        <Name shop={shop}/> " " <b class="asking">{lira_text(price)}</b> " "
         <span class="why" class.fresh={@day.changes[shop] is not none}>
           match latest_move(history, shop, number) {
             none => "opening price"
-            some(latest) if latest.day == number => "{cause_text(seller, latest.change)}"
-            some(latest) => "on day {latest.day}, {cause_text(seller, latest.change)}"
+            some(latest) if latest.day == number => "{cause_text(latest.change)}"
+            some(latest) => "on day {latest.day}, {cause_text(latest.change)}"
           }
         </span>
       </li>

@@ -1,5 +1,5 @@
 // Small pieces of the essay's text.
-import ./market { Market }
+import ./money { Markup }
 import ./seller { Shop }
 import ./wording { factor_text, name_of, product_text }
 
@@ -12,12 +12,12 @@ pub view Heading(number: Int, title: Str) {
 }
 
 // A loop's percentages, multiplied out.
-pub view Product(market: Market, shops: [Shop]) {
+pub view Product(shops: [Shop], markups: [Markup]) {
   <span class="product">
     for i, shop in shops key i {
       if i > 0 { " × " }
-      <span class="name shop-{shop}">{factor_text(market.sellers[shop].markup)}</span>
+      <span class="name shop-{shop}">{factor_text(markups[i])}</span>
     }
-    " {product_text(market, shops)}"
+    " {product_text(markups)}"
   </span>
 }

@@ -16,7 +16,7 @@ pub type Verdict = cycle(Repeat) | spiral | race | split | standstill | undecide
 spec fn drives(history: History, circle: Loop, way: Direction) -> Bool {
   opaque
   eve = circle.first_move().day - 1
-  circle.pushes(history.market, way) and eve >= 0 and ends_beyond(history, eve, way)
+  circle.pushes(way) and eve >= 0 and ends_beyond(history, eve, way)
 }
 
 spec fn ends_beyond(history: History, day: Size, way: Direction) -> Bool {
@@ -180,7 +180,7 @@ fn lasting_push(history: History, circle: Loop) -> Direction {
   claim (result == :up) == drives(history, circle, :up)
   claim (result == :down) == drives(history, circle, :down)
 
-  direction = circle.direction(history.market)
+  direction = circle.direction()
   for shop, was in history.day(circle.first_move().day - 1).prices {
     ends_at = history.final_prices()[shop]
     if (direction == :up and ends_at > was) or (direction == :down and ends_at < was) {

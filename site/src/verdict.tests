@@ -287,13 +287,13 @@ test "a market with no rewrites has the prices, causes and words that it always 
     var told = "{link.encode(history.market)} {said_of(history.market)}"
     for circle in loops_behind_verdict(history) + final_loops(history) {
       told.add(" {circle.shops.map(it => name_of(it)).join(" ")}")
-      told.add(" {product_text(history.market, circle.shops)}")
+      told.add(" {product_text(circle.markups)}")
     }
 
     for day in 1..=last_day_to_show(history) {
       for shop, turn in history.day(day).changes {
         change = turn else continue
-        told.add(" {day} {shop} {change.to} {cause_text(history.market.sellers[shop], change)}")
+        told.add(" {day} {shop} {change.to} {cause_text(change)}")
       }
     }
 

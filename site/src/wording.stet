@@ -1,9 +1,9 @@
 // The shops' names, and the phrases that several parts of the page share.
 import ./amounts { lira_text, markup_text }
 import ./blame { gain }
-import ./market { Change, Market }
+import ./market { Change }
 import ./money { Markup }
-import ./seller { Seller, Shop, Watch }
+import ./seller { Shop, Watch }
 import ./week { weekday_of }
 
 const names: List<Text> = ["Ayla", "Burak", "Cem", "Defne", "Emre", "Feride"]
@@ -13,11 +13,11 @@ pub fn name_of(shop: Shop) -> Text { names[shop] }
 pub fn day_text(day: Size) -> Text { "Day {day}, {weekday_of(day).label}" }
 
 // Why a price changed. Whatever had the last word, it names the rival.
-pub fn cause_text(seller: Seller, change: Change) -> Text {
+pub fn cause_text(change: Change) -> Text {
   rival = "{name_of(change.rival)}’s {lira_text(change.rival_price)}"
   match change.reason {
-    :followed if seller.markup == 0 => "matched {rival}"
-    :followed => "went {markup_text(seller.markup)} {rival}"
+    :followed if change.markup == 0 => "matched {rival}"
+    :followed => "went {markup_text(change.markup)} {rival}"
     :held_at_floor => "hit the floor chasing {rival}"
     :held_at_ceiling => "hit the ceiling chasing {rival}"
     :gave_up => "gave up chasing {rival}"
@@ -28,8 +28,8 @@ pub fn cause_text(seller: Seller, change: Change) -> Text {
 pub fn factor_text(markup: Markup) -> Text { "{F64(1000 + markup) / 1000.0}" }
 
 // What a loop multiplies by, as in "= 1.127". It's "≈" if more than six decimals would be needed.
-pub fn product_text(market: Market, shops: [Shop]) -> Text {
-  (above, below) = gain(market, shops)
+pub fn product_text(markups: [Markup]) -> Text {
+  (above, below) = gain(markups)
   millionths = Int((above * 1_000_000 + below / 2) / below)
   sign = if above * 1_000_000 % below == 0 { "=" } else { "≈" }
   "{sign} {F64(millionths) / 1_000_000.0}"

@@ -118,7 +118,7 @@ view Trail(lab: experiment) {
         <li class="shop-{step.shop}">
           "On day {step.day}, "
           <Name shop={step.shop}/>
-          " {cause_text(lab.market.sellers[step.shop], step.change)}."
+          " {cause_text(step.change)}."
         </li>
       }
     </ol>

@@ -33,7 +33,9 @@ pub view StairsChapter() {
         "In the afternoon Burak steps sideways onto his, which knocks her off hers. "
         "A whole day multiplies the price by"
       </p>
-      <p class="formula"><Product market={@lab.market} shops={[ayla, burak]}/></p>
+      <p class="formula">
+        <Product shops={[ayla, burak]} markups={@lab.market.sellers.map(it => it.markup)}/>
+      </p>
       <p>
         "That one number decides everything. Above 1, the stairs climb, each step taller than "
         "the last. Below 1, they lead to the cellar. You might expect 10% below and 10% above "
