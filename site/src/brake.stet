@@ -1,4 +1,4 @@
-// Finds what holds a shop still in a market that has stopped.
+// Finds what holds a shop still in a market that has stopped. It goes by the last rules.
 must only panic explicitly
 
 import ./blame { are_different, denominator, gain, numerator }
@@ -18,9 +18,9 @@ pub fn Stop.shop(self) -> Shop { @chain[@chain.size - 1] }
 spec fn follows(market: Market, prices: [Price], shop: Shop, rival: Shop) -> Bool {
   shop < market.sellers.size
     and prices.size == market.sellers.size
-    and market.watches(shop, rival, prices)
-    and not market.sellers[shop].days.is_empty()
-    and prices[shop] == marked_up(prices[rival], market.sellers[shop].markup)
+    and market.last_rule(shop).watches(shop, rival, prices)
+    and not market.last_rule(shop).days.is_empty()
+    and prices[shop] == marked_up(prices[rival], market.last_rule(shop).markup)
 }
 
 spec fn each_follows_the_next(market: Market, prices: [Price], chain: [Shop]) -> Bool {
@@ -47,14 +47,14 @@ pub spec fn Stop.is_true_of(self, market: Market, prices: [Price]) -> Bool {
     and each_follows_the_next(market, prices, @chain)
     and match @brake {
       :canceling | :rounding => any at in 0..@chain.size {
-        markups = @chain[at..].map(it => market.sellers[it].markup)
+        markups = @chain[at..].map(it => market.last_rule(it).markup)
         follows(market, prices, @shop(), @chain[at])
           and (@brake == :canceling) == (numerator(markups) == denominator(markups))
       }
       else => is_held(
-        market.sellers[@shop()],
+        market.last_rule(@shop()),
         prices[@shop()],
-        prices[market.rival_of(@shop(), prices)],
+        prices[market.rival_of(@shop(), market.last_rewrite_day(), prices)],
         @brake,
       )
     }
@@ -75,7 +75,8 @@ pub fn why_stopped(history: History) -> Stop? {
   day = history.day(history.last_busy_day())
   last_mover = try day.changes.find_last_where(it => it is not none)
   prove every shop in 0..day.prices.size {
-    history.market.sellers[shop].days.is_empty() or history.market.is_content(shop, day.prices)
+    history.market.last_rule(shop).days.is_empty()
+      or history.market.last_rule(shop).is_content(shop, day.prices)
   } by {
     a_stop_contents_everyone(history, shop)
   }
@@ -87,7 +88,7 @@ pub fn why_stopped(history: History) -> Stop? {
 fn brake_on(market: Market, start: Shop, prices: [Price]) -> Stop {
   require start < prices.size and prices.size == market.sellers.size
   proved require every shop in 0..prices.size {
-    market.sellers[shop].days.is_empty() or market.is_content(shop, prices)
+    market.last_rule(shop).days.is_empty() or market.last_rule(shop).is_content(shop, prices)
   }
 
   claim terminates
@@ -99,13 +100,13 @@ fn brake_on(market: Market, start: Shop, prices: [Price]) -> Stop {
     invariant each_follows_the_next(market, prices, chain)
 
     shop = chain[chain.size - 1]
-    rival = market.rival_of(shop, prices)
-    if why_stuck(market.sellers[shop], prices[rival]) is some(brake) {
+    rival = market.rival_of(shop, market.last_rewrite_day(), prices)
+    if why_stuck(market.last_rule(shop), prices[rival]) is some(brake) {
       return Stop { chain, brake }
     }
 
     if chain.find(rival) is some(at) {
-      (above, below) = gain(chain[at..].map(it => market.sellers[it].markup))
+      (above, below) = gain(chain[at..].map(it => market.last_rule(it).markup))
       return Stop { chain, brake: if above == below { :canceling } else { :rounding } }
     }
 

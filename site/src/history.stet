@@ -14,14 +14,17 @@ pub data Repeat { first: Size, again: Size } where first < again
 
 pub fn Repeat.length(self) -> Size { @again - @first }
 
+// A day before the last rewrite matches no other, since the rules have yet to change.
 spec fn is_same_state(market: Market, days: [Day], a: Size, b: Size) -> Bool {
-  days[a].prices == days[b].prices and market.place_in_schedule(a) == market.place_in_schedule(b)
+  min(a, b) >= market.last_rewrite_day()
+    and days[a].prices == days[b].prices
+    and market.place_in_schedule(a) == market.place_in_schedule(b)
 }
 
 spec fn is_played_out(market: Market, days: [Day]) -> Bool {
   days.size >= 1
-    and (every day in days {
-      market.is_within_limits(day.prices) and day.changes.size == market.sellers.size
+    and (every number, day in days {
+      market.is_within_limits(number, day.prices) and day.changes.size == market.sellers.size
     })
     and (every shop, seller in market.sellers { days[0].prices[shop] == seller.opening_price() })
     and days[0].is_quiet()
@@ -35,10 +38,11 @@ pub type History {
   pub readonly days: List<Day>,
   pub readonly repeat: Repeat?,
 }
-  // Every price is within its seller's limits, nobody who is due skips a turn, and every change
-  // names the rival that caused it.
+  // Every price is within the limits then in force, nobody who is due skips a turn, and every
+  // change names the rival that caused it.
   claim is_played_out(@market, @days)
-  // A repeat is declared only when all the prices and the schedule have returned.
+  // A repeat is declared only when all the prices and the schedule have returned, under the last
+  // rules.
   claim match @repeat {
     some(repeat) =>
       repeat.again == @days.size - 1 and is_same_state(@market, @days, repeat.first, repeat.again)
@@ -59,18 +63,20 @@ pub fn History.new(take market: Market) -> History {
     }
   }
 
+  settled = market.last_rewrite_day()
   var days: List<Day> = [market.opening_day()]
   var seen = Map<(List<Price>, Int), Size>()
   loop {
     decreases horizon + 1 - days.size
     invariant is_played_out(market, days) and days.size <= horizon + 1
 
-    // The map holds exactly the days before today, each under its own state.
+    // The map holds exactly the days from the last rewrite to yesterday, each under its own state.
     invariant every key, number in seen {
-      number < days.size - 1 and key == (days[number].prices, market.place_in_schedule(number))
+      settled <= number < days.size - 1
+        and key == (days[number].prices, market.place_in_schedule(number))
     }
 
-    invariant every number in 0..days.size - 1 {
+    invariant every number in settled..days.size - 1 {
       seen.get((days[number].prices, market.place_in_schedule(number))) == number
     }
 
@@ -81,7 +87,7 @@ pub fn History.new(take market: Market) -> History {
     }
 
     if today == horizon { return History { market, days, repeat: none } }
-    seen[state] = today
+    if today >= settled { seen[state] = today }
     days.push(market.play_day(today + 1, days[today].prices))
   }
 }
@@ -104,7 +110,8 @@ fn History.played_as(self, number: Size) -> Size {
 // The page reads every day through this, including those after a repeat, which are never played.
 pub fn History.day(self, number: Size) -> read Day {
   require @reaches(number)
-  claim @market.is_within_limits(result.prices) and result.changes.size == @market.sellers.size
+  claim @market.is_within_limits(number, result.prices)
+    and result.changes.size == @market.sellers.size
   claim if number < @days.size { result == @days[number] }
 
   @days[@played_as(number)]
@@ -212,10 +219,10 @@ pub proof fn a_stop_lasts_forever(history: History, number: Size) {
 // A market only stops when nobody who updates has anything left to do, whatever their day.
 pub proof fn a_stop_contents_everyone(history: History, shop: Shop) {
   require history.has_stopped() and shop < history.market.sellers.size
-  claim history.market.sellers[shop].days.is_empty()
-    or history.market.is_content(shop, history.day(history.last_busy_day()).prices)
+  claim history.market.last_rule(shop).days.is_empty()
+    or history.market.last_rule(shop).is_content(shop, history.day(history.last_busy_day()).prices)
 
-  if history.market.sellers[shop].days.first() is some(weekday) {
+  if history.market.last_rule(shop).days.first() is some(weekday) {
     // One of the seller's own days, after the stop.
     due = 7 * history.days.size + Int(weekday) + 1
     prove weekday_of(due) == weekday
@@ -225,9 +232,9 @@ pub proof fn a_stop_contents_everyone(history: History, shop: Shop) {
   }
 }
 
-// The prices left and came back, and the next day went differently.
-spec fn is_false_alarm(days: [Day], earlier: Size, later: Size) -> Bool {
-  earlier < later < days.size - 1
+// Under the last rules, the prices left and came back, and the next day went differently.
+spec fn is_false_alarm(market: Market, days: [Day], earlier: Size, later: Size) -> Bool {
+  market.last_rewrite_day() <= earlier < later < days.size - 1
     and days[earlier].prices == days[later].prices
     and (any between in earlier + 1..later { days[between].prices != days[later].prices })
     and days[earlier + 1].prices != days[later + 1].prices
@@ -236,12 +243,12 @@ spec fn is_false_alarm(days: [Day], earlier: Size, later: Size) -> Bool {
 // The first two days that look like a cycle, but are at different places in the schedule.
 pub fn History.false_alarm(self) -> (Size, Size)? {
   claim if result is some((earlier, later)) {
-    is_false_alarm(@days, earlier, later)
+    is_false_alarm(@market, @days, earlier, later)
       and @market.place_in_schedule(earlier) != @market.place_in_schedule(later)
   }
 
   claim every later in 0..(result else (0, @days.size)).1 {
-    every earlier in 0..later { not is_false_alarm(@days, earlier, later) }
+    every earlier in 0..later { not is_false_alarm(@market, @days, earlier, later) }
   }
 
   for later in 0..@days.size - 1 {
@@ -266,12 +273,12 @@ pub fn History.false_alarm(self) -> (Size, Size)? {
 fn History.false_match_for(self, later: Size) -> Size? {
   require later < @days.size - 1
   claim match result {
-    some(earlier) => is_false_alarm(@days, earlier, later)
-    none => every earlier in 0..later { not is_false_alarm(@days, earlier, later) }
+    some(earlier) => is_false_alarm(@market, @days, earlier, later)
+    none => every earlier in 0..later { not is_false_alarm(@market, @days, earlier, later) }
   }
 
   var has_left = false
-  for earlier in reverse 0..later {
+  for earlier in reverse @market.last_rewrite_day()..later {
     invariant has_left
       == any between in earlier..later { @days[between].prices != @days[later].prices }
 

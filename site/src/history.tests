@@ -1,5 +1,6 @@
 import ./market { Change }
-import ./samples { Sketch, copycats, lively_market, market_from, pair }
+import ./rewrite { Rewrite }
+import ./samples { Sketch, copycats, lively_market, market_from, pair, rewritten_market }
 import ./scenes
 import ./seller { Reason, Seller, Shop }
 import ./week { Weekday }
@@ -41,7 +42,8 @@ test "a slow drift is never declared anything" {
 
 // The rules again, written the long way and sharing no code with the market.
 fn plain_turn(seller: Seller, shop: Shop, number: Int, prices: [Price]) -> Change? {
-  if not seller.days.has(Weekday.all[(number - 1) % 7]) { return none }
+  is_outside = prices[shop] < seller.floor or prices[shop] > seller.ceiling
+  if not seller.days.has(Weekday.all[(number - 1) % 7]) and not is_outside { return none }
 
   others = List.filled_by(prices.size, other => other).filter(other => other != shop)
   rival: Shop = match seller.watch {
@@ -77,17 +79,80 @@ test "every price and change matches a plain model, even long after a repeat" (
   more: List<Sketch>,
   seed: u32,
 ) {
-  market = each(market_from(a, b, more), lively_market(seed))
+  market = each(market_from(a, b, more), lively_market(seed), rewritten_market(seed))
   history = History(market)
   var prices: List<Price> = market.sellers.map(it => max(it.floor, min(it.opening, it.ceiling)))
+  var rules = market.sellers
   expect history.day(0).prices == prices
-  for number in 1..=(if history.repeat is none { horizon } else { 3 * history.days.size }) {
-    for shop, seller in market.sellers {
-      turn = plain_turn(seller, shop, number, prices)
+  for number in 1..=(if history.repeat is none { horizon } else { 400 + 3 * history.days.size }) {
+    for shop in 0..prices.size {
+      for rewrite in market.rewrites {
+        if rewrite.shop == shop and rewrite.day == number { rules[shop] = rewrite.rule }
+      }
+
+      turn = plain_turn(rules[shop], shop, number, prices)
       if turn is some(change) { prices[shop] = change.to }
       expect history.day(number).changes[shop] == turn
+      expect rules[shop].floor <= prices[shop] <= rules[shop].ceiling
     }
 
     expect history.day(number).prices == prices
   }
+}
+
+test "before a rewrite's day, every price and cause is what it would be without it" (seed: u32) {
+  market = rewritten_market(seed)
+  history = History(market)
+  for rewrite in market.rewrites {
+    without = History(Market { ..market, rewrites: market.rewrites.filter(it => it != rewrite) })
+    for number in 0..rewrite.day { expect history.day(number) == without.day(number) }
+  }
+}
+
+fn bazaar_with(shop: Shop, day: Int, rule: Seller) -> History {
+  History(Market { ..scenes.bazaar, rewrites: [Rewrite(shop, day, rule)] })
+}
+
+test "a robot that isn't due only moves on its rewrite's day if its price is outside the limits" {
+  cem = scenes.bazaar.sellers[2]
+  floored = bazaar_with(2, 63, Seller { ..cem, floor: 120_00, days: each(cem.days, []) })
+  expect floored.day(63).changes[2] == Change {
+    from: 66_89,
+    to: 120_00,
+    rival: 0,
+    rival_price: 64_88,
+    markup: -50,
+    reason: :held_at_floor,
+  }
+
+  // A price that's just on its new floor is within the limits.
+  expect bazaar_with(2, 63, Seller { ..cem, floor: 66_89 }).day(63).changes[2] is none
+
+  keener = bazaar_with(2, 63, Seller { ..cem, markup: -100 })
+  expect keener.day(63).prices[2] == 66_89 and keener.day(64).prices[2] == 58_39
+}
+
+test "a repeat is only looked for from the last rewrite's day" {
+  history = bazaar_with(1, 100, scenes.bazaar.sellers[1])
+  expect history.cycle() == Repeat { first: 100, again: 128 }
+
+  usual = History(scenes.bazaar)
+  for number in 0..=horizon { expect history.day(number) == usual.day(number) }
+}
+
+test "the last rules settle the schedule" {
+  var market = copycats(Weekday.all)
+  daily = copy market.sellers[0]
+  weekly = Seller { ..daily, days: [:monday] }
+  market.rewrites = [Rewrite(0, 10, weekly)]
+  expect History(market).repeat?.length() == 7
+
+  market.sellers[0] = weekly
+  market.rewrites = [Rewrite(0, 10, daily)]
+  expect History(market).repeat == Repeat { first: 10, again: 11 }
+}
+
+test "the search still ends on day 1,095" {
+  market = Market { ..pair(0, 0), rewrites: [Rewrite(1, 365, pair(0, 1).sellers[1])] }
+  expect History(market).repeat is none and History(market).days.size == 1096
 }

@@ -2,13 +2,17 @@
 must only panic explicitly
 
 import ./money { Markup, Price }
+import ./rewrite { Rewrite, are_possible }
 import ./seller { Reason, Seller, Shop, max_shops }
 import ./week { Weekday }
 
 pub const min_shops = 2
 
-pub data Market { sellers: List<Seller> }
-  where min_shops <= sellers.size <= max_shops and all_have_rivals(sellers)
+// `sellers` has the rules that the shops open with. The rewrites are in no order.
+pub data Market { sellers: List<Seller>, rewrites: List<Rewrite> = [] }
+  where min_shops <= sellers.size <= max_shops
+    and all_have_rivals(sellers)
+    and are_possible(rewrites, sellers.size)
 
 // A seller moved their price, because of the price that `rival` was asking at that moment. `markup`
 // is the percentage that it was made with.
@@ -35,35 +39,58 @@ pub fn all_have_rivals(sellers: [Seller]) -> Bool {
   }
 
   for shop, seller in sellers {
-    if seller.watch is :shop(rival) and (rival == shop or rival >= sellers.size) { return false }
+    if not seller.has_a_rival(shop, sellers.size) { return false }
   }
 
   true
 }
 
-// Whether `rival` is the one that a shop goes by when it sees these prices. A tie goes to the one
-// who comes first in the market.
-pub spec fn Market.watches(self, shop: Shop, rival: Shop, prices: [Price]) -> Bool {
-  rival != shop and rival < prices.size and match @sellers[shop].watch {
-    :shop(named) => rival == named
-    :cheapest => every other in 0..prices.size {
-      other == shop
-        or prices[rival] < prices[other]
-        or (prices[rival] == prices[other] and rival <= other)
-    }
-    :dearest => every other in 0..prices.size {
-      other == shop
-        or prices[rival] > prices[other]
-        or (prices[rival] == prices[other] and rival <= other)
-    }
+// The rewrite is the shop's latest, on or before that day.
+spec fn Market.is_in_force(self, rewrite: Rewrite, shop: Shop, number: Size) -> Bool {
+  rewrite.shop == shop and rewrite.day <= number and every other in @rewrites {
+    other.shop != shop or other.day <= rewrite.day or other.day > number
   }
 }
 
-pub fn Market.rival_of(self, shop: Shop, prices: [Price]) -> Shop {
-  require shop < @sellers.size and prices.size == @sellers.size
-  claim @watches(shop, result, prices)
+// The rule that a shop goes by when its turn comes on that day.
+pub fn Market.rule_on(self, shop: Shop, number: Size) -> read Seller {
+  require shop < @sellers.size
+  claim if @rewrites.all(it => it.shop != shop or it.day > number) { result == @sellers[shop] }
+  claim every rewrite in @rewrites {
+    if @is_in_force(rewrite, shop, number) { result == rewrite.rule }
+  }
 
-  watch = @sellers[shop].watch
+  claim result.has_a_rival(shop, @sellers.size)
+
+  var latest: Size? = none
+  for at, rewrite in @rewrites {
+    if rewrite.shop != shop or rewrite.day > number { continue }
+    if latest is some(found) and @rewrites[found].day > rewrite.day { continue }
+    latest = at
+  }
+
+  if latest is some(found) { @rewrites[found].rule } else { @sellers[shop] }
+}
+
+// The day from which no rule changes again. It's 0 if there are no rewrites.
+pub fn Market.last_rewrite_day(self) -> Size {
+  claim every rewrite in @rewrites { rewrite.day <= result }
+  claim if @rewrites.is_empty() { result == 0 } else { @rewrites.any(it => it.day == result) }
+
+  @rewrites.map(it => it.day).max() else 0
+}
+
+pub fn Market.last_rule(self, shop: Shop) -> read Seller {
+  require shop < @sellers.size
+
+  @rule_on(shop, @last_rewrite_day())
+}
+
+pub fn Market.rival_of(self, shop: Shop, number: Size, prices: [Price]) -> Shop {
+  require shop < @sellers.size and prices.size == @sellers.size
+  claim @rule_on(shop, number).watches(shop, result, prices)
+
+  watch = @rule_on(shop, number).watch
   if watch is :shop(rival) { return rival }
 
   var best: Shop = if shop == 0 { 1 } else { 0 }
@@ -75,22 +102,23 @@ pub fn Market.rival_of(self, shop: Shop, prices: [Price]) -> Shop {
   best
 }
 
-// Going from each shop to the rival that it watches at these prices leads back to this one.
-pub fn Market.leads_back_to(self, shop: Shop, prices: [Price]) -> Bool {
+// Going from each shop to the rival that it watches on that day, at these prices, leads back to
+// this one.
+pub fn Market.leads_back_to(self, shop: Shop, number: Size, prices: [Price]) -> Bool {
   require shop < @sellers.size and prices.size == @sellers.size
 
   var reached = shop
   for _ in @sellers {
-    reached = @rival_of(reached, prices)
+    reached = @rival_of(reached, number, prices)
     if reached == shop { return true }
   }
 
   false
 }
 
-pub spec fn Market.is_within_limits(self, prices: [Price]) -> Bool {
+pub spec fn Market.is_within_limits(self, number: Size, prices: [Price]) -> Bool {
   prices.size == @sellers.size and every shop in 0..prices.size {
-    @sellers[shop].floor <= prices[shop] <= @sellers[shop].ceiling
+    @rule_on(shop, number).floor <= prices[shop] <= @rule_on(shop, number).ceiling
   }
 }
 
@@ -100,26 +128,24 @@ pub spec fn prices_seen(shop: Shop, before: [Price], after: [Price]) -> [Price] 
   after[..shop] + before[shop..]
 }
 
-// A shop's rule would leave its price where it is.
-pub spec fn Market.is_content(self, shop: Shop, prices: [Price]) -> Bool {
-  every rival in 0..@sellers.size {
-    if @watches(shop, rival, prices) { prices[shop] == @sellers[shop].answer(prices[rival]).price }
-  }
-}
-
 // A price stands still only if its seller isn't due or is content. Otherwise a change names the
 // rival that the seller watches, and answers what that rival was asking at that moment.
-pub spec fn Market.accounts_for(self, shop: Shop, number: Size, before: [Price], day: Day) -> Bool {
-  seller = @sellers[shop]
+pub spec fn accounts_for(
+  seller: Seller,
+  shop: Shop,
+  number: Size,
+  before: [Price],
+  day: Day,
+) -> Bool {
   seen = prices_seen(shop, before, day.prices)
   match day.changes[shop] {
     none => day.prices[shop] == before[shop]
-      and (not seller.updates_on(number) or @is_content(shop, seen))
+      and (not seller.is_due(number, before[shop]) or seller.is_content(shop, seen))
     some(change) => change.from == before[shop]
       and change.to == day.prices[shop]
       and change.from != change.to
-      and seller.updates_on(number)
-      and @watches(shop, change.rival, seen)
+      and seller.is_due(number, before[shop])
+      and seller.watches(shop, change.rival, seen)
       and change.rival_price == seen[change.rival]
       and change.markup == seller.markup
       and change.to == seller.answer(change.rival_price).price
@@ -129,14 +155,16 @@ pub spec fn Market.accounts_for(self, shop: Shop, number: Size, before: [Price],
 
 // The rules turn the prices `before` into `day`, on the day with this number.
 pub spec fn Market.leads_to(self, number: Size, before: [Price], day: Day) -> Bool {
-  @is_within_limits(before)
-    and @is_within_limits(day.prices)
+  before.size == @sellers.size
+    and @is_within_limits(number, day.prices)
     and day.changes.size == @sellers.size
-    and every shop in 0..@sellers.size { @accounts_for(shop, number, before, day) }
+    and every shop in 0..@sellers.size {
+      accounts_for(@rule_on(shop, number), shop, number, before, day)
+    }
 }
 
 pub fn Market.opening_day(self) -> Day {
-  claim @is_within_limits(result.prices)
+  claim @is_within_limits(0, result.prices)
   claim every shop, seller in @sellers { result.prices[shop] == seller.opening_price() }
 
   Day {
@@ -150,13 +178,15 @@ fn Market.take_turn(self, shop: Shop, number: Size, prices: [Price]) -> Change? 
   require shop < @sellers.size and prices.size == @sellers.size
 
   // A seller who is due never sits on a price that their rule would change.
-  spec wanted = @sellers[shop].answer(prices[@rival_of(shop, prices)]).price
-  claim (result is not none) == (@sellers[shop].updates_on(number) and wanted != prices[shop])
-  claim if result is some(change) { change.rival == @rival_of(shop, prices) }
+  spec wanted = @rule_on(shop, number).answer(prices[@rival_of(shop, number, prices)]).price
+  claim (result is not none)
+    == (@rule_on(shop, number).is_due(number, prices[shop]) and wanted != prices[shop])
+  claim if result is some(change) { change.rival == @rival_of(shop, number, prices) }
 
-  if not @sellers[shop].updates_on(number) { return none }
-  rival = @rival_of(shop, prices)
-  answer = @sellers[shop].answer(prices[rival])
+  seller = @rule_on(shop, number)
+  if not seller.is_due(number, prices[shop]) { return none }
+  rival = @rival_of(shop, number, prices)
+  answer = seller.answer(prices[rival])
   if answer.price == prices[shop] { return none }
 
   Change {
@@ -164,20 +194,23 @@ fn Market.take_turn(self, shop: Shop, number: Size, prices: [Price]) -> Change? 
     to: answer.price,
     rival,
     rival_price: prices[rival],
-    markup: @sellers[shop].markup,
+    markup: seller.markup,
     reason: answer.reason,
   }
 }
 
 pub fn Market.play_day(self, number: Size, before: [Price]) -> Day {
-  proved require @is_within_limits(before)
+  require before.size == @sellers.size
   claim @leads_to(number, before, result)
 
   var day = Day { prices: before, changes: [] }
   for shop in 0..@sellers.size {
-    invariant @is_within_limits(day.prices) and day.changes.size == shop
+    invariant day.prices.size == before.size and day.changes.size == shop
     invariant day.prices[shop..] == before[shop..]
-    invariant every earlier in 0..shop { @accounts_for(earlier, number, before, day) }
+    invariant every earlier in 0..shop {
+      @rule_on(earlier, number).allows(day.prices[earlier])
+        and accounts_for(@rule_on(earlier, number), earlier, number, before, day)
+    }
 
     turn = @take_turn(shop, number, day.prices)
     if turn is some(change) { day.prices[shop] = change.to }
@@ -187,27 +220,44 @@ pub fn Market.play_day(self, number: Size, before: [Price]) -> Day {
   day
 }
 
-// The schedule comes round every week, or every day if nobody cares which day it is.
+// The schedule comes round every week, or every day if none of the last rules cares which day it
+// is.
 pub fn Market.place_in_schedule(self, number: Size) -> Int {
-  spec are_days_alike = every seller in @sellers {
-    every weekday: Weekday { seller.days.has(weekday) == seller.days.has(:monday) }
+  spec are_days_alike = every shop in 0..@sellers.size {
+    every weekday: Weekday {
+      @last_rule(shop).days.has(weekday) == @last_rule(shop).days.has(:monday)
+    }
   }
 
   claim result == if are_days_alike { 0 } else { number % 7 }
 
-  if @sellers.any(seller => seller.minds_the_weekday()) { number % 7 } else { 0 }
+  for shop in 0..@sellers.size {
+    if @last_rule(shop).minds_the_weekday() { return number % 7 }
+  }
+
+  0
 }
 
-// From two days at the same place in the schedule, the same sellers are due on every day after.
-pub proof fn same_place_means_same_schedule(market: Market, a: Size, b: Size, later: Size) {
-  require market.place_in_schedule(a) == market.place_in_schedule(b)
-  require Size.of(a + later) is not none and Size.of(b + later) is not none
-  claim every seller in market.sellers {
-    seller.updates_on(a + later) == seller.updates_on(b + later)
+// From the last rewrite on, every day has the same rules.
+pub proof fn last_rules_stay(market: Market, number: Size) {
+  require number >= market.last_rewrite_day()
+  claim every shop in 0..market.sellers.size {
+    market.rule_on(shop, number) == market.last_rule(shop)
   }
 }
 
-// The prices and the place in the schedule leave only one way for the next day to go.
+// From two days at the same place in the schedule, the last rules have the same sellers update on
+// every day after.
+pub proof fn same_place_means_same_schedule(market: Market, a: Size, b: Size, later: Size) {
+  require market.place_in_schedule(a) == market.place_in_schedule(b)
+  require Size.of(a + later) is not none and Size.of(b + later) is not none
+  claim every shop in 0..market.sellers.size {
+    market.last_rule(shop).updates_on(a + later) == market.last_rule(shop).updates_on(b + later)
+  }
+}
+
+// From the last rewrite on, the prices and the place in the schedule leave only one way for the
+// next day to go.
 pub proof fn state_settles_next_day(
   market: Market,
   a: Size,
@@ -217,11 +267,14 @@ pub proof fn state_settles_next_day(
   after_b: Day,
 ) {
   require market.place_in_schedule(a) == market.place_in_schedule(b)
+  require a >= market.last_rewrite_day() and b >= market.last_rewrite_day()
   require Size.of(a + 1) is not none and Size.of(b + 1) is not none
   require market.leads_to(a + 1, prices, after_a) and market.leads_to(b + 1, prices, after_b)
   claim after_a == after_b
 
   // The same sellers are due on both days, and each turn is settled by the ones before it.
+  last_rules_stay(market, a + 1)
+  last_rules_stay(market, b + 1)
   same_place_means_same_schedule(market, a, b, 1)
   first_turns_agree(market, a + 1, prices, after_a, after_b, market.sellers.size)
 }

@@ -33,9 +33,9 @@ test "the cheapest or dearest rival is never oneself, and a tie goes to the firs
   low = Seller { watch: :cheapest, markup: 0 }
   high = Seller { watch: :dearest, markup: 0 }
   market = Market { sellers: [low, low, high, high] }
-  expect market.rival_of(0, [1, 7, 5, 5]) == 2
-  expect market.rival_of(1, [5, 1, 5, 5]) == 0
-  expect market.rival_of(2, [1, 7, 9, 7]) == 1
+  expect market.rival_of(0, 1, [1, 7, 5, 5]) == 2
+  expect market.rival_of(1, 1, [5, 1, 5, 5]) == 0
+  expect market.rival_of(2, 1, [1, 7, 9, 7]) == 1
 }
 
 test "a market can't have a seller who watches their own shop or a missing one" {

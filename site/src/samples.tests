@@ -2,6 +2,7 @@
 import random
 import ./market { Market }
 import ./money { Markup, Price, site_limit }
+import ./rewrite { Rewrite, latest_rewrite_day, max_rewrites }
 import ./seller { AtFloor, Seller, Watch, max_shops }
 import ./week { Weekday }
 
@@ -71,26 +72,50 @@ pub fn lively_market(seed: Int) -> Market {
   // At a few kuruş, rounding matters as much as the percentages do.
   unit = if rng.chance(0.2) { 1 } else { 10_00 }
   var sellers = List<Seller>()
-  for shop in 0..count {
-    floor = if rng.chance(0.5) { 1 } else { unit * (1 + rng.below(10)) }
-    sellers.push(Seller {
-      watch: match rng.below(4) {
-        0 => :cheapest
-        1 => :dearest
-        else => :shop((shop + 1 + rng.below(count - 1)) % count)
-      },
-      markup: 50 * (rng.below(11) - 5),
-      opening: unit * (if rng.chance(0.5) { 10 } else { 1 + rng.below(30) }),
-      floor,
-      ceiling: if rng.chance(0.5) { site_limit } else { floor + unit * rng.below(40) },
-      at_floor: if rng.chance(0.25) { :give_up } else { :hold },
-      days: match rng.below(10) {
-        0 => []
-        1..=3 => Weekday.all.filter(_ => rng.chance(0.4))
-        else => Weekday.all
-      },
-    })
+  for shop in 0..count { sellers.push(lively_seller(edit rng, shop, count, unit)) }
+  Market { sellers }
+}
+
+fn lively_seller(edit rng: random.Rng, shop: Int, count: Int, unit: Int) -> Seller {
+  floor = if rng.chance(0.5) { 1 } else { unit * (1 + rng.below(10)) }
+  Seller {
+    watch: match rng.below(4) {
+      0 => :cheapest
+      1 => :dearest
+      else => :shop((shop + 1 + rng.below(count - 1)) % count)
+    },
+    markup: 50 * (rng.below(11) - 5),
+    opening: unit * (if rng.chance(0.5) { 10 } else { 1 + rng.below(30) }),
+    floor,
+    ceiling: if rng.chance(0.5) { site_limit } else { floor + unit * rng.below(40) },
+    at_floor: if rng.chance(0.25) { :give_up } else { :hold },
+    days: match rng.below(10) {
+      0 => []
+      1..=3 => Weekday.all.filter(_ => rng.chance(0.4))
+      else => Weekday.all
+    },
+  }
+}
+
+// A lively market with one to four rewrites, in no order. They often share a day or a shop, and
+// some change nothing.
+pub fn rewritten_market(seed: Int) -> Market {
+  sellers = lively_market(seed).sellers
+  var rng = random.new(seed + 1)
+  unit = if sellers[0].opening < 10_00 { 1 } else { 10_00 }
+  span = [3, 30, latest_rewrite_day][rng.below(3)]
+  var rewrites = List<Rewrite>()
+  for _ in 0..=rng.below(max_rewrites) {
+    (shop, day) = (rng.below(sellers.size), 1 + rng.below(span))
+    if rewrites.any(it => it.shop == shop and it.day == day) { continue }
+    rule = if rng.chance(0.2) {
+      sellers[shop]
+    } else {
+      lively_seller(edit rng, shop, sellers.size, unit)
+    }
+
+    rewrites.push(Rewrite(shop, day, rule))
   }
 
-  Market { sellers }
+  Market { sellers, rewrites }
 }

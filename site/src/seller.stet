@@ -5,6 +5,7 @@ import ./money { Markup, Price, marked_up, site_limit }
 import ./week { Weekday, weekday_of }
 
 pub const max_shops = 6
+pub const usual_opening = 100_00
 
 // A seller's position in the market, which is also their turn in the day.
 pub type Shop = Int where 0 <= it < max_shops
@@ -18,7 +19,7 @@ pub data Seller {
   watch: Watch,
   markup: Markup,
   // This is kept as it was asked for, so dragging a floor past it and back doesn't lose it.
-  opening: Price = 100_00,
+  opening: Price = usual_opening,
   floor: Price = 1,
   ceiling: Price = site_limit,
   at_floor: AtFloor = :hold,
@@ -40,6 +41,13 @@ pub fn Seller.opening_price(self) -> Price {
 }
 
 pub fn Seller.updates_on(self, day: Size) -> Bool { @days.has(weekday_of(day)) }
+
+// A robot also takes its turn when a rewrite has left its price outside its limits.
+pub fn Seller.is_due(self, day: Size, price: Price) -> Bool {
+  claim result == (@updates_on(day) or price < @floor or price > @ceiling)
+
+  @updates_on(day) or not @allows(price)
+}
 
 pub fn Seller.is_daily(self) -> Bool { Weekday.all.all(weekday => @days.has(weekday)) }
 
@@ -64,5 +72,35 @@ pub fn Seller.answer(self, rival_price: Price) -> Answer {
   match @at_floor {
     :hold => Answer { price: @floor, reason: :held_at_floor }
     :give_up => Answer { price: @ceiling, reason: :gave_up }
+  }
+}
+
+// Among this many shops, the seller doesn't watch their own, or one that isn't there.
+pub fn Seller.has_a_rival(self, own: Shop, shops: Size) -> Bool {
+  if @watch is :shop(rival) { rival != own and rival < shops } else { true }
+}
+
+// Whether `rival` is the one that the seller in `shop` goes by on seeing these prices. A tie goes
+// to the one who comes first in the market.
+pub spec fn Seller.watches(self, shop: Shop, rival: Shop, prices: [Price]) -> Bool {
+  rival != shop and rival < prices.size and match @watch {
+    :shop(named) => rival == named
+    :cheapest => every other in 0..prices.size {
+      other == shop
+        or prices[rival] < prices[other]
+        or (prices[rival] == prices[other] and rival <= other)
+    }
+    :dearest => every other in 0..prices.size {
+      other == shop
+        or prices[rival] > prices[other]
+        or (prices[rival] == prices[other] and rival <= other)
+    }
+  }
+}
+
+// The rule would leave the shop's price where it is.
+pub spec fn Seller.is_content(self, shop: Shop, prices: [Price]) -> Bool {
+  every rival in 0..prices.size {
+    if @watches(shop, rival, prices) { prices[shop] == @answer(prices[rival]).price }
   }
 }

@@ -23,8 +23,9 @@ fn with_robot_off(take market: Market, silenced: Shop?) -> Market {
 
 // A loop at rest makes no changes to follow, so the rules are asked too.
 fn is_link(history: History, shop: Shop) -> Bool {
+  day = last_day_to_show(history)
   final_loops(history).any(it => it.shops.has(shop))
-    or history.market.leads_back_to(shop, history.day(last_day_to_show(history)).prices)
+    or history.market.leads_back_to(shop, day, history.day(day).prices)
 }
 
 fn remark_on(market: Market, suspect: Shop) -> Text {

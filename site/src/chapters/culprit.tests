@@ -64,7 +64,7 @@ test "two shops that stand still watching each other are links too" {
 fn shops_in_rings(market: Market, prices: [Price]) -> List<Int> {
   var left = List.filled_by(prices.size, shop => Int(shop))
   for _ in prices {
-    watched = left.map(shop => Int(market.rival_of(shop, prices)))
+    watched = left.map(shop => Int(market.rival_of(shop, 0, prices)))
     left.retain(shop => watched.has(shop))
   }
 
