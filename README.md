@@ -108,9 +108,10 @@ only asks about a shop and a day that the history has.
   of its shops ends further that way than it opened. A standstill is a market that has stopped, and
   that no loop ever drove.
 - A headline doesn't need prices to move far. The words under it say when rounding stopped them.
-- A jump is a price change made by giving up. The words under a headline end with the market's first
+- A jump is a rise in price made by giving up. The words under a headline end with the market's first
   jump, or in a cycle, with the first after the earlier of the two matching days. Of two on one day,
-  the earlier shop's is first. With no such jump, they add nothing.
+  the earlier shop's is first. With no such jump, they add nothing. A shop that gives up on the day
+  when a rewrite lowers its ceiling may come down to that ceiling, and that isn't called a jump.
 - A typed price may have one currency mark, before or after it: "₺", or "TL" in either case.
 - A percentage that's typed with a minus or "below" is below. Otherwise a plus or "above" makes it
   above, and a bare number keeps the side that was showing. Zero is shown as above, and counts as above.

@@ -238,32 +238,43 @@ spec fn is_covered(circle: Loop, listed: [Loop]) -> Bool {
 
 // The loops that the shops' prices on that day lead back to. A shop that stopped moving long ago
 // may lead to a loop whose members have since joined another, and then only the newer one counts.
-pub fn loops(history: History, day: Size) -> List<Loop> {
+// A loop with a move on or before day `after` is left out, and so hides no other.
+pub fn loops(history: History, day: Size, after: Size = 0) -> List<Loop> {
   require history.reaches(day)
 
   // Each had really gone round by that day, and is behind some shop's price.
-  claim every circle in result { circle.went_round(history, day) }
+  claim every circle in result {
+    circle.went_round(history, day) and circle.first_move().day > after
+  }
+
   claim every circle in result {
     any shop in 0..history.market.sellers.size { loop_behind(history, shop, day) == circle }
   }
 
   claim are_apart(result)
   claim every shop in 0..history.market.sellers.size {
-    if loop_behind(history, shop, day) is some(circle) { is_covered(circle, result) }
+    if loop_behind(history, shop, day) is some(circle) and circle.first_move().day > after {
+      is_covered(circle, result)
+    }
   }
 
   var candidates = List<Loop>()
   for shop in 0..history.market.sellers.size {
     invariant every circle in candidates {
       circle.went_round(history, day)
+        and circle.first_move().day > after
         and any earlier in 0..shop { loop_behind(history, earlier, day) == circle }
     }
 
     invariant every earlier in 0..shop {
-      if loop_behind(history, earlier, day) is some(circle) { candidates.has(circle) }
+      if loop_behind(history, earlier, day) is some(circle) and circle.first_move().day > after {
+        candidates.has(circle)
+      }
     }
 
-    if loop_behind(history, shop, day) is some(circle) { candidates.push(circle) }
+    if loop_behind(history, shop, day) is some(circle) and circle.first_move().day > after {
+      candidates.push(circle)
+    }
   }
 
   listed = without_outdated(candidates).sorted_by(it => it.shops[0])

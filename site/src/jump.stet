@@ -1,12 +1,14 @@
-// Finds the jump that a verdict names. A jump is a price change made by giving up.
+// Finds the jump that a verdict names. A jump is a rise in price made by giving up. Giving up
+// can also bring a price down, to a ceiling that a rewrite has just lowered.
 must only panic explicitly
 
 import ./blame { Move }
 import ./history { History, Repeat, a_repeat_lasts_forever }
 
-// The market's first jump, or in a cycle, the first after the earlier of the two matching days.
+// The first jump since the last rewrite, or in a cycle, the first after the earlier of the two
+// matching days.
 pub fn first_jump(history: History) -> Move? {
-  spec eve = history.cycle()?.first else 0
+  spec eve = history.cycle()?.first else history.market.fresh_start()
 
   // That shop really gave up on that day, and its price rose to the one that's named.
   claim if result is some(jump) {
@@ -21,15 +23,18 @@ pub fn first_jump(history: History) -> Move? {
   // No earlier one is overlooked.
   claim every day in eve + 1..history.days.size {
     every shop, change in history.days[day].changes {
-      if change?.reason == :gave_up {
+      if change?.reason == :gave_up
+          and history.days[day].prices[shop] > history.days[day - 1].prices[shop] {
         result is some(jump) and (jump.day < day or (jump.day == day and jump.shop <= shop))
       }
     }
   }
 
-  for day in (history.cycle()?.first else 0) + 1..history.days.size {
+  for day in (history.cycle()?.first else history.market.fresh_start()) + 1..history.days.size {
     for shop, turn in history.days[day].changes {
-      if turn is some(change) and change.reason == :gave_up { return Move { day, shop, change } }
+      if turn is some(change) and change.reason == :gave_up and change.to > change.from {
+        return Move { day, shop, change }
+      }
     }
   }
 

@@ -80,6 +80,14 @@ pub fn Market.last_rewrite_day(self) -> Size {
   @rewrites.map(it => it.day).max() else 0
 }
 
+// The verdict takes the market to open with this day's prices. It's the night before the last
+// rewrite.
+pub fn Market.fresh_start(self) -> Size {
+  claim result == if @rewrites.is_empty() { 0 } else { @last_rewrite_day() - 1 }
+
+  max(@last_rewrite_day() - 1, 0)
+}
+
 pub fn Market.last_rule(self, shop: Shop) -> read Seller {
   require shop < @sellers.size
 

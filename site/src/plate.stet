@@ -10,7 +10,7 @@ import ./loop_map { LoopMap }
 import ./prose { Name }
 import ./staircase { Staircase }
 import ./timeline { Timeline, day_under }
-import ./verdict { summary, verdict_on }
+import ./verdict { headline_of, summary }
 import ./wording { cause_text, day_text }
 
 pub view Plate(lab: experiment) {
@@ -18,7 +18,7 @@ pub view Plate(lab: experiment) {
 
   <figure class="plate" id={lab.plate_id}>
     <figcaption class="verdict">
-      <strong role="status">{verdict_on(lab.history).headline()}</strong>
+      <strong role="status">{headline_of(lab.history)}</strong>
       <span>{summary(lab.history)}</span>
     </figcaption>
     <div class="chart-bar">

@@ -1,4 +1,4 @@
-// Sums up what became of a market.
+// Sums up what became of a market. The headline counts only the moves since its last rewrite.
 must only panic explicitly
 
 import ./amounts { lira_text }
@@ -11,8 +11,8 @@ import ./wording { name_of }
 
 pub type Verdict = cycle(Repeat) | spiral | race | split | standstill | undecided
 
-// The loop's lap pushed that way, and some price ended up further that way than it was on the eve
-// of that lap.
+// The loop's lap came after the fresh start and pushed that way, and some price ended up further
+// that way than it was on the eve of that lap.
 spec fn drives(history: History, circle: Loop, way: Direction) -> Bool {
   opaque
   eve = circle.first_move().day - 1
@@ -20,13 +20,22 @@ spec fn drives(history: History, circle: Loop, way: Direction) -> Bool {
 }
 
 spec fn ends_beyond(history: History, day: Size, way: Direction) -> Bool {
-  history.reaches(day) and any shop in 0..history.market.sellers.size {
-    goes(way, history.day(day).prices[shop], history.days[history.days.size - 1].prices[shop])
-  }
+  day >= history.market.fresh_start()
+    and history.reaches(day)
+    and any shop in 0..history.market.sellers.size {
+      goes(way, history.day(day).prices[shop], history.days[history.days.size - 1].prices[shop])
+    }
+}
+
+// The loops that would be listed if the market had opened at its fresh start.
+fn fresh_loops(history: History, day: Size) -> List<Loop> {
+  require history.reaches(day)
+
+  loops(history, day, after: history.market.fresh_start())
 }
 
 spec fn is_driven(history: History, day: Size, way: Direction) -> Bool {
-  history.reaches(day) and any circle in loops(history, day) { drives(history, circle, way) }
+  history.reaches(day) and any circle in fresh_loops(history, day) { drives(history, circle, way) }
 }
 
 spec fn is_calm_after(history: History, day: Size) -> Bool {
@@ -45,12 +54,12 @@ pub fn verdict_on(history: History) -> Verdict {
     :spiral => is_up and not is_down
     :race => is_down and not is_up
     :split => is_up and is_down
-    :standstill => history.has_stopped() and is_calm_after(history, 0)
-    :undecided => history.repeat is none and is_calm_after(history, 0)
+    :standstill => history.has_stopped() and is_calm_after(history, history.market.fresh_start())
+    :undecided => history.repeat is none and is_calm_after(history, history.market.fresh_start())
   }
 
   // Whatever the loops did, the chart bears the headline out: some price ends above or below where
-  // it once was.
+  // it once was, since the fresh start.
   claim if result is :spiral | :split {
     any day: Size { ends_beyond(history, day, :up) }
   }
@@ -75,33 +84,36 @@ fn driver(history: History, way: Direction) -> Loop? {
   require way != :level
 
   spec last_day = last_driven_day(history)
-  spec newest = loops(history, last_day)
+  spec newest = fresh_loops(history, last_day)
   claim match result {
     some(circle) => circle.went_round(history, last_day)
       and drives(history, circle, way)
       and (newest.has(circle) or ran_apart(history, circle, way, newest))
     none => not is_driven(history, last_day, way)
-      and every day in 0..last_day { driver_apart(history, day, way, newest) is none }
+      and every day in history.market.fresh_start()..last_day {
+        driver_apart(history, day, way, newest) is none
+      }
   }
 
   last = last_driven_day(history)
-  latest = loops(history, last)
+  latest = fresh_loops(history, last)
   for circle in latest {
     if lasting_push(history, circle) == way { return circle }
   }
 
-  for day in reverse 0..last {
+  for day in reverse history.market.fresh_start()..last {
     if driver_apart(history, day, way, latest) is some(circle) { return circle }
   }
 
   none
 }
 
-// It drove prices that way. Each of its shops ends further that way than it opened, and isn't in
-// any of the others that drive prices.
+// It drove prices that way. Each of its shops ends further that way than it was at the fresh start,
+// and isn't in any of the others that drive prices.
 spec fn ran_apart(history: History, circle: Loop, way: Direction, others: [Loop]) -> Bool {
   opaque
-  (opening, closing) = (history.days[0].prices, history.days[history.days.size - 1].prices)
+  (opening, closing) =
+    (history.days[history.market.fresh_start()].prices, history.days[history.days.size - 1].prices)
   drives(history, circle, way)
     and (every shop in circle.shops {
       shop < opening.size and goes(way, opening[shop], closing[shop])
@@ -142,7 +154,8 @@ fn has_run_apart(history: History, circle: Loop, way: Direction, others: [Loop])
   claim result == ran_apart(history, circle, way, others)
 
   for shop in circle.shops {
-    (from, to) = (history.days[0].prices[shop], history.final_prices()[shop])
+    (from, to) =
+      (history.days[history.market.fresh_start()].prices[shop], history.final_prices()[shop])
     if from == to or (to > from) != (way == :up) { return false }
   }
 
@@ -154,17 +167,21 @@ fn has_run_apart(history: History, circle: Loop, way: Direction, others: [Loop])
 }
 
 // A spiral often ends with a level lap, or by turning to a shop outside its loop. So the verdict
-// goes by the last day on which a loop was still driving prices. That's 0 if none ever did.
+// goes by the last day on which a loop was still driving prices. That's the fresh start if none
+// did.
 fn last_driven_day(history: History) -> Size {
-  claim result < history.days.size and is_calm_after(history, result)
-  claim result == 0 or is_driven(history, result, :up) or is_driven(history, result, :down)
+  claim history.market.fresh_start() <= result < history.days.size
+    and is_calm_after(history, result)
+  claim result == history.market.fresh_start()
+    or is_driven(history, result, :up)
+    or is_driven(history, result, :down)
 
-  for day in reverse 1..history.days.size {
+  for day in reverse history.market.fresh_start() + 1..history.days.size {
     pushes = pushes_on(history, day)
     if pushes.has(:up) or pushes.has(:down) { return day }
   }
 
-  0
+  history.market.fresh_start()
 }
 
 fn pushes_on(history: History, day: Size) -> List<Direction> {
@@ -172,13 +189,15 @@ fn pushes_on(history: History, day: Size) -> List<Direction> {
   claim result.has(:up) == is_driven(history, day, :up)
   claim result.has(:down) == is_driven(history, day, :down)
 
-  loops(history, day).map(circle => lasting_push(history, circle))
+  fresh_loops(history, day).map(circle => lasting_push(history, circle))
 }
 
 fn lasting_push(history: History, circle: Loop) -> Direction {
   proved require circle.went_round(history, history.days.size - 1)
   claim (result == :up) == drives(history, circle, :up)
   claim (result == :down) == drives(history, circle, :down)
+
+  if circle.first_move().day <= history.market.fresh_start() { return :level }
 
   direction = circle.direction()
   for shop, was in history.day(circle.first_move().day - 1).prices {
@@ -244,14 +263,16 @@ pub fn final_loops(history: History) -> List<Loop> { loops(history, last_day_to_
 
 // Far enough to see a cycle go round three times, or to see that a standstill lasts.
 pub fn last_day_to_show(history: History) -> Size {
-  claim history.reaches(result) and result >= history.last_busy_day()
+  claim history.reaches(result) and history.last_busy_day() <= result <= horizon
   claim if history.cycle() is some(repeat) { result >= repeat.again }
+  claim every rewrite in history.market.rewrites { result >= rewrite.day + 7 }
 
+  least = max(14, history.market.last_rewrite_day() + 7)
   if history.cycle() is some(repeat) {
-    return (repeat.again + 2 * repeat.length()).clamp(14, horizon)
+    return (repeat.again + 2 * repeat.length()).clamp(least, horizon)
   }
 
-  (history.last_busy_day() * 9 / 8 + 7).clamp(14, horizon)
+  (history.last_busy_day() * 9 / 8 + 7).clamp(least, horizon)
 }
 
 pub fn Verdict.headline(self) -> Text {
@@ -263,6 +284,12 @@ pub fn Verdict.headline(self) -> Text {
     :standstill => "A standstill"
     :undecided => "Too soon to tell"
   }
+}
+
+pub fn headline_of(history: History) -> Text {
+  words = verdict_on(history).headline()
+  if history.market.rewrites.is_empty() { return words }
+  "From day {history.market.last_rewrite_day()}: {words.lower_ascii()}"
 }
 
 pub fn summary(history: History) -> Text {

@@ -3,14 +3,16 @@ import random
 import ./link
 import ./market { Market }
 import ./money { Markup }
-import ./samples { Sketch, copycats, lively_market, market_from, pair }
+import ./rewrite { Rewrite }
+import ./samples { Sketch, copycats, lively_market, market_from, pair, rewritten_market }
+import ./scenes
 import ./seller { Seller }
 import ./week { Weekday }
 import ./wording { cause_text, product_text }
 
 fn said_of(market: Market) -> Text {
   history = History(market)
-  "{verdict_on(history).headline()}. {summary(history)}"
+  "{headline_of(history)}. {summary(history)}"
 }
 
 test "a spiral ends at the site's limit" {
@@ -204,17 +206,22 @@ test "two rings of shops that run away in opposite directions are both in the he
   expect met > 300
 }
 
+fn first_counted_day(history: History) -> Int {
+  history.market.rewrites.map(it => it.day).max() else 1
+}
+
 // It only looks at prices. The seeds are fixed since the cases that matter are a few in a thousand.
 test "a headline never contradicts the prices" {
   var met = Set<Text>()
+  is_rewritten = each(false, true)
   for seed in 0..2000 {
-    history = History(lively_market(seed))
+    history = History(if is_rewritten { rewritten_market(seed) } else { lively_market(seed) })
     verdict = verdict_on(history)
     if verdict is :cycle(_) | :undecided { continue }
 
     var has_risen = false, has_fallen = false, has_run_away = false
     for shop in 0..history.market.sellers.size {
-      line = history.days.map(day => day.prices[shop])
+      line = history.days[first_counted_day(history) - 1..].map(day => day.prices[shop])
       (first, last) = (line[0], line[line.size - 1])
       has_risen = has_risen or line.any(price => price < last)
       has_fallen = has_fallen or line.any(price => price > last)
@@ -235,7 +242,8 @@ fn jumps_between(history: History, first: Size, last: Size) -> List<(Int, Text)>
   var jumps = List<(Int, Text)>()
   for day in first..=last {
     for shop, price in history.day(day).prices {
-      if history.day(day).changes[shop]?.reason == :gave_up {
+      if history.day(day).changes[shop]?.reason == :gave_up
+          and price > history.day(day - 1).prices[shop] {
         jumps.push((day, "{name_of(shop)} gives up and jumps to {lira_text(price)}."))
       }
     }
@@ -246,10 +254,17 @@ fn jumps_between(history: History, first: Size, last: Size) -> List<(Int, Text)>
 
 test "the words end with the first jump of the market or of every lap, and name no other" {
   var met = Set<Text>()
-  for market in List.filled_by(2000, seed => lively_market(seed)) + [copycats([:friday])] {
+  is_rewritten = each(false, true)
+  markets = List.filled_by(2000, seed => if is_rewritten {
+    rewritten_market(seed)
+  } else {
+    lively_market(seed)
+  })
+
+  for market in markets + [copycats([:friday])] {
     history = History(market)
     words = summary(history)
-    jumps = jumps_between(history, 0, history.days.size - 1)
+    jumps = jumps_between(history, first_counted_day(history), history.days.size - 1)
     var named: Text? = jumps.first().map(((day, jump)) => "On day {day}, {jump}")
     if history.cycle() is some(repeat) {
       // This lap is long past those that were played.
@@ -271,8 +286,10 @@ test "the days that are shown include every change, and none that's unknown" (
   a: Sketch,
   b: Sketch,
   more: List<Sketch>,
+  seed: u32,
 ) {
-  history = History(market_from(a, b, more))
+  history = History(each(market_from(a, b, more), rewritten_market(seed)))
+  for rewrite in history.market.rewrites { expect last_day_to_show(history) >= rewrite.day + 7 }
   expect last_day_to_show(history) >= history.days.size - 1
   expect history.reaches(last_day_to_show(history))
   expect summary(history).ends_with(".")
@@ -301,4 +318,74 @@ test "a market with no rewrites has the prices, causes and words that it always 
   }
 
   expect checksum == 416_724_835
+}
+
+fn rewritten(market: Market, shop: Int, day: Int, rule: Seller) -> Market {
+  Market { ..market, rewrites: market.rewrites + [Rewrite(shop, day, rule)] }
+}
+
+test "a spiral's headline goes by what happens once Burak rewrites his rule" {
+  (spiral, rule) = (pair(-20, 150), pair(-20, 150).sellers[1])
+  expect said_of(rewritten(spiral, 1, 60, Seller { ..rule, markup: 20 }))
+    == "From day 60: a race downward. After three years, nothing has repeated yet."
+  expect said_of(rewritten(spiral, 1, 60, Seller { ..rule, days: [] }))
+    == "From day 60: a standstill. Nothing moves after day 60: Burak never updates."
+
+  capped = rewritten(spiral, 1, 60, Seller { ..rule, ceiling: 150_00 })
+  expect said_of(capped)
+    == "From day 60: a standstill. Nothing moves after day 61: Burak is at a ceiling of ₺150.00."
+  expect said_of(rewritten(capped, 1, 90, rule))
+    == "From day 90: a spiral upward. It reaches a million lira on day 163. Nothing moves after day 183: the site won’t let Burak ask more than ₺9,999,999.99."
+}
+
+test "the first million and the last move go by the whole story, and the reason by the last rules" {
+  market = rewritten(pair(-20, 150), 1, 200, Seller { ..pair(-20, 150).sellers[1], days: [] })
+  expect said_of(market)
+    == "From day 200: a standstill. It reaches a million lira on day 78. Nothing moves after day 98: Burak never updates."
+  expect last_day_to_show(History(market)) == 207
+}
+
+test "a jump on the last rewrite's day is named, and one on the day before isn't" {
+  // Ayla jumps on day 96, and Cem's rewrite then leaves her nothing to chase.
+  idle = Seller { ..scenes.bazaar.sellers[2], floor: 200_00, days: [] }
+  expect said_of(rewritten(scenes.bazaar, 2, 96, idle))
+    .ends_with("On day 96, Ayla gives up and jumps to ₺240.00.")
+  expect not said_of(rewritten(scenes.bazaar, 2, 97, idle)).contains("gives up")
+}
+
+test "giving up isn't called a jump when it brings a price down to a new ceiling" {
+  proud = Seller { watch: :shop(1), markup: -500, floor: 60_00, ceiling: 80_00, at_floor: :give_up }
+  var market = rewritten(pair(0, 0), 0, 5, proud)
+  expect History(market).day(5).changes[0]?.reason == :gave_up
+  expect said_of(market)
+    == "From day 5: a race downward. Nothing moves after day 5: Ayla is at a ceiling of ₺80.00."
+
+  market.rewrites[0].rule.ceiling = 100_01
+  expect said_of(market).ends_with("On day 5, Ayla gives up and jumps to ₺100.01.")
+}
+
+// The rewrite is put on a Monday, so that the reopened market has the same weekdays.
+test "the headline is that of a market which opened the night before the last rewrite" {
+  set_time_limit(120s)
+  var met = Set<Text>()
+  for seed in 0..3000 {
+    var market = rewritten_market(seed)
+    eve = 7 * (first_counted_day(History(market)) - 1).ceil_div(7)
+    market.rewrites.sort_by(it => it.day)
+    market.rewrites[market.rewrites.size - 1].day = eve + 1
+    history = History(market)
+
+    var sellers = market.sellers
+    for rewrite in market.rewrites { sellers[rewrite.shop] = rewrite.rule }
+    for shop, price in history.day(eve).prices { sellers[shop].opening = price }
+
+    // No market can open outside its limits, and the reopened one's search ends later.
+    if sellers.any(it => not it.allows(it.opening)) or history.repeat is none { continue }
+
+    reopened = verdict_on(History(Market { sellers })).headline()
+    expect headline_of(history) == "From day {eve + 1}: {reopened.lower_ascii()}"
+    _ = met.add(if history.cycle() is none { reopened } else { "A cycle" })
+  }
+
+  expect met.size == 5
 }
