@@ -1,37 +1,63 @@
-// A market as a short text for an address. Dots separate a seller's fields, and underscores the
-// sellers.
+// A market as a short text for an address. Dots separate fields, and underscores the
+// sellers. Each rewrite follows a tilde.
 import ./market { Market, all_have_rivals, min_shops }
 import ./money { Markup, Price }
-import ./seller { AtFloor, Seller, Shop, Watch, max_shops }
+import ./rewrite { Rewrite, RewriteDay, are_possible }
+import ./seller { AtFloor, Seller, Shop, Watch, max_shops, usual_opening }
 import ./week { Weekday }
 
-pub fn encode(market: Market) -> Text { market.sellers.map(it => encode_seller(it)).join("_") }
+pub fn encode(market: Market) -> Text {
+  var text = market.sellers.map(it => "{encode_aim(it)}.{it.opening}.{encode_habits(it)}").join("_")
+  for rewrite in market.rewrites {
+    text.add(
+      "~{rewrite.shop}.{rewrite.day}.{encode_aim(rewrite.rule)}.{encode_habits(rewrite.rule)}"
+    )
+  }
+
+  text
+}
 
 // Anyone can edit an address, so this is none for whatever isn't a valid market.
 pub fn decode(text: Str) -> Market? {
-  var sellers = List<Seller>()
-  for part in text.split('_') { sellers.push(try decode_seller(part)) }
-  if min_shops <= sellers.size <= max_shops and all_have_rivals(sellers) {
-    Market { sellers }
+  parts = text.split('~').list()
+  var sellers = List<Seller>(), rewrites = List<Rewrite>()
+  for part in parts[0].split('_') { sellers.push(try decode_seller(part.split('.').list())) }
+  for part in parts[1..] { rewrites.push(try decode_rewrite(part)) }
+  if min_shops <= sellers.size <= max_shops
+      and all_have_rivals(sellers)
+      and are_possible(rewrites, sellers.size) {
+    Market { sellers, rewrites }
   } else {
     none
   }
 }
 
-fn encode_seller(seller: Seller) -> Text {
+// The fields that come before a seller's opening price, which a rewrite doesn't have.
+fn encode_aim(seller: Seller) -> Text {
   watch = match seller.watch {
     :shop(rival) => "{rival}"
     :cheapest => "low"
     :dearest => "high"
   }
 
-  prices = "{seller.opening}.{seller.floor}.{seller.ceiling}"
-  days = Weekday.all.map(weekday => "{if seller.days.has(weekday) { 1 } else { 0 }}").join("")
-  "{watch}.{seller.markup}.{prices}.{Int(seller.at_floor)}.{days}"
+  "{watch}.{seller.markup}"
 }
 
-fn decode_seller(text: Str) -> Seller? {
-  [watch, markup, opening, low, high, at_floor, days] = text.split('.').list() else return none
+// The fields that come after it.
+fn encode_habits(seller: Seller) -> Text {
+  days = Weekday.all.map(weekday => "{if seller.days.has(weekday) { 1 } else { 0 }}").join("")
+  "{seller.floor}.{seller.ceiling}.{Int(seller.at_floor)}.{days}"
+}
+
+fn decode_rewrite(text: Str) -> Rewrite? {
+  [shop, day, watch, markup, low, high, at_floor, days] = text.split('.').list() else return none
+  opening = "{usual_opening}"
+  rule = try decode_seller([watch, markup, opening, low, high, at_floor, days])
+  Rewrite(try Shop.of(try shop.to_int()), try RewriteDay.of(try day.to_int()), rule)
+}
+
+fn decode_seller(fields: [Str]) -> Seller? {
+  [watch, markup, opening, low, high, at_floor, days] = fields else return none
   (floor, ceiling) = (try decode_price(low), try decode_price(high))
   if floor > ceiling or days.size != 7 or days.bytes.any(it => it is not '0' | '1') { return none }
 

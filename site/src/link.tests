@@ -1,4 +1,4 @@
-import ./samples { Sketch, market_from, pair }
+import ./samples { Sketch, market_from, pair, rewritten_market }
 
 const first = "1.-20.10000.1.999999999.0.1111111"
 
@@ -27,4 +27,50 @@ test "a link that breaks any rule is refused" {
   )
   expect decode("{first}_{second}") is none
   expect decode(List.filled(each(1, 7), "low.0.100.1.200.0.1111111").join("_")) is none
+}
+
+const spiral = "{first}_0.150.10000.1.999999999.0.1111111"
+
+test "a link's rewrites follow its shops" {
+  rule = Seller {
+    watch: :dearest,
+    markup: -20,
+    floor: 5,
+    ceiling: 700,
+    at_floor: :give_up,
+    days: [:tuesday],
+  }
+
+  market = Market { ..pair(-20, 150), rewrites: [Rewrite(1, 365, rule), Rewrite(0, 1, rule)] }
+  text = "{spiral}~1.365.high.-20.5.700.1.0100000~0.1.high.-20.5.700.1.0100000"
+  expect encode(market) == text and decode(text) == market
+}
+
+test "any rewrites come back from their link" (seed: u32) {
+  expect decode(encode(rewritten_market(seed))) == rewritten_market(seed)
+}
+
+test "a link with an impossible rewrite is refused" {
+  rule = "low.0.1.200.0.1111111"
+  expect decode("{spiral}~1.60.{rule}~0.60.{rule}~1.1.{rule}~1.365.{rule}") is not none
+
+  rewrites = each(
+    "",
+    "1.60",
+    "1.0.{rule}",
+    "1.366.{rule}",
+    "2.60.{rule}",
+    "-1.60.{rule}",
+    "1.60.{rule}.1",
+    "1.60.{rule}_{first}",
+    "1.60.1.0.1.200.0.1111111",
+    "1.60.2.0.1.200.0.1111111",
+    "1.60.0.501.1.200.0.1111111",
+    "1.60.0.0.201.200.0.1111111",
+    "1.60.0.0.1.200.2.1111111",
+    "1.60.0.0.1.200.0.111111",
+    "1.60.{rule}~0.9.{rule}~1.60.high.5.1.200.0.1111111",
+    "1.1.{rule}~1.2.{rule}~1.3.{rule}~0.4.{rule}~0.5.{rule}",
+  )
+  expect decode("{spiral}~{rewrites}") is none
 }

@@ -29,7 +29,9 @@ test "a link that's copied straight after a change opens that market for a frien
 }
 
 test "a damaged link opens the usual market, and says so" {
-  tab = open_tab("/?market=1.-20.100")
+  tab = open_tab(
+    each("/?market=1.-20.100", "/?market={link.encode(scenes.spiral)}~1.366.0.20.1.200.0.1111111")
+  )
   expect tab.has_text(css(".toast"), "damaged")
   expect tab.attribute("The bazaar", "aria-pressed") == "true"
 }
