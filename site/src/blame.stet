@@ -346,13 +346,12 @@ pub fn Loop.direction(self) -> Direction {
   :level
 }
 
-// The rival that a shop follows in this loop, if it's in it.
-pub fn Loop.rival_of(self, shop: Shop) -> Shop? {
+// The change that a shop made in this loop's lap, if it's in it.
+pub fn Loop.change_by(self, shop: Shop) -> Change? {
   claim (result is none) == not @shops.has(shop)
   claim every step in @lap {
-    if step.shop == shop { result == step.change.rival }
+    if step.shop == shop { result == step.change }
   }
 
-  at = try @shops.find(shop)
-  @shops[(at + 1) % @shops.size]
+  @lap.first_where(step => step.shop == shop)?.change
 }

@@ -1,5 +1,6 @@
 import test_tabs { css, open_tab, wait }
 import ./reader { set_number }
+import ./samples { keener_cem }
 
 with test_tabs
 
@@ -57,5 +58,18 @@ test "a row is found by what any of its cells says" {
     tab.type(search, cell)
     wait(1s)
     expect tab.texts(css("dialog tbody tr")).has(row)
+  }
+}
+
+test "each row has the percentage that its change was made with" {
+  tab = open_tab("/?market={keener_cem}")
+  tab.click(css("#sandbox button", text: "Ledger"))
+  for (day, how) in [
+    ("Day 61,", "went 5.0% below Ayla’s ₺70.41"),
+    ("Day 64,", "went 10.0% below Ayla’s ₺64.88"),
+  ] {
+    tab.type(search, day)
+    wait(1s)
+    expect tab.texts(css("dialog tbody tr > :last-child")).has(how)
   }
 }

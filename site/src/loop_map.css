@@ -12,6 +12,9 @@
 
 .loops { display: grid; align-content: center; min-height: 4rem; text-align: center; }
 
+/* A rewrite often leaves one loop on the day and another behind the result. */
+.loops.rewritten { min-height: 5.3rem; }
+
 @media (prefers-reduced-motion: no-preference) {
   .arrow.driving .shaft { animation: march 900ms linear 6; }
 }

@@ -2,6 +2,7 @@
 import ./amounts { signed_text }
 import ./blame { Loop, latest_move, loops }
 import ./history { History }
+import ./market { Change }
 import ./prose { Name, Product }
 import ./seller { Shop }
 import ./verdict { loops_behind_verdict }
@@ -26,18 +27,20 @@ fn place_of(shop: Shop, count: Size) -> Point {
   Point { x: plot.width / 2.0 + 190.0 * angle.cos(), y: 161.0 + 98.0 * angle.sin() }
 }
 
-fn blamed_by(shop: Shop, found: [Loop], history: History, day: Size) -> Shop? {
+// The change that a shop's arrow and percentage stand for.
+fn change_shown(shop: Shop, found: [Loop], history: History, day: Size) -> Change? {
   for circle in found {
-    if circle.rival_of(shop) is some(rival) { return rival }
+    if circle.change_by(shop) is some(change) { return change }
   }
 
-  latest_move(history, shop, day)?.change.rival
+  latest_move(history, shop, day)?.change
 }
 
 pub view LoopMap(history: History, day: Size) {
   live sellers = history.market.sellers
   live found = loops(history, day)
   live culprits = loops_behind_verdict(history)
+  live changes = List.filled_by(@sellers.size, shop => change_shown(shop, @found, history, day))
   live members = @found.flat_map(it => it.shops)
 
   <svg
@@ -47,23 +50,24 @@ pub view LoopMap(history: History, day: Size) {
     aria-label="Who caused whose latest change"
   >
     <text class="axis-title" x="4" y="14">"Each shop points at the rival it blames"</text>
-    for shop in 0..@sellers.size {
-      rival = blamed_by(shop, @found, history, day) else continue
+    for shop, change in @changes key shop {
+      rival = change?.rival else continue
       <g class="arrow shop-{shop}" class.driving={@members.has(Shop(shop))}>
         <title>"{name_of(shop)} blames {name_of(rival)}"</title>
         <Arrow from={place_of(shop, @sellers.size)} to={place_of(rival, @sellers.size)}/>
       </g>
     }
-    for shop, seller in @sellers key shop {
+    for shop, change in @changes key shop {
+      markup = change?.markup else history.market.rule_on(shop, day).markup
       place = place_of(shop, @sellers.size)
       <g class="node shop-{shop}" class.driving={@members.has(Shop(shop))}>
         <circle cx={place.x} cy={place.y} r={radius}/>
         <text class="who" x={place.x} y={place.y - 2.0}>{name_of(shop)}</text>
-        <text class="markup" x={place.x} y={place.y + 15.0}>{signed_text(seller.markup)}</text>
+        <text class="markup" x={place.x} y={place.y + 15.0}>{signed_text(markup)}</text>
       </g>
     }
   </svg>
-  <div class="loops">
+  <div class="loops" class.rewritten={not history.market.rewrites.is_empty()}>
     for i, circle in @found key i {
       <Round label="The loop" circle={circle}/>
     }
@@ -71,7 +75,7 @@ pub view LoopMap(history: History, day: Size) {
       <p>"No loop: every price on this day leads back to someone’s opening price."</p>
     }
     for i, circle in @culprits key i {
-      if @found.any(it => it.shops == circle.shops) { continue }
+      if @found.any(it => it.shops == circle.shops and it.markups == circle.markups) { continue }
       <Round label="The loop behind the result" circle={circle}/>
     }
     if history.cycle() is not none and @culprits.is_empty() {

@@ -2,8 +2,8 @@ import random
 import test_tabs { css, open_tab }
 import ./history { Repeat }
 import ./link
-import ./reader { go_to_day }
-import ./samples { lively_market, loopless_cycle }
+import ./reader { go_to_day, shelf_in }
+import ./samples { keener_cem, lively_market, loopless_cycle, two_percent_cure }
 import ./scenes
 import ./verdict { final_loops, last_day_to_show, verdict_on }
 
@@ -22,7 +22,9 @@ test "a loop's arrows go round it, and any other shop's follows its latest chang
         arrows[step.shop] = step.change.rival
       }
 
-      for shop, rival in arrows { expect blamed_by(shop, found, history, day) == rival }
+      for shop, rival in arrows {
+        expect change_shown(shop, found, history, day)?.rival == rival
+      }
     }
   }
 
@@ -126,5 +128,46 @@ test "every loop's product is on a line of its own, on any screen" with test_tab
         expect tab.bounding_box(css("{round} .product")).y >= names.y + names.height
       }
     }
+  }
+}
+
+test "a loop's product has the percentages that its lap was made with" with test_tabs {
+  tab = open_tab("/?market={two_percent_cure}")
+  tab.click(css("#sandbox [role=tab]", text: "The loop"))
+  go_to_day(tab, "sandbox", 59)
+  expect tab.texts(css("#sandbox .markup")) == ["−2.0%", "+15.0%"]
+  expect tab.texts(css("#sandbox .loops p")) == [
+    "The loop: Ayla → Burak → Ayla 0.98 × 1.15 = 1.127",
+    "The loop behind the result: Ayla → Burak → Ayla 0.98 × 1.02 = 0.9996",
+  ]
+
+  height = tab.bounding_box(css("#sandbox .loops")).height
+  go_to_day(tab, "sandbox", 60)
+  expect tab.texts(css("#sandbox .markup")) == ["−2.0%", "+2.0%"]
+  expect tab.texts(css("#sandbox .loops p"))
+    == ["The loop: Ayla → Burak → Ayla 0.98 × 1.02 = 0.9996"]
+  expect tab.bounding_box(css("#sandbox .loops")).height == height
+}
+
+test "a shop keeps its old percentage on the shelf and the map until it moves" with test_tabs {
+  tab = open_tab("/?market={keener_cem}")
+  tab.click(css("#sandbox [role=tab]", text: "The loop"))
+  go_to_day(tab, "sandbox", 63)
+  expect shelf_in(tab, "sandbox")[2] == "Cem ₺66.89 on day 61, went 5.0% below Ayla’s ₺70.41"
+  expect tab.texts(css("#sandbox .shop-2 .markup")) == ["−5.0%"]
+  expect tab.texts(css("#sandbox .product")).first() == "0.97 × 0.95 = 0.9215"
+
+  go_to_day(tab, "sandbox", 64)
+  expect shelf_in(tab, "sandbox")[2] == "Cem ₺58.39 went 10.0% below Ayla’s ₺64.88"
+  expect tab.texts(css("#sandbox .shop-2 .markup")) == ["−10.0%"]
+  expect tab.texts(css("#sandbox .product")) == ["0.97 × 0.9 = 0.873"]
+}
+
+test "a shop that hasn't moved yet shows the percentage then in force" with test_tabs {
+  tab = open_tab("/?market={link.encode(scenes.bazaar)}~1.1.high.70.8000.40000.0.0100010")
+  tab.click(css("#sandbox [role=tab]", text: "The loop"))
+  for day, markup in ["+15.0%", "+7.0%"] {
+    go_to_day(tab, "sandbox", day)
+    expect tab.texts(css("#sandbox .shop-1 .markup")) == [markup]
   }
 }

@@ -29,6 +29,12 @@ pub fn copycats(days: List<Weekday>) -> Market {
 // As a link. Ayla sits on her floor from day 2, while the other three go up and down.
 pub const loopless_cycle = "low.0.8000.8000.999999999.0.1111111_low.200.12000.1.999999999.0.1111111_low.-200.10000.6000.15000.1.1111111_1.-300.12000.6000.15000.1.1111111"
 
+// As a link. It's the first spiral, with Burak only 2% above from day 60.
+pub const two_percent_cure = "1.-20.10000.1.999999999.0.1111111_0.150.10000.1.999999999.0.1111111~1.60.0.20.1.999999999.0.1111111"
+
+// As a link. It's the bazaar, in which Cem turns to 10% below on a Sunday, when he isn't due.
+pub const keener_cem = "low.-30.10000.5000.24000.1.1111111_high.150.10000.8000.40000.0.0100010_0.-50.10000.3000.30000.0.1111100~2.63.0.-100.3000.30000.0.1111100"
+
 // A generated seller, which `market_from` makes fit its market.
 pub data Sketch {
   watch: Watch,
