@@ -44,6 +44,7 @@ body { background: var(--paper); color: var(--ink); }
     overflow: clip;
     box-shadow: 0 0 2rem #0006;
   }
+  .chapter:has(.dragging) > .plate.rewritten { max-height: min(13rem + 56vw, 36rem); }
 }
 
 @media (width >= 62rem) {
@@ -85,6 +86,7 @@ main p, main h2, main h3 { margin: 0; }
 
 /* Its height is fixed, so that the chart doesn't jump as the words change. */
 .verdict { display: grid; align-content: start; min-height: 5.85rem; color: var(--faded); font-size: 0.9rem; line-height: 1.4; }
+.rewritten > .verdict { min-height: 7.1rem; }
 .verdict strong { font: 700 1.5rem/1.35 var(--serif); color: var(--ink); }
 
 /* What the charts share. */

@@ -15,6 +15,7 @@ pub table Chart | label: Str {
 pub helper experiment(chapter: Literal, start: Market, first_look: Size, offered: List<Chart>) {
   pub var market = start
   pub var chart = offered[0]
+  pub var is_comparing = true
 
   // This is kept as it was chosen, so that it comes back when a drag makes the story longer again.
   var chosen_day = first_look
@@ -22,6 +23,11 @@ pub helper experiment(chapter: Literal, start: Market, first_look: Size, offered
   pub live plate_id: HtmlName = "{chapter}-plate"
   pub live charts = offered
   pub live history = History(@market)
+
+  // What would have happened without the rewrites, if there are any. Editing one doesn't replay it.
+  live unrewritten_market: Market? = if @market.rewrites.is_empty() { none } else { @market.without_rewrites() }
+  pub live unrewritten: History? = @unrewritten_market.map(it => History(it))
+
   pub live last_day = last_day_to_show(@history)
   pub live day: Size = min(@chosen_day, @last_day)
   pub live is_playing = play_between.running
@@ -31,6 +37,8 @@ pub helper experiment(chapter: Literal, start: Market, first_look: Size, offered
   pub fn set_market(take other: Market) { @market = other }
 
   pub fn choose_chart(choice: Chart) { @chart = choice }
+
+  pub fn set_comparing(is_on: Bool) { @is_comparing = is_on }
 
   pub fn go_to(number: Size) {
     pause()

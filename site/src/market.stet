@@ -305,6 +305,8 @@ proof fn first_turns_agree(
   }
 }
 
+pub fn Market.without_rewrites(self) -> Market { Market { sellers: @sellers } }
+
 pub fn Market.with_newcomer(self) -> Market {
   require @sellers.size < max_shops
 

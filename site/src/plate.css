@@ -3,6 +3,8 @@
 
 .picker { cursor: col-resize; touch-action: pan-y; }
 
+.comparing { margin-top: 0.3rem; color: var(--faded); font-size: 0.82rem; }
+
 .player { display: grid; grid-template-columns: 5.4rem minmax(0, 1fr) 8.6rem; gap: 0.6rem; align-items: center; }
 .player input { width: 100%; }
 .today { font-size: 0.82rem; font-weight: 600; text-align: end; white-space: nowrap; }

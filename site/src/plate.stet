@@ -10,16 +10,17 @@ import ./loop_map { LoopMap }
 import ./prose { Name }
 import ./staircase { Staircase }
 import ./timeline { Timeline, day_under }
-import ./verdict { headline_of, summary }
+import ./verdict { comparison_with, headline_of, summary }
 import ./wording { cause_text, day_text }
 
 pub view Plate(lab: experiment) {
   var is_ledger_open = false
 
-  <figure class="plate" id={lab.plate_id}>
+  <figure class="plate" class.rewritten={lab.unrewritten is not none} id={lab.plate_id}>
     <figcaption class="verdict">
       <strong role="status">{headline_of(lab.history)}</strong>
       <span>{summary(lab.history)}</span>
+      if lab.unrewritten is some(unrewritten) { <i>{comparison_with(unrewritten)}</i> }
     </figcaption>
     <div class="chart-bar">
       <tabs.Tabs
@@ -62,6 +63,7 @@ view DayPicker(lab: experiment) {
     history={lab.history}
     last_day={lab.last_day}
     day={lab.day}
+    unrewritten={if lab.is_comparing { lab.unrewritten } else { none }}
     class="picker"
     on.pointerdown={@is_held = event.button == 0}
     on.pointermove={follow(event)}
@@ -71,6 +73,17 @@ view DayPicker(lab: experiment) {
     }
     on.pointercancel={@is_held = false}
   />
+  if lab.unrewritten is not none {
+    <label class="comparing">
+      <input
+        type="checkbox"
+        role="switch"
+        checked={lab.is_comparing}
+        on.change={lab.set_comparing(checked)}
+      />
+      "Pale lines for the prices without rewrites"
+    </label>
+  }
 }
 
 view Player(lab: experiment) {

@@ -1,14 +1,24 @@
 // Every shop's price, day by day.
 import ./axis { Axis, fitting_axis }
 import ./history { History, Repeat }
+import ./market { Market }
 import ./money { Price, million_lira, site_limit }
 import ./plot { BottomTick, BottomTitle, PriceGrid, x_at, y_at }
 import ./amounts { lira_text }
+import ./rewrite { Rewrite }
 import ./seller { Seller, Shop }
+import ./wording { name_of }
 
-// The days after `day` are drawn faintly.
-pub view Timeline(history: History, last_day: Size, day: Size, guess: Price? = none, ...svg) {
-  live axis = axis_for(history, last_day, guess)
+// The days after `day` are drawn faintly, and so are the prices of `unrewritten`.
+pub view Timeline(
+  history: History,
+  last_day: Size,
+  day: Size,
+  guess: Price? = none,
+  unrewritten: History? = none,
+  ...svg,
+) {
+  live axis = axis_for(history, last_day, guess, unrewritten)
 
   <svg
     class="chart timeline"
@@ -42,9 +52,20 @@ pub view Timeline(history: History, last_day: Size, day: Size, guess: Price? = n
       y1={plot.top}
       y2={plot.bottom}
     />
+    if unrewritten is some(other) {
+      for shop in 0..other.market.sellers.size {
+        <path
+          class="price-line unrewritten shop-{shop}"
+          d={price_path(other, shop, last_day, last_day, @axis)}
+        />
+      }
+    }
+    for place, rewrite in history.market.rewrites key place {
+      <Flag rewrite={rewrite} place={place} last_day={last_day}/>
+    }
     for shop, price in history.day(day).prices key shop {
       <g class="shop-{shop}">
-        <Limits axis={@axis} seller={history.market.sellers[shop]} indent={75.0 * F64(shop)}/>
+        <Limits axis={@axis} market={history.market} shop={shop} last_day={last_day}/>
         <path class="price-line ahead" d={price_path(history, shop, last_day, last_day, @axis)}/>
         <path class="price-line so-far" d={price_path(history, shop, day, last_day, @axis)}/>
         <circle class="dot" cx={day_x(day, last_day)} cy={y_at(@axis.fraction(price))} r="5"/>
@@ -61,34 +82,96 @@ view Laps(repeat: Repeat, last_day: Size) {
   }
 }
 
+// Each flag hangs at its own height, so that two rewrites on one day can both be seen.
+view Flag(rewrite: Rewrite, place: Size, last_day: Size) {
+  live x = day_x(rewrite.day, last_day)
+
+  <g class="flag shop-{rewrite.shop}">
+    <title>"{name_of(rewrite.shop)}’s rule is rewritten on day {rewrite.day}"</title>
+    <line x1={@x} x2={@x} y1={plot.top} y2={plot.bottom}/>
+    <path d="M{@x} {plot.top + 13.0 * F64(place)} l13 6 l-13 6 Z"/>
+  </g>
+}
+
+// A limit holds from day `from` until its shop's turn on day `to`.
+data Stretch { price: Price, from: Size, to: Size }
+
+fn stretches(
+  market: Market,
+  shop: Shop,
+  last_day: Size,
+  limit_of: fn(Seller) -> Price,
+) -> List<Stretch> {
+  var found: List<Stretch> = [
+    Stretch { price: limit_of(market.sellers[shop]), from: 0, to: last_day },
+  ]
+  for rewrite in market.rewrites.filter(it => it.shop == shop).sorted_by(it => it.day) {
+    price = limit_of(rewrite.rule)
+    if price == found[found.size - 1].price { continue }
+    found[found.size - 1].to = rewrite.day
+    found.push(Stretch { price, from: rewrite.day, to: last_day })
+  }
+
+  found
+}
+
 // The site's own limits are everyone's, so they aren't marked.
-view Limits(axis: Axis, seller: Seller, indent: F64) {
-  if seller.floor > 1 {
+view Limits(axis: Axis, market: Market, shop: Shop, last_day: Size) {
+  live indent = 75.0 * F64(shop)
+
+  for floor in stretches(market, shop, last_day, it => it.floor) key floor.from {
+    if floor.price == 1 { continue }
     <Level
       axis={axis}
-      price={seller.floor}
+      price={floor.price}
       label="floor"
-      drop={if axis.fraction(seller.floor) > 0.06 { 14.0 } else { -5.0 }}
-      indent={indent}
+      from={day_x(floor.from, last_day)}
+      to={day_x(floor.to, last_day)}
+      drop={if axis.fraction(floor.price) > 0.06 { 14.0 } else { -5.0 }}
+      indent={@indent}
     />
   }
-  if seller.ceiling < site_limit {
-    <Level axis={axis} price={seller.ceiling} label="ceiling" indent={indent}/>
+  for ceiling in stretches(market, shop, last_day, it => it.ceiling) key ceiling.from {
+    if ceiling.price == site_limit { continue }
+    <Level
+      axis={axis}
+      price={ceiling.price}
+      label="ceiling"
+      from={day_x(ceiling.from, last_day)}
+      to={day_x(ceiling.to, last_day)}
+      indent={@indent}
+    />
   }
 }
 
-// A dashed line across the chart. `indent` and `drop` move its label clear of other things.
-view Level(axis: Axis, price: Price, label: Str, indent: F64 = 0.0, drop: F64 = -5.0) {
+const label_width = 50.0
+
+// A dashed line across the chart, or part of it. `indent` and `drop` move its label clear of other
+// things, though not past the line's end.
+view Level(
+  axis: Axis,
+  price: Price,
+  label: Str,
+  from: F64 = plot.left,
+  to: F64 = plot.right,
+  indent: F64 = 0.0,
+  drop: F64 = -5.0,
+) {
   if axis.covers(price) {
     y = y_at(axis.fraction(price))
-    <line class="level" x1={plot.left} x2={plot.right} y1={y} y2={y}/>
-    <text class="note" x={plot.left + 6.0 + indent} y={y + drop}>{label}</text>
+    x = max(plot.left + 6.0, min(from + 6.0 + indent, to - label_width))
+    <line class="level" x1={from} x2={to} y1={y} y2={y}/>
+    <text class="note" x={x} y={y + drop}>{label}</text>
   }
 }
 
-fn axis_for(history: History, last_day: Size, guess: Price?) -> Axis {
+fn axis_for(history: History, last_day: Size, guess: Price?, unrewritten: History?) -> Axis {
   var prices = List<Price>()
-  for day in 0..=last_day { prices.extend(history.day(day).prices) }
+  for day in 0..=last_day {
+    prices.extend(history.day(day).prices)
+    if unrewritten is some(other) { prices.extend(other.day(day).prices) }
+  }
+
   if guess is some(price) { prices.push(price) }
   fitting_axis(prices)
 }

@@ -292,6 +292,10 @@ pub fn headline_of(history: History) -> Text {
   "From day {history.market.last_rewrite_day()}: {words.lower_ascii()}"
 }
 
+pub fn comparison_with(unrewritten: History) -> Text {
+  "Without rewrites: {verdict_on(unrewritten).headline().lower_ascii()}."
+}
+
 pub fn summary(history: History) -> Text {
   story = outline(history)
   jump = first_jump(history) else return story
