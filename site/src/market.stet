@@ -2,7 +2,7 @@
 must only panic explicitly
 
 import ./money { Markup, Price }
-import ./rewrite { Rewrite, are_possible }
+import ./rewrite { Rewrite, RewriteDay, are_possible, max_rewrites }
 import ./seller { Reason, Seller, Shop, max_shops }
 import ./week { Weekday }
 
@@ -305,25 +305,67 @@ proof fn first_turns_agree(
   }
 }
 
+pub fn Market.has_rewrite(self, shop: Shop, day: RewriteDay) -> Bool {
+  @rewrites.any(it => it.shop == shop and it.day == day)
+}
+
+// Adds a copy of the rule then in force. It's none if the market is full, or the shop has a rewrite
+// that day.
+pub fn Market.with_rewrite(self, shop: Shop, day: RewriteDay) -> Market? {
+  require shop < @sellers.size
+  claim (result is none)
+    == (@rewrites.size == max_rewrites or any it in @rewrites { it.shop == shop and it.day == day })
+  claim if result is some(market) {
+    market.sellers == @sellers
+      and market.rewrites == @rewrites + [Rewrite(shop, day, @rule_on(shop, day))]
+  }
+
+  if @rewrites.size == max_rewrites or @has_rewrite(shop, day) { return none }
+  Market { ..self, rewrites: @rewrites + [Rewrite(shop, day, @rule_on(shop, day))] }
+}
+
+// It's none if the shop has another rewrite that day.
+pub fn Market.with_rewrite_moved(self, place: Size, day: RewriteDay) -> Market? {
+  require place < @rewrites.size
+
+  if day != @rewrites[place].day and @has_rewrite(@rewrites[place].shop, day) { return none }
+  var rewrites = @rewrites
+  rewrites[place].day = day
+  Market { ..self, rewrites }
+}
+
+pub fn Market.without_rewrite(self, place: Size) -> Market {
+  require place < @rewrites.size
+
+  Market { ..self, rewrites: @rewrites[..place] + @rewrites[place + 1..] }
+}
+
 pub fn Market.without_rewrites(self) -> Market { Market { sellers: @sellers } }
 
 pub fn Market.with_newcomer(self) -> Market {
   require @sellers.size < max_shops
 
   Market {
+    ..self,
     sellers: @sellers + [Seller { watch: :cheapest, markup: -10, floor: 20_00, ceiling: 500_00 }],
   }
 }
 
-// Anyone who watched the shop that closes turns to the cheapest rival.
+// The shop's rewrites go with it, and any rule that watched it turns to the cheapest rival.
 pub fn Market.without_last_shop(self) -> Market {
   require @sellers.size > min_shops
 
   last = @sellers.size - 1
-  Market {
-    sellers: @sellers[..last].map(it => Seller {
-      ..it,
-      watch: if it.watch == :shop(last) { :cheapest } else { it.watch },
-    }),
+  var rewrites = List<Rewrite>()
+  for rewrite in @rewrites {
+    if rewrite.shop != last {
+      rewrites.push(Rewrite { ..rewrite, rule: turned_from(last, rewrite.rule) })
+    }
   }
+
+  Market { sellers: @sellers[..last].map(it => turned_from(last, it)), rewrites }
+}
+
+fn turned_from(closed: Shop, seller: Seller) -> Seller {
+  Seller { ..seller, watch: if seller.watch == :shop(closed) { :cheapest } else { seller.watch } }
 }
