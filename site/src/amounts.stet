@@ -1,4 +1,4 @@
-// Prices and percentages as the reader sees them, types them and drags them.
+// Prices, percentages and days as the reader sees them, types them and drags them.
 import ./money { Markup, Price, lira, max_markup, site_limit }
 
 type Percent = Decimal(1)
@@ -52,6 +52,12 @@ pub fn read_markup(typed: Str, showing: Markup) -> Markup? {
 
   markup = try Markup.of((try Percent.read(text.trim())).units)
   if is_below { -markup.abs() } else { markup }
+}
+
+// Takes "60", or the page's own "day 60".
+pub fn read_day(typed: Str) -> Int? {
+  text = typed.trim().lower_ascii()
+  (text.strip_prefix("day") else text).trim().to_int()
 }
 
 pub fn nudged_markup(markup: Markup, steps: Int) -> Markup {

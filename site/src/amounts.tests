@@ -108,3 +108,8 @@ test "dragging a price visits round numbers, and stops at the ends" {
   expect nudged_price(112_70, 0) == 112_70
   expect nudged_price(3, -9) == 1 and nudged_price(9_800_000_00, 9) == site_limit
 }
+
+test "a day is a whole number, with or without its word" {
+  expect read_day(each("60", " day 60 ", "Day60")) == 60
+  expect read_day(each("", "day", "6 0", "60.5", "60 days", "day day 60")) is none
+}

@@ -1,22 +1,41 @@
-// The parts of a seller's rule, as controls that sit in a sentence.
+// The parts of a seller's rule, as controls that sit in a sentence. Each changes the rule that its
+// shop opens with, or if it's given `rewrite`, the one at that place among the market's rewrites.
+import widgets/toasts
 import ./experiment { experiment }
 import ./market { Market }
 import ./money { max_markup, site_limit }
+import ./rewrite { RewriteDay, latest_rewrite_day }
 import ./scrubber { Scrubber }
 import ./seller { Seller, Shop, Watch }
 import ./week { Weekday }
 import ./wording { name_of, watch_text }
 
-pub view Percentage(lab: experiment, shop: Shop) {
-  live seller = lab.market.sellers[shop]
+helper editable_rule(lab: experiment, shop: Shop, rewrite: Size?) {
+  live rewritten = rewrite.map(place => lab.market.rewrites[place])
+  pub live seller = @rewritten?.rule else lab.market.sellers[shop]
+
+  // It ends a control's label, to tell one of the shop's rules from another.
+  pub live since: Text = if @rewritten is some(it) { " from day {it.day}" } else { "" }
+
+  pub fn revise(take changed: Seller) {
+    if rewrite is some(place) {
+      lab.revise_rewrite(place, changed)
+    } else {
+      lab.revise(shop, changed)
+    }
+  }
+}
+
+pub view Percentage(lab: experiment, shop: Shop, rewrite: Size? = none) {
+  live rule = editable_rule(lab, shop, rewrite)
 
   <Scrubber
-    label="{name_of(shop)}’s percentage"
+    label="{name_of(shop)}’s percentage{@rule.since}"
     unit={:markup}
-    amount={@seller.markup}
+    amount={@rule.seller.markup}
     low={-max_markup}
     high={max_markup}
-    on.change={lab.revise(shop, Seller { ..@seller, markup: value })}
+    on.change={@rule.revise(Seller { ..@rule.seller, markup: value })}
   />
 }
 
@@ -27,51 +46,51 @@ pub view Preset(lab: experiment, market: Market, label: Str) {
   </button>
 }
 
-pub view Floor(lab: experiment, shop: Shop) {
-  live seller = lab.market.sellers[shop]
+pub view Floor(lab: experiment, shop: Shop, rewrite: Size? = none) {
+  live rule = editable_rule(lab, shop, rewrite)
 
   <Scrubber
-    label="{name_of(shop)}’s floor"
+    label="{name_of(shop)}’s floor{@rule.since}"
     unit={:price}
-    amount={@seller.floor}
+    amount={@rule.seller.floor}
     low={1}
-    high={@seller.ceiling}
-    on.change={lab.revise(shop, Seller { ..@seller, floor: value })}
+    high={@rule.seller.ceiling}
+    on.change={@rule.revise(Seller { ..@rule.seller, floor: value })}
   />
 }
 
-pub view Ceiling(lab: experiment, shop: Shop) {
-  live seller = lab.market.sellers[shop]
+pub view Ceiling(lab: experiment, shop: Shop, rewrite: Size? = none) {
+  live rule = editable_rule(lab, shop, rewrite)
 
   <Scrubber
-    label="{name_of(shop)}’s ceiling"
+    label="{name_of(shop)}’s ceiling{@rule.since}"
     unit={:price}
-    amount={@seller.ceiling}
-    low={@seller.floor}
+    amount={@rule.seller.ceiling}
+    low={@rule.seller.floor}
     high={site_limit}
-    on.change={lab.revise(shop, Seller { ..@seller, ceiling: value })}
+    on.change={@rule.revise(Seller { ..@rule.seller, ceiling: value })}
   />
 }
 
-pub view FloorHabit(lab: experiment, shop: Shop) {
-  live seller = lab.market.sellers[shop]
+pub view FloorHabit(lab: experiment, shop: Shop, rewrite: Size? = none) {
+  live rule = editable_rule(lab, shop, rewrite)
 
   <select
-    aria-label="What {name_of(shop)} does at the floor"
-    value={@seller.at_floor}
-    on.change={lab.revise(shop, Seller { ..@seller, at_floor: value })}
+    aria-label="What {name_of(shop)} does at the floor{@rule.since}"
+    value={@rule.seller.at_floor}
+    on.change={@rule.revise(Seller { ..@rule.seller, at_floor: value })}
   >
     <option value="hold">"stays on the floor"</option>
     <option value="give_up">"jumps to the ceiling"</option>
   </select>
 }
 
-pub view UpdateDays(lab: experiment, shop: Shop) {
-  live seller = lab.market.sellers[shop]
+pub view UpdateDays(lab: experiment, shop: Shop, rewrite: Size? = none) {
+  live rule = editable_rule(lab, shop, rewrite)
 
   fn toggle(pressed: Weekday) {
-    days = Weekday.all.filter(weekday => @seller.days.has(weekday) != (weekday == pressed))
-    lab.revise(shop, Seller { ..@seller, days })
+    days = Weekday.all.filter(weekday => @rule.seller.days.has(weekday) != (weekday == pressed))
+    @rule.revise(Seller { ..@rule.seller, days })
   }
 
   <span class="week">
@@ -79,9 +98,9 @@ pub view UpdateDays(lab: experiment, shop: Shop) {
       <button
         type="button"
         class="plain"
-        aria-label="{name_of(shop)} updates on {weekday.label}"
+        aria-label="{name_of(shop)} updates on {weekday.label}{@rule.since}"
         title={weekday.label}
-        aria-pressed={@seller.days.has(weekday)}
+        aria-pressed={@rule.seller.days.has(weekday)}
         on.click={toggle(weekday)}
       >
         {weekday.label.first_bytes(2)}
@@ -103,22 +122,55 @@ pub view Opening(lab: experiment, shop: Shop) {
   />
 }
 
-pub view Rival(lab: experiment, shop: Shop) {
-  live seller = lab.market.sellers[shop]
+pub view Rival(lab: experiment, shop: Shop, rewrite: Size? = none) {
+  live rule = editable_rule(lab, shop, rewrite)
   live choices = watches_open_to(shop, lab.market)
 
   fn choose(words: Str) {
     watch = @choices.first_where(it => watch_text(it) == words) else return
-    lab.revise(shop, Seller { ..@seller, watch })
+    @rule.revise(Seller { ..@rule.seller, watch })
   }
 
   <select
-    aria-label="Whom {name_of(shop)} watches"
-    value={watch_text(@seller.watch)}
+    aria-label="Whom {name_of(shop)} watches{@rule.since}"
+    value={watch_text(@rule.seller.watch)}
     on.change={choose(value)}
   >
     for words in @choices.map(it => watch_text(it)) { <option value={words}>{words}</option> }
   </select>
+}
+
+pub fn refuse_second_rewrite(shop: Shop, day: RewriteDay) {
+  toasts.show("{name_of(shop)} already has a rewrite on day {day}.", kind: :warning)
+}
+
+pub view FirstDay(
+  lab: experiment,
+  rewrite: Size,
+  low: RewriteDay = 1,
+  high: RewriteDay = latest_rewrite_day,
+) {
+  live current = lab.market.rewrites[rewrite]
+  live others =
+    lab.market.rewrites.filter(it => it.shop == @current.shop and it.day != @current.day)
+
+  fn move_to(day: RewriteDay) {
+    if lab.market.with_rewrite_moved(rewrite, day) is some(market) {
+      lab.set_market(market)
+    } else {
+      refuse_second_rewrite(@current.shop, day)
+    }
+  }
+
+  <Scrubber
+    label="The day of {name_of(@current.shop)}’s rewrite"
+    unit={:day}
+    amount={@current.day}
+    low={low}
+    high={high}
+    skipped={@others.map(it => Int(it.day))}
+    on.change={move_to(value)}
+  />
 }
 
 fn watches_open_to(shop: Shop, market: Market) -> List<Watch> {

@@ -25,7 +25,12 @@ pub helper experiment(chapter: Literal, start: Market, first_look: Size, offered
   pub live history = History(@market)
 
   // What would have happened without the rewrites, if there are any. Editing one doesn't replay it.
-  live unrewritten_market: Market? = if @market.rewrites.is_empty() { none } else { @market.without_rewrites() }
+  live unrewritten_market: Market? = if @market.rewrites.is_empty() {
+    none
+  } else {
+    @market.without_rewrites()
+  }
+
   pub live unrewritten: History? = @unrewritten_market.map(it => History(it))
 
   pub live last_day = last_day_to_show(@history)
@@ -33,6 +38,8 @@ pub helper experiment(chapter: Literal, start: Market, first_look: Size, offered
   pub live is_playing = play_between.running
 
   pub fn revise(shop: Shop, take seller: Seller) { @market.sellers[shop] = seller }
+
+  pub fn revise_rewrite(place: Size, take rule: Seller) { @market.rewrites[place].rule = rule }
 
   pub fn set_market(take other: Market) { @market = other }
 

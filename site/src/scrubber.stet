@@ -1,23 +1,38 @@
 // A number in a sentence, which can be dragged, stepped with the arrow keys, or clicked and typed.
 import page
 import widgets/toasts
-import ./amounts { lira_text, markup_text, nudged_markup, nudged_price, read_markup, read_price }
+import ./amounts {
+  lira_text, markup_text, nudged_markup, nudged_price, read_day, read_markup, read_price,
+}
 
 pub table Unit | pixels_per_step: F64 {
   markup       | 1.0
   price        | 4.0
+  day          | 2.0
 }
 
 fn Unit.show(self, amount: Int) -> Text {
-  if self == :markup { markup_text(amount) } else { lira_text(amount) }
+  match self {
+    :markup => markup_text(amount)
+    :price => lira_text(amount)
+    :day => "day {amount}"
+  }
 }
 
 fn Unit.parse(self, typed: Str, showing: Int) -> Int? {
-  if self == :markup { Int(try read_markup(typed, showing)) } else { Int(try read_price(typed)) }
+  match self {
+    :markup => Int(try read_markup(typed, showing))
+    :price => Int(try read_price(typed))
+    :day => read_day(typed)
+  }
 }
 
 fn Unit.nudge(self, amount: Int, steps: Int) -> Int {
-  if self == :markup { nudged_markup(amount, steps) } else { nudged_price(amount, steps) }
+  match self {
+    :markup => nudged_markup(amount, steps)
+    :price => nudged_price(amount, steps)
+    :day => amount + steps
+  }
 }
 
 // Where a drag began, and with what amount.
@@ -26,13 +41,29 @@ data Grip { pointer: Int, x: F64, amount: Int }
 // A press that wobbles by less than this is still a click.
 const wobble_pixels = 4.0
 
-pub view Scrubber(label: Str, unit: Unit, amount: Int, low: Int, high: Int, on.change: Int) {
+// A drag or an arrow key passes over the amounts in `skipped`.
+pub view Scrubber(
+  label: Str,
+  unit: Unit,
+  amount: Int,
+  low: Int,
+  high: Int,
+  skipped: List<Int> = [],
+  on.change: Int,
+) {
   var id = page.uuid()
   var grip: Grip? = none
   var has_dragged = false
   var is_typing = false
 
-  fn step_from(start: Int, steps: Int) { on.change(unit.nudge(start, steps).clamp(low, high)) }
+  fn step_from(start: Int, steps: Int) {
+    var wanted = unit.nudge(start, steps).clamp(low, high)
+    while skipped.has(wanted) {
+      wanted += if steps < 0 { -1 } else { 1 }
+    }
+
+    if low <= wanted <= high { on.change(wanted) }
+  }
 
   fn grab(event: PointerEvent) {
     if event.button != 0 { return }

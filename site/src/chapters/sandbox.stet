@@ -1,11 +1,16 @@
 // A market in which the reader can change everything.
+import icons { Icon }
 import widgets/toasts
-import ../controls { Ceiling, Floor, FloorHabit, Opening, Percentage, Rival, UpdateDays }
+import ../controls {
+  Ceiling, FirstDay, Floor, FloorHabit, Opening, Percentage, Rival, UpdateDays,
+  refuse_second_rewrite,
+}
 import ../experiment { experiment }
 import ../history { horizon }
 import ../market { Market, min_shops }
 import ../plate { Plate }
 import ../prose { Heading, Name }
+import ../rewrite { RewriteDay, latest_rewrite_day, max_rewrites }
 import ../scenes
 import ../seller { Shop, max_shops }
 import ../sharing { Sharing, market_in_address }
@@ -49,7 +54,7 @@ pub view SandboxChapter() {
     <div class="lead">
       <Heading number={6} title="A market of your own"/>
       <p>
-        "Now everything is loose. Can you reach a million with no markup over 3%? Build a cycle that takes a whole season? Tame a spiral with a single ceiling?"
+        "Now everything is loose. Can you reach a million with no markup over 3%? Build a cycle that takes a whole season? Tame a spiral with a single ceiling? Or go to any day of the first year, and rewrite a rule from there. A market has room for four rewrites."
       </p>
       <div class="row">
         for (label, market) in @on_offer key label {
@@ -91,11 +96,67 @@ pub view SandboxChapter() {
 }
 
 view SellerSlip(lab: experiment, shop: Shop) {
+  live day: RewriteDay = lab.day.clamp(1, latest_rewrite_day)
+
+  fn add_rewrite() {
+    if lab.market.with_rewrite(shop, @day) is some(market) {
+      lab.set_market(market)
+    } else {
+      refuse_second_rewrite(shop, @day)
+    }
+  }
+
+  fn remove_rewrite(place: Size) {
+    lab.set_market(lab.market.without_rewrite(place))
+    Window.focus("rewrite-shop-{shop}")
+  }
+
   <div class="slip rules seller shop-{shop}">
     <p class="nameplate"><Name shop={shop}/> <UpdateDays lab={lab} shop={shop}/></p>
     <p>"Opens at " <Opening lab={lab} shop={shop}/></p>
-    <p>"Asks " <Percentage lab={lab} shop={shop}/> " " <Rival lab={lab} shop={shop}/></p>
-    <p>"Ranges from " <Floor lab={lab} shop={shop}/> " to " <Ceiling lab={lab} shop={shop}/></p>
-    <p>"Pushed too low, " <FloorHabit lab={lab} shop={shop}/></p>
+    <Terms lab={lab} shop={shop}/>
+    // They stay in the order that they were added, so that none moves while its day is dragged.
+    for place, rewrite in lab.market.rewrites key place {
+      if rewrite.shop != shop { continue }
+      <div class="rewrite">
+        <p class="nameplate">
+          <span>"From " <FirstDay lab={lab} rewrite={place}/></span>
+          <UpdateDays lab={lab} shop={shop} rewrite={place}/>
+        </p>
+        <Terms lab={lab} shop={shop} rewrite={place}/>
+        <button
+          type="button"
+          class="ghost small"
+          aria-label="Remove this rewrite, {name_of(shop)}’s on day {rewrite.day}"
+          on.click={remove_rewrite(place)}
+        >
+          <Icon name={icons.x}/>"Remove this rewrite"
+        </button>
+      </div>
+    }
+    <button
+      type="button"
+      id="rewrite-shop-{shop}"
+      class="ghost small"
+      disabled={lab.market.rewrites.size == max_rewrites}
+      on.click={add_rewrite()}
+    >
+      <Icon name={icons.flag_triangle_right}/>"Rewrite {name_of(shop)}’s rule on day {@day}"
+    </button>
   </div>
+}
+
+view Terms(lab: experiment, shop: Shop, rewrite: Size? = none) {
+  <p>
+    "Asks "
+    <Percentage lab={lab} shop={shop} rewrite={rewrite}/> " "
+    <Rival lab={lab} shop={shop} rewrite={rewrite}/>
+  </p>
+  <p>
+    "Ranges from "
+    <Floor lab={lab} shop={shop} rewrite={rewrite}/>
+    " to "
+    <Ceiling lab={lab} shop={shop} rewrite={rewrite}/>
+  </p>
+  <p>"Pushed too low, " <FloorHabit lab={lab} shop={shop} rewrite={rewrite}/></p>
 }

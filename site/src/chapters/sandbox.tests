@@ -1,7 +1,7 @@
 import random
 import test_tabs { BrowserTab, css, open_tab, wait }
 import ../reader { go_to_day, set_number, shelf_in, verdict_in }
-import ../samples { loopless_cycle }
+import ../samples { loopless_cycle, two_percent_cure }
 
 with test_tabs
 
@@ -195,4 +195,155 @@ test "whatever replaces a market that the reader made, it can be brought back" {
   offered = links_on_offer(tab)
   expect not replaced.is_empty()
   for own in replaced { expect offered.has(own) }
+}
+
+// Adds a shop's first rewrite, and moves it to that day.
+fn add_rewrite(tab: BrowserTab, shop: Int, day: Int) {
+  tab.click(css("#rewrite-shop-{shop}"))
+  set_number(tab, "sandbox", "The day of {name_of(shop)}’s rewrite", "{day}")
+}
+
+fn rewrite_days(tab: BrowserTab) -> List<Text> {
+  tab.texts(css("#sandbox .rewrite .nameplate .scrubber"))
+}
+
+test "a new floor moves Cem on a day when he isn't due" {
+  tab = open_tab("/")
+  go_to_day(tab, "sandbox", 63)
+  tab.click("Rewrite Cem’s rule on day 63")
+  set_number(tab, "sandbox", "Cem’s floor from day 63", "120")
+  expect shelf_in(tab, "sandbox")[2] == "Cem ₺120.00 hit the floor chasing Ayla’s ₺64.88"
+  expect tab.texts(css("#sandbox .verdict > *")) == [
+    "From day 63: a standstill",
+    "Nothing moves after day 66: Cem is at a floor of ₺120.00.",
+    "Without rewrites: a cycle of 28 days.",
+  ]
+  go_to_day(tab, "sandbox", 62)
+  expect shelf_in(tab, "sandbox")[2].starts_with("Cem ₺66.89 ")
+}
+
+test "a new percentage waits for Cem's next update day" {
+  tab = open_tab("/")
+  go_to_day(tab, "sandbox", 63)
+  tab.click("Rewrite Cem’s rule on day 63")
+  set_number(tab, "sandbox", "Cem’s percentage from day 63", "10")
+  expect shelf_in(tab, "sandbox")[2] == "Cem ₺66.89 on day 61, went 5.0% below Ayla’s ₺70.41"
+  go_to_day(tab, "sandbox", 64)
+  expect shelf_in(tab, "sandbox")[2].starts_with("Cem ₺58.39 ")
+}
+
+test "a rewrite that changes nothing only moves the two matching days" {
+  tab = open_tab("/")
+  add_rewrite(tab, 1, 100)
+  expect tab.texts(css("#sandbox .verdict > *")) == [
+    "From day 100: a cycle of 28 days",
+    "Day 128 ends with the same prices and schedule as day 100, so it all happens again, forever. Each lap, Ayla gives up and jumps to ₺240.00.",
+    "Without rewrites: a cycle of 28 days.",
+  ]
+  expect tab.attribute(css("#sandbox .shop-1 .ahead"), "d")
+    == tab.attribute(css("#sandbox .shop-1.unrewritten"), "d")
+}
+
+test "a shop has one rewrite on a day, and a market has four" {
+  tab = open_tab("/")
+  add_rewrite(tab, 1, 100)
+  go_to_day(tab, "sandbox", 100)
+  tab.click("Rewrite Burak’s rule on day 100")
+  expect tab.has_text(css(".toast"), "Burak already has a rewrite on day 100.")
+  tab.click("Rewrite Ayla’s rule on day 100")
+  expect rewrite_days(tab) == ["day 100", "day 100"]
+
+  go_to_day(tab, "sandbox", 99)
+  tab.click("Rewrite Burak’s rule on day 99")
+  wait(1m)
+  tab.click(css("#sandbox [aria-valuetext='day 99']"))
+  tab.type(css("#sandbox .entry"), "100")
+  tab.press("enter")
+  expect tab.has_text(css(".toast"), "Burak already has a rewrite on day 100.")
+  expect rewrite_days(tab) == ["day 100", "day 100", "day 99"]
+
+  // An arrow key steps over the day that's taken.
+  tab.press("right")
+  expect rewrite_days(tab) == ["day 100", "day 100", "day 101"]
+  tab.press("left")
+  expect rewrite_days(tab) == ["day 100", "day 100", "day 99"]
+
+  tab.click("Rewrite Cem’s rule on day 99")
+  for shop in 0..3 { expect tab.is_disabled(css("#rewrite-shop-{shop}")) }
+}
+
+test "a rewrite is added on the nearest day in range, and can't leave it" {
+  tab = open_tab("/?market={two_percent_cure}")
+  tab.click("Rewrite Burak’s rule on day 365")
+  go_to_day(tab, "sandbox", 0)
+  tab.click("Rewrite Ayla’s rule on day 1")
+  set_number(tab, "sandbox", "The day of Ayla’s rewrite", each("0", "366", "2.5"))
+  expect tab.has_text(css(".toast"), "It can be from day 1 to day 365")
+  tab.press("left")
+  tab.press_in(css("#sandbox [aria-valuetext='day 365']"), "shift+right")
+  expect rewrite_days(tab) == ["day 1", "day 60", "day 365"]
+}
+
+test "a rewrite starts as the rule then in force, and each part can then change alone" {
+  tab = open_tab("/?market={two_percent_cure}")
+  go_to_day(tab, "sandbox", 70)
+  tab.click("Rewrite Burak’s rule on day 70")
+  set_number(tab, "sandbox", "Burak’s percentage from day 60", "3")
+  set_number(tab, "sandbox", "Burak’s floor", "4")
+  set_number(tab, "sandbox", "Burak’s floor from day 70", "5")
+  set_number(tab, "sandbox", "Burak’s ceiling from day 70", "6")
+  tab.type("Whom Burak watches from day 70", "the dearest rival")
+  tab.type("What Burak does at the floor from day 70", "jumps to the ceiling")
+  tab.click("Burak updates on Tuesday from day 70")
+  shops = "1.-20.10000.1.999999999.0.1111111_0.150.10000.400.999999999.0.1111111"
+  later = "1.70.high.20.500.600.1.1011111"
+  expect link_in(tab) == "/?market={shops}~1.60.0.30.1.999999999.0.1111111~{later}#sandbox"
+
+  tab.click("Remove this rewrite, Burak’s on day 60")
+  expect link_in(tab) == "/?market={shops}~{later}#sandbox"
+  expect tab.is_focused(css("#rewrite-shop-1"))
+}
+
+test "a rewrite survives a link, a reload and a draft, and removing it gives the bazaar again" {
+  tab = open_tab("/")
+  usual = verdict_in(tab, "sandbox")
+  add_rewrite(tab, 0, 100)
+  tab.type("What Ayla does at the floor from day 100", "stays on the floor")
+  words: List<Text> = [
+    "From day 100: a race downward",
+    "Nothing moves after day 124: Ayla is at a floor of ₺50.00.",
+    "Without rewrites: a cycle of 28 days.",
+  ]
+  expect tab.texts(css("#sandbox .verdict > *")) == words
+  go_to_day(tab, "sandbox", 96)
+  expect shelf_in(tab, "sandbox")[0].starts_with("Ayla ₺240.00 gave up chasing")
+
+  tab.click("Copy a link")
+  friend = open_tab("/?{(tab.copied() else "").cut('?').1 else ""}", browser: "friend")
+  expect friend.texts(css("#sandbox .verdict > *")) == words
+
+  tab.reload()
+  tab.click("The bazaar")
+  expect verdict_in(tab, "sandbox") == usual
+  tab.click("Draft 1")
+  expect tab.texts(css("#sandbox .verdict > *")) == words
+
+  tab.click("Remove this rewrite, Ayla’s on day 100")
+  expect verdict_in(tab, "sandbox") == usual
+    and tab.attribute("The bazaar", "aria-pressed") == "true"
+}
+
+test "closing a shop drops its rewrites and turns their watchers away, until it's undone" {
+  tab = open_tab("/")
+  add_rewrite(tab, 2, 40)
+  add_rewrite(tab, 1, 50)
+  tab.type("Whom Burak watches from day 50", "Cem")
+  before = link_in(tab)
+  tab.click("Close Cem’s shop")
+  expect rewrite_days(tab) == ["day 50"]
+  expect tab.value("Whom Burak watches from day 50") == "the cheapest rival"
+
+  tab.click("Undo")
+  expect rewrite_days(tab) == ["day 50", "day 40"] and link_in(tab) == before
+  expect tab.value("Whom Burak watches from day 50") == "Cem"
 }
