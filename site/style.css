@@ -45,6 +45,7 @@ body { background: var(--paper); color: var(--ink); }
     box-shadow: 0 0 2rem #0006;
   }
   .chapter:has(.dragging) > .plate.rewritten { max-height: min(13rem + 56vw, 36rem); }
+  .chapter:has(.dragging) .comparing { visibility: hidden; }
 }
 
 @media (width >= 62rem) {
@@ -101,4 +102,7 @@ main p, main h2, main h3 { margin: 0; }
 @media (max-width: 32rem) {
   .chart { font-size: 17px; }
   .lead, .afterword { font-size: 1.1rem; }
+
+  /* "From day 60" would push a headline onto a second line. */
+  .rewritten > .verdict strong { font-size: 1.2rem; }
 }

@@ -1,6 +1,7 @@
 import site
 import widgets/toasts
 import ./chapters/culprit { CulpritChapter }
+import ./chapters/cures { CuresChapter }
 import ./chapters/ending { Ending }
 import ./chapters/guess { GuessChapter }
 import ./chapters/limits { LimitsChapter }
@@ -19,6 +20,7 @@ view Page() {
     <LimitsChapter/>
     <SchedulesChapter/>
     <CulpritChapter/>
+    <CuresChapter/>
     <SandboxChapter/>
     <Ending/>
   </main>

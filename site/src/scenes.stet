@@ -2,6 +2,7 @@
 import ./history { History }
 import ./market { Market }
 import ./money { Markup }
+import ./rewrite { Rewrite }
 import ./seller { AtFloor, Seller, Shop }
 import ./week { Weekday }
 
@@ -72,6 +73,19 @@ pub const mystery = Market {
     Seller { watch: :cheapest, markup: 250 },
   ],
 }
+
+// Burak's cures for the first spiral.
+const old_rule = spiral.sellers[burak]
+pub const modest_burak = cured_by(Seller { ..old_rule, markup: 20 })
+pub const silent_burak = cured_by(Seller { ..old_rule, days: [] })
+pub const capped_burak = cured_by(Seller { ..old_rule, ceiling: 150_00 })
+
+pub const relapsing_burak = Market {
+  ..capped_burak,
+  rewrites: capped_burak.rewrites + [Rewrite(burak, 90, old_rule)],
+}
+
+fn cured_by(rule: Seller) -> Market { Market { ..spiral, rewrites: [Rewrite(burak, 60, rule)] } }
 
 pub const bazaar = Market {
   sellers: [

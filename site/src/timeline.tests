@@ -6,7 +6,7 @@ import ./scenes
 
 with test_tabs
 
-const pale_lines = "Pale lines for the prices without rewrites"
+const pale_lines = css("#sandbox [role=switch]")
 
 // The first spiral, in which Burak has a ceiling of ₺150 from day 60, and then these rewrites.
 fn capped_and(more: Str) -> BrowserTab {

@@ -25,7 +25,13 @@ pub view Ending() {
           "Each day the shops take turns in alphabetical order, and each sees what the earlier ones have just done. If two rivals tie, the earlier gets the blame."
         </li>
         <li>
+          "A rewritten rule holds from that shop’s turn on its day. If the price is outside the new limits, the robot takes that turn even if it isn’t due."
+        </li>
+        <li>
           "A cycle is declared only when every price comes back on the same weekday, or on any day if no robot minds which day it is. The search stops after three years."
+        </li>
+        <li>
+          "With rewrites, the headline counts only what happens from the last one’s day. A cycle must begin on or after that day, and only the last rules decide whether the weekday matters."
         </li>
         <li>"Nobody ever buys the book."</li>
       </ul>

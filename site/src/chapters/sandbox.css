@@ -3,4 +3,4 @@
 .seller button.ghost { justify-self: start; margin: 0.3rem 0 0 -0.5rem; color: var(--shop); }
 
 .rewrite { margin-top: 0.6rem; padding: 0.4rem 0 0 0.8rem; border-top: 1px dashed var(--hairline); border-left: 3px solid var(--shop); }
-.rewrite .nameplate { font-size: inherit; }
+.rewrite .nameplate { gap: 0.3rem; margin-bottom: 0.2rem; font-size: inherit; }

@@ -52,9 +52,9 @@ pub view SandboxChapter() {
 
   <section class="chapter" id="sandbox">
     <div class="lead">
-      <Heading number={6} title="A market of your own"/>
+      <Heading number={7} title="A market of your own"/>
       <p>
-        "Now everything is loose. Can you reach a million with no markup over 3%? Build a cycle that takes a whole season? Tame a spiral with a single ceiling? Or go to any day of the first year, and rewrite a rule from there. A market has room for four rewrites."
+        "Now everything is loose. Can you reach a million with no markup over 3%? Build a cycle that takes a whole season? Tame a spiral with a single ceiling? You can have second thoughts, too: a market has room for four rewrites."
       </p>
       <div class="row">
         for (label, market) in @on_offer key label {
