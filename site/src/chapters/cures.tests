@@ -120,3 +120,13 @@ test "each cure fits a phone, and the whole chart shows while a day is dragged" 
     tab.finger_up()
   }
 }
+
+test "the label of a million lira keeps clear of the title, when its line tops the chart" {
+  tab = open_tab("/")
+  tab.resize(each(340, 1280), 700)
+  tab.click("Switch it off")
+  title = tab.bounding_box(
+    css("#cures .axis-title", text: "Price (each line is ten times the one below)")
+  )
+  expect tab.bounding_box(css("#cures .note", text: "a million lira")).y >= title.y + title.height
+}
