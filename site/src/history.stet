@@ -1,7 +1,9 @@
 // A market's days, played until its whole state comes round again.
 must only panic explicitly
 
-import ./market { Day, Market, prices_seen, same_place_means_same_schedule, state_settles_next_day }
+import ./market {
+  Day, Market, last_rules_stay, prices_seen, same_place_means_same_schedule, state_settles_next_day,
+}
 import ./money { Price }
 import ./seller { Shop }
 import ./week { weekday_of }
@@ -114,6 +116,11 @@ pub fn History.day(self, number: Size) -> read Day {
     and result.changes.size == @market.sellers.size
   claim if number < @days.size { result == @days[number] }
 
+  proof if number >= @days.size {
+    last_rules_stay(@market, number)
+    last_rules_stay(@market, @played_as(number))
+  }
+
   @days[@played_as(number)]
 }
 
@@ -134,7 +141,9 @@ pub proof fn every_day_follows_the_rules(history: History, number: Size) {
     // So the rules led from yesterday's prices to today's, on the day that was played.
     prove history.market.leads_to(today, history.day(number - 1).prices, history.day(number))
 
-    // The same sellers were due then as now.
+    // The rules were the same then as now, and the same sellers were due.
+    last_rules_stay(history.market, today)
+    last_rules_stay(history.market, number)
     same_place_means_same_schedule(history.market, today - 1, number - 1, 1)
   }
 }
@@ -229,6 +238,7 @@ pub proof fn a_stop_contents_everyone(history: History, shop: Shop) {
     a_stop_lasts_forever(history, due - 1)
     a_stop_lasts_forever(history, due)
     every_day_follows_the_rules(history, due)
+    last_rules_stay(history.market, due)
   }
 }
 

@@ -39,7 +39,7 @@ pub fn all_have_rivals(sellers: [Seller]) -> Bool {
   }
 
   for shop, seller in sellers {
-    if not seller.has_a_rival(shop, sellers.size) { return false }
+    if seller.watch is :shop(rival) and (rival == shop or rival >= sellers.size) { return false }
   }
 
   true
@@ -55,7 +55,12 @@ spec fn Market.is_in_force(self, rewrite: Rewrite, shop: Shop, number: Size) -> 
 // The rule that a shop goes by when its turn comes on that day.
 pub fn Market.rule_on(self, shop: Shop, number: Size) -> read Seller {
   require shop < @sellers.size
-  claim if @rewrites.all(it => it.shop != shop or it.day > number) { result == @sellers[shop] }
+  claim if @rewrites.all(it => it.shop != shop or it.day > number) {
+    result == @sellers[shop]
+  } else {
+    any rewrite in @rewrites { @is_in_force(rewrite, shop, number) }
+  }
+
   claim every rewrite in @rewrites {
     if @is_in_force(rewrite, shop, number) { result == rewrite.rule }
   }
@@ -64,6 +69,16 @@ pub fn Market.rule_on(self, shop: Shop, number: Size) -> read Seller {
 
   var latest: Size? = none
   for at, rewrite in @rewrites {
+    invariant if latest is some(found) {
+      found < at and @rewrites[found].shop == shop and @rewrites[found].day <= number
+    }
+
+    invariant every seen in @rewrites[..at] {
+      if seen.shop == shop and seen.day <= number {
+        latest is some(found) and seen.day <= @rewrites[found].day
+      }
+    }
+
     if rewrite.shop != shop or rewrite.day > number { continue }
     if latest is some(found) and @rewrites[found].day > rewrite.day { continue }
     latest = at
@@ -357,7 +372,12 @@ pub fn Market.without_last_shop(self) -> Market {
 
   last = @sellers.size - 1
   var rewrites = List<Rewrite>()
-  for rewrite in @rewrites {
+  for at, rewrite in @rewrites {
+    invariant rewrites.size <= at and are_possible(rewrites, last)
+    invariant every kept in rewrites {
+      any earlier in @rewrites[..at] { earlier.shop == kept.shop and earlier.day == kept.day }
+    }
+
     if rewrite.shop != last {
       rewrites.push(Rewrite { ..rewrite, rule: turned_from(last, rewrite.rule) })
     }

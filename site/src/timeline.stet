@@ -44,7 +44,12 @@ pub view Timeline(
         indent={if price < 400_00 { 270.0 } else { 0.0 }}
       />
     }
-    <Level axis={@axis} price={million_lira} label="a million lira" drop={if @axis.fraction(million_lira) > 0.94 { 16.0 } else { -5.0 }}/>
+    <Level
+      axis={@axis}
+      price={million_lira}
+      label="a million lira"
+      drop={if @axis.fraction(million_lira) > 0.94 { 16.0 } else { -5.0 }}
+    />
     <line
       class="cursor"
       x1={day_x(day, last_day)}
