@@ -2,7 +2,9 @@
 must only panic explicitly
 
 import ./market {
-  Day, Market, last_rules_stay, prices_seen, same_place_means_same_schedule, state_settles_next_day,
+  Day, Market, earlier_rules_ignore_a_rewrite, first_turns_agree, last_rules_stay,
+  only_a_rewrite_changes_a_rule, prices_seen, same_place_means_same_schedule,
+  state_settles_next_day,
 }
 import ./money { Price }
 import ./seller { Shop }
@@ -145,6 +147,57 @@ pub proof fn every_day_follows_the_rules(history: History, number: Size) {
     last_rules_stay(history.market, today)
     last_rules_stay(history.market, number)
     same_place_means_same_schedule(history.market, today - 1, number - 1, 1)
+  }
+}
+
+// Before a rewrite's day, every price and cause is what it would be without it.
+pub proof fn a_rewrite_never_changes_the_past(
+  history: History,
+  without: History,
+  place: Size,
+  number: Size,
+) {
+  require place < history.market.rewrites.size and number < history.market.rewrites[place].day
+  require without.market == history.market.without_rewrite(place)
+  claim history.reaches(number) and without.reaches(number)
+  claim history.day(number) == without.day(number)
+
+  if number > 0 {
+    a_rewrite_never_changes_the_past(history, without, place, number - 1)
+    every_day_follows_the_rules(history, number)
+    every_day_follows_the_rules(without, number)
+    prove every shop in 0..history.market.sellers.size {
+      history.market.rule_on(shop, number) == without.market.rule_on(shop, number)
+    } by {
+      earlier_rules_ignore_a_rewrite(history.market, place, shop, number)
+    }
+
+    first_turns_agree(
+      history.market,
+      without.market,
+      number,
+      history.day(number - 1).prices,
+      history.day(number),
+      without.day(number),
+      history.market.sellers.size,
+    )
+  }
+}
+
+// A robot only moves out of turn on the day of its own rewrite, and from outside the new limits.
+pub proof fn only_new_limits_wake_a_robot(history: History, shop: Shop, number: Size) {
+  require number >= 1 and history.reaches(number) and shop < history.market.sellers.size
+  require history.day(number).changes[shop] is not none
+  require not history.market.rule_on(shop, number).updates_on(number)
+  claim any rewrite in history.market.rewrites {
+    rewrite.shop == shop
+      and rewrite.day == number
+      and not rewrite.rule.allows(history.day(number - 1).prices[shop])
+  }
+
+  every_day_follows_the_rules(history, number)
+  if history.market.rewrites.all(it => it.shop != shop or it.day != number) {
+    only_a_rewrite_changes_a_rule(history.market, shop, number)
   }
 }
 

@@ -261,6 +261,12 @@ pub fn Market.place_in_schedule(self, number: Size) -> Int {
   0
 }
 
+pub proof fn only_a_rewrite_changes_a_rule(market: Market, shop: Shop, number: Size) {
+  require number >= 1 and shop < market.sellers.size
+  require every rewrite in market.rewrites { rewrite.shop != shop or rewrite.day != number }
+  claim market.rule_on(shop, number) == market.rule_on(shop, number - 1)
+}
+
 // From the last rewrite on, every day has the same rules.
 pub proof fn last_rules_stay(market: Market, number: Size) {
   require number >= market.last_rewrite_day()
@@ -299,24 +305,30 @@ pub proof fn state_settles_next_day(
   last_rules_stay(market, a + 1)
   last_rules_stay(market, b + 1)
   same_place_means_same_schedule(market, a, b, 1)
-  first_turns_agree(market, a + 1, prices, after_a, after_b, market.sellers.size)
+  first_turns_agree(market, market, a + 1, prices, after_a, after_b, market.sellers.size)
 }
 
-proof fn first_turns_agree(
+// Two markets with the same rules in force make the same of a day.
+pub proof fn first_turns_agree(
   market: Market,
+  twin: Market,
   number: Size,
   before: [Price],
   one: Day,
   other: Day,
   turns: Size,
 ) {
-  require market.leads_to(number, before, one) and market.leads_to(number, before, other)
+  require market.leads_to(number, before, one) and twin.leads_to(number, before, other)
+  require every shop in 0..market.sellers.size {
+    market.rule_on(shop, number) == twin.rule_on(shop, number)
+  }
+
   require turns <= market.sellers.size
   claim one.prices[..turns] == other.prices[..turns]
   claim one.changes[..turns] == other.changes[..turns]
 
   if turns > 0 {
-    first_turns_agree(market, number, before, one, other, turns - 1)
+    first_turns_agree(market, twin, number, before, one, other, turns - 1)
   }
 }
 
@@ -353,6 +365,12 @@ pub fn Market.without_rewrite(self, place: Size) -> Market {
   require place < @rewrites.size
 
   Market { ..self, rewrites: @rewrites[..place] + @rewrites[place + 1..] }
+}
+
+pub proof fn earlier_rules_ignore_a_rewrite(market: Market, place: Size, shop: Shop, number: Size) {
+  require place < market.rewrites.size and shop < market.sellers.size
+  require number < market.rewrites[place].day
+  claim market.rule_on(shop, number) == market.without_rewrite(place).rule_on(shop, number)
 }
 
 pub fn Market.without_rewrites(self) -> Market { Market { sellers: @sellers } }
