@@ -2,9 +2,8 @@
 must only panic explicitly
 
 import ./market {
-  Day, Market, earlier_rules_ignore_a_rewrite, first_turns_agree, last_rules_stay,
-  only_a_rewrite_changes_a_rule, prices_seen, same_place_means_same_schedule,
-  state_settles_next_day,
+  Day, Market, earlier_rules_ignore_a_rewrite, first_turns_agree, last_rules_stay, prices_seen,
+  same_place_means_same_schedule, state_settles_next_day,
 }
 import ./money { Price }
 import ./seller { Shop }
@@ -143,9 +142,11 @@ pub proof fn every_day_follows_the_rules(history: History, number: Size) {
     // So the rules led from yesterday's prices to today's, on the day that was played.
     prove history.market.leads_to(today, history.day(number - 1).prices, history.day(number))
 
-    // The rules were the same then as now, and the same sellers were due.
+    // The rules were the same then as now.
     last_rules_stay(history.market, today)
     last_rules_stay(history.market, number)
+
+    // The same sellers were due then as now.
     same_place_means_same_schedule(history.market, today - 1, number - 1, 1)
   }
 }
@@ -165,7 +166,11 @@ pub proof fn a_rewrite_never_changes_the_past(
   if number > 0 {
     a_rewrite_never_changes_the_past(history, without, place, number - 1)
     every_day_follows_the_rules(history, number)
+
+    // Both days begin with the same prices, and follow their market's rules.
     every_day_follows_the_rules(without, number)
+
+    // Those rules are the same until the rewrite's day.
     prove every shop in 0..history.market.sellers.size {
       history.market.rule_on(shop, number) == without.market.rule_on(shop, number)
     } by {
@@ -196,9 +201,6 @@ pub proof fn only_new_limits_wake_a_robot(history: History, shop: Shop, number: 
   }
 
   every_day_follows_the_rules(history, number)
-  if history.market.rewrites.all(it => it.shop != shop or it.day != number) {
-    only_a_rewrite_changes_a_rule(history.market, shop, number)
-  }
 }
 
 proof fn laps_go_round(history: History, number: Size) {

@@ -261,12 +261,6 @@ pub fn Market.place_in_schedule(self, number: Size) -> Int {
   0
 }
 
-pub proof fn only_a_rewrite_changes_a_rule(market: Market, shop: Shop, number: Size) {
-  require number >= 1 and shop < market.sellers.size
-  require every rewrite in market.rewrites { rewrite.shop != shop or rewrite.day != number }
-  claim market.rule_on(shop, number) == market.rule_on(shop, number - 1)
-}
-
 // From the last rewrite on, every day has the same rules.
 pub proof fn last_rules_stay(market: Market, number: Size) {
   require number >= market.last_rewrite_day()
@@ -301,9 +295,10 @@ pub proof fn state_settles_next_day(
   require market.leads_to(a + 1, prices, after_a) and market.leads_to(b + 1, prices, after_b)
   claim after_a == after_b
 
-  // The same sellers are due on both days, and each turn is settled by the ones before it.
   last_rules_stay(market, a + 1)
   last_rules_stay(market, b + 1)
+
+  // The same sellers are due on both days, and each turn is settled by the ones before it.
   same_place_means_same_schedule(market, a, b, 1)
   first_turns_agree(market, market, a + 1, prices, after_a, after_b, market.sellers.size)
 }
@@ -391,7 +386,6 @@ pub fn Market.without_last_shop(self) -> Market {
   last = @sellers.size - 1
   var rewrites = List<Rewrite>()
   for at, rewrite in @rewrites {
-    invariant rewrites.size <= at and are_possible(rewrites, last)
     invariant every kept in rewrites {
       any earlier in @rewrites[..at] { earlier.shop == kept.shop and earlier.day == kept.day }
     }
