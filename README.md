@@ -2,8 +2,8 @@
 
 An interactive essay on how secondhand booksellers' pricing robots spiral upward, race downward or
 fall into a cycle. You guess next month's price, take over two shops' percentages and watch the
-staircase, add floors, ceilings and update days, hunt for the loop behind five shops' prices, and end
-with a market of your own that you can send as a link.
+staircase, add floors, ceilings and update days, hunt for the loop behind five shops' prices, try
+four cures for a spiral that's under way, and end with a market of your own that you can send as a link.
 
 Drag any underlined number, step it with the arrow keys, or click it and type. Escape takes back a
 drag. Play or the slider moves through the days, and Ledger lists every change with its cause.
@@ -23,38 +23,47 @@ repeat, which are copied from its first lap.
 
 - **Prices are exact.** A price is a whole number of kuruş, and a percentage of one is rounded to the
   nearest kuruş, with a half going up.
-- **Floors and ceilings hold.** On every day, the opening day included, each price is within its
-  seller's limits.
+- **Floors and ceilings hold.** On every day, the opening day included, each price ends within the
+  limits then in force. Those are from the shop's latest rewrite on or before that day, if it has one.
+- **A rewrite never changes the past.** Before its day, every price and change is what it would be
+  without it.
 - **Every change names its rival.** No price moves without a change that names the rival whom the
   seller watches, or the earlier of two that tie, and what that rival was asking at that moment. It
-  goes from the day before's price to the seller's answer, on one of the seller's own days.
-- **Nobody skips a turn.** A seller who is due keeps a price only if their rule gives it again. So the
-  prices and the place in the schedule settle the next day.
+  goes from the day before's price to the answer of the rule then in force, and records that rule's
+  percentage. It's on one of the seller's own days, or on the day of their own rewrite, if that left
+  the price outside its limits.
+- **Nobody skips a turn.** A seller who is due keeps a price only if their rule gives it again. So
+  from the last rewrite on, the prices and the place in the schedule settle the next day.
 - **A cycle is real, and lasts forever.** One is declared only when every price and the place in the
-  schedule match an earlier day's, and something moved in between. Every later lap has the same prices
-  and changes. No repeat in the first three years is overlooked. In a false alarm the prices leave,
-  and come back at another place in the schedule with a different day after. The one that's shown is
-  the first, if there's any before the search ends.
+  schedule match an earlier day's, neither day is before the last rewrite, and something moved in
+  between. Every later lap has the same prices and changes. No such repeat in the first three years is
+  overlooked. In a false alarm the prices leave, and come back at another place in the schedule with a
+  different day after. The one that's shown is the first, if there's any before the search ends.
 - **A stop is final, and its reason is true.** Nothing moves after the day that's named. The shop that
   moved last leads, from rival to rival, to one that never updates, to one that's on the limit named
   because its percentage would take it out of range, or to a loop of shops that each ask just what
   their percentage rounds to. That loop's percentages are said to cancel only if they multiply to
-  exactly 1, and otherwise rounding is blamed.
+  exactly 1, and otherwise rounding is blamed. All of this goes by the last rules.
 - **A trail of blame is unbroken.** It starts with the change that set the price. Each further step is
   the named rival's last change, and set the very price that was answered. It ends only at a shop that
   has come up already, or at an opening price.
 - **A loop is real, and none is missed.** Its shops are just those on the part of a trail that closes,
-  in the order that they blamed each other, and its product is exact. Each shop's loop is listed,
-  unless it shares a shop with a listed one that's at least as new. No shop is in two.
+  in the order that they blamed each other, and its product is exactly that of the percentages that
+  those changes were made with. Each shop's loop is listed, unless it shares a shop with a listed one
+  that's at least as new. No shop is in two.
 - **A cycle's loop goes round within it.** The loop behind a cycle has all its moves after the earlier
   of the two matching days. There's none only if no day shown from then on lists such a loop.
 - **The verdict follows the loops and the prices,** by the rule given below. So after a spiral, some
   price ends higher than it once was, and after a race, lower, and a loop that really drove prices that
   way is named. It isn't proved that they moved far, that they end beyond where they opened, or that
-  they moved little in a standstill.
+  they moved little in a standstill. With rewrites, that loop has no move before the last one's day,
+  and the earlier price is from no earlier than the night before.
 - **A jump that the verdict names really happens.** That shop gives up, and its price rises to the one
   that's named, on that day or in every lap of the cycle. It's the first, by the rule given below, and
   none is named only if there's none.
+
+It's also proved that a new rewrite copies the rule then in force, that it's refused just when the
+market has four or the shop has one that day, and that the days shown run a week past it.
 
 It's also proved that a percentage which is read from just digits, points, commas, spaces and "%" is
 zero, or on the side that was showing. That it's the number that was typed is only tested.
@@ -64,7 +73,11 @@ The proofs stop at those values. These are only tested.
 - Turning them into words, ledger rows, arrows and charts, and that each figure is given the right
   market and day. That includes rounding a loop's product for print.
 - That a standstill never hides a price which more than doubled or halved, passing through over 15
-  values on the way. It's tried on 2,000 markets.
+  values on the way. It's tried on 2,000 markets, and on 2,000 more from their last rewrite.
+- That the headline after a rewrite is that of a market which opened the night before.
+- That a market with no rewrites has the prices, causes, words and link that it had before there were
+  any. A checksum of 1,000 markets is kept from then.
+- Moving and removing a rewrite, and what closing a shop does to the rewrites.
 - That two rings of shops which run far apart are both in the headline.
 - That two shops with no limits spiral or race as their percentages multiply, unless the product is
   within a thousandth of 1.
@@ -76,8 +89,8 @@ The proofs stop at those values. These are only tested.
   drafts.
 
 Two things are checked as the page runs, wherever the compiler can't prove them: that a control leaves
-a valid market, with each floor at or under its ceiling and a rival for everyone, and that a figure
-only asks about a shop and a day that the history has.
+a valid market, with each floor at or under its ceiling, a rival for everyone and only possible
+rewrites, and that a figure only asks about a shop and a day that the history has.
 
 ## What the brief left open
 
@@ -147,6 +160,18 @@ only asks about a shop and a day that the history has.
 - Links, reloads, drafts and Undo carry rewrites. Closing a shop drops its rewrites, and a rewrite that
   watched it turns to the cheapest rival.
 
+The ticket left these open.
+
+- The map's trails go by the whole story, so one lap can mix old and new percentages. The loop behind
+  the verdict is named beside the day's own if their percentages differ, even with the same shops. A
+  shop that hasn't moved yet shows the percentage in force on that day.
+- A day that's dragged or stepped passes over one on which the shop has another rewrite. Typing that
+  day, or adding a rewrite on it, is refused with a notice. A shop's rewrites are listed in the order
+  that they were added.
+- The price axis makes room for the pale lines while they're on.
+- In "Second thoughts", a button resets its cure's numbers and leaves the day shown alone. The old
+  rule's day can't be dragged to the ceiling's, or before it.
+
 ## A link's form
 
 A link ends with `?market=`, the shops in order with `_` between them, and then each rewrite after a `~`.
@@ -169,7 +194,7 @@ It's all in site/src, with each file's tests and styles beside it.
 
 | Part | Files |
 |-|-|
-| The rules and their claims | money, week, seller, market, history, blame, brake, jump, verdict |
+| The rules and their claims | money, week, seller, rewrite, market, history, blame, brake, jump, verdict |
 | Text and geometry | amounts, wording, link, axis, steps |
 | A chapter's state and controls | experiment, controls, scrubber, sharing |
 | The figures | plate, plot, staircase, timeline, loop_map, ledger |
