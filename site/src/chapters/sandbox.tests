@@ -1,7 +1,10 @@
 import random
 import test_tabs { BrowserTab, css, open_tab, wait }
+import ../history { History }
+import ../link
+import ../verdict { headline_of }
 import ../reader { go_to_day, set_number, shelf_in, verdict_in }
-import ../samples { loopless_cycle, two_percent_cure }
+import ../samples { loopless_cycle, rewritten_market, two_percent_cure }
 
 with test_tabs
 
@@ -346,4 +349,32 @@ test "closing a shop drops its rewrites and turns their watchers away, until it'
   tab.click("Undo")
   expect rewrite_days(tab) == ["day 50", "day 40"] and link_in(tab) == before
   expect tab.value("Whom Burak watches from day 50") == "Cem"
+}
+
+fn market_in(tab: BrowserTab) -> Market {
+  link.decode(link_in(tab).cut('#').0.cut('=').1 else "") else panic("a damaged link")
+}
+
+test "however rewrites and shops come and go, the page shows the market that its address holds" {
+  set_time_limit(120s)
+  seed = each(0..5)
+  var rng = random.new(seed)
+  tab = open_tab("/?market={link.encode(rewritten_market(seed))}")
+  for _ in 0..12 {
+    labels = tab.texts(css("#sandbox :is(.seller, .row) > button:enabled"))
+    removal = css("#sandbox .rewrite > button")
+    if tab.is_visible("Undo") and rng.chance(0.3) {
+      tab.click("Undo")
+    } else if tab.count(removal) > 0 and rng.chance(0.3) {
+      rewrite = market_in(tab).rewrites[rng.below(tab.count(removal))]
+      tab.click("Remove this rewrite, {name_of(rewrite.shop)}’s on day {rewrite.day}")
+    } else {
+      tab.click(labels[rng.below(labels.size)])
+    }
+
+    market = market_in(tab)
+    expect rewrite_days(tab) == market.rewrites.sorted_by(it => it.shop).map(it => "day {it.day}")
+    expect tab.count(css("#sandbox .flag")) == market.rewrites.size
+    expect tab.texts(css("#sandbox .verdict strong")) == [headline_of(History(market))]
+  }
 }
