@@ -16,6 +16,15 @@ Chromium.
     stet test --thorough --scripts    # runs the tests, some of them in Chromium
     stet release                      # writes the site to site/dist
 
+## A question for the owner
+
+Should giving up be called a jump when it brings a price down? A rewrite can lower a shop's ceiling
+under its price, and if the shop gives up that day, it falls to the new ceiling. A jump that's named has
+always been a rise, so the verdict passes over that change. The ledger still says "gave up chasing".
+Ayla does so on day 5 here:
+
+    ?market=1.0.10000.1.999999999.0.1111111_0.0.10000.1.999999999.0.1111111~0.5.1.-500.6000.8000.1.1111111
+
 ## The rules that it keeps
 
 These are proved for every market that the page can hold. "Every day" includes the days after a
