@@ -16,15 +16,6 @@ Chromium.
     stet test --thorough --scripts    # runs the tests, some of them in Chromium
     stet release                      # writes the site to site/dist
 
-## A question for the owner
-
-Should giving up be called a jump when it brings a price down? A rewrite can lower a shop's ceiling
-under its price, and if the shop gives up that day, it falls to the new ceiling. A jump that's named has
-always been a rise, so the verdict passes over that change. The ledger still says "gave up chasing".
-Ayla does so on day 5 here:
-
-    ?market=1.0.10000.1.999999999.0.1111111_0.0.10000.1.999999999.0.1111111~0.5.1.-500.6000.8000.1.1111111
-
 ## The rules that it keeps
 
 These are proved for every market that the page can hold. "Every day" includes the days after a
@@ -147,7 +138,7 @@ rewrites, and that a figure only asks about a shop and a day that the history ha
 ## Rewrites
 
 - A rewrite gives one shop a whole new rule from a day between 1 and 365: percentage, rival, floor,
-  ceiling, what it does at the floor, and update days. A market has up to four. A shop may have
+  ceiling, what it does at the floor, update days and ending. A market has up to four. A shop may have
   several, but a second on the same day is refused.
 - In the last chapter, each shop has a button that adds one on the day shown, or the nearest in range.
   It starts as a copy of the rule then in force, and is independent afterward. It can be edited, day
@@ -181,21 +172,47 @@ The ticket left these open.
 - In "Second thoughts", a button resets its cure's numbers and leaves the day shown alone. The old
   rule's day can't be dragged to the ceiling's, or before it.
 
+## Ending in 90 kuruş
+
+- In the last chapter, each shop's rule and each rewrite either "Rounds to the kuruş" or "Ends in 90
+  kuruş". The examples and a new shop start with the first, and a new rewrite copies the choice.
+- With the ending on, the robot takes its percentage to the kuruş, and then goes to the nearest price
+  that ends in 90 kuruş. Halfway goes up, so ₺100.40 becomes ₺100.90. Rivals see the price that it asks.
+- If the ending moved the price, the cause adds ", then rounded", under the chart and in the ledger.
+  The map and a loop's product still use the percentages.
+- An opening price stays as it was typed. A rewrite that only switches the ending on waits for the
+  shop's next update day.
+- Links, reloads, drafts and Undo carry the choice.
+
+The ticket left these open.
+
+- Floors and ceilings outrank the ending, and it's the rounded price that's held against them. With a
+  floor of ₺50.00, ₺50.20 would become ₺49.90, so the shop stays on its floor or gives up. With a floor
+  of ₺49.60, ₺49.50 becomes ₺49.90, and the floor plays no part.
+- A shop that's held at a limit, or jumps to its ceiling, asks just that limit, whatever it ends in.
+  Nothing is rounded afterward, so the cause never adds ", then rounded".
+- The lowest price that ends in 90 kuruş is ₺0.90, so anything less goes up to it.
+
 ## A link's form
 
 A link ends with `?market=`, the shops in order with `_` between them, and then each rewrite after a `~`.
 
-    a shop      RIVAL.PERCENTAGE.OPENING.FLOOR.CEILING.AT_FLOOR.DAYS
-    a rewrite   SHOP.DAY.RIVAL.PERCENTAGE.FLOOR.CEILING.AT_FLOOR.DAYS
+    a shop      RIVAL.PERCENTAGE.OPENING.FLOOR.CEILING.AT_FLOOR.DAYS[.90]
+    a rewrite   SHOP.DAY.RIVAL.PERCENTAGE.FLOOR.CEILING.AT_FLOOR.DAYS[.90]
 
 Shops count from 0, and a rival is a shop, `low` or `high`. A percentage is in tenths, and prices are
-in kuruş. AT_FLOOR is 0 to stay and 1 to jump, and DAYS has a 0 or a 1 for each day from Monday. This
-is the first spiral, with Burak only 2% above from day 60:
+in kuruş. AT_FLOOR is 0 to stay and 1 to jump, and DAYS has a 0 or a 1 for each day from Monday. A rule
+that ends its prices in 90 kuruş has `.90` after its days, and one that rounds to the kuruş has nothing
+there. This is the first spiral, with Burak only 2% above from day 60:
 
     ?market=1.-20.10000.1.999999999.0.1111111_0.150.10000.1.999999999.0.1111111~1.60.0.20.1.999999999.0.1111111
 
-A market with no rewrites has the link that it always had. A link with an impossible rewrite is
-damaged, so the page says so and opens the bazaar.
+And this is the first spiral with Ayla's ending on:
+
+    ?market=1.-20.10000.1.999999999.0.1111111.90_0.150.10000.1.999999999.0.1111111
+
+A market in which nobody uses the ending has the link that it always had. A link with an
+impossible rewrite or any other ending is damaged, so the page says so and opens the bazaar.
 
 ## The code
 
