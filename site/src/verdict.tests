@@ -295,29 +295,45 @@ test "the days that are shown include every change, and none that's unknown" (
   expect summary(history).ends_with(".")
 }
 
+// Its link, verdict and loops, and every change with its cause.
+fn all_told_of(market: Market) -> Text {
+  history = History(market)
+  var told = "{link.encode(market)} {said_of(market)}"
+  for circle in loops_behind_verdict(history) + final_loops(history) {
+    told.add(" {circle.shops.map(it => name_of(it)).join(" ")}")
+    told.add(" {product_text(circle.markups)}")
+  }
+
+  for day in 1..=last_day_to_show(history) {
+    for shop, turn in history.day(day).changes {
+      change = turn else continue
+      told.add(" {day} {shop} {change.to} {cause_text(change)}")
+    }
+  }
+
+  told
+}
+
 // The checksum was taken from the page as it was before it had rewrites.
 test "a market with no rewrites has the prices, causes and words that it always had" {
   set_time_limit(120s)
   var checksum: u32 = 0
   for seed in 0..1000 {
-    history = History(lively_market(seed))
-    var told = "{link.encode(history.market)} {said_of(history.market)}"
-    for circle in loops_behind_verdict(history) + final_loops(history) {
-      told.add(" {circle.shops.map(it => name_of(it)).join(" ")}")
-      told.add(" {product_text(circle.markups)}")
-    }
-
-    for day in 1..=last_day_to_show(history) {
-      for shop, turn in history.day(day).changes {
-        change = turn else continue
-        told.add(" {day} {shop} {change.to} {cause_text(change)}")
-      }
-    }
-
-    checksum = crc.crc32(checksum, told)
+    checksum = crc.crc32(checksum, all_told_of(lively_market(seed)))
   }
 
   expect checksum == 416_724_835
+}
+
+// This one was taken before a price could be made to end in 90 kuruş.
+test "a market with rewrites and no ending has the prices, causes and words that it always had" {
+  set_time_limit(120s)
+  var checksum: u32 = 0
+  for seed in 0..1000 {
+    checksum = crc.crc32(checksum, all_told_of(rewritten_market(seed)))
+  }
+
+  expect checksum == 1_719_847_349
 }
 
 fn rewritten(market: Market, shop: Int, day: Int, rule: Seller) -> Market {
