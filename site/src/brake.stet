@@ -4,7 +4,7 @@ must only panic explicitly
 import ./blame { are_different, denominator, gain, numerator }
 import ./history { History, a_stop_contents_everyone }
 import ./market { Market }
-import ./money { Price, marked_up, site_limit }
+import ./money { Price, site_limit }
 import ./seller { Seller, Shop, max_shops }
 
 pub type Brake = never_updates | at_site_limit | at_ceiling | at_floor | canceling | rounding
@@ -14,13 +14,14 @@ pub data Stop { chain: List<Shop>, brake: Brake } where chain.size >= 1
 
 pub fn Stop.shop(self) -> Shop { @chain[@chain.size - 1] }
 
-// A shop updates, and is asking just what its percentage of the rival that it watches rounds to.
+// A shop updates, and is asking just what its percentage of the rival that it watches rounds to,
+// with its ending if it has one.
 spec fn follows(market: Market, prices: [Price], shop: Shop, rival: Shop) -> Bool {
   shop < market.sellers.size
     and prices.size == market.sellers.size
     and market.last_rule(shop).watches(shop, rival, prices)
     and not market.last_rule(shop).days.is_empty()
-    and prices[shop] == marked_up(prices[rival], market.last_rule(shop).markup)
+    and prices[shop] == market.last_rule(shop).aim(prices[rival])
 }
 
 spec fn each_follows_the_next(market: Market, prices: [Price], chain: [Shop]) -> Bool {
@@ -29,9 +30,10 @@ spec fn each_follows_the_next(market: Market, prices: [Price], chain: [Shop]) ->
     and every i in 1..chain.size { follows(market, prices, chain[i - 1], chain[i]) }
 }
 
-// The seller never updates, or is on a limit since their percentage would take them past one.
+// The seller never updates, or is on a limit since their percentage, once it's rounded, would take
+// them past one.
 spec fn is_held(seller: Seller, price: Price, rival_price: Price, brake: Brake) -> Bool {
-  wanted = marked_up(rival_price, seller.markup)
+  wanted = seller.aim(rival_price)
   match brake {
     :never_updates => seller.days.is_empty()
     :at_site_limit => price == site_limit and wanted > site_limit
@@ -120,7 +122,7 @@ fn why_stuck(seller: Seller, rival_price: Price) -> Brake? {
 
   answer = seller.answer(rival_price)
   match answer.reason {
-    :followed => none
+    :followed | :rounded => none
     :held_at_ceiling if answer.price == site_limit => :at_site_limit
     :held_at_ceiling | :gave_up => :at_ceiling
     :held_at_floor => :at_floor

@@ -1,6 +1,8 @@
 import ./market { Change }
 import ./rewrite { Rewrite }
-import ./samples { Sketch, copycats, lively_market, market_from, pair, rewritten_market }
+import ./samples {
+  Sketch, copycats, lively_market, market_from, market_with_endings, pair, rewritten_market,
+}
 import ./scenes
 import ./seller { Reason, Seller, Shop }
 import ./week { Weekday }
@@ -55,6 +57,13 @@ fn plain_turn(seller: Seller, shop: Shop, number: Int, prices: [Price]) -> Chang
   thousandths = prices[rival] * 1000 + prices[rival] * seller.markup
   var to = thousandths / 1000 + (if thousandths % 1000 >= 500 { 1 } else { 0 })
   var reason = Reason.followed
+  if seller.rounding == :to_90 and to % 100 != 90 {
+    var under = to, over = to
+    while over % 100 != 90 { over += 1 }
+    while under > 0 and under % 100 != 90 { under -= 1 }
+    (to, reason) = (if under > 0 and to - under < over - to { under } else { over }, :rounded)
+  }
+
   if to > seller.ceiling { (to, reason) = (seller.ceiling, :held_at_ceiling) }
   if to < seller.floor and seller.at_floor == :hold {
     (to, reason) = (seller.floor, :held_at_floor)
@@ -79,7 +88,12 @@ test "every price and change matches a plain model, even long after a repeat" (
   more: List<Sketch>,
   seed: u32,
 ) {
-  market = each(market_from(a, b, more), lively_market(seed), rewritten_market(seed))
+  market = each(
+    market_from(a, b, more),
+    lively_market(seed),
+    rewritten_market(seed),
+    market_with_endings(seed),
+  )
   history = History(market)
   var prices: List<Price> = market.sellers.map(it => max(it.floor, min(it.opening, it.ceiling)))
   var rules = market.sellers
@@ -101,7 +115,7 @@ test "every price and change matches a plain model, even long after a repeat" (
 }
 
 test "before a rewrite's day, every price and cause is what it would be without it" (seed: u32) {
-  market = rewritten_market(seed)
+  market = each(rewritten_market(seed), market_with_endings(seed))
   history = History(market)
   for rewrite in market.rewrites {
     without = History(Market { ..market, rewrites: market.rewrites.filter(it => it != rewrite) })

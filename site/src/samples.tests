@@ -125,3 +125,30 @@ pub fn rewritten_market(seed: Int) -> Market {
 
   Market { sellers, rewrites }
 }
+
+// A lively market, with or without rewrites, in which most rules end their prices in 90 kuruş. Some
+// percentages are small enough to be lost in that, and some limits lie close to such a price.
+pub fn market_with_endings(seed: Int) -> Market {
+  var rng = random.new(seed + 2)
+  var market = if rng.chance(0.5) { lively_market(seed) } else { rewritten_market(seed) }
+  for shop in 0..market.sellers.size {
+    market.sellers[shop] = with_ending(edit rng, market.sellers[shop])
+  }
+
+  for place in 0..market.rewrites.size {
+    market.rewrites[place].rule = with_ending(edit rng, market.rewrites[place].rule)
+  }
+
+  market
+}
+
+fn with_ending(edit rng: random.Rng, seller: Seller) -> Seller {
+  shift = 10 * rng.below(10)
+  Seller {
+    ..seller,
+    markup: if rng.chance(0.3) { seller.markup / 50 } else { seller.markup },
+    floor: if seller.floor == 1 { 1 } else { seller.floor + shift },
+    ceiling: min(seller.ceiling + shift, site_limit),
+    rounding: if rng.chance(0.7) { :to_90 } else { :to_kurus },
+  }
+}

@@ -1,7 +1,7 @@
 // One seller's pricing rule.
 must only panic explicitly
 
-import ./money { Markup, Price, marked_up, site_limit }
+import ./money { Markup, Price, ended_in_90, lira, marked_up, site_limit }
 import ./week { Weekday, weekday_of }
 
 pub const max_shops = 6
@@ -15,6 +15,9 @@ pub type Watch = shop(Shop) | cheapest | dearest
 // What a seller does when following the rival would take them below their floor.
 pub type AtFloor = hold | give_up
 
+// Whether a seller's prices go to the nearest kuruş, or on to the nearest that ends in 90.
+pub type Rounding = to_kurus | to_90
+
 pub data Seller {
   watch: Watch,
   markup: Markup,
@@ -24,10 +27,12 @@ pub data Seller {
   ceiling: Price = site_limit,
   at_floor: AtFloor = :hold,
   days: List<Weekday> = Weekday.all,
+  rounding: Rounding = :to_kurus,
 } where floor <= ceiling
 
-// The part of the rule that had the last word on a price.
-pub type Reason = followed | held_at_floor | held_at_ceiling | gave_up
+// The part of the rule that had the last word on a price. It's `rounded` if ending in 90 kuruş
+// moved it.
+pub type Reason = followed | rounded | held_at_floor | held_at_ceiling | gave_up
 
 pub data Answer { price: Price, reason: Reason }
 
@@ -53,21 +58,49 @@ pub fn Seller.is_daily(self) -> Bool { Weekday.all.all(weekday => @days.has(week
 
 pub fn Seller.minds_the_weekday(self) -> Bool { not @days.is_empty() and not @is_daily() }
 
-// The price that this seller asks on seeing a rival's.
+// What this seller would ask on seeing a rival's price, if there were no limits.
+pub fn Seller.aim(self, rival_price: Price) -> Int {
+  claim result == match @rounding {
+    :to_kurus => marked_up(rival_price, @markup)
+    :to_90 => ended_in_90(marked_up(rival_price, @markup))
+  }
+
+  exact = marked_up(rival_price, @markup)
+  if @rounding == :to_90 { ended_in_90(exact) } else { exact }
+}
+
+// The price that this seller asks on seeing a rival's. The limits come last, so that no ending can
+// take a price past one.
 pub fn Seller.answer(self, rival_price: Price) -> Answer {
   claim @floor <= result.price <= @ceiling
 
   spec exact = marked_up(rival_price, @markup)
+  spec aim = @aim(rival_price)
   claim match result.reason {
-    :followed => result.price == exact
-    :held_at_ceiling => exact > @ceiling and result.price == @ceiling
-    :held_at_floor => exact < @floor and @at_floor == :hold and result.price == @floor
-    :gave_up => exact < @floor and @at_floor == :give_up and result.price == @ceiling
+    :followed => result.price == aim and aim == exact
+    :rounded => result.price == aim and aim != exact
+    :held_at_ceiling => aim > @ceiling and result.price == @ceiling
+    :held_at_floor => aim < @floor and @at_floor == :hold and result.price == @floor
+    :gave_up => aim < @floor and @at_floor == :give_up and result.price == @ceiling
   }
 
-  wanted = marked_up(rival_price, @markup)
+  // Only a limit keeps a seller from their ending.
+  claim if @rounding == :to_90 {
+    result.price % lira == 90 or result.price == @floor or result.price == @ceiling
+  }
+
+  // "Then rounded" is never said of a seller without the ending, of a price that doesn't show it,
+  // or to cover a difference of a lira.
+  claim if result.reason == :rounded {
+    @rounding == :to_90 and result.price % lira == 90 and (result.price - exact).abs() < lira
+  }
+
+  wanted = @aim(rival_price)
   if wanted > @ceiling { return Answer { price: @ceiling, reason: :held_at_ceiling } }
-  if wanted >= @floor { return Answer { price: wanted, reason: :followed } }
+  if wanted >= @floor {
+    is_rounded = wanted != marked_up(rival_price, @markup)
+    return Answer { price: wanted, reason: if is_rounded { :rounded } else { :followed } }
+  }
 
   match @at_floor {
     :hold => Answer { price: @floor, reason: :held_at_floor }

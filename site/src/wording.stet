@@ -15,9 +15,10 @@ pub fn day_text(day: Size) -> Text { "Day {day}, {weekday_of(day).label}" }
 // Why a price changed. Whatever had the last word, it names the rival.
 pub fn cause_text(change: Change) -> Text {
   rival = "{name_of(change.rival)}’s {lira_text(change.rival_price)}"
+  step: Text = if change.markup == 0 { "matched" } else { "went {markup_text(change.markup)}" }
   match change.reason {
-    :followed if change.markup == 0 => "matched {rival}"
-    :followed => "went {markup_text(change.markup)} {rival}"
+    :followed => "{step} {rival}"
+    :rounded => "{step} {rival}, then rounded"
     :held_at_floor => "hit the floor chasing {rival}"
     :held_at_ceiling => "hit the ceiling chasing {rival}"
     :gave_up => "gave up chasing {rival}"
