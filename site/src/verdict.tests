@@ -4,7 +4,9 @@ import ./link
 import ./market { Market }
 import ./money { Markup }
 import ./rewrite { Rewrite }
-import ./samples { Sketch, copycats, lively_market, market_from, pair, rewritten_market }
+import ./samples {
+  Sketch, copycats, lively_market, market_from, market_with_endings, pair, rewritten_market,
+}
 import ./scenes
 import ./seller { Seller }
 import ./week { Weekday }
@@ -210,12 +212,22 @@ fn first_counted_day(history: History) -> Int {
   history.market.rewrites.map(it => it.day).max() else 1
 }
 
+type Kind = lively | rewritten | with_endings
+
+fn Kind.market(self, seed: Int) -> Market {
+  match self {
+    :lively => lively_market(seed)
+    :rewritten => rewritten_market(seed)
+    :with_endings => market_with_endings(seed)
+  }
+}
+
 // It only looks at prices. The seeds are fixed since the cases that matter are a few in a thousand.
 test "a headline never contradicts the prices" {
   var met = Set<Text>()
-  is_rewritten = each(false, true)
+  kind = each(Kind.all)
   for seed in 0..2000 {
-    history = History(if is_rewritten { rewritten_market(seed) } else { lively_market(seed) })
+    history = History(kind.market(seed))
     verdict = verdict_on(history)
     if verdict is :cycle(_) | :undecided { continue }
 
@@ -254,13 +266,8 @@ fn jumps_between(history: History, first: Size, last: Size) -> List<(Int, Text)>
 
 test "the words end with the first jump of the market or of every lap, and name no other" {
   var met = Set<Text>()
-  is_rewritten = each(false, true)
-  markets = List.filled_by(2000, seed => if is_rewritten {
-    rewritten_market(seed)
-  } else {
-    lively_market(seed)
-  })
-
+  kind = each(Kind.all)
+  markets = List.filled_by(2000, seed => kind.market(seed))
   for market in markets + [copycats([:friday])] {
     history = History(market)
     words = summary(history)
@@ -404,4 +411,95 @@ test "the headline is that of a market which opened the night before the last re
   }
 
   expect met.size == 5
+}
+
+fn with_endings(market: Market) -> Market {
+  Market { ..market, sellers: market.sellers.map(it => Seller { ..it, rounding: :to_90 }) }
+}
+
+test "ending in 90 kuruş stops a slow race on its first day" {
+  slow = pair(-3, -3)
+  expect said_of(slow)
+    == "A race downward. Nothing moves after day 663: what’s left of each step is lost in rounding."
+  expect History(slow).final_prices() == [1_66, 1_66]
+
+  var market = with_endings(slow)
+  expect History(market).day(1).prices == [99_90, 99_90]
+  expect said_of(market)
+    == "A race downward. Nothing moves after day 1: what’s left of each step is lost in rounding."
+
+  for shop in 0..2 { market.sellers[shop].opening = 99_90 }
+  expect said_of(market) == "A standstill. No price ever changes."
+}
+
+test "ending in 90 kuruş doesn't stop the first spiral" {
+  history = History(with_endings(scenes.spiral))
+  expect history.day(1).prices == [97_90, 112_90]
+  expect history.day(30).prices == [3_160_90, 3_634_90]
+  expect said_of(history.market)
+    .starts_with("A spiral upward. It reaches a million lira on day 77.")
+  expect summary(history).ends_with("the site won’t let Burak ask more than ₺9,999,999.99.")
+}
+
+test "a stop is put down to a limit only if the rounded price is past it" {
+  // Each aims at ₺99.70 or so, which the ending turns into ₺99.90.
+  var market = with_endings(pair(-3, -3))
+  market.sellers[1].floor = 99_80
+  expect said_of(market).ends_with("what’s left of each step is lost in rounding.")
+
+  market.sellers[1].ceiling = 99_80
+  market.sellers[1].floor = 1
+  expect said_of(market).ends_with("Burak is at a ceiling of ₺99.80.")
+}
+
+// It holds the words against the prices and the rules, and works out no answer of its own.
+test "what's said of a change or a stop is true with the ending on" {
+  set_time_limit(120s)
+  var met = Set<Text>()
+  for seed in 0..1000 {
+    history = History(market_with_endings(seed))
+    for number, day in history.days {
+      for shop, turn in day.changes {
+        change = turn else continue
+        (rule, cause) = (history.market.rule_on(shop, number), cause_text(change))
+        thousandths_off = (change.to * 1000 - change.rival_price * (1000 + rule.markup)).abs()
+        if cause.ends_with(", then rounded") {
+          expect cause.starts_with("went ") or cause.starts_with("matched ")
+          expect rule.rounding == :to_90 and change.to % 100 == 90
+          expect 500 <= thousandths_off and (thousandths_off <= 50_500 or change.to == 90)
+          _ = met.add("rounded")
+        } else if cause.starts_with("hit the floor") {
+          expect change.to == rule.floor
+        } else if cause.starts_with("hit the ceiling") or cause.starts_with("gave up") {
+          expect change.to == rule.ceiling
+        } else {
+          expect thousandths_off <= 500
+        }
+      }
+    }
+
+    words = summary(history)
+    for shop, price in history.final_prices() {
+      rule = history.market.last_rule(shop)
+      for (name, limit) in [("floor", rule.floor), ("ceiling", rule.ceiling)] {
+        if not words.contains("{name_of(shop)} is at a {name}") { continue }
+        expect price == limit and words.contains("{name} of {lira_text(limit)}.")
+        _ = met.add(name)
+      }
+    }
+
+    // If rounding is blamed, then without it something would still move.
+    if words.contains("lost in rounding") {
+      prices = history.final_prices()
+      stop = why_stopped(history) else panic("it has stopped")
+      expect stop.chain.any(shop => {
+        rival = history.market.rival_of(shop, horizon, prices)
+        prices[shop] * 1000 != prices[rival] * (1000 + history.market.last_rule(shop).markup)
+      })
+
+      _ = met.add("lost")
+    }
+  }
+
+  expect met.size == 4
 }
