@@ -43,21 +43,24 @@ fn encode_aim(seller: Seller) -> Text {
   "{watch}.{seller.markup}"
 }
 
-// The fields that come after it.
+// The fields that come after it. The last is only there with the ending on, so that every other
+// rule keeps the link that it had.
 fn encode_habits(seller: Seller) -> Text {
   days = Weekday.all.map(weekday => "{if seller.days.has(weekday) { 1 } else { 0 }}").join("")
-  "{seller.floor}.{seller.ceiling}.{Int(seller.at_floor)}.{days}"
+  ending = if seller.rounding == :to_90 { ".90" } else { "" }
+  "{seller.floor}.{seller.ceiling}.{Int(seller.at_floor)}.{days}{ending}"
 }
 
 fn decode_rewrite(text: Str) -> Rewrite? {
-  [shop, day, watch, markup, low, high, at_floor, days] = text.split('.').list() else return none
+  fields = text.split('.').list()
+  [shop, day, watch, markup, ..] = fields else return none
   opening = "{usual_opening}"
-  rule = try decode_seller([watch, markup, opening, low, high, at_floor, days])
+  rule = try decode_seller([watch, markup, opening] + fields[4..])
   Rewrite(try Shop.of(try shop.to_int()), try RewriteDay.of(try day.to_int()), rule)
 }
 
 fn decode_seller(fields: [Str]) -> Seller? {
-  [watch, markup, opening, low, high, at_floor, days] = fields else return none
+  [watch, markup, opening, low, high, at_floor, days, ..] = fields else return none
   (floor, ceiling) = (try decode_price(low), try decode_price(high))
   if floor > ceiling or days.size != 7 or days.bytes.any(it => it is not '0' | '1') { return none }
 
@@ -69,6 +72,11 @@ fn decode_seller(fields: [Str]) -> Seller? {
     ceiling,
     at_floor: try AtFloor.all.get(try at_floor.to_int()),
     days: Weekday.all.filter(weekday => days[Int(weekday)] == '1'),
+    rounding: match fields[7..] {
+      [] => :to_kurus
+      ["90"] => :to_90
+      else => return none
+    },
   }
 }
 

@@ -1,4 +1,4 @@
-import ./samples { Sketch, market_from, pair, rewritten_market }
+import ./samples { Sketch, market_from, market_with_endings, pair, rewritten_market }
 
 const first = "1.-20.10000.1.999999999.0.1111111"
 
@@ -73,4 +73,23 @@ test "a link with an impossible rewrite is refused" {
     "1.1.{rule}~1.2.{rule}~1.3.{rule}~0.4.{rule}~0.5.{rule}",
   )
   expect decode("{spiral}~{rewrites}") is none
+}
+
+test "a rule with the ending on has one more field" {
+  var market = pair(-20, 150)
+  market.sellers[0].rounding = :to_90
+  market.rewrites = [Rewrite(0, 6, pair(-20, 150).sellers[0]), Rewrite(0, 9, market.sellers[0])]
+  rule = "1.-20.1.999999999.0.1111111"
+  text = "{first}.90_0.150.10000.1.999999999.0.1111111~0.6.{rule}~0.9.{rule}.90"
+  expect encode(market) == text and decode(text) == market
+}
+
+test "any endings come back from their link" (seed: u32) {
+  expect decode(encode(market_with_endings(seed))) == market_with_endings(seed)
+}
+
+test "a link with any other ending is refused" {
+  ending = each("", "0", "1", "9", "99", "090", "90.", "90.90")
+  expect decode("{spiral}.{ending}") is none
+  expect decode("{spiral}~1.60.low.0.1.200.0.1111111.{ending}") is none
 }

@@ -3,7 +3,7 @@ import random
 import ./market { Market }
 import ./money { Markup, Price, site_limit }
 import ./rewrite { Rewrite, latest_rewrite_day, max_rewrites }
-import ./seller { AtFloor, Seller, Watch, max_shops }
+import ./seller { AtFloor, Rounding, Seller, Watch, max_shops }
 import ./week { Weekday }
 
 pub fn pair(first: Markup, second: Markup) -> Market {
@@ -43,6 +43,7 @@ pub data Sketch {
   limits: (Price, Price),
   at_floor: AtFloor,
   days: List<Weekday>?,
+  rounding: Rounding,
 }
 
 pub fn market_from(first: Sketch, second: Sketch, more: [Sketch]) -> Market {
@@ -63,6 +64,7 @@ pub fn market_from(first: Sketch, second: Sketch, more: [Sketch]) -> Market {
       ceiling: max(sketch.limits.0, sketch.limits.1),
       at_floor: sketch.at_floor,
       days: sketch.days else Weekday.all,
+      rounding: sketch.rounding,
     })
   }
 
