@@ -85,6 +85,19 @@ pub view FloorHabit(lab: experiment, shop: Shop, rewrite: Size? = none) {
   </select>
 }
 
+pub view RoundingHabit(lab: experiment, shop: Shop, rewrite: Size? = none) {
+  live rule = editable_rule(lab, shop, rewrite)
+
+  <select
+    aria-label="How {name_of(shop)} rounds{@rule.since}"
+    value={@rule.seller.rounding}
+    on.change={@rule.revise(Seller { ..@rule.seller, rounding: value })}
+  >
+    <option value="to_kurus">"Rounds to the kuruş"</option>
+    <option value="to_90">"Ends in 90 kuruş"</option>
+  </select>
+}
+
 pub view UpdateDays(lab: experiment, shop: Shop, rewrite: Size? = none) {
   live rule = editable_rule(lab, shop, rewrite)
 

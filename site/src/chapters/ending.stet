@@ -19,6 +19,9 @@ pub view Ending() {
           "Every price is a whole number of kuruş, a hundred to the lira. A robot rounds to the nearest, and a half goes up."
         </li>
         <li>
+          "A robot that ends in 90 kuruş then goes to the nearest such price, and halfway goes up. Its limits come last, so on a floor or a ceiling it asks just that. An opening price is never rounded."
+        </li>
+        <li>
           "The site takes prices from ₺0.01 to ₺9,999,999.99. Those are the limits of any shop that has none of its own."
         </li>
         <li>

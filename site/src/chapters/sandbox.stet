@@ -2,7 +2,7 @@
 import icons { Icon }
 import widgets/toasts
 import ../controls {
-  Ceiling, FirstDay, Floor, FloorHabit, Opening, Percentage, Rival, UpdateDays,
+  Ceiling, FirstDay, Floor, FloorHabit, Opening, Percentage, Rival, RoundingHabit, UpdateDays,
   refuse_second_rewrite,
 }
 import ../experiment { experiment }
@@ -152,6 +152,7 @@ view Terms(lab: experiment, shop: Shop, rewrite: Size? = none) {
     <Percentage lab={lab} shop={shop} rewrite={rewrite}/> " "
     <Rival lab={lab} shop={shop} rewrite={rewrite}/>
   </p>
+  <p><RoundingHabit lab={lab} shop={shop} rewrite={rewrite}/></p>
   <p>
     "Ranges from "
     <Floor lab={lab} shop={shop} rewrite={rewrite}/>

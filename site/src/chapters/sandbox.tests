@@ -4,7 +4,7 @@ import ../history { History }
 import ../link
 import ../verdict { headline_of }
 import ../reader { go_to_day, set_number, shelf_in, verdict_in }
-import ../samples { loopless_cycle, rewritten_market, two_percent_cure }
+import ../samples { loopless_cycle, pair, rewritten_market, two_percent_cure }
 
 with test_tabs
 
@@ -377,4 +377,94 @@ test "however rewrites and shops come and go, the page shows the market that its
     expect tab.count(css("#sandbox .flag")) == market.rewrites.size
     expect tab.texts(css("#sandbox .verdict strong")) == [headline_of(History(market))]
   }
+}
+
+const to_kurus = "Rounds to the kuruş"
+const to_90 = "Ends in 90 kuruş"
+
+// What each rule's choice shows, from the top of the chapter down.
+fn roundings(tab: BrowserTab) -> List<Text> {
+  tab.texts(css("#sandbox select[aria-label*=' rounds'] option:checked"))
+}
+
+test "Ayla's ending leaves her opening price alone, and Cem sees what she really asks" {
+  tab = open_tab("/")
+  expect roundings(tab) == [to_kurus, to_kurus, to_kurus]
+  tab.type("How Ayla rounds", to_90)
+  go_to_day(tab, "sandbox", 0)
+  expect shelf_in(tab, "sandbox")[0] == "Ayla ₺100.00 opening price"
+  go_to_day(tab, "sandbox", 1)
+  expect shelf_in(tab, "sandbox") == [
+    "Ayla ₺96.90 went 3.0% below Burak’s ₺100.00, then rounded",
+    "Burak ₺100.00 opening price",
+    "Cem ₺92.06 went 5.0% below Ayla’s ₺96.90",
+  ]
+  go_to_day(tab, "sandbox", 2)
+  expect shelf_in(tab, "sandbox")[0].starts_with("Ayla ₺88.90 ")
+
+  tab.click(css("#sandbox button", text: "Ledger"))
+  expect tab.texts(css("dialog tbody tr > :last-child"))[..2]
+    == ["went 3.0% below Burak’s ₺100.00, then rounded", "went 5.0% below Ayla’s ₺96.90"]
+
+  tab.click("Close")
+  tab.type("How Ayla rounds", to_kurus)
+  expect tab.attribute("The bazaar", "aria-pressed") == "true"
+}
+
+test "the map still multiplies the percentages with both endings on" {
+  tab = open_tab("/?market={link.encode(pair(-20, 150))}")
+  for name in ["Ayla", "Burak"] { tab.type("How {name} rounds", to_90) }
+  go_to_day(tab, "sandbox", 30)
+  tab.click(css("#sandbox [role=tab]", text: "The loop"))
+  expect verdict_in(tab, "sandbox")
+    .starts_with("A spiral upward. It reaches a million lira on day 77.")
+  expect tab.texts(css("#sandbox .asking")) == ["₺3,160.90", "₺3,634.90"]
+  expect tab.texts(css("#sandbox .loops p"))
+    == ["The loop: Ayla → Burak → Ayla 0.98 × 1.15 = 1.127"]
+}
+
+test "a rewrite that only switches the ending on waits for Cem's next day, and goes in a link" {
+  tab = open_tab("/")
+  add_rewrite(tab, 2, 6)
+  tab.type("How Cem rounds from day 6", to_90)
+  for day in 6..=7 {
+    go_to_day(tab, "sandbox", day)
+    expect shelf_in(tab, "sandbox")[2] == "Cem ₺66.45 on day 5, went 5.0% below Ayla’s ₺69.95"
+  }
+
+  go_to_day(tab, "sandbox", 8)
+  expect shelf_in(tab, "sandbox")[2] == "Cem ₺60.90 went 5.0% below Ayla’s ₺64.46, then rounded"
+
+  tab.click("Copy a link")
+  friend = open_tab("/?{(tab.copied() else "").cut('?').1 else ""}", browser: "friend")
+  go_to_day(friend, "sandbox", 8)
+  expect shelf_in(friend, "sandbox") == shelf_in(tab, "sandbox")
+  expect roundings(friend) == [to_kurus, to_kurus, to_kurus, to_90]
+}
+
+test "a price that was rounded still says so once a rewrite has switched the ending off" {
+  tab = open_tab("/")
+  tab.type("How Cem rounds", to_90)
+  add_rewrite(tab, 2, 6)
+  tab.type("How Cem rounds from day 6", to_kurus)
+  go_to_day(tab, "sandbox", 7)
+  expect shelf_in(tab, "sandbox")[2].ends_with(", then rounded")
+  go_to_day(tab, "sandbox", 8)
+  expect not shelf_in(tab, "sandbox")[2].contains("rounded")
+}
+
+test "the ending survives Undo, a draft and a reload, and goes to a new rewrite but not a new shop" {
+  tab = open_tab("/")
+  tab.type("How Ayla rounds", to_90)
+  tab.click("Copycats")
+  expect roundings(tab) == [to_kurus, to_kurus, to_kurus]
+  tab.click(each("Undo", "Draft 1"))
+  expect roundings(tab) == [to_90, to_kurus, to_kurus]
+
+  add_rewrite(tab, 0, 20)
+  tab.click("Open another shop")
+  expect roundings(tab) == [to_90, to_90, to_kurus, to_kurus, to_kurus]
+  wait(1s)
+  tab.reload()
+  expect roundings(tab) == [to_90, to_90, to_kurus, to_kurus, to_kurus]
 }
