@@ -9,6 +9,14 @@
 .player input { width: 100%; }
 .today { font-size: 0.82rem; font-weight: 600; text-align: end; white-space: nowrap; }
 
+/* Any narrower, and one row would leave the slider less than half the figure. So the day goes above it. */
+.plate { container-type: inline-size; }
+@container (width < 33rem) {
+  .player { grid-template-columns: 5.4rem minmax(0, 1fr); row-gap: 0; }
+  .player button { grid-row: 1 / 3; }
+  .today { grid-area: 1 / 2; }
+}
+
 .shelf { margin: 0; padding: 0; list-style: none; font-variant-numeric: tabular-nums; }
 .shelf li {
   display: grid;

@@ -70,6 +70,18 @@ test "the slider under the map stays put as the days go by" {
   expect tab.bounding_box(css("#sandbox .loops")).height == height
 }
 
+test "the day slider is at least half as wide as its figure" {
+  tab = open_tab("/")
+  for width in [320, 375, 520, 600, 1000, 1200, 1280] {
+    tab.resize(width, 800)
+    for chapter in ["stairs", "limits", "schedules", "sandbox"] {
+      figure = tab.bounding_box(css("#{chapter} .plate"))
+      expect 2.0 * tab.bounding_box(css("#{chapter} .player input")).width >= figure.width
+      expect not tab.overflows_horizontally(css("#{chapter} .player"))
+    }
+  }
+}
+
 test "a drag along the timeline chooses the day, and the line steps through each price" {
   chart = css("#schedules .timeline")
   tab = open_tab("/")
