@@ -16,6 +16,20 @@ Chromium.
     stet test --thorough --scripts    # runs the tests, some of them in Chromium
     stet release                      # writes the site to site/dist
 
+## Questions for the owner
+
+**What should a shop do when its nearest price that ends in 90 kuruş is past one of its limits?** Floors
+and ceilings always hold, so it does what it does with any such price: it stays on the limit, or gives
+up. With a floor of ₺50.00, ₺50.20 ends as ₺50.00 or as a jump, and the cause doesn't add ", then
+rounded", since that price isn't a rounded one. It could go to ₺50.90 instead.
+
+**Should a drift that only rounding causes be called a race or a spiral?** A headline goes by a loop's
+percentages, so if rounding takes prices the other way, it's "A standstill". That could already happen
+at a few lira, and the ending lets it happen at ordinary prices. These percentages multiply to just
+over 1, and every price falls from ₺490.00 to ₺125.90:
+
+    ?market=5.-4.49000.1.999999999.0.1111111.90_0.1.49000.1.999999999.0.1111111.90_1.1.49000.1.999999999.0.1111111.90_2.1.49000.1.999999999.0.1111111.90_3.1.49000.1.999999999.0.1111111.90_4.1.49000.1.999999999.0.1111111.90
+
 ## The rules that it keeps
 
 These are proved for every market that the page can hold. "Every day" includes the days after a
@@ -23,6 +37,9 @@ repeat, which are copied from its first lap.
 
 - **Prices are exact.** A price is a whole number of kuruş, and a percentage of one is rounded to the
   nearest kuruş, with a half going up.
+- **The ending is the nearest.** With it on, that amount goes to the nearest price that ends in 90
+  kuruş, with halfway going up. Each new price ends in 90, or is the shop's floor or ceiling. A change is
+  recorded as rounded just when the ending moved its price and no limit overruled that.
 - **Floors and ceilings hold.** On every day, the opening day included, each price ends within the
   limits then in force. Those are from the shop's latest rewrite on or before that day, if it has one.
 - **A rewrite never changes the past.** Before its day, every price and change is what it would be
@@ -41,9 +58,9 @@ repeat, which are copied from its first lap.
   different day after. The one that's shown is the first, if there's any before the search ends.
 - **A stop is final, and its reason is true.** Nothing moves after the day that's named. The shop that
   moved last leads, from rival to rival, to one that never updates, to one that's on the limit named
-  because its percentage would take it out of range, or to a loop of shops that each ask just what
-  their percentage rounds to. That loop's percentages are said to cancel only if they multiply to
-  exactly 1, and otherwise rounding is blamed. All of this goes by the last rules.
+  because its rounded percentage would take it out of range, or to a loop of shops that each ask just
+  what their percentage rounds to. That loop's percentages are said to cancel only if they multiply to
+  exactly 1, and otherwise rounding is blamed. All of this goes by the last rules, endings included.
 - **A trail of blame is unbroken.** It starts with the change that set the price. Each further step is
   the named rival's last change, and set the very price that was answered. It ends only at a shop that
   has come up already, or at an opening price.
@@ -73,17 +90,20 @@ The proofs stop at those values. These are only tested.
 - Turning them into words, ledger rows, arrows and charts, and that each figure is given the right
   market and day. That includes rounding a loop's product for print.
 - That a standstill never hides a price which more than doubled or halved, passing through over 15
-  values on the way. It's tried on 2,000 markets, and on 2,000 more from their last rewrite.
+  values on the way. It's tried on 2,000 markets, on 2,000 more from their last rewrite, and on 2,000
+  with endings. It isn't true of every market, as the second question above shows.
 - That the headline after a rewrite is that of a market which opened the night before.
-- That a market with no rewrites has the prices, causes, words and link that it had before there were
-  any. A checksum of 1,000 markets is kept from then.
+- That a market in which nobody uses the ending has the prices, causes, words and link that it always
+  had. A checksum of 1,000 markets is kept from before there were rewrites, and one of 1,000 with
+  rewrites from before there was an ending.
 - Moving and removing a rewrite, and what closing a shop does to the rewrites.
 - That two rings of shops which run far apart are both in the headline.
-- That two shops with no limits spiral or race as their percentages multiply, unless the product is
-  within a thousandth of 1.
+- That two shops with no limits and no ending spiral or race as their percentages multiply, unless the
+  product is within a thousandth of 1.
 - Which weekday a day is, and that an opening price outside the limits goes to the nearer one.
   Generated markets are compared with a plain model, change by change.
 - The first day at a million lira.
+- That the day slider is at least half as wide as its figure, in windows from 320 to 1,280 px.
 - The order in which several loops are listed, and what's said of a robot that the reader switches off.
 - The rest of reading typed numbers and links, and keeping the reader's market in the address and in
   drafts.
