@@ -32,63 +32,74 @@ over 1, and every price falls from ₺490.00 to ₺125.90:
 
 ## The rules that it keeps
 
-These are proved for every market that the page can hold. "Every day" includes the days after a
-repeat, which are copied from its first lap.
+These are proved for every market that the page can hold, and on every day, including the days after a
+repeat. A *rewrite* gives a shop a new rule from a later day, and the *ending* is the choice to end
+prices in 90 kuruş. Each has its own section below.
 
-- **Prices are exact.** A price is a whole number of kuruş, and a percentage of one is rounded to the
-  nearest kuruş, with a half going up.
-- **The ending is the nearest.** With it on, that amount goes to the nearest price that ends in 90
-  kuruş, with halfway going up. Each new price ends in 90, or is the shop's floor or ceiling. A change is
-  recorded as rounded just when the ending moved its price and no limit overruled that.
-- **Floors and ceilings hold.** On every day, the opening day included, each price ends within the
-  limits then in force. Those are from the shop's latest rewrite on or before that day, if it has one.
+Prices:
+
+- **Prices are exact.** A price is a whole number of kuruş. A percentage of one is rounded to the
+  nearest kuruş, and a half goes up.
+- **The ending is the nearest.** With it on, that amount then goes to the nearest price that ends in 90
+  kuruş, and halfway goes up. So each new price ends in 90, or is the shop's floor or ceiling. A change
+  is recorded as rounded just when the ending moved the price and no limit overruled it.
+- **Floors and ceilings hold.** Every day, the opening day included, ends with each price within its
+  shop's limits. Those come from the shop's latest rewrite so far, if it has one.
+- **Every change names its rival.** A price only moves to what the shop's rule gives that day. The
+  change records the old and new prices, the percentage, the rival that the shop watches, and what that
+  rival was asking at that moment. If two rivals tie, it names the earlier.
+- **Nobody skips a turn, or takes an extra one.** A shop applies its rule on each of its update days.
+  It moves on no other day, unless its own rewrite that day has left its price outside the new limits.
 - **A rewrite never changes the past.** Before its day, every price and change is what it would be
   without it.
-- **Every change names its rival.** No price moves without a change that names the rival whom the
-  seller watches, or the earlier of two that tie, and what that rival was asking at that moment. It
-  goes from the day before's price to the answer of the rule then in force, and records that rule's
-  percentage. It's on one of the seller's own days, or on the day of their own rewrite, if that left
-  the price outside its limits.
-- **Nobody skips a turn.** A seller who is due keeps a price only if their rule gives it again. So
-  from the last rewrite on, the prices and the place in the schedule settle the next day.
+
+How a market ends:
+
 - **A cycle is real, and lasts forever.** One is declared only when every price and the place in the
-  schedule match an earlier day's, neither day is before the last rewrite, and something moved in
-  between. Every later lap has the same prices and changes. No such repeat in the first three years is
-  overlooked. In a false alarm the prices leave, and come back at another place in the schedule with a
-  different day after. The one that's shown is the first, if there's any before the search ends.
-- **A stop is final, and its reason is true.** Nothing moves after the day that's named. The shop that
-  moved last leads, from rival to rival, to one that never updates, to one that's on the limit named
-  because its rounded percentage would take it out of range, or to a loop of shops that each ask just
-  what their percentage rounds to. That loop's percentages are said to cancel only if they multiply to
-  exactly 1, and otherwise rounding is blamed. All of this goes by the last rules, endings included.
-- **A trail of blame is unbroken.** It starts with the change that set the price. Each further step is
-  the named rival's last change, and set the very price that was answered. It ends only at a shop that
-  has come up already, or at an opening price.
-- **A loop is real, and none is missed.** Its shops are just those on the part of a trail that closes,
-  in the order that they blamed each other, and its product is exactly that of the percentages that
-  those changes were made with. Each shop's loop is listed, unless it shares a shop with a listed one
+  schedule match an earlier day's, and something moved in between. Neither day is before the last
+  rewrite. Every later lap has the same prices and changes. No such repeat in the first three years is
+  overlooked.
+- **A false alarm is real.** In chapter 4's false alarm, the prices leave and come back on another
+  weekday, and the next day goes differently. It shows the first, if there's one before the search ends.
+- **A stop is final, and its reason is true.** Nothing moves after the day that's named. The reason is
+  found under the last rules, by going from the shop that moved last to its rival, and so on. That
+  reaches a shop that never updates, a shop that a limit is holding, or a loop in which each shop asks
+  just what its rule rounds to. Such a loop's percentages are said to cancel only if they multiply to
+  exactly 1. Otherwise rounding is blamed.
+- **A jump that's named really happens.** That shop gives up, and its price rises to the one that's
+  named, on that day or in every lap of the cycle. It's the first since the last rewrite, or the first
+  in the cycle. If there's such a jump, one is named.
+- **The headline follows the loops.** After a spiral, a loop is named whose percentages multiply to more
+  than 1. One of its laps raised a price, and some price ends higher than it was before that lap. A race
+  is the reverse. With rewrites, that lap is from the last one's day or later. One lap is enough, so
+  **the headline isn't proved to match the overall trend**: a spiral can end with every price under its
+  opening, and prices can move far in a standstill. REVIEWS.md has an example of each.
+
+Who is to blame:
+
+- **A trail of blame is unbroken.** It starts with the change that set a price. Each further step is
+  the named rival's last change before that, which set the very price that was answered. It ends only
+  at a shop that has come up already, or at an opening price.
+- **A loop is real, and none is missed.** A loop is the part of a trail that comes back on itself, with
+  its shops in the order that they blamed each other. Its product is exactly that of the percentages in
+  those changes. The loop behind each shop's price is listed, unless it shares a shop with a listed one
   that's at least as new. No shop is in two.
-- **A cycle's loop goes round within it.** The loop behind a cycle has all its moves after the earlier
-  of the two matching days. There's none only if no day shown from then on lists such a loop.
-- **The verdict follows the loops and the prices,** by the rule given below. So after a spiral, some
-  price ends higher than it once was, and after a race, lower, and a loop that really drove prices that
-  way is named. It isn't proved that they moved far, that they end beyond where they opened, or that
-  they moved little in a standstill. With rewrites, that loop has no move before the last one's day,
-  and the earlier price is from no earlier than the night before.
-- **A jump that the verdict names really happens.** That shop gives up, and its price rises to the one
-  that's named, on that day or in every lap of the cycle. It's the first, by the rule given below, and
-  none is named only if there's none.
+- **A cycle's loop goes round within it.** All its moves come after the earlier of the cycle's two
+  matching days. One is named if the map lists such a loop on any day shown from then on.
 
-It's also proved that a new rewrite copies the rule then in force, that it's refused just when the
-market has four or the shop has one that day, and that the days shown run a week past it.
+The controls:
 
-It's also proved that a percentage which is read from just digits, points, commas, spaces and "%" is
-zero, or on the side that was showing. That it's the number that was typed is only tested.
+- A new rewrite is refused just when the market has four, or the shop has one that day. The days shown
+  run at least a week past the last rewrite.
+- A percentage that's typed with no sign or word stays on the side that was showing, below or above,
+  unless it's zero.
 
-The proofs stop at those values. These are only tested.
+The proofs cover the numbers behind the page, and not what it draws. These are only tested.
 
-- Turning them into words, ledger rows, arrows and charts, and that each figure is given the right
-  market and day. That includes rounding a loop's product for print.
+- Turning those numbers into words, ledger rows, arrows and charts, and that each figure is given the
+  right market and day. That includes rounding a loop's product for print.
+- That a new rewrite starts as a full copy of the rule then in force.
+- That the headline is given every loop since the last rewrite, or since the opening, to judge.
 - That a standstill never hides a price which more than doubled or halved, passing through over 15
   values on the way. It's tried on 2,000 markets, on 2,000 more from their last rewrite, and on 2,000
   with endings. It isn't true of every market, as the second question above shows.
@@ -100,13 +111,14 @@ The proofs stop at those values. These are only tested.
 - That two rings of shops which run far apart are both in the headline.
 - That two shops with no limits and no ending spiral or race as their percentages multiply, unless the
   product is within a thousandth of 1.
-- Which weekday a day is, and that an opening price outside the limits goes to the nearer one.
-  Generated markets are compared with a plain model, change by change.
+- Which days are a shop's update days, given the weekdays that were chosen, and that an opening price
+  outside the limits goes to the nearer one. Generated markets are compared with a plain model, change
+  by change.
 - The first day at a million lira.
 - That the day slider is at least half as wide as its figure, in windows from 320 to 1,280 px.
 - The order in which several loops are listed, and what's said of a robot that the reader switches off.
-- The rest of reading typed numbers and links, and keeping the reader's market in the address and in
-  drafts.
+- That a typed number is read as the one that was meant, reading links, and keeping the reader's market
+  in the address and in drafts.
 
 Two things are checked as the page runs, wherever the compiler can't prove them: that a control leaves
 a valid market, with each floor at or under its ceiling, a rival for everyone and only possible
