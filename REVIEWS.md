@@ -62,3 +62,75 @@ as only tested.
 - `Rewrite.new` drops the ending, so that a new rewrite isn't a copy of the rule in force.
 - `Seller.updates_on` ignores the weekday.
 - `fresh_loops` leaves out the first 30 days' loops, so that the headline never sees them.
+
+## 2027-01-08, second review, at 86e65af
+
+**One bug found.** Three smaller things are listed after it for the owner. Each was seen on the released
+page, in Chromium.
+
+### Bug: a steady fall is headed "A spiral upward", and a steady climb "A race downward"
+
+Three shops open at ₺100.00, with no limits, endings or rewrites. Ayla goes 8% below the cheapest on
+Tuesdays, Burak 13% above Ayla on Saturdays, and Cem 9% below Burak on Thursdays:
+
+    ?market=low.-80.10000.1.999999999.0.0100000_0.130.10000.1.999999999.0.0000010_1.-90.10000.1.999999999.0.0001000
+
+- **The right answer** is "A race downward". From day 28 to the end of the chart, every price is lower
+  than it was a fortnight before. They're near ₺23 after a year, and end at ₺1.21, ₺1.31 and ₺1.32. A
+  model written apart from the code agrees, and has them stop near ₺0.15 if it's left to run.
+- **The page says** "A spiral upward", over a chart that goes down from end to end. On day 1,088, the map
+  lists a loop of "0.92 × 0.91 × 1.13 = 0.946036", but gives "0.92 × 1.13 = 1.0396" as "The loop behind
+  the result".
+
+The reverse happens too. These prices climb every fortnight, from ₺100.00 to ₺7,729.85, ₺7,729.85 and
+₺6,879.57, and would go on to the site's limit. It should be "A spiral upward". The page says "A race
+downward", and puts it down to a loop of 0.979:
+
+    ?market=low.100.10000.1.999999999.0.0000010_high.80.10000.1.999999999.0.0001000_high.-110.10000.1.999999999.0.0100000
+
+It can be reached in chapter 4 as well. Put Ayla 6% below on Saturdays only, with a floor of ₺10, Burak
+8% above on Wednesdays only, and Cem 4% below on Sundays only. Prices sink to ₺13.16, ₺14.21 and ₺13.44,
+under "A spiral upward".
+
+README.md's rule gives these headlines, and it warns that the trend isn't proved. I count it as a bug
+all the same, since SPEC.md's purpose is to show whether prices spiral or race and which loop drives
+them, and here the page gives the opposite of both. It goes beyond the first review's gap 1, where a
+late jump really did send prices up: nobody jumps here, and the trend never turns.
+
+Of 500,000 markets of three or four shops, most of which update once a week, 70 were spirals in which
+every price lost over two thirds, and 16 were races in which every price more than tripled. All those
+that I looked at were still moving after three years.
+
+### For the owner to decide
+
+1. **The map can blame a rival that a shop left long ago.** Here, on day 40, the price under the map says
+   that Ayla "on day 30, matched Cem’s ₺100.00". The map has "Ayla blames Burak", −2.0% and "The loop"
+   of 1.127, and keeps them on every later day:
+
+       ?market=1.-20.10000.1.999999999.0.1111111_0.150.10000.1.999999999.0.1111111_low.0.10000.1.999999999.0.0000000~0.30.2.0.1.999999999.0.1111111~1.30.0.150.1.999999999.0.0000000
+
+   Burak's idle price does lead back to that loop, and a test wants a loop's arrows to go round it. But
+   the map's label for a screen reader is "Who caused whose latest change". About one generated market
+   in 700 ended with an arrow that was over a month behind. Should a loop that has broken up say so?
+
+2. **A double click on "Remove this rewrite" can remove two, with no way back.** In the bazaar, give Ayla
+   rewrites on days 20 and 30, and double-click the first one's button. The second slides under the
+   pointer and goes too. Unlike closing a shop, this leaves no Undo and no draft.
+
+3. **On a phone, scrolling past a chart changes its day.** At 375 px, swipe up from the middle of the
+   bazaar's chart. The page scrolls, and day 96 becomes day 44, as does the day on the buttons that add
+   a rewrite. A swipe that starts on a number leaves the number alone.
+
+### What was tried
+
+- 1.4 million markets in throwaway tests, with few update days and many shops that watch the cheapest or
+  dearest, comparing the headline with the trend. In 400,000 of them, which had mixed opening prices and
+  some rewrites, the map's arrows were also compared with each shop's latest cause.
+- 40 runs of 30 random presses, drags and keys in the last chapter. After each, the controls, words and
+  chart matched a fresh load of the address, and the prices matched the separate model.
+- The bazaar's ledger through all its pages, sorted both ways by each column, and filtered by shop.
+- Touch drags, swipes and taps in chapters 2 to 7, a drag released far from its number, double clicks,
+  and replacing the market three times running.
+- Leaving the page and coming Back, with and without the browser's page cache, and opening it as
+  index.html.
+- The guess, the figures that chapter 6 quotes, and a six-shop loop at 320 px in dark mode.
