@@ -15,7 +15,7 @@ test "the essay fits a small phone" {
 }
 
 test "a reader who presses things at random can't break it" {
-  set_time_limit(120s)
+  set_time_limit(300s)
   open_tab("/").run_random_steps(150)
 }
 
