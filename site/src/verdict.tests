@@ -5,7 +5,8 @@ import ./market { Market }
 import ./money { Markup }
 import ./rewrite { Rewrite }
 import ./samples {
-  Sketch, copycats, lively_market, market_from, market_with_endings, pair, rewritten_market,
+  Sketch, copycats, late_jump, lively_market, market_from, market_with_endings, pair,
+  rewritten_market, weekly_climb, weekly_fall,
 }
 import ./scenes
 import ./seller { Seller }
@@ -168,6 +169,20 @@ test "a race is still a race if a seller gives up, and leaves others at the bott
 
   expect history.final_prices().map(price => price < 20_00) == [true, false, false, false, true]
   expect verdict_on(history) == :race
+}
+
+fn linked(address: Str) -> Market { link.decode(address) else panic("it's a valid link") }
+
+test "the whole story outweighs a last lap that goes the other way" {
+  (address, prices, headline, product) = each(
+    (weekly_fall, [1_21, 1_31, 1_32], "A race downward", "= 0.946036"),
+    (late_jump, [52_91, 45_87, 46_01], "A race downward", "= 0.997"),
+    (weekly_climb, [7_729_85, 7_729_85, 6_879_57], "A spiral upward", "= 1.05732"),
+  )
+  history = History(linked(address))
+  expect history.final_prices() == prices
+  expect headline_of(history) == headline
+  expect loops_behind_verdict(history).map(it => product_text(it.markups)) == [product]
 }
 
 test "two shops with no limits go the way that their percentages multiply" (a: Markup, b: Markup) {
