@@ -44,8 +44,31 @@ spec fn is_calm_after(history: History, day: Size) -> Bool {
   }
 }
 
+spec fn was_ever_driven(history: History, way: Direction) -> Bool {
+  any day in history.market.fresh_start() + 1..history.days.size { is_driven(history, day, way) }
+}
+
+// Each shop that has moved since the fresh start ends further that way than it was then.
+spec fn all_movers_end(history: History, way: Direction) -> Bool {
+  start = history.market.fresh_start()
+  every shop in 0..history.market.sellers.size {
+    if (any day in start + 1..history.days.size { history.days[day].changes[shop] is not none }) {
+      goes(way, history.days[start].prices[shop], history.days[history.days.size - 1].prices[shop])
+    }
+  }
+}
+
 pub fn verdict_on(history: History) -> Verdict {
   claim if result is :cycle(repeat) { history.cycle() == repeat } else { history.cycle() is none }
+
+  // Where loops have driven prices both ways, the whole story outweighs the last lap.
+  spec has_fallen = all_movers_end(history, :down)
+  spec has_climbed = all_movers_end(history, :up) and first_jump(history) is none
+  claim if history.cycle() is none
+      and was_ever_driven(history, :up)
+      and was_ever_driven(history, :down) {
+    (if has_fallen { result == :race }) and (if has_climbed { result == :spiral })
+  }
 
   spec is_up = driver(history, :up) is not none
   spec is_down = driver(history, :down) is not none

@@ -1,5 +1,6 @@
 import crc
 import random
+import ./blame { gain }
 import ./link
 import ./market { Market }
 import ./money { Markup }
@@ -262,6 +263,47 @@ test "a headline never contradicts the prices" {
   }
 
   expect met.size == 4
+}
+
+// Such markets are one in thousands, so these are drawn from around three. Some have a rewrite, or
+// a shop that never moves.
+test "the headline and its loop go the way that every moving price has gone a long way" {
+  set_time_limit(120s)
+  var met = Set<Text>()
+  for seed in 0..300 {
+    var rng = random.new(seed)
+    var market = linked([weekly_fall, weekly_climb, late_jump][seed % 3])
+    for edit seller in market.sellers {
+      if rng.chance(0.5) { seller.markup += rng.below(21) - 10 }
+    }
+
+    if rng.chance(0.3) {
+      market = rewritten(market, 0, 1 + rng.below(300), market.sellers[0])
+    }
+
+    if rng.chance(0.3) {
+      opening = if seed % 3 == 1 { 1 } else { million_lira }
+      market.sellers.push(Seller { watch: :cheapest, markup: 0, opening, days: [] })
+    }
+
+    history = History(market)
+    if history.cycle() is not none { continue }
+
+    (from, to) = (history.day(first_counted_day(history) - 1).prices, history.final_prices())
+    products = loops_behind_verdict(history).map(it => gain(it.markups))
+    if [0, 1, 2].all(shop => 3 * to[shop] < 2 * from[shop]) {
+      expect verdict_on(history) == :race and products.map(it => it.0 < it.1) == [true]
+    } else if [0, 1, 2].all(shop => 2 * to[shop] > 3 * from[shop]) and first_jump(history) is none {
+      expect verdict_on(history) == :spiral and products.map(it => it.0 > it.1) == [true]
+    } else {
+      continue
+    }
+
+    last_laps = final_loops(history).map(it => it.direction().name).join(" ")
+    _ = met.add("{verdict_on(history).headline()} after {last_laps}")
+  }
+
+  expect met.has("A race downward after up") and met.has("A spiral upward after down")
 }
 
 // Each jump on these days, in the order that they were made, as its day and its words.
