@@ -71,9 +71,17 @@ How a market ends:
   in the cycle. If there's such a jump, one is named.
 - **The headline follows the loops.** After a spiral, a loop is named whose percentages multiply to more
   than 1. One of its laps raised a price, and some price ends higher than it was before that lap. A race
-  is the reverse. With rewrites, that lap is from the last one's day or later. One lap is enough, so
-  **the headline isn't proved to match the overall trend**: a spiral can end with every price under its
-  opening, and prices can move far in a standstill. REVIEWS.md has an example of each.
+  is the reverse. With rewrites, that lap is from the last one's day or later.
+- **The whole story outweighs the last lap.** Say that a market doesn't cycle, and its loops have driven
+  prices both ways. If every shop that moved ends lower than it opened, it's a race. If every one ends
+  higher, and nobody jumped, it's a spiral. With rewrites, all of that counts from the last one.
+
+  **This rule has a limit.** If the shops that moved don't all end on one side of their openings, or all
+  end higher after a jump, or loops only ever drove one way, the latest loops still decide. One lap is
+  then enough, so the headline can go against most of the chart. Here three shops sink from about ₺100
+  to about ₺1.30 under "A spiral upward", because Ayla opened at ₺1.00:
+
+      ?market=low.-80.100.1.999999999.0.0100000_0.130.10000.1.999999999.0.0000010_1.-90.10000.1.999999999.0.0001000
 
 Who is to blame:
 
@@ -147,11 +155,13 @@ rewrites, and that a figure only asks about a shop and a day that the history ha
   doesn't guess at a better one. This goes by the loops that the map shows. In most such cycles a
   trail does close, but its loop always gives way to a newer one through a shop that has stopped.
 - A loop drives prices up if its percentages multiply to more than 1, its latest lap raised a price,
-  and some price ends higher than it was on the eve of that lap. Down is the reverse. A market that
-  doesn't cycle is named for the last day on which a loop drove it, so a spiral that turns into a race
-  is called a race. An earlier loop among other shops counts too, if it drove prices one way and each
-  of its shops ends further that way than it opened. A standstill is a market that has stopped, and
-  that no loop ever drove.
+  and some price ends higher than it was on the eve of that lap. Down is the reverse. Unless the whole
+  story outweighs it, a market that doesn't cycle is named for the last day on which a loop drove it, so
+  a spiral that turns into a race is called a race. An earlier loop among other shops counts too, if it
+  drove prices one way and each of its shops ends further that way than it opened. A standstill is a
+  market that has stopped, and that no loop ever drove.
+- Where the whole story decides, and none of those loops went its way, the loop behind the result is
+  the last one that did.
 - A headline doesn't need prices to move far. The words under it say when rounding stopped them.
 - A jump is a rise in price made by giving up. The words under a headline end with the market's first
   jump, or in a cycle, with the first after the earlier of the two matching days. Of two on one day,

@@ -35,8 +35,8 @@ pub const two_percent_cure = "1.-20.10000.1.999999999.0.1111111_0.150.10000.1.99
 // As a link. It's the bazaar, in which Cem turns to 10% below on a Sunday, when he isn't due.
 pub const keener_cem = "low.-30.10000.5000.24000.1.1111111_high.150.10000.8000.40000.0.0100010_0.-50.10000.3000.30000.0.1111100~2.63.0.-100.3000.30000.0.1111100"
 
-// As links. Two loops take turns in each, and the last lap goes against the rest of the story. In the
-// third, that's because Burak jumps on day 1,094.
+// As links. Two loops take turns in each, and the last lap goes against the rest of the story. In
+// the third, that's because Burak jumps on day 1,094.
 pub const weekly_fall = "low.-80.10000.1.999999999.0.0100000_0.130.10000.1.999999999.0.0000010_1.-90.10000.1.999999999.0.0001000"
 pub const weekly_climb = "low.100.10000.1.999999999.0.0000010_high.80.10000.1.999999999.0.0001000_high.-110.10000.1.999999999.0.0100000"
 pub const late_jump = "low.150.10000.1.25000.0.1111111_2.-3.10000.4000.999999999.1.1111111_low.0.10000.1.999999999.0.1101101"

@@ -2,7 +2,7 @@
 must only panic explicitly
 
 import ./amounts { lira_text }
-import ./blame { Direction, Loop, goes, loop_behind, loops }
+import ./blame { Direction, Loop, goes, latest_move, loop_behind, loops }
 import ./brake { why_stopped }
 import ./history { History, Repeat, horizon }
 import ./jump { first_jump }
@@ -70,12 +70,15 @@ pub fn verdict_on(history: History) -> Verdict {
     (if has_fallen { result == :race }) and (if has_climbed { result == :spiral })
   }
 
+  // Otherwise it goes by the latest loops.
   spec is_up = driver(history, :up) is not none
   spec is_down = driver(history, :down) is not none
+  spec went_both_ways =
+    (is_up or was_ever_driven(history, :up)) and (is_down or was_ever_driven(history, :down))
   claim match result {
     :cycle(_) => true
-    :spiral => is_up and not is_down
-    :race => is_down and not is_up
+    :spiral => (is_up and not is_down) or (went_both_ways and has_climbed)
+    :race => (is_down and not is_up) or (went_both_ways and has_fallen)
     :split => is_up and is_down
     :standstill => history.has_stopped() and is_calm_after(history, history.market.fresh_start())
     :undecided => history.repeat is none and is_calm_after(history, history.market.fresh_start())
@@ -93,16 +96,79 @@ pub fn verdict_on(history: History) -> Verdict {
 
   if history.cycle() is some(repeat) { return :cycle(repeat) }
 
-  match (driver(history, :up) is not none, driver(history, :down) is not none) {
-    (true, true) => :split
-    (true, false) => :spiral
-    (false, true) => :race
-    (false, false) => if history.repeat is none { :undecided } else { :standstill }
+  // A loop that drove prices has a shop that moved, which can't end both lower and higher.
+  proof if last_to_drive(history, :up) is some(circle) {
+    step = circle.first_move()
+    prove history.market.fresh_start() < step.day < history.days.size
+    prove history.days[step.day].changes[step.shop] is not none
+    prove not (all_movers_end(history, :down) and all_movers_end(history, :up))
+  }
+
+  match culprits(history) {
+    (some(_), some(_)) => :split
+    (some(_), none) => :spiral
+    (none, some(_)) => :race
+    (none, none) => if history.repeat is none { :undecided } else { :standstill }
   }
 }
 
-// The loop that makes a market a spiral, or a race. It drove prices that way on the last day that
-// any loop did, or else it ran its course earlier among other shops.
+// The loop that makes a market a spiral, and the one that makes it a race.
+fn culprits(history: History) -> (Loop?, Loop?) {
+  claim if result.0 is some(circle) {
+    circle.went_round(history, horizon) and drives(history, circle, :up)
+  }
+
+  claim if result.1 is some(circle) {
+    circle.went_round(history, horizon) and drives(history, circle, :down)
+  }
+
+  (up, down) = (driver(history, :up), driver(history, :down))
+  if up is not none and has_gone(history, :down) {
+    if (down else last_to_drive(history, :down)) is some(circle) { return (none, circle) }
+  }
+
+  if down is not none and has_gone(history, :up) and first_jump(history) is none {
+    if (up else last_to_drive(history, :up)) is some(circle) { return (circle, none) }
+  }
+
+  (up, down)
+}
+
+fn has_gone(history: History, way: Direction) -> Bool {
+  require way != :level
+  claim result == all_movers_end(history, way)
+
+  start = history.market.fresh_start()
+  for shop, from in history.days[start].prices {
+    to = history.final_prices()[shop]
+    if from != to and (to > from) == (way == :up) { continue }
+    if latest_move(history, shop, history.days.size - 1) is some(last) and last.day > start {
+      return false
+    }
+  }
+
+  true
+}
+
+// The loop that drove prices that way most recently, whatever others have done since.
+fn last_to_drive(history: History, way: Direction) -> Loop? {
+  require way != :level
+  claim (result is not none) == was_ever_driven(history, way)
+  claim if result is some(circle) {
+    circle.went_round(history, history.days.size - 1) and drives(history, circle, way)
+  }
+
+  for day in reverse history.market.fresh_start() + 1..history.days.size {
+    for circle in fresh_loops(history, day) {
+      if lasting_push(history, circle) == way { return circle }
+    }
+  }
+
+  none
+}
+
+// A loop that drove prices that way on the last day that any loop did, or else one that ran its
+// course earlier among other shops.
 fn driver(history: History, way: Direction) -> Loop? {
   require way != :level
 
@@ -253,9 +319,10 @@ pub fn loops_behind_verdict(history: History) -> List<Loop> {
 
   if history.cycle() is some(repeat) { return loops_within(history, repeat) }
 
+  (up, down) = culprits(history)
   var found = List<Loop>()
-  if driver(history, :up) is some(circle) { found.push(circle) }
-  if driver(history, :down) is some(circle) { found.push(circle) }
+  if up is some(circle) { found.push(circle) }
+  if down is some(circle) { found.push(circle) }
   found
 }
 

@@ -186,6 +186,23 @@ test "the whole story outweighs a last lap that goes the other way" {
   expect loops_behind_verdict(history).map(it => product_text(it.markups)) == [product]
 }
 
+test "the last lap still decides if one shop that moved doesn't end lower" {
+  // Ayla moves first, so her opening price changes nothing else. She ends at ₺1.21.
+  var market = linked(weekly_fall)
+  market.sellers[0].opening = 1_22
+  expect verdict_on(History(market)) == :race
+  market.sellers[0].opening = each(1_21, 1_00)
+  expect verdict_on(History(market)) == :spiral
+}
+
+test "the whole story begins at the last rewrite, and is told without rewrites too" {
+  var market = linked(weekly_fall)
+  expect comparison_with(History(market)) == "Without rewrites: a race downward."
+  market.sellers[0].opening = 1_00
+  expect headline_of(History(rewritten(market, 0, 30, market.sellers[0])))
+    == "From day 30: a race downward"
+}
+
 test "two shops with no limits go the way that their percentages multiply" (a: Markup, b: Markup) {
   // Within a thousandth of 1, rounding can have the last word.
   millionths = (1000 + a) * (1000 + b)
