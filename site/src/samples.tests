@@ -41,6 +41,10 @@ pub const weekly_fall = "low.-80.10000.1.999999999.0.0100000_0.130.10000.1.99999
 pub const weekly_climb = "low.100.10000.1.999999999.0.0000010_high.80.10000.1.999999999.0.0001000_high.-110.10000.1.999999999.0.0100000"
 pub const late_jump = "low.150.10000.1.25000.0.1111111_2.-3.10000.4000.999999999.1.1111111_low.0.10000.1.999999999.0.1101101"
 
+// As links. Every shop ends its prices in 90 kuruş, which takes them against their percentages.
+pub const rounded_climb = "2.10.6000.1.999999999.0.1111111.90_0.-5.6000.1.999999999.0.1111111.90_1.-5.6000.1.999999999.0.1111111.90"
+pub const rounded_fall = "5.-4.49000.1.999999999.0.1111111.90_0.1.49000.1.999999999.0.1111111.90_1.1.49000.1.999999999.0.1111111.90_2.1.49000.1.999999999.0.1111111.90_3.1.49000.1.999999999.0.1111111.90_4.1.49000.1.999999999.0.1111111.90"
+
 // A generated seller, which `market_from` makes fit its market.
 pub data Sketch {
   watch: Watch,

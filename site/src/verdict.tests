@@ -7,7 +7,7 @@ import ./money { Markup }
 import ./rewrite { Rewrite }
 import ./samples {
   Sketch, copycats, late_jump, lively_market, market_from, market_with_endings, pair,
-  rewritten_market, weekly_climb, weekly_fall,
+  rewritten_market, rounded_climb, rounded_fall, weekly_climb, weekly_fall,
 }
 import ./scenes
 import ./seller { Seller }
@@ -513,6 +513,19 @@ test "ending in 90 kuruş doesn't stop the first spiral" {
   expect said_of(history.market)
     .starts_with("A spiral upward. It reaches a million lira on day 77.")
   expect summary(history).ends_with("the site won’t let Burak ask more than ₺9,999,999.99.")
+}
+
+test "a long drift is put down to rounding, and a single step isn't" {
+  expect said_of(linked(rounded_climb))
+    == "A drift upward. Rounding moved these prices, not the percentages. Nothing moves after day 42: what’s left of each step is lost in rounding."
+  expect History(linked(rounded_climb)).final_prices() == [101_90, 100_90, 100_90]
+
+  expect said_of(linked(rounded_fall))
+    == "A drift downward. Rounding moved these prices, not the percentages. Nothing moves after day 307: what’s left of each step is lost in rounding."
+  expect History(linked(rounded_fall)).final_prices().all(it => it == 125_90)
+
+  expect said_of(with_endings(pair(0, 0)))
+    == "A standstill. Nothing moves after day 1: the percentages cancel exactly."
 }
 
 test "a stop is put down to a limit only if the rounded price is past it" {
