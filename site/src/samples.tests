@@ -164,3 +164,30 @@ fn with_ending(edit rng: random.Rng, seller: Seller) -> Seller {
     rounding: if rng.chance(0.7) { :to_90 } else { :to_kurus },
   }
 }
+
+// A ring with no limits, whose percentages all but cancel. One shop takes a step that shows, and
+// those of the others are so small that they're often lost in rounding, of either kind.
+pub fn balanced_ring(seed: Int) -> Market {
+  var rng = random.new(seed)
+  count = 3 + rng.below(max_shops - 2)
+  small = (1 + rng.below(3)) * [-1, 1][rng.below(2)]
+  large = rng.below(3) - 1 - small * (count - 1)
+  (unit, rounding) = [(1, Rounding.to_kurus), (1_00, :to_90)][rng.below(2)]
+  (opening, spread) = (20 + rng.below(500 / small.abs()), [1, 5][rng.below(2)])
+
+  // If each watches a shop with a later turn, several laps are under way at once.
+  ahead = [1, count - 1][rng.below(2)]
+  is_weekly = rng.chance(0.3)
+  var sellers = List<Seller>()
+  for shop in 0..count {
+    sellers.push(Seller {
+      watch: :shop((shop + ahead) % count),
+      markup: if shop == 0 { large } else { small },
+      opening: unit * (opening + rng.below(spread)),
+      days: if is_weekly { [Weekday.all[rng.below(7)]] } else { Weekday.all },
+      rounding,
+    })
+  }
+
+  Market { sellers }
+}

@@ -6,7 +6,7 @@ import ./market { Market }
 import ./money { Markup }
 import ./rewrite { Rewrite }
 import ./samples {
-  Sketch, copycats, late_jump, lively_market, market_from, market_with_endings, pair,
+  Sketch, balanced_ring, copycats, late_jump, lively_market, market_from, market_with_endings, pair,
   rewritten_market, rounded_climb, rounded_fall, weekly_climb, weekly_fall,
 }
 import ./scenes
@@ -526,6 +526,32 @@ test "a long drift is put down to rounding, and a single step isn't" {
 
   expect said_of(with_endings(pair(0, 0)))
     == "A standstill. Nothing moves after day 1: the percentages cancel exactly."
+}
+
+// It only looks at prices. Rounding moves one by less than a step for each shop in a lap, so twelve
+// steps for each is well over ten laps.
+test "a ring whose prices have all gone far has a headline that says which way" {
+  set_time_limit(120s)
+  var met = Set<Text>()
+  for seed in 0..1000 {
+    history = History(balanced_ring(seed))
+    if history.cycle() is not none { continue }
+
+    (from, to, headline) = (history.day(0).prices, history.final_prices(), headline_of(history))
+    rounding = history.market.sellers[0].rounding
+    far = 12 * from.size * (if rounding == :to_90 { 1_00 } else { 1 })
+    if to.all(end => from.all(start => end > start + far)) { expect headline.ends_with("upward") }
+    if to.all(end => from.all(start => end < start - far)) { expect headline.ends_with("downward") }
+
+    if headline == "A drift upward" { expect to.any(end => from.all(start => end > start)) }
+    if headline == "A drift downward" { expect to.any(end => from.all(start => end < start)) }
+    expect summary(history).starts_with("Rounding moved") == headline.starts_with("A drift")
+    if headline.starts_with("A drift") {
+      _ = met.add("{headline} {rounding.name} {history.has_stopped()}")
+    }
+  }
+
+  expect met.size == 8
 }
 
 test "a stop is put down to a limit only if the rounded price is past it" {
