@@ -16,20 +16,6 @@ Chromium.
     stet test --thorough --scripts    # runs the tests, some of them in Chromium
     stet release                      # writes the site to site/dist
 
-## Questions for the owner
-
-**What should a shop do when its nearest price that ends in 90 kuruş is past one of its limits?** Floors
-and ceilings always hold, so it does what it does with any such price: it stays on the limit, or gives
-up. With a floor of ₺50.00, ₺50.20 ends as ₺50.00 or as a jump, and the cause doesn't add ", then
-rounded", since that price isn't a rounded one. It could go to ₺50.90 instead.
-
-**Should a drift that only rounding causes be called a race or a spiral?** A headline goes by a loop's
-percentages, so if rounding takes prices the other way, it's "A standstill". That could already happen
-at a few lira, and the ending lets it happen at ordinary prices. These percentages multiply to just
-over 1, and every price falls from ₺490.00 to ₺125.90:
-
-    ?market=5.-4.49000.1.999999999.0.1111111.90_0.1.49000.1.999999999.0.1111111.90_1.1.49000.1.999999999.0.1111111.90_2.1.49000.1.999999999.0.1111111.90_3.1.49000.1.999999999.0.1111111.90_4.1.49000.1.999999999.0.1111111.90
-
 ## The rules that it keeps
 
 These are proved for every market that the page can hold, and on every day, including the days after a
@@ -82,6 +68,10 @@ How a market ends:
   to about ₺1.30 under "A spiral upward", because Ayla opened at ₺1.00:
 
       ?market=low.-80.100.1.999999999.0.0100000_0.130.10000.1.999999999.0.0000010_1.-90.10000.1.999999999.0.0001000
+- **A drift is real.** One is named only where the headline would otherwise be "A standstill" or "Too
+  soon to tell", and some shop's price has gone that way by at least ten kuruş, since any last rewrite.
+  A lap is put down to rounding just when it moved the price, no limit or jump had a part in it, and its
+  percentages don't multiply that way. Counting ten such laps, and which drift is first, are only tested.
 
 Who is to blame:
 
@@ -110,7 +100,9 @@ The proofs cover the numbers behind the page, and not what it draws. These are o
 - That the headline is given every loop since the last rewrite, or since the opening, to judge.
 - That a standstill never hides a price which more than doubled or halved, passing through over 15
   values on the way. It's tried on 2,000 markets, on 2,000 more from their last rewrite, and on 2,000
-  with endings. It isn't true of every market, as the second question above shows.
+  with endings. It isn't true of every market, since a drift needs ten laps running.
+- That a drift is found, against a plain reading of the ledger in 1,000 markets, and that a ring whose
+  prices have all gone far has a headline which says that way.
 - That the headline after a rewrite is that of a market which opened the night before.
 - That a market in which nobody uses the ending has the prices, causes, words and link that it always
   had. A checksum of 1,000 markets is kept from before there were rewrites, and one of 1,000 with
@@ -159,9 +151,16 @@ rewrites, and that a figure only asks about a shop and a day that the history ha
   story outweighs it, a market that doesn't cycle is named for the last day on which a loop drove it, so
   a spiral that turns into a race is called a race. An earlier loop among other shops counts too, if it
   drove prices one way and each of its shops ends further that way than it opened. A standstill is a
-  market that has stopped, and that no loop ever drove.
+  market that has stopped, that no loop ever drove, and that has no drift.
 - Where the whole story decides, and none of those loops went its way, the loop behind the result is
   the last one that did.
+- Where no loop drove prices, it's "A drift upward" or "A drift downward" if a shop's price went that way
+  in ten laps running, with no limit or jump in them, and no lap's percentages push that way. The words
+  beneath then begin "Rounding moved these prices, not the percentages." That goes for either kind of
+  rounding, and only for laps since the last rewrite. The map names no loop behind a drift.
+- Laps are running if each begins from the price at which the one before ended. So a line that zigzags
+  can drift, where two prices chase each other round a ring. Of two drifts, the earlier is the one that
+  finishes its tenth lap first.
 - A headline doesn't need prices to move far. The words under it say when rounding stopped them.
 - A jump is a rise in price made by giving up. The words under a headline end with the market's first
   jump, or in a cycle, with the first after the earlier of the two matching days. Of two on one day,
@@ -225,12 +224,12 @@ The ticket left these open.
 - An opening price stays as it was typed. A rewrite that only switches the ending on waits for the
   shop's next update day.
 - Links, reloads, drafts and Undo carry the choice.
-
-The ticket left these open.
-
 - Floors and ceilings outrank the ending, and it's the rounded price that's held against them. With a
   floor of ₺50.00, ₺50.20 would become ₺49.90, so the shop stays on its floor or gives up. With a floor
   of ₺49.60, ₺49.50 becomes ₺49.90, and the floor plays no part.
+
+The ticket left these open.
+
 - A shop that's held at a limit, or jumps to its ceiling, asks just that limit, whatever it ends in.
   Nothing is rounded afterward, so the cause never adds ", then rounded".
 - The lowest price that ends in 90 kuruş is ₺0.90, so anything less goes up to it.
@@ -262,7 +261,7 @@ It's all in site/src, with each file's tests and styles beside it.
 
 | Part | Files |
 |-|-|
-| The rules and their claims | money, week, seller, rewrite, market, history, blame, brake, jump, verdict |
+| The rules and their claims | money, week, seller, rewrite, market, history, blame, brake, jump, drift, verdict |
 | Text and geometry | amounts, wording, link, axis, steps |
 | A chapter's state and controls | experiment, controls, scrubber, sharing |
 | The figures | plate, plot, staircase, timeline, loop_map, ledger |

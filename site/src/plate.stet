@@ -10,16 +10,17 @@ import ./loop_map { LoopMap }
 import ./prose { Name }
 import ./staircase { Staircase }
 import ./timeline { Timeline, day_under }
-import ./verdict { comparison_with, headline_of, summary }
+import ./verdict { caption_of, comparison_with }
 import ./wording { cause_text, day_text }
 
 pub view Plate(lab: experiment) {
   var is_ledger_open = false
+  live caption = caption_of(lab.history)
 
   <figure class="plate" class.rewritten={lab.unrewritten is not none} id={lab.plate_id}>
     <figcaption class="verdict">
-      <strong role="status">{headline_of(lab.history)}</strong>
-      <span>{summary(lab.history)}</span>
+      <strong role="status">{@caption.headline}</strong>
+      <span>{@caption.words}</span>
       if lab.unrewritten is some(unrewritten) { <i>{comparison_with(unrewritten)}</i> }
     </figcaption>
     <div class="chart-bar">

@@ -4,12 +4,21 @@ must only panic explicitly
 import ./amounts { lira_text }
 import ./blame { Direction, Loop, goes, latest_move, loop_behind, loops }
 import ./brake { why_stopped }
+import ./drift { first_drift }
 import ./history { History, Repeat, horizon }
 import ./jump { first_jump }
 import ./money { million_lira }
 import ./wording { name_of }
 
-pub type Verdict = cycle(Repeat) | spiral | race | split | standstill | undecided
+pub type Verdict =
+  | cycle(Repeat)
+  | spiral
+  | race
+  | split
+  | drift_up
+  | drift_down
+  | standstill
+  | undecided
 
 // The loop's lap came after the fresh start and pushed that way, and some price ended up further
 // that way than it was on the eve of that lap.
@@ -75,13 +84,16 @@ pub fn verdict_on(history: History) -> Verdict {
   spec is_down = driver(history, :down) is not none
   spec went_both_ways =
     (is_up or was_ever_driven(history, :up)) and (is_down or was_ever_driven(history, :down))
+  spec is_calm = not is_up and not is_down and is_calm_after(history, history.market.fresh_start())
   claim match result {
     :cycle(_) => true
     :spiral => (is_up and not is_down) or (went_both_ways and has_climbed)
     :race => (is_down and not is_up) or (went_both_ways and has_fallen)
     :split => is_up and is_down
-    :standstill => history.has_stopped() and is_calm_after(history, history.market.fresh_start())
-    :undecided => history.repeat is none and is_calm_after(history, history.market.fresh_start())
+    :drift_up => is_calm and first_drift(history) == :up
+    :drift_down => is_calm and first_drift(history) == :down
+    :standstill => is_calm and first_drift(history) == :level and history.has_stopped()
+    :undecided => is_calm and first_drift(history) == :level and history.repeat is none
   }
 
   // Whatever the loops did, the chart bears the headline out: some price ends above or below where
@@ -108,7 +120,11 @@ pub fn verdict_on(history: History) -> Verdict {
     (some(_), some(_)) => :split
     (some(_), none) => :spiral
     (none, some(_)) => :race
-    (none, none) => if history.repeat is none { :undecided } else { :standstill }
+    (none, none) => match first_drift(history) {
+      :up => :drift_up
+      :down => :drift_down
+      :level => if history.repeat is none { :undecided } else { :standstill }
+    }
   }
 }
 
@@ -371,22 +387,37 @@ pub fn Verdict.headline(self) -> Text {
     :spiral => "A spiral upward"
     :race => "A race downward"
     :split => "A spiral and a race at once"
+    :drift_up => "A drift upward"
+    :drift_down => "A drift downward"
     :standstill => "A standstill"
     :undecided => "Too soon to tell"
   }
 }
 
-pub fn headline_of(history: History) -> Text {
-  words = verdict_on(history).headline()
-  if history.market.rewrites.is_empty() { return words }
-  "From day {history.market.last_rewrite_day()}: {words.lower_ascii()}"
+// A headline and the words beneath it. They're made together, so that the verdict is only reached
+// once in each step of a drag.
+pub data Caption { headline: Text, words: Text }
+
+pub fn caption_of(history: History) -> Caption {
+  verdict = verdict_on(history)
+  var caption = Caption { headline: verdict.headline(), words: summary(history) }
+  if not history.market.rewrites.is_empty() {
+    caption.headline =
+      "From day {history.market.last_rewrite_day()}: {caption.headline.lower_ascii()}"
+  }
+
+  if verdict is :drift_up | :drift_down {
+    caption.words = "Rounding moved these prices, not the percentages. {caption.words}"
+  }
+
+  caption
 }
 
 pub fn comparison_with(unrewritten: History) -> Text {
   "Without rewrites: {verdict_on(unrewritten).headline().lower_ascii()}."
 }
 
-pub fn summary(history: History) -> Text {
+fn summary(history: History) -> Text {
   story = outline(history)
   jump = first_jump(history) else return story
   when: Text = if history.cycle() is none { "On day {jump.day}" } else { "Each lap" }

@@ -15,8 +15,8 @@ import ./week { Weekday }
 import ./wording { cause_text, product_text }
 
 fn said_of(market: Market) -> Text {
-  history = History(market)
-  "{headline_of(history)}. {summary(history)}"
+  caption = caption_of(History(market))
+  "{caption.headline}. {caption.words}"
 }
 
 test "a spiral ends at the site's limit" {
@@ -182,7 +182,7 @@ test "the whole story outweighs a last lap that goes the other way" {
   )
   history = History(linked(address))
   expect history.final_prices() == prices
-  expect headline_of(history) == headline
+  expect caption_of(history).headline == headline
   expect loops_behind_verdict(history).map(it => product_text(it.markups)) == [product]
 }
 
@@ -199,7 +199,7 @@ test "the whole story begins at the last rewrite, and is told without rewrites t
   var market = linked(weekly_fall)
   expect comparison_with(History(market)) == "Without rewrites: a race downward."
   market.sellers[0].opening = 1_00
-  expect headline_of(History(rewritten(market, 0, 30, market.sellers[0])))
+  expect caption_of(History(rewritten(market, 0, 30, market.sellers[0]))).headline
     == "From day 30: a race downward"
 }
 
@@ -480,7 +480,7 @@ test "the headline is that of a market which opened the night before the last re
     if sellers.any(it => not it.allows(it.opening)) or history.repeat is none { continue }
 
     reopened = verdict_on(History(Market { sellers })).headline()
-    expect headline_of(history) == "From day {eve + 1}: {reopened.lower_ascii()}"
+    expect caption_of(history).headline == "From day {eve + 1}: {reopened.lower_ascii()}"
     _ = met.add(if history.cycle() is none { reopened } else { "A cycle" })
   }
 
@@ -537,7 +537,8 @@ test "a ring whose prices have all gone far has a headline that says which way" 
     history = History(balanced_ring(seed))
     if history.cycle() is not none { continue }
 
-    (from, to, headline) = (history.day(0).prices, history.final_prices(), headline_of(history))
+    (from, to, headline) =
+      (history.day(0).prices, history.final_prices(), caption_of(history).headline)
     rounding = history.market.sellers[0].rounding
     far = 12 * from.size * (if rounding == :to_90 { 1_00 } else { 1 })
     if to.all(end => from.all(start => end > start + far)) { expect headline.ends_with("upward") }
@@ -545,7 +546,8 @@ test "a ring whose prices have all gone far has a headline that says which way" 
 
     if headline == "A drift upward" { expect to.any(end => from.all(start => end > start)) }
     if headline == "A drift downward" { expect to.any(end => from.all(start => end < start)) }
-    expect summary(history).starts_with("Rounding moved") == headline.starts_with("A drift")
+    expect caption_of(history).words.starts_with("Rounding moved")
+      == headline.starts_with("A drift")
     if headline.starts_with("A drift") {
       _ = met.add("{headline} {rounding.name} {history.has_stopped()}")
     }

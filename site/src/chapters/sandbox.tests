@@ -2,9 +2,9 @@ import random
 import test_tabs { BrowserTab, css, open_tab, wait }
 import ../history { History }
 import ../link
-import ../verdict { headline_of }
+import ../verdict { caption_of }
 import ../reader { go_to_day, set_number, shelf_in, verdict_in }
-import ../samples { loopless_cycle, pair, rewritten_market, two_percent_cure }
+import ../samples { loopless_cycle, pair, rewritten_market, rounded_climb, two_percent_cure }
 
 with test_tabs
 
@@ -375,7 +375,7 @@ test "however rewrites and shops come and go, the page shows the market that its
     market = market_in(tab)
     expect rewrite_days(tab) == market.rewrites.sorted_by(it => it.shop).map(it => "day {it.day}")
     expect tab.count(css("#sandbox .flag")) == market.rewrites.size
-    expect tab.texts(css("#sandbox .verdict strong")) == [headline_of(History(market))]
+    expect tab.texts(css("#sandbox .verdict strong")) == [caption_of(History(market)).headline]
   }
 }
 
@@ -467,4 +467,19 @@ test "the ending survives Undo, a draft and a reload, and goes to a new rewrite 
   wait(1s)
   tab.reload()
   expect roundings(tab) == [to_90, to_90, to_kurus, to_kurus, to_kurus]
+}
+
+test "a drift is in the headline, and in the line without rewrites" {
+  tab = open_tab("/?market={rounded_climb}")
+  expect tab.texts(css("#sandbox .verdict > *")) == [
+    "A drift upward",
+    "Rounding moved these prices, not the percentages. Nothing moves after day 42: what’s left of each step is lost in rounding.",
+  ]
+
+  add_rewrite(tab, 0, 50)
+  expect tab.texts(css("#sandbox .verdict > *")) == [
+    "From day 50: a standstill",
+    "Nothing moves after day 42: what’s left of each step is lost in rounding.",
+    "Without rewrites: a drift upward.",
+  ]
 }
