@@ -1,9 +1,9 @@
 import random
-import test_tabs { css, open_tab }
+import test_tabs { BrowserTab, css, open_tab }
 import ./history { Repeat }
 import ./link
 import ./reader { go_to_day, shelf_in }
-import ./samples { keener_cem, lively_market, loopless_cycle, two_percent_cure }
+import ./samples { broken_loop, keener_cem, lively_market, loopless_cycle, two_percent_cure }
 import ./scenes
 import ./verdict { final_loops, last_day_to_show, verdict_on }
 
@@ -170,4 +170,27 @@ test "a shop that hasn't moved yet shows the percentage then in force" with test
     go_to_day(tab, "sandbox", day)
     expect tab.texts(css("#sandbox .shop-1 .markup")) == [markup]
   }
+}
+
+fn arrow_from(tab: BrowserTab, shop: Shop) -> Text {
+  tab.name_of(css("#sandbox .arrow.shop-{shop}"))
+}
+
+test "the map follows a shop to its new rival, and calls the loop that it left an earlier one"
+    with test_tabs {
+  tab = open_tab("/?market={broken_loop}")
+  tab.click(css("#sandbox [role=tab]", text: "The loop"))
+  go_to_day(tab, "sandbox", 29)
+  expect [arrow_from(tab, 0), arrow_from(tab, 1)] == ["Ayla blames Burak", "Burak blames Ayla"]
+  expect tab.texts(css("#sandbox .loops p"))
+    == ["The loop: Ayla → Burak → Ayla 0.98 × 1.15 = 1.127"]
+  expect tab.count(css("#sandbox .driving")) == 4
+
+  go_to_day(tab, "sandbox", each(30, 40))
+  expect shelf_in(tab, "sandbox")[0].ends_with("matched Cem’s ₺100.00")
+  expect [arrow_from(tab, 0), arrow_from(tab, 1)] == ["Ayla blames Cem", "Burak blames Ayla"]
+  expect tab.texts(css("#sandbox .markup"))[..2] == ["+0.0%", "+15.0%"]
+  expect tab.texts(css("#sandbox .loops p"))
+    == ["An earlier loop: Ayla → Burak → Ayla 0.98 × 1.15 = 1.127"]
+  expect tab.count(css("#sandbox .driving")) == 0
 }

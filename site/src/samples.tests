@@ -45,6 +45,9 @@ pub const late_jump = "low.150.10000.1.25000.0.1111111_2.-3.10000.4000.999999999
 pub const rounded_climb = "2.10.6000.1.999999999.0.1111111.90_0.-5.6000.1.999999999.0.1111111.90_1.-5.6000.1.999999999.0.1111111.90"
 pub const rounded_fall = "5.-4.49000.1.999999999.0.1111111.90_0.1.49000.1.999999999.0.1111111.90_1.1.49000.1.999999999.0.1111111.90_2.1.49000.1.999999999.0.1111111.90_3.1.49000.1.999999999.0.1111111.90_4.1.49000.1.999999999.0.1111111.90"
 
+// As a link. It's the first spiral until day 30, when Ayla matches an idle Cem, and Burak stops.
+pub const broken_loop = "1.-20.10000.1.999999999.0.1111111_0.150.10000.1.999999999.0.1111111_low.0.10000.1.999999999.0.0000000~0.30.2.0.1.999999999.0.1111111~1.30.0.150.1.999999999.0.0000000"
+
 // A generated seller, which `market_from` makes fit its market.
 pub data Sketch {
   watch: Watch,
