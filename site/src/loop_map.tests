@@ -2,35 +2,75 @@ import random
 import test_tabs { BrowserTab, css, open_tab }
 import ./history { Repeat }
 import ./link
+import ./market { Change }
 import ./reader { go_to_day, shelf_in }
-import ./samples { broken_loop, keener_cem, lively_market, loopless_cycle, two_percent_cure }
+import ./samples {
+  broken_loop, keener_cem, lively_market, loopless_cycle, rewritten_market, two_percent_cure,
+}
 import ./scenes
 import ./verdict { final_loops, last_day_to_show, verdict_on }
 
-test "a loop's arrows go round it, and any other shop's follows its latest change" {
-  var strays = 0
-  for seed in 0..200 {
-    history = History(lively_market(seed))
-    for day in 0..10 {
-      found = loops(history, day)
-      var arrows: List<Shop?> = List.filled_by(
-        history.market.sellers.size,
-        shop => latest_move(history, shop, day)?.change.rival,
-      )
-      for step in found.flat_map(circle => circle.lap) {
-        if arrows[step.shop] != step.change.rival { strays += 1 }
-        arrows[step.shop] = step.change.rival
-      }
-
-      for shop, rival in arrows {
-        expect change_shown(shop, found, history, day)?.rival == rival
-      }
+// The changes that a loop's shops have made since their part in its lap, each beside that part.
+fn changes_since(circle: Loop, history: History, day: Size) -> List<(Change, Change)> {
+  var pairs = List<(Change, Change)>()
+  for step in circle.lap {
+    for later in step.day + 1..=day {
+      if history.day(later).changes[step.shop] is some(change) { pairs.push((step.change, change)) }
     }
   }
 
-  // Some shop had turned to another rival since its part in the lap, which is the case to get
-  // wrong.
-  expect strays > 0
+  pairs
+}
+
+fn is_left(circle: Loop, history: History, day: Size) -> Bool {
+  changes_since(circle, history, day).any(((then, since)) => since.rival != then.rival)
+}
+
+fn arrow_from(tab: BrowserTab, shop: Shop) -> Text {
+  tab.name_of(css("#sandbox .arrow.shop-{shop}"))
+}
+
+test "each arrow names the rival in its shop's cause, and a loop drives until a shop leaves it"
+    with test_tabs {
+  set_time_limit(120s)
+
+  // The page is opened once for each mix of what the listed loops' shops have done since.
+  var met = Set<Text>()
+  for seed in 0..3000 {
+    history = History(rewritten_market(seed))
+    day = min(history.market.last_rewrite_day() + seed % 8, last_day_to_show(history))
+    found = loops(history, day)
+    pairs = found.flat_map(it => changes_since(it, history, day))
+    has_new_markup = pairs.any(((then, since)) => since.markup != then.markup)
+    left = found.map(it => is_left(it, history, day))
+    if not met.add("{left.map(it => "{it}").join(" ")}, {has_new_markup}") { continue }
+
+    tab = open_tab("/?market={link.encode(history.market)}")
+    tab.click(css("#sandbox [role=tab]", text: "The loop"))
+    go_to_day(tab, "sandbox", day)
+    for shop, cause in tab.texts(css("#sandbox .why")) {
+      if cause == "opening price" {
+        expect tab.count(css("#sandbox .arrow.shop-{shop}")) == 0
+        continue
+      }
+
+      expect cause.contains(" {arrow_from(tab, shop).cut_last(' ').1 else "nobody"}’s ₺")
+      latest = latest_move(history, shop, day) else panic("it has a cause")
+      expect tab.texts(css("#sandbox .shop-{shop} .markup")) == [signed_text(latest.change.markup)]
+      is_driving = found.any(it => it.shops.has(shop) and not is_left(it, history, day))
+      expect tab.count(css("#sandbox .driving.shop-{shop}")) == if is_driving { 2 } else { 0 }
+    }
+
+    for place, has_left in left {
+      expect tab.texts(css("#sandbox .loops p"))[place]
+        .starts_with(if has_left { "An earlier loop: " } else { "The loop: " })
+    }
+
+    tab.close()
+  }
+
+  expect ["true, false", "true, true", "false, false", "false, true"].all(it => met.has(it))
+  expect met.has("true false, false") or met.has("false true, false")
 }
 
 test "the map names a loop that accounts for the headline" with test_tabs {
@@ -170,10 +210,6 @@ test "a shop that hasn't moved yet shows the percentage then in force" with test
     go_to_day(tab, "sandbox", day)
     expect tab.texts(css("#sandbox .shop-1 .markup")) == [markup]
   }
-}
-
-fn arrow_from(tab: BrowserTab, shop: Shop) -> Text {
-  tab.name_of(css("#sandbox .arrow.shop-{shop}"))
 }
 
 test "the map follows a shop to its new rival, and calls the loop that it left an earlier one"
