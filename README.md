@@ -82,6 +82,8 @@ Who is to blame:
   its shops in the order that they blamed each other. Its product is exactly that of the percentages in
   those changes. The loop behind each shop's price is listed, unless it shares a shop with a listed one
   that's at least as new. No shop is in two.
+- **A loop that's still driving is unbroken.** Unless it's found to be an earlier loop, each of its
+  shops' latest changes names the next shop round it.
 - **A cycle's loop goes round within it.** All its moves come after the earlier of the cycle's two
   matching days. One is named if the map lists such a loop on any day shown from then on.
 
@@ -95,7 +97,8 @@ The controls:
 The proofs cover the numbers behind the page, and not what it draws. These are only tested.
 
 - Turning those numbers into words, ledger rows, arrows and charts, and that each figure is given the
-  right market and day. That includes rounding a loop's product for print.
+  right market and day. That includes rounding a loop's product for print, that an arrow names the same
+  rival as the cause beneath it, and that a loop is only called an earlier one once a shop has left it.
 - That a new rewrite starts as a full copy of the rule then in force.
 - That the headline is given every loop since the last rewrite, or since the opening, to judge.
 - That a standstill never hides a price which more than doubled or halved, passing through over 15
@@ -142,6 +145,9 @@ rewrites, and that a figure only asks about a shop and a day that the history ha
 - The loop that drives a price is found by following each change back to the rival's change before
   it, until a shop comes up twice. If two such loops share a shop, the newer is shown. The map also
   names the loop behind the verdict, on a day when no price leads back to it.
+- A shop's arrow and percentage on the map are those of its latest change, like its cause beneath. If one
+  of a listed loop's shops has since made a change that names another rival, it's labeled "An earlier
+  loop" and isn't drawn as driving, even if that shop has turned back. It keeps its shops and product.
 - Not every cycle has a loop to name: about one generated cycle in 6,000 has none that goes round
   within it. The map then adds, on every day, "No single loop of rules explains this cycle.", and
   doesn't guess at a better one. This goes by the loops that the map shows. In most such cycles a

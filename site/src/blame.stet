@@ -346,12 +346,35 @@ pub fn Loop.direction(self) -> Direction {
   :level
 }
 
-// The change that a shop made in this loop's lap, if it's in it.
-pub fn Loop.change_by(self, shop: Shop) -> Change? {
-  claim (result is none) == not @shops.has(shop)
-  claim every step in @lap {
-    if step.shop == shop { result == step.change }
+// By that day, one of its shops has made a later change that names another rival.
+pub fn Loop.is_broken(self, history: History, day: Size) -> Bool {
+  require history.reaches(day) and @lap.all(step => step.shop < history.market.sellers.size)
+
+  // Until then, each of its shops last named the same rival as in its lap.
+  claim if @went_round(history, day) and not result {
+    every step in @lap {
+      latest_move(history, step.shop, day)?.change.rival == step.change.rival
+    }
   }
 
-  @lap.first_where(step => step.shop == shop)?.change
+  for at, step in @lap {
+    invariant if @went_round(history, day) {
+      (at == @lap.size or @lap[at].day <= day) and every seen in @lap[..at] {
+        latest_move(history, seen.shop, day)?.change.rival == seen.change.rival
+      }
+    }
+
+    for later in step.day + 1..=day {
+      invariant every earlier in step.day + 1..later {
+        if history.day(earlier).changes[step.shop] is some(change) {
+          change.rival == step.change.rival
+        }
+      }
+
+      change = history.day(later).changes[step.shop] else continue
+      if change.rival != step.change.rival { return true }
+    }
+  }
+
+  false
 }

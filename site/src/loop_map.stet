@@ -2,7 +2,6 @@
 import ./amounts { signed_text }
 import ./blame { Loop, latest_move, loops }
 import ./history { History }
-import ./market { Change }
 import ./prose { Name, Product }
 import ./seller { Shop }
 import ./verdict { loops_behind_verdict }
@@ -27,21 +26,12 @@ fn place_of(shop: Shop, count: Size) -> Point {
   Point { x: plot.width / 2.0 + 190.0 * angle.cos(), y: 161.0 + 98.0 * angle.sin() }
 }
 
-// The change that a shop's arrow and percentage stand for.
-fn change_shown(shop: Shop, found: [Loop], history: History, day: Size) -> Change? {
-  for circle in found {
-    if circle.change_by(shop) is some(change) { return change }
-  }
-
-  latest_move(history, shop, day)?.change
-}
-
 pub view LoopMap(history: History, day: Size) {
   live sellers = history.market.sellers
   live found = loops(history, day)
   live culprits = loops_behind_verdict(history)
-  live changes = List.filled_by(@sellers.size, shop => change_shown(shop, @found, history, day))
-  live members = @found.flat_map(it => it.shops)
+  live changes = List.filled_by(@sellers.size, shop => latest_move(history, shop, day)?.change)
+  live members = @found.filter(it => not it.is_broken(history, day)).flat_map(it => it.shops)
 
   <svg
     class="chart"
@@ -69,7 +59,10 @@ pub view LoopMap(history: History, day: Size) {
   </svg>
   <div class="loops" class.rewritten={not history.market.rewrites.is_empty()}>
     for i, circle in @found key i {
-      <Round label="The loop" circle={circle}/>
+      <Round
+        label={if circle.is_broken(history, day) { "An earlier loop" } else { "The loop" }}
+        circle={circle}
+      />
     }
     if @found.is_empty() {
       <p>"No loop: every price on this day leads back to someone’s opening price."</p>
