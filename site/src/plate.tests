@@ -1,4 +1,4 @@
-import test_tabs { css, open_tab, wait }
+import test_tabs { BrowserTab, css, open_blank_tab, open_tab, wait }
 
 with test_tabs
 
@@ -97,4 +97,32 @@ test "a drag along the timeline chooses the day, and the line steps through each
   tab.point_at(chart, 300.0 * scale, 100)
   expect tab.attribute(css("#schedules .shop-2 .so-far"), "d")
     == "M68 180 H118.6 V232.5 H177.7 V56.5 H186.1"
+}
+
+fn open_phone() -> BrowserTab {
+  tab = open_blank_tab()
+  tab.add_touch_screen()
+  tab.resize(375, 700)
+  tab.visit("/")
+  tab
+}
+
+test "a swipe up from the chart leaves the day alone, and a tap or a sideways drag chooses one" {
+  (chart, day) = (css("#sandbox .timeline"), css("#sandbox .today"))
+  tab = open_phone()
+  tab.finger_down(chart, 300, 200)
+  top = tab.bounding_box(chart).y
+  tab.finger_move(chart, 306, 0)
+  tab.finger_up()
+  expect tab.bounding_box(chart).y < top
+  expect tab.texts(day) == ["Day 96, Friday"] and tab.is_visible("Rewrite Ayla’s rule on day 96")
+
+  // Days 0 to 96 run from 68 to 532.
+  tab.tap(chart)
+  expect tab.texts(day) == ["Day 44, Tuesday"]
+  tab.finger_down(chart, 400, 200)
+  tab.finger_move(chart, 184, 210)
+  expect tab.texts(day) == ["Day 24, Wednesday"]
+  tab.finger_up()
+  expect tab.texts(day) == ["Day 24, Wednesday"]
 }
