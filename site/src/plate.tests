@@ -1,4 +1,5 @@
-import test_tabs { BrowserTab, css, open_blank_tab, open_tab, wait }
+import test_tabs { css, open_tab, wait }
+import ./reader { open_phone, scroll_from }
 
 with test_tabs
 
@@ -99,14 +100,6 @@ test "a drag along the timeline chooses the day, and the line steps through each
     == "M68 180 H118.6 V232.5 H177.7 V56.5 H186.1"
 }
 
-fn open_phone() -> BrowserTab {
-  tab = open_blank_tab()
-  tab.add_touch_screen()
-  tab.resize(375, 700)
-  tab.visit("/")
-  tab
-}
-
 test "a swipe up from the chart leaves the day alone, and a tap or a sideways drag chooses one" {
   (chart, day) = (css("#sandbox .timeline"), css("#sandbox .today"))
   tab = open_phone()
@@ -125,4 +118,44 @@ test "a swipe up from the chart leaves the day alone, and a tap or a sideways dr
   expect tab.texts(day) == ["Day 24, Wednesday"]
   tab.finger_up()
   expect tab.texts(day) == ["Day 24, Wednesday"]
+}
+
+test "a touch that scrolls the page changes nothing, wherever on a figure it starts" {
+  set_time_limit(120s)
+  chapter = each("stairs", "limits", "schedules", "culprit", "cures", "sandbox")
+  (plate, days) = (css("#{chapter} .plate"), css("#{chapter} .player input"))
+  tab = open_phone()
+  for label in tab.texts(css("#{chapter} [role=tab]")) {
+    tab.click(css("#{chapter} [role=tab]", text: label))
+    before = (tab.texts(plate), tab.value(days))
+    for (wobble, distance) in [(0.0, -150.0), (9.0, -150.0), (-9.0, 150.0)] {
+      scroll_from(tab, css("#{chapter} .chart"), 200, 150, wobble, distance)
+      expect (tab.texts(plate), tab.value(days)) == before
+      scroll_from(tab, days, 100, 10, wobble, distance)
+      expect (tab.texts(plate), tab.value(days)) == before
+    }
+  }
+}
+
+test "a touch that scrolls the page doesn't stop Play, or keep the day from following the story" {
+  (target, y) = each((css("#sandbox .timeline"), 150.0), (css("#sandbox .player input"), 10.0))
+  tab = open_phone()
+  scroll_from(tab, target, 100, y, 9, -150)
+  tab.click("Two quarrels")
+  expect tab.value(css("#sandbox .player input"))
+    == tab.attribute(css("#sandbox .player input"), "max")
+
+  tab.click(css("#sandbox .player button"))
+  scroll_from(tab, target, 100, y, 9, -150)
+  expect tab.texts(css("#sandbox .player button")) == ["Pause"]
+}
+
+test "a tap or a sideways drag on the slider still chooses a day" {
+  tab = open_phone()
+  tab.finger_down(slider, 100, 10)
+  tab.finger_move(slider, -20, 12)
+  tab.finger_up()
+  expect tab.texts(today) == ["Day 0, Sunday"]
+  tab.tap(slider)
+  expect tab.texts(today) != ["Day 0, Sunday"]
 }

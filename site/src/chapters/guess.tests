@@ -1,4 +1,5 @@
 import test_tabs { css, open_tab, wait }
+import ../reader { open_phone, scroll_from }
 
 with test_tabs
 
@@ -32,3 +33,9 @@ test "the slider's ends are the ones on its scale" {
 
 expect remark_on(3600_00) == "You saw it coming."
 expect remark_on(10_000_00) == "You guessed 2.8 times that, but you were only early."
+
+test "a touch that scrolls the page leaves the guess alone" {
+  tab = open_phone()
+  scroll_from(tab, css("#guess-slider"), 200, 10, each(0.0, 9.0), -150)
+  expect tab.texts(css(".guessed")) == ["₺100.00"]
+}
