@@ -6,7 +6,9 @@ staircase, add floors, ceilings and update days, hunt for the loop behind five s
 four cures for a spiral that's under way, and end with a market of your own that you can send as a link.
 
 Drag any underlined number, step it with the arrow keys, or click it and type. Escape takes back a
-drag. Play or the slider moves through the days, and Ledger lists every change with its cause.
+drag. Play or the slider moves through the days, and Ledger lists every change with its cause. A tap
+or a sideways drag on the day-by-day chart chooses a day too. A touch that scrolls the page leaves the
+day, Play and the guess as they were.
 
 It's written in Stet, whose pages are experimental. It has no server, and has only been tried in
 Chromium.
@@ -118,6 +120,7 @@ The proofs cover the numbers behind the page, and not what it draws. These are o
   outside the limits goes to the nearer one. Generated markets are compared with a plain model, change
   by change.
 - The first day at a million lira.
+- That a touch which scrolls the page changes nothing, with Chromium's emulated touch.
 - That the day slider is at least half as wide as its figure, in windows from 320 to 1,280 px.
 - The order in which several loops are listed, and what's said of a robot that the reader switches off.
 - That a typed number is read as the one that was meant, reading links, and keeping the reader's market

@@ -20,6 +20,9 @@ pub helper experiment(chapter: Literal, start: Market, first_look: Size, offered
   // This is kept as it was chosen, so that it comes back when a drag makes the story longer again.
   var chosen_day = first_look
 
+  // The day that the latest press moved away from, and whether Play was on.
+  var before_press: (Size, Bool)? = none
+
   pub live plate_id: HtmlName = "{chapter}-plate"
   pub live charts = offered
   pub live history = History(@market)
@@ -48,8 +51,18 @@ pub helper experiment(chapter: Literal, start: Market, first_look: Size, offered
   pub fn set_comparing(is_on: Bool) { @is_comparing = is_on }
 
   pub fn go_to(number: Size) {
+    if @before_press is none { @before_press = (@chosen_day, @is_playing) }
     pause()
     @chosen_day = number
+  }
+
+  pub fn begin_press() { @before_press = none }
+
+  // A finger can choose a day before the browser decides that it's scrolling.
+  pub fn take_back_press() {
+    (number, was_playing) = @before_press.take() else return
+    @chosen_day = number
+    if was_playing { play() }
   }
 
   pub fn pause() { play_between.stop() }

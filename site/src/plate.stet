@@ -52,12 +52,26 @@ pub view Plate(lab: experiment) {
   }
 }
 
+// A finger that has gone less far than this may yet turn out to be scrolling.
+const wobble_pixels = 8.0
+
 // The timeline, on which a press or a drag chooses the day.
 view DayPicker(lab: experiment) {
-  var is_held = false
+  var press: PointerEvent? = none
+  var is_dragging = false
+
+  fn grab(event: PointerEvent) {
+    if event.button != 0 { return }
+    lab.begin_press()
+    @press = event
+    @is_dragging = not event.touch and not event.pen
+  }
 
   fn follow(event: PointerEvent) {
-    if @is_held { lab.go_to(day_under(event, lab.last_day)) }
+    start = @press else return
+    (across, down) = (event.client_x - start.client_x, event.client_y - start.client_y)
+    if across.abs() > max(down.abs(), wobble_pixels) { @is_dragging = true }
+    if @is_dragging { lab.go_to(day_under(event, lab.last_day)) }
   }
 
   <Timeline
@@ -66,13 +80,10 @@ view DayPicker(lab: experiment) {
     day={lab.day}
     unrewritten={if lab.is_comparing { lab.unrewritten } else { none }}
     class="picker"
-    on.pointerdown={@is_held = event.button == 0}
+    on.pointerdown={grab(event)}
     on.pointermove={follow(event)}
-    on.pointerup={
-      follow(event)
-      @is_held = false
-    }
-    on.pointercancel={@is_held = false}
+    on.pointerup={if @press.take() is not none { lab.go_to(day_under(event, lab.last_day)) }}
+    on.pointercancel={if @press.take() is not none { lab.take_back_press() }}
   />
   if lab.unrewritten is not none {
     <label class="comparing">
@@ -100,6 +111,8 @@ view Player(lab: experiment) {
       max={lab.last_day}
       value={lab.day}
       on.input={lab.go_to(value)}
+      on.pointerdown={lab.begin_press()}
+      on.pointercancel={lab.take_back_press()}
     />
     <span class="today">{day_text(lab.day)}</span>
   </div>

@@ -59,6 +59,9 @@ pub view GuessChapter() {
 }
 
 view GuessForm() {
+  // A finger moves the slider before the browser decides that it's scrolling.
+  var stop_before_press = @stop
+
   <form class="slip guess-form" on.submit={run_month()}>
     <label for="guess-slider">"What will Burak be asking in 30 days?"</label>
     <output class="guessed" for="guess-slider">{lira_text(@guess)}</output>
@@ -70,6 +73,8 @@ view GuessForm() {
       value={edit @stop}
       disabled={@is_locked_in}
       aria-valuetext={lira_text(@guess)}
+      on.pointerdown={@stop_before_press = @stop}
+      on.pointercancel={@stop = @stop_before_press}
     />
     <div class="scale" aria-hidden="true">
       for label in ["₺10", "₺100", "₺1,000", "₺10k", "₺100k"] { <span>{label}</span> }
