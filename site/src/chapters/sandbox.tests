@@ -483,3 +483,39 @@ test "a drift is in the headline, and in the line without rewrites" {
     "Without rewrites: a drift upward.",
   ]
 }
+
+// Scrolls the page until the target is at that height in the window.
+fn scroll_until(tab: BrowserTab, target: Str, height: F64) {
+  tab.hover(target)
+  tab.scroll_by(target, 0, tab.bounding_box(target).y - height)
+  wait(1s)
+}
+
+test "a double click removes one rewrite, which Undo brings back, and two presses remove two" {
+  first = css("#sandbox [aria-label='Remove this rewrite, Ayla’s on day 20']")
+  tab = open_tab("/")
+  for day in [20, 30] {
+    go_to_day(tab, "sandbox", day)
+    tab.click("Rewrite Ayla’s rule on day {day}")
+  }
+
+  set_number(tab, "sandbox", "Ayla’s floor from day 20", "61")
+  before = link_in(tab)
+  scroll_until(tab, first, 400)
+  tab.double_click(first)
+  expect rewrite_days(tab) == ["day 30"]
+
+  wait(1s)
+  tab.click("Undo")
+  expect rewrite_days(tab) == ["day 20", "day 30"] and link_in(tab) == before
+
+  scroll_until(tab, first, 400)
+  tab.hover(first)
+  for _ in 0..2 {
+    tab.pointer_down()
+    tab.pointer_up()
+    wait(1s)
+  }
+
+  expect rewrite_days(tab).is_empty()
+}
