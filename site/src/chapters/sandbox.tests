@@ -2,6 +2,7 @@ import random
 import test_tabs { BrowserTab, css, open_tab, wait }
 import ../history { History }
 import ../link
+import ../scenes
 import ../verdict { caption_of }
 import ../reader { go_to_day, set_number, shelf_in, verdict_in }
 import ../samples { loopless_cycle, pair, rewritten_market, rounded_climb, two_percent_cure }
@@ -518,4 +519,33 @@ test "a double click removes one rewrite, which Undo brings back, and two presse
   }
 
   expect rewrite_days(tab).is_empty()
+}
+
+test "whichever button takes something away, a double click takes one, and Undo brings it back" {
+  set_time_limit(120s)
+
+  // Four shops, and three rewrites of Ayla's with one of Burak's among them.
+  var market = scenes.two_quarrels
+  for (shop, day) in [(0, 30), (0, 10), (1, 10), (0, 20)] {
+    market = market.with_rewrite(shop, day) else panic("there's room")
+  }
+
+  var removals: List<(Text, Market)> = [("Close Defne’s shop", market.without_last_shop())]
+  for place, rewrite in market.rewrites {
+    label = "Remove this rewrite, {name_of(rewrite.shop)}’s on day {rewrite.day}"
+    removals.push((label, market.without_rewrite(place)))
+  }
+
+  // Where the button is in the window decides what the browser holds still as the page shrinks.
+  (width, height) = each((1280, 400.0), (1280, 10.0), (375, 400.0), (375, 10.0))
+  tab = open_tab("/?market={link.encode(market)}")
+  tab.resize(width, 800)
+  for (label, left) in removals {
+    scroll_until(tab, label, height)
+    tab.double_click(label)
+    expect market_in(tab) == left
+    wait(1s)
+    tab.click("Undo")
+    expect market_in(tab) == market
+  }
 }
