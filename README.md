@@ -112,7 +112,7 @@ The proofs cover the numbers behind the page, and not what it draws. These are o
 - That a market in which nobody uses the ending has the prices, causes, words and link that it always
   had. A checksum of 1,000 markets is kept from before there were rewrites, and one of 1,000 with
   rewrites from before there was an ending.
-- Moving and removing a rewrite, and what closing a shop does to the rewrites.
+- Moving and removing a rewrite, what closing a shop does to the rewrites, Undo and double clicks.
 - That two rings of shops which run far apart are both in the headline.
 - That two shops with no limits and no ending spiral or race as their percentages multiply, unless the
   product is within a thousandth of 1.
@@ -182,8 +182,10 @@ rewrites, and that a figure only asks about a shop and a day that the history ha
   link if it's in one of that day's loops, or if going from each shop to the rival that it watches at
   that day's prices leads back to it. Otherwise it's a passenger.
 - Only the last chapter's market survives a reload, by way of the address. If an example, a closed
-  shop or Undo replaces one that the reader made, it's kept as a draft beside the examples, until the
-  page is reloaded.
+  shop, a removed rewrite or Undo replaces one that the reader made, it's kept as a draft beside the
+  examples, until the page is reloaded.
+- Closing a shop or removing a rewrite offers Undo, for the latest one only. A double click or tap
+  takes away just one.
 
 ## Rewrites
 

@@ -50,6 +50,21 @@ pub view SandboxChapter() {
     }
   }
 
+  fn close_last_shop() {
+    replace_market(@lab.market.without_last_shop(), "{name_of(@count - 1)}’s shop has closed.")
+    Window.focus("close-shop")
+  }
+
+  fn remove_rewrite(place: Size) {
+    rewrite = copy @lab.market.rewrites[place]
+    replace_market(
+      @lab.market.without_rewrite(place),
+      "{name_of(rewrite.shop)}’s rewrite on day {rewrite.day} was removed.",
+    )
+
+    Window.focus("rewrite-shop-{rewrite.shop}")
+  }
+
   <section class="chapter" id="sandbox">
     <div class="lead">
       <Heading number={7} title="A market of your own"/>
@@ -69,7 +84,9 @@ pub view SandboxChapter() {
           </button>
         }
       </div>
-      for shop in 0..@count { <SellerSlip lab={@lab} shop={shop}/> }
+      for shop in 0..@count {
+        <SellerSlip lab={@lab} shop={shop} on.remove_rewrite={remove_rewrite(value)}/>
+      }
       <div class="row">
         <button
           type="button"
@@ -78,13 +95,13 @@ pub view SandboxChapter() {
         >
           "Open another shop"
         </button>
+        // With a new key it's another button, so the page drops the rest of a double click.
         <button
+          key={@count}
           type="button"
+          id="close-shop"
           disabled={@count == min_shops}
-          on.click={replace_market(
-            @lab.market.without_last_shop(),
-            "{name_of(@count - 1)}’s shop has closed.",
-          )}
+          on.click={close_last_shop()}
         >
           "Close {name_of(@count - 1)}’s shop"
         </button>
@@ -95,7 +112,7 @@ pub view SandboxChapter() {
   </section>
 }
 
-view SellerSlip(lab: experiment, shop: Shop) {
+view SellerSlip(lab: experiment, shop: Shop, on.remove_rewrite: Size) {
   live day: RewriteDay = lab.day.clamp(1, latest_rewrite_day)
 
   fn add_rewrite() {
@@ -104,11 +121,6 @@ view SellerSlip(lab: experiment, shop: Shop) {
     } else {
       refuse_second_rewrite(shop, @day)
     }
-  }
-
-  fn remove_rewrite(place: Size) {
-    lab.set_market(lab.market.without_rewrite(place))
-    Window.focus("rewrite-shop-{shop}")
   }
 
   <div class="slip rules seller shop-{shop}">
@@ -124,11 +136,13 @@ view SellerSlip(lab: experiment, shop: Shop) {
           <UpdateDays lab={lab} shop={shop} rewrite={place}/>
         </p>
         <Terms lab={lab} shop={shop} rewrite={place}/>
+        // The next rewrite takes this one's place, but mustn't get the rest of a double click.
         <button
+          key={lab.market.rewrites.size}
           type="button"
           class="ghost small"
           aria-label="Remove this rewrite, {name_of(shop)}’s on day {rewrite.day}"
-          on.click={remove_rewrite(place)}
+          on.click={on.remove_rewrite(place)}
         >
           <Icon name={icons.x}/>"Remove this rewrite"
         </button>

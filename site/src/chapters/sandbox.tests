@@ -549,3 +549,19 @@ test "whichever button takes something away, a double click takes one, and Undo 
     expect market_in(tab) == market
   }
 }
+
+test "a double tap removes one rewrite too" {
+  tab = open_tab("/?market={two_percent_cure}~1.70.0.20.1.999999999.0.1111111")
+  tab.resize(375, 700)
+  scroll_until(tab, "Remove this rewrite, Burak’s on day 60", 350)
+  for day in [60, 70] { tab.tap("Remove this rewrite, Burak’s on day {day}") }
+  expect rewrite_days(tab) == ["day 70"]
+}
+
+test "the keyboard stays on the button that closes a shop" {
+  tab = open_tab("/?market={link.encode(scenes.two_quarrels)}")
+  tab.press_in("Close Defne’s shop", "enter")
+  expect tab.is_focused("Close Cem’s shop")
+  tab.press("enter")
+  expect shelf_in(tab, "sandbox").size == 2
+}
