@@ -70,10 +70,12 @@ How a market ends:
   to about ₺1.30 under "A spiral upward", because Ayla opened at ₺1.00:
 
       ?market=low.-80.100.1.999999999.0.0100000_0.130.10000.1.999999999.0.0000010_1.-90.10000.1.999999999.0.0001000
+
 - **A drift is real.** One is named only where the headline would otherwise be "A standstill" or "Too
-  soon to tell", and some shop's price has gone that way by at least ten kuruş, since any last rewrite.
-  A lap is put down to rounding just when it moved the price, no limit or jump had a part in it, and its
-  percentages don't multiply that way. Counting ten such laps, and which drift is first, are only tested.
+  soon to tell", and some shop's price went that way by at least ten kuruş over a stretch of days. With
+  rewrites, that stretch is from the last one. A lap is put down to rounding just when it moved the
+  price, no limit or jump had a part in it, and its percentages don't multiply that way. Finding ten such
+  laps running, and which drift is first, are only tested.
 
 Who is to blame:
 
@@ -84,8 +86,8 @@ Who is to blame:
   its shops in the order that they blamed each other. Its product is exactly that of the percentages in
   those changes. The loop behind each shop's price is listed, unless it shares a shop with a listed one
   that's at least as new. No shop is in two.
-- **A loop that's still driving is unbroken.** Unless it's found to be an earlier loop, each of its
-  shops' latest changes names the next shop round it.
+- **A loop that's drawn as driving is unbroken.** Unless a listed loop is found to be an earlier one,
+  each of its shops' latest changes names the next shop round it.
 - **A cycle's loop goes round within it.** All its moves come after the earlier of the cycle's two
   matching days. One is named if the map lists such a loop on any day shown from then on.
 
