@@ -27,7 +27,8 @@ pub fn open_phone() -> BrowserTab {
   tab
 }
 
-// Swipes up or down from a point of the target, drifting to one side as a thumb does, and expects a scroll.
+// Swipes up or down from a point of the target, drifting to one side as a thumb does, and expects a
+// scroll.
 pub fn scroll_from(tab: BrowserTab, target: Str, x: F64, y: F64, wobble: F64, distance: F64) {
   tab.finger_down(target, x, y)
   top = tab.bounding_box(target).y
