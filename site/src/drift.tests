@@ -41,6 +41,18 @@ test "laps count from the last rewrite, and all of them count without rewrites" 
   expect caption_of(History(Market { ..market, rewrites })).headline == headline
 }
 
+test "a line that zigzags can drift" {
+  history = History(
+    linked(
+      "1.7.7900.1.999999999.0.1111111.90_2.-4.7900.1.999999999.0.1111111.90_0.-4.8900.1.999999999.0.1111111.90"
+    )
+  )
+  expect history.days[1..5].map(day => day.prices[0]) == [79_90, 89_90, 80_90, 90_90]
+  expect caption_of(history).headline == "A drift upward"
+  expect caption_of(history).words.contains("Nothing moves after day 94:")
+  expect history.final_prices() == [126_90, 125_90, 125_90]
+}
+
 // Each of three shops watches the one before it, at these places in the market.
 fn ring_at(first: Int, markups: [Int], opening: Int) -> List<Seller> {
   List.filled_by(3, place => Seller {

@@ -39,6 +39,15 @@ test "the ledger says so when nothing has happened" {
   expect tab.has_text(css("dialog"), "Nobody has changed a price.")
 }
 
+test "sorting by a price goes by its amount, and not by its spelling" {
+  tab = open_tab("/")
+  tab.click(css("#limits button", text: "Ledger"))
+  tab.click(css("dialog th button", text: "From"))
+  prices = tab.texts(css("dialog tbody tr > :nth-child(3)"))
+  expect prices.size == 14
+  expect prices[..2] == ["₺39.07", "₺41.13"] and prices[11..] == ["₺90.00", "₺100.00", "₺100.00"]
+}
+
 const search = css("dialog input[type=search]")
 
 test "a search for a weekday finds its changes" {

@@ -3,7 +3,7 @@ import test_tabs { BrowserTab, css, open_tab }
 import ./history { Repeat }
 import ./link
 import ./market { Change }
-import ./reader { go_to_day, shelf_in }
+import ./reader { go_to_day, set_number, shelf_in }
 import ./samples {
   broken_loop, keener_cem, lively_market, loopless_cycle, rewritten_market, two_percent_cure,
 }
@@ -187,6 +187,21 @@ test "a loop's product has the percentages that its lap was made with" with test
   expect tab.texts(css("#sandbox .loops p"))
     == ["The loop: Ayla → Burak → Ayla 0.98 × 1.02 = 0.9996"]
   expect tab.bounding_box(css("#sandbox .loops")).height == height
+}
+
+test "a rewrite in one of two quarrels changes only that loop's product" with test_tabs {
+  tab = open_tab("/")
+  tab.click("Two quarrels")
+  go_to_day(tab, "sandbox", 10)
+  tab.click("Rewrite Cem’s rule on day 10")
+  set_number(tab, "sandbox", "Cem’s percentage from day 10", "10% below")
+  expect tab.texts(css("#sandbox .verdict > *"))[0] == "From day 10: a spiral and a race at once"
+  expect tab.texts(css("#sandbox .verdict > *"))[2]
+    == "Without rewrites: a spiral and a race at once."
+
+  tab.click(css("#sandbox [role=tab]", text: "The loop"))
+  expect tab.texts(css("#sandbox .product")) == ["0.98 × 1.15 = 1.127", "0.9 × 0.98 = 0.882"]
+  expect shelf_in(tab, "sandbox")[2].starts_with("Cem ₺47.30 ")
 }
 
 test "a shop keeps its old percentage on the shelf and the map until it moves" with test_tabs {

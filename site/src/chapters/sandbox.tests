@@ -521,6 +521,25 @@ test "a double click removes one rewrite, which Undo brings back, and two presse
   expect rewrite_days(tab).is_empty()
 }
 
+test "Undo brings back only the latest rewrite that was removed, and a draft has both" {
+  tab = open_tab("/")
+  for day in [20, 30] {
+    go_to_day(tab, "sandbox", day)
+    tab.click("Rewrite Ayla’s rule on day {day}")
+  }
+
+  tab.click("Remove this rewrite, Ayla’s on day 20")
+  wait(1s)
+  tab.click("Remove this rewrite, Ayla’s on day 30")
+  expect tab.count("Undo") == 1
+  expect tab.has_text(css(".toast:has(button)"), "Ayla’s rewrite on day 30 was removed.")
+
+  tab.click("Undo")
+  expect rewrite_days(tab) == ["day 30"]
+  tab.click("Draft 1")
+  expect rewrite_days(tab) == ["day 20", "day 30"]
+}
+
 test "whichever button takes something away, a double click takes one, and Undo brings it back" {
   set_time_limit(120s)
 

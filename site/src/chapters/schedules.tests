@@ -1,5 +1,5 @@
 import test_tabs { css, open_tab }
-import ../reader { go_to_day, shelf_in, verdict_in }
+import ../reader { go_to_day, set_number, shelf_in, verdict_in }
 
 with test_tabs
 
@@ -40,4 +40,12 @@ test "when everyone updates daily there can be no false alarm" {
   tab.click("Everyone, every day")
   expect tab.count(css(".false-alarm")) == 0
   expect verdict_in(tab, "schedules").starts_with("A cycle of 6 days.")
+}
+
+test "with no cycle, the page says so in place of both pairs of days" {
+  tab = open_tab("/")
+  set_number(tab, "schedules", "Ayla’s percentage", "+10")
+  expect verdict_in(tab, "schedules")
+    == "A spiral upward. Nothing moves after day 27: Ayla is at a ceiling of ₺150.00."
+  expect tab.texts(css("#schedules .pair")) == ["No cycle turns up with these rules."]
 }
