@@ -1,5 +1,6 @@
 import ./market { Market }
-import ./samples { Sketch, lively_market, market_from, pair }
+import ./samples { Sketch, lively_market, market_from }
+import ./scenes { pair }
 import ./seller { Seller }
 
 fn follower(rival: Shop, markup: Int) -> Seller { Seller { watch: :shop(rival), markup } }

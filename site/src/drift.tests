@@ -1,13 +1,10 @@
 import random
 import ./blame { Move }
-import ./link
 import ./market { Market }
 import ./rewrite { Rewrite }
-import ./samples { balanced_ring, rounded_climb, rounded_fall }
+import ./samples { balanced_ring, linked, rewritten, rounded_climb, rounded_fall }
 import ./seller { Seller, Watch }
 import ./verdict { caption_of, comparison_with }
-
-fn linked(address: Str) -> Market { link.decode(address) else panic("it's a valid link") }
 
 // Cem ends each lap, and gains a lira in it, until he asks ₺100.90.
 fn climb_from(opening: Int) -> Market {
@@ -37,8 +34,7 @@ test "laps count from the last rewrite, and all of them count without rewrites" 
 
   // The fortieth lap is the last, on day 40.
   (day, headline) = each((31, "From day 31: a drift upward"), (32, "From day 32: a standstill"))
-  rewrites: List<Rewrite> = [Rewrite(0, day, market.sellers[0])]
-  expect caption_of(History(Market { ..market, rewrites })).headline == headline
+  expect caption_of(History(rewritten(market, 0, day, market.sellers[0]))).headline == headline
 }
 
 test "a line that zigzags can drift" {

@@ -1,9 +1,9 @@
 import ./market { Change }
 import ./rewrite { Rewrite }
 import ./samples {
-  Sketch, copycats, lively_market, market_from, market_with_endings, pair, rewritten_market,
+  Sketch, copycats, lively_market, market_from, mixed_rounding_market, rewritten, rewritten_market,
 }
-import ./scenes
+import ./scenes { pair }
 import ./seller { Reason, Seller, Shop }
 import ./week { Weekday }
 
@@ -92,7 +92,7 @@ test "every price and change matches a plain model, even long after a repeat" (
     market_from(a, b, more),
     lively_market(seed),
     rewritten_market(seed),
-    market_with_endings(seed),
+    mixed_rounding_market(seed),
   )
   history = History(market)
   var prices: List<Price> = market.sellers.map(it => max(it.floor, min(it.opening, it.ceiling)))
@@ -115,7 +115,7 @@ test "every price and change matches a plain model, even long after a repeat" (
 }
 
 test "before a rewrite's day, every price and cause is what it would be without it" (seed: u32) {
-  market = each(rewritten_market(seed), market_with_endings(seed))
+  market = each(rewritten_market(seed), mixed_rounding_market(seed))
   history = History(market)
   for rewrite in market.rewrites {
     without = History(Market { ..market, rewrites: market.rewrites.filter(it => it != rewrite) })
@@ -123,13 +123,14 @@ test "before a rewrite's day, every price and cause is what it would be without 
   }
 }
 
-fn bazaar_with(shop: Shop, day: Int, rule: Seller) -> History {
-  History(Market { ..scenes.bazaar, rewrites: [Rewrite(shop, day, rule)] })
-}
-
 test "a robot that isn't due only moves on its rewrite's day if its price is outside the limits" {
   cem = scenes.bazaar.sellers[2]
-  floored = bazaar_with(2, 63, Seller { ..cem, floor: 120_00, days: each(cem.days, []) })
+  floored = History(rewritten(scenes.bazaar, 2, 63, Seller {
+    ..cem,
+    floor: 120_00,
+    days: each(cem.days, []),
+  }))
+
   expect floored.day(63).changes[2] == Change {
     from: 66_89,
     to: 120_00,
@@ -140,14 +141,15 @@ test "a robot that isn't due only moves on its rewrite's day if its price is out
   }
 
   // A price that's just on its new floor is within the limits.
-  expect bazaar_with(2, 63, Seller { ..cem, floor: 66_89 }).day(63).changes[2] is none
+  expect History(rewritten(scenes.bazaar, 2, 63, Seller { ..cem, floor: 66_89 })).day(63).changes[2]
+    is none
 
-  keener = bazaar_with(2, 63, Seller { ..cem, markup: -100 })
+  keener = History(rewritten(scenes.bazaar, 2, 63, Seller { ..cem, markup: -100 }))
   expect keener.day(63).prices[2] == 66_89 and keener.day(64).prices[2] == 58_39
 }
 
 test "a repeat is only looked for from the last rewrite's day" {
-  history = bazaar_with(1, 100, scenes.bazaar.sellers[1])
+  history = History(rewritten(scenes.bazaar, 1, 100, scenes.bazaar.sellers[1]))
   expect history.cycle() == Repeat { first: 100, again: 128 }
 
   usual = History(scenes.bazaar)
@@ -167,6 +169,6 @@ test "the last rules settle the schedule" {
 }
 
 test "the search still ends on day 1,095" {
-  market = Market { ..pair(0, 0), rewrites: [Rewrite(1, 365, pair(0, 1).sellers[1])] }
+  market = rewritten(pair(0, 0), 1, 365, pair(0, 1).sellers[1])
   expect History(market).repeat is none and History(market).days.size == 1096
 }

@@ -1,4 +1,5 @@
-import ./samples { Sketch, market_from, market_with_endings, pair, rewritten_market }
+import ./samples { Sketch, market_from, mixed_rounding_market, rewritten_market }
+import ./scenes { pair }
 
 const first = "1.-20.10000.1.999999999.0.1111111"
 
@@ -85,7 +86,7 @@ test "a rule with the ending on has one more field" {
 }
 
 test "any endings come back from their link" (seed: u32) {
-  expect decode(encode(market_with_endings(seed))) == market_with_endings(seed)
+  expect decode(encode(mixed_rounding_market(seed))) == mixed_rounding_market(seed)
 }
 
 test "a link with any other ending is refused" {

@@ -5,7 +5,8 @@ import ./link
 import ./market { Change }
 import ./reader { go_to_day, set_number, shelf_in }
 import ./samples {
-  broken_loop, keener_cem, lively_market, loopless_cycle, rewritten_market, two_percent_cure,
+  broken_loop, keener_cem, linked, lively_market, loopless_cycle, rewritten_market,
+  two_percent_cure,
 }
 import ./scenes
 import ./verdict { final_loops, last_day_to_show, verdict_on }
@@ -120,7 +121,7 @@ test "a cycle's map names a loop of shops that keep moving, or else says that it
   var met = Map<Text, Int>()
   for seed in 0..400 {
     var rng = random.new(seed)
-    var market = link.decode(loopless_cycle) else panic("it's a valid link")
+    var market = linked(loopless_cycle)
     for edit seller in market.sellers {
       if rng.chance(0.4) { seller.markup = 50 * (rng.below(13) - 6) }
     }

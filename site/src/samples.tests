@@ -1,18 +1,21 @@
 // Markets for the tests to share.
 import random
+import ./link
 import ./market { Market }
 import ./money { Markup, Price, site_limit }
 import ./rewrite { Rewrite, latest_rewrite_day, max_rewrites }
 import ./seller { AtFloor, Rounding, Seller, Watch, max_shops }
 import ./week { Weekday }
 
-pub fn pair(first: Markup, second: Markup) -> Market {
-  Market {
-    sellers: [
-      Seller { watch: :shop(1), markup: first },
-      Seller { watch: :shop(0), markup: second },
-    ],
-  }
+pub fn linked(address: Str) -> Market { link.decode(address) else panic("it's a valid link") }
+
+// The market with one more rewrite.
+pub fn rewritten(market: Market, shop: Int, day: Int, rule: Seller) -> Market {
+  Market { ..market, rewrites: market.rewrites + [Rewrite(shop, day, rule)] }
+}
+
+pub fn all_rounding_to_90(market: Market) -> Market {
+  Market { ..market, sellers: market.sellers.map(it => Seller { ..it, rounding: :to_90 }) }
 }
 
 // Each of three sellers copies the next, so two prices chase each other round.
@@ -143,21 +146,22 @@ pub fn rewritten_market(seed: Int) -> Market {
 
 // A lively market, with or without rewrites, in which most rules end their prices in 90 kuruş. Some
 // percentages are small enough to be lost in that, and some limits lie close to such a price.
-pub fn market_with_endings(seed: Int) -> Market {
+pub fn mixed_rounding_market(seed: Int) -> Market {
   var rng = random.new(seed + 2)
   var market = if rng.chance(0.5) { lively_market(seed) } else { rewritten_market(seed) }
   for shop in 0..market.sellers.size {
-    market.sellers[shop] = with_ending(edit rng, market.sellers[shop])
+    market.sellers[shop] = with_drawn_rounding(edit rng, market.sellers[shop])
   }
 
   for place in 0..market.rewrites.size {
-    market.rewrites[place].rule = with_ending(edit rng, market.rewrites[place].rule)
+    market.rewrites[place].rule = with_drawn_rounding(edit rng, market.rewrites[place].rule)
   }
 
   market
 }
 
-fn with_ending(edit rng: random.Rng, seller: Seller) -> Seller {
+// It may round to 90 or not, and has its percentage and limits moved to where that matters.
+fn with_drawn_rounding(edit rng: random.Rng, seller: Seller) -> Seller {
   shift = 10 * rng.below(10)
   Seller {
     ..seller,

@@ -20,7 +20,8 @@ pub const balance = pair(-200, 250)
 // What becomes of the two shops that the essay opens with.
 pub fn first_story() -> History { History(spiral) }
 
-fn pair(aylas: Markup, buraks: Markup) -> Market {
+// Two shops with no limits, each of which watches the other.
+pub fn pair(aylas: Markup, buraks: Markup) -> Market {
   Market {
     sellers: [
       Seller { watch: :shop(burak), markup: aylas },

@@ -4,12 +4,12 @@ import ./blame { gain }
 import ./link
 import ./market { Market }
 import ./money { Markup }
-import ./rewrite { Rewrite }
 import ./samples {
-  Sketch, balanced_ring, copycats, late_jump, lively_market, market_from, market_with_endings, pair,
-  rewritten_market, rounded_climb, rounded_fall, weekly_climb, weekly_fall,
+  Sketch, all_rounding_to_90, balanced_ring, copycats, late_jump, linked, lively_market,
+  market_from, mixed_rounding_market, rewritten, rewritten_market, rounded_climb, rounded_fall,
+  weekly_climb, weekly_fall,
 }
-import ./scenes
+import ./scenes { pair }
 import ./seller { Seller }
 import ./week { Weekday }
 import ./wording { cause_text, product_text }
@@ -172,8 +172,6 @@ test "a race is still a race if a seller gives up, and leaves others at the bott
   expect verdict_on(history) == :race
 }
 
-fn linked(address: Str) -> Market { link.decode(address) else panic("it's a valid link") }
-
 test "the whole story outweighs a last lap that goes the other way" {
   (address, prices, headline, product) = each(
     (weekly_fall, [1_21, 1_31, 1_32], "A race downward", "= 0.946036"),
@@ -245,13 +243,13 @@ fn first_counted_day(history: History) -> Int {
   history.market.rewrites.map(it => it.day).max() else 1
 }
 
-type Kind = lively | rewritten | with_endings
+type Kind = lively | rewritten | mixed_rounding
 
 fn Kind.market(self, seed: Int) -> Market {
   match self {
     :lively => lively_market(seed)
     :rewritten => rewritten_market(seed)
-    :with_endings => market_with_endings(seed)
+    :mixed_rounding => mixed_rounding_market(seed)
   }
 }
 
@@ -417,10 +415,6 @@ test "a market with rewrites and no ending has the prices, causes and words that
   expect checksum == 1_719_847_349
 }
 
-fn rewritten(market: Market, shop: Int, day: Int, rule: Seller) -> Market {
-  Market { ..market, rewrites: market.rewrites + [Rewrite(shop, day, rule)] }
-}
-
 test "a spiral's headline goes by what happens once Burak rewrites his rule" {
   (spiral, rule) = (pair(-20, 150), pair(-20, 150).sellers[1])
   expect said_of(rewritten(spiral, 1, 60, Seller { ..rule, markup: 20 }))
@@ -487,17 +481,13 @@ test "the headline is that of a market which opened the night before the last re
   expect met.size == 5
 }
 
-fn with_endings(market: Market) -> Market {
-  Market { ..market, sellers: market.sellers.map(it => Seller { ..it, rounding: :to_90 }) }
-}
-
 test "ending in 90 kuruş stops a slow race on its first day" {
   slow = pair(-3, -3)
   expect said_of(slow)
     == "A race downward. Nothing moves after day 663: what’s left of each step is lost in rounding."
   expect History(slow).final_prices() == [1_66, 1_66]
 
-  var market = with_endings(slow)
+  var market = all_rounding_to_90(slow)
   expect History(market).day(1).prices == [99_90, 99_90]
   expect said_of(market)
     == "A race downward. Nothing moves after day 1: what’s left of each step is lost in rounding."
@@ -507,7 +497,7 @@ test "ending in 90 kuruş stops a slow race on its first day" {
 }
 
 test "ending in 90 kuruş doesn't stop the first spiral" {
-  history = History(with_endings(scenes.spiral))
+  history = History(all_rounding_to_90(scenes.spiral))
   expect history.day(1).prices == [97_90, 112_90]
   expect history.day(30).prices == [3_160_90, 3_634_90]
   expect said_of(history.market)
@@ -524,7 +514,7 @@ test "a long drift is put down to rounding, and a single step isn't" {
     == "A drift downward. Rounding moved these prices, not the percentages. Nothing moves after day 307: what’s left of each step is lost in rounding."
   expect History(linked(rounded_fall)).final_prices().all(it => it == 125_90)
 
-  expect said_of(with_endings(pair(0, 0)))
+  expect said_of(all_rounding_to_90(pair(0, 0)))
     == "A standstill. Nothing moves after day 1: the percentages cancel exactly."
 }
 
@@ -558,7 +548,7 @@ test "a ring whose prices have all gone far has a headline that says which way" 
 
 test "a stop is put down to a limit only if the rounded price is past it" {
   // Each aims at ₺99.70 or so, which the ending turns into ₺99.90.
-  var market = with_endings(pair(-3, -3))
+  var market = all_rounding_to_90(pair(-3, -3))
   market.sellers[1].floor = 99_80
   expect said_of(market).ends_with("what’s left of each step is lost in rounding.")
 
@@ -572,7 +562,7 @@ test "what's said of a change or a stop is true with the ending on" {
   set_time_limit(120s)
   var met = Set<Text>()
   for seed in 0..1000 {
-    history = History(market_with_endings(seed))
+    history = History(mixed_rounding_market(seed))
     for number, day in history.days {
       for shop, turn in day.changes {
         change = turn else continue

@@ -2,10 +2,10 @@ import random
 import test_tabs { BrowserTab, css, open_tab, wait }
 import ../history { History }
 import ../link
-import ../scenes
+import ../scenes { pair }
 import ../verdict { caption_of }
 import ../reader { go_to_day, set_number, shelf_in, verdict_in }
-import ../samples { loopless_cycle, pair, rewritten_market, rounded_climb, two_percent_cure }
+import ../samples { loopless_cycle, rewritten_market, rounded_climb, two_percent_cure }
 
 with test_tabs
 
