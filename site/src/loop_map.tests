@@ -3,7 +3,7 @@ import test_tabs { BrowserTab, css, open_tab }
 import ./history { Repeat }
 import ./link
 import ./market { Change }
-import ./reader { go_to_day, set_number, shelf_in }
+import ./reader { caption_in, go_to_day, set_number, shelf_in, show_map }
 import ./samples {
   broken_loop, keener_cem, linked, lively_market, loopless_cycle, rewritten_market,
   two_percent_cure,
@@ -47,7 +47,7 @@ test "each arrow names the rival in its shop's cause, and a loop drives until a 
     if not met.add("{left.map(it => "{it}").join(" ")}, {has_new_markup}") { continue }
 
     tab = open_tab("/?market={link.encode(history.market)}")
-    tab.click(css("#sandbox [role=tab]", text: "The loop"))
+    show_map(tab, "sandbox")
     go_to_day(tab, "sandbox", day)
     for shop, cause in tab.texts(css("#sandbox .why")) {
       if cause == "opening price" {
@@ -90,7 +90,7 @@ test "the map names a loop that accounts for the headline" with test_tabs {
     }
 
     tab = open_tab("/?market={link.encode(history.market)}")
-    tab.click(css("#sandbox [role=tab]", text: "The loop"))
+    show_map(tab, "sandbox")
     products = tab.texts(css("#sandbox .product")).filter_map(it => it.cut_last(' ').1?.to_float())
     expect not products.is_empty()
     if outcome is :spiral | :split { expect products.any(it => it > 1.0) }
@@ -132,7 +132,7 @@ test "a cycle's map names a loop of shops that keep moving, or else says that it
     if (met.get(kind) else 0) > 6 { continue }
 
     tab = open_tab("/?market={link.encode(market)}")
-    tab.click(css("#sandbox [role=tab]", text: "The loop"))
+    show_map(tab, "sandbox")
     go_to_day(tab, "sandbox", rng.below(15))
     says_none = tab.has_text(css("#sandbox .loops"), "No single loop of rules explains this cycle.")
     if history.cycle() is some(repeat) {
@@ -156,7 +156,7 @@ test "every loop's product is on a line of its own, on any screen" with test_tab
 
   // On day 0 these are the loops behind the result, and on day 9 they're the day's own.
   tab = open_tab("/?market={link.encode(scenes.two_quarrels)}")
-  tab.click(css("#sandbox [role=tab]", text: "The loop"))
+  show_map(tab, "sandbox")
   for width in [340, 700, 1400] {
     tab.resize(width, 800)
     for day in [0, 9] {
@@ -174,7 +174,7 @@ test "every loop's product is on a line of its own, on any screen" with test_tab
 
 test "a loop's product has the percentages that its lap was made with" with test_tabs {
   tab = open_tab("/?market={two_percent_cure}")
-  tab.click(css("#sandbox [role=tab]", text: "The loop"))
+  show_map(tab, "sandbox")
   go_to_day(tab, "sandbox", 59)
   expect tab.texts(css("#sandbox .markup")) == ["−2.0%", "+15.0%"]
   expect tab.texts(css("#sandbox .loops p")) == [
@@ -196,18 +196,17 @@ test "a rewrite in one of two quarrels changes only that loop's product" with te
   go_to_day(tab, "sandbox", 10)
   tab.click("Rewrite Cem’s rule on day 10")
   set_number(tab, "sandbox", "Cem’s percentage from day 10", "10% below")
-  expect tab.texts(css("#sandbox .verdict > *"))[0] == "From day 10: a spiral and a race at once"
-  expect tab.texts(css("#sandbox .verdict > *"))[2]
-    == "Without rewrites: a spiral and a race at once."
+  expect caption_in(tab, "sandbox")[0] == "From day 10: a spiral and a race at once"
+  expect caption_in(tab, "sandbox")[2] == "Without rewrites: a spiral and a race at once."
 
-  tab.click(css("#sandbox [role=tab]", text: "The loop"))
+  show_map(tab, "sandbox")
   expect tab.texts(css("#sandbox .product")) == ["0.98 × 1.15 = 1.127", "0.9 × 0.98 = 0.882"]
   expect shelf_in(tab, "sandbox")[2].starts_with("Cem ₺47.30 ")
 }
 
 test "a shop keeps its old percentage on the shelf and the map until it moves" with test_tabs {
   tab = open_tab("/?market={keener_cem}")
-  tab.click(css("#sandbox [role=tab]", text: "The loop"))
+  show_map(tab, "sandbox")
   go_to_day(tab, "sandbox", 63)
   expect shelf_in(tab, "sandbox")[2] == "Cem ₺66.89 on day 61, went 5.0% below Ayla’s ₺70.41"
   expect tab.texts(css("#sandbox .shop-2 .markup")) == ["−5.0%"]
@@ -221,7 +220,7 @@ test "a shop keeps its old percentage on the shelf and the map until it moves" w
 
 test "a shop that hasn't moved yet shows the percentage then in force" with test_tabs {
   tab = open_tab("/?market={link.encode(scenes.bazaar)}~1.1.high.70.8000.40000.0.0100010")
-  tab.click(css("#sandbox [role=tab]", text: "The loop"))
+  show_map(tab, "sandbox")
   for day, markup in ["+15.0%", "+7.0%"] {
     go_to_day(tab, "sandbox", day)
     expect tab.texts(css("#sandbox .shop-1 .markup")) == [markup]
@@ -231,7 +230,7 @@ test "a shop that hasn't moved yet shows the percentage then in force" with test
 test "the map follows a shop to its new rival, and calls the loop that it left an earlier one"
     with test_tabs {
   tab = open_tab("/?market={broken_loop}")
-  tab.click(css("#sandbox [role=tab]", text: "The loop"))
+  show_map(tab, "sandbox")
   go_to_day(tab, "sandbox", 29)
   expect [arrow_from(tab, 0), arrow_from(tab, 1)] == ["Ayla blames Burak", "Burak blames Ayla"]
   expect tab.texts(css("#sandbox .loops p"))

@@ -1,6 +1,8 @@
 import test_tabs { css, open_tab, wait }
 import ./link
-import ./reader { go_to_day, open_phone, scroll_from, shelf_in }
+import ./reader {
+  caption_in, go_to_day, open_touch_screen, scroll_from, shelf_in, show_chart, show_map,
+}
 import ./scenes
 
 with test_tabs
@@ -66,7 +68,7 @@ test "the chart stays put when the words above it gain a jump" {
 
 test "the slider under the map stays put as the days go by" {
   tab = open_tab("/")
-  tab.click(css("#sandbox [role=tab]", text: "The loop"))
+  show_map(tab, "sandbox")
   height = tab.bounding_box(css("#sandbox .loops")).height
   tab.type(css("#sandbox .player input"), "0")
   expect tab.has_text(css("#sandbox .loops"), "The loop behind the result")
@@ -104,7 +106,7 @@ test "a drag along the timeline chooses the day, and the line steps through each
 
 test "a swipe up from the chart leaves the day alone, and a tap or a sideways drag chooses one" {
   (chart, day) = (css("#sandbox .timeline"), css("#sandbox .today"))
-  tab = open_phone()
+  tab = open_touch_screen("/")
   tab.finger_down(chart, 300, 200)
   top = tab.bounding_box(chart).y
   tab.finger_move(chart, 306, 0)
@@ -126,9 +128,9 @@ test "a touch that scrolls the page changes nothing, wherever on a figure it sta
   set_time_limit(120s)
   chapter = each("stairs", "limits", "schedules", "culprit", "cures", "sandbox")
   (plate, days) = (css("#{chapter} .plate"), css("#{chapter} .player input"))
-  tab = open_phone()
+  tab = open_touch_screen("/")
   for label in tab.texts(css("#{chapter} [role=tab]")) {
-    tab.click(css("#{chapter} [role=tab]", text: label))
+    show_chart(tab, chapter, label)
     before = (tab.texts(plate), tab.value(days))
     for (wobble, distance) in [(0.0, -150.0), (9.0, -150.0), (-9.0, 150.0)] {
       scroll_from(tab, css("#{chapter} .chart"), 200, 150, wobble, distance)
@@ -141,7 +143,7 @@ test "a touch that scrolls the page changes nothing, wherever on a figure it sta
 
 test "a touch that scrolls the page doesn't stop Play, or keep the day from following the story" {
   (target, y) = each((css("#sandbox .timeline"), 150.0), (css("#sandbox .player input"), 10.0))
-  tab = open_phone()
+  tab = open_touch_screen("/")
   scroll_from(tab, target, 100, y, 9, -150)
   tab.click("Two quarrels")
   expect tab.value(css("#sandbox .player input"))
@@ -153,7 +155,7 @@ test "a touch that scrolls the page doesn't stop Play, or keep the day from foll
 }
 
 test "a tap or a sideways drag on the slider still chooses a day" {
-  tab = open_phone()
+  tab = open_touch_screen("/")
   tab.finger_down(slider, 100, 10)
   tab.finger_move(slider, -20, 12)
   tab.finger_up()
@@ -164,7 +166,7 @@ test "a tap or a sideways drag on the slider still chooses a day" {
 
 test "one rewrite can bring a floor, a jump and prices that end in 90 kuruş" {
   tab = open_tab("/?market={link.encode(scenes.bazaar)}~2.63.0.-50.7000.30000.1.1111100.90")
-  expect tab.texts(css("#sandbox .verdict > *")) == [
+  expect caption_in(tab, "sandbox") == [
     "From day 63: a cycle of 49 days",
     "Day 119 ends with the same prices and schedule as day 70, so it all happens again, forever. Each lap, Cem gives up and jumps to ₺300.00.",
     "Without rewrites: a cycle of 28 days.",

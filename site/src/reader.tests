@@ -1,5 +1,7 @@
 // What the page tests do again and again. A chapter is named by its id.
-import test_tabs { BrowserTab, css, open_blank_tab }
+import test_tabs { BrowserTab, css, open_blank_tab, open_tab, wait }
+import ./market { Market }
+import ./samples { linked }
 
 pub fn set_number(tab: BrowserTab, chapter: Str, label: Str, typed: Str) {
   tab.click(css("#{chapter} [aria-label='{label}']"))
@@ -11,19 +13,41 @@ pub fn go_to_day(tab: BrowserTab, chapter: Str, day: Int) {
   tab.type(css("#{chapter} .player input"), "{day}")
 }
 
-pub fn verdict_in(tab: BrowserTab, chapter: Str) -> Text {
-  tab.texts(css("#{chapter} .verdict > *")).join(". ")
+pub fn show_chart(tab: BrowserTab, chapter: Str, label: Str) {
+  tab.click(css("#{chapter} [role=tab]", text: label))
+}
+
+pub fn show_map(tab: BrowserTab, chapter: Str) { show_chart(tab, chapter, "The loop") }
+
+// The headline, the words beneath it, and any line about the market without its rewrites.
+pub fn caption_in(tab: BrowserTab, chapter: Str) -> List<Text> {
+  tab.texts(css("#{chapter} .verdict > *"))
 }
 
 pub fn shelf_in(tab: BrowserTab, chapter: Str) -> List<Text> {
   tab.texts(css("#{chapter} .shelf li"))
 }
 
-pub fn open_phone() -> BrowserTab {
+// The address follows the last chapter's market after a short pause.
+pub fn link_in(tab: BrowserTab) -> Text {
+  wait(400ms)
+  tab.address()
+}
+
+pub fn market_in(tab: BrowserTab) -> Market { linked(link_in(tab).cut('#').0.cut('=').1 else "") }
+
+// Copies the last chapter's link, and opens it in another browser.
+pub fn send_to_a_friend(tab: BrowserTab) -> BrowserTab {
+  tab.click("Copy a link")
+  open_tab("/?{(tab.copied() else "").cut('?').1 else ""}", browser: "friend")
+}
+
+// It's the size of a phone, unless another is given.
+pub fn open_touch_screen(address: Str, width: Int = 375, height: Int = 700) -> BrowserTab {
   tab = open_blank_tab()
   tab.add_touch_screen()
-  tab.resize(375, 700)
-  tab.visit("/")
+  tab.resize(width, height)
+  tab.visit(address)
   tab
 }
 

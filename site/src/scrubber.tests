@@ -1,5 +1,5 @@
 import test_tabs { css, open_blank_tab, open_tab }
-import ./reader { set_number }
+import ./reader { caption_in, open_touch_screen, set_number }
 
 with test_tabs
 
@@ -12,7 +12,7 @@ test "dragging a percentage through zero turns the spiral into a race" {
   tab.pointer_down()
   tab.point_at(number, -150, 10)
   expect tab.texts(number) == ["1.0% below"]
-  expect tab.texts(css("#stairs .verdict strong")) == ["A race downward"]
+  expect caption_in(tab, "stairs")[0] == "A race downward"
 
   tab.pointer_up()
   tab.point_at(number, 30, 10)
@@ -113,10 +113,7 @@ test "a number that can't be used changes nothing, and the reader is told" {
 test "on a phone the chart rises during a drag, and a drag that's interrupted is taken back" {
   opening = css("#sandbox [aria-label='Ayla’s opening price']")
   chart = css("#sandbox .timeline")
-  tab = open_blank_tab()
-  tab.add_touch_screen()
-  tab.resize(390, 700)
-  tab.visit("/#sandbox")
+  tab = open_touch_screen("/#sandbox", width: 390)
   expect tab.bounding_box(chart).y > 700.0
 
   tab.finger_down(opening, 10, 10)
@@ -154,9 +151,7 @@ test "however a drag ends, it respects a limit that has moved since it began" {
     ("opening price", 40.0, "floor", "₺150.00"),
   )
   handle = css("#sandbox [aria-label='Ayla’s {held}']")
-  tab = open_blank_tab()
-  tab.add_touch_screen()
-  tab.visit("/#sandbox")
+  tab = open_touch_screen("/#sandbox", width: 1280, height: 800)
   tab.finger_down(handle, 45, 10)
   tab.finger_move(handle, 45.0 + pixels, 10)
   tab.press_in(css("#sandbox [aria-label='Ayla’s {limit}']"), "enter")

@@ -1,6 +1,6 @@
 import random
 import test_tabs { css, open_tab, wait }
-import ./reader { set_number, shelf_in, verdict_in }
+import ./reader { caption_in, send_to_a_friend, set_number, shelf_in }
 import ./scenes
 
 with test_tabs
@@ -19,13 +19,11 @@ test "the address is left alone until the market changes, and then survives a re
 test "a link that's copied straight after a change opens that market for a friend" {
   tab = open_tab("/")
   tab.click("Two quarrels")
-  tab.click("Copy a link")
+  friend = send_to_a_friend(tab)
   copied = tab.copied() else ""
   expect copied.starts_with("http") and copied.ends_with("#sandbox")
-
-  friend = open_tab("/?{copied.cut('?').1 else ""}", browser: "friend")
   expect shelf_in(friend, "sandbox") == shelf_in(tab, "sandbox")
-  expect verdict_in(friend, "sandbox").starts_with("A spiral and a race at once.")
+  expect caption_in(friend, "sandbox")[0] == "A spiral and a race at once"
 }
 
 test "a damaged link opens the usual market, and says so" {

@@ -1,6 +1,6 @@
 import test_tabs { BrowserTab, css, open_tab }
 import ./link
-import ./reader { verdict_in }
+import ./reader { caption_in }
 import ./samples { two_percent_cure }
 import ./scenes
 
@@ -44,7 +44,7 @@ test "each rewrite is marked in its shop's color, even two on one day" {
 
 test "pale lines show the prices without rewrites, until they're switched off" {
   tab = open_tab("/?market={two_percent_cure}")
-  expect verdict_in(tab, "sandbox").ends_with("Without rewrites: a spiral upward.")
+  expect caption_in(tab, "sandbox")[2..] == ["Without rewrites: a spiral upward."]
   expect tab.is_checked(pale_lines) and tab.count(css("#sandbox .unrewritten")) == 2
 
   // The axis makes room for them. It ends at ₺10M, which Burak would have reached on day 97.
@@ -56,7 +56,7 @@ test "pale lines show the prices without rewrites, until they're switched off" {
   tab.click(pale_lines)
   expect tab.count(css("#sandbox .unrewritten")) == 0
   expect tab.texts(css("#sandbox .price-tick")).last() == "₺1M"
-  expect verdict_in(tab, "sandbox").ends_with("Without rewrites: a spiral upward.")
+  expect caption_in(tab, "sandbox")[2..] == ["Without rewrites: a spiral upward."]
 }
 
 test "a market with no rewrites has no flag, no pale lines and no switch" {

@@ -1,7 +1,7 @@
 import random
 import test_tabs { BrowserTab, css, open_tab }
 import ../money { Price }
-import ../reader { go_to_day, set_number, verdict_in }
+import ../reader { caption_in, go_to_day, set_number, show_map }
 
 with test_tabs
 
@@ -12,7 +12,7 @@ test "switching off a passenger leaves the spiral going" {
   tab.click("Switch off {name}’s robot")
   expect tab.has_text(css(".remark"), "No use. {name} is only a passenger.")
   expect tab.has_text(css(".trail"), "Cem again. That’s the loop.")
-  expect verdict_in(tab, "culprit").starts_with("A spiral upward.")
+  expect caption_in(tab, "culprit")[0] == "A spiral upward"
 }
 
 test "switching off any link of the loop stops it, until it's switched on again" {
@@ -20,12 +20,12 @@ test "switching off any link of the loop stops it, until it's switched on again"
   tab = open_tab("/")
   tab.click("Switch off {name}’s robot")
   expect tab.has_text(css(".remark"), "Good call. {name} was one link")
-  expect verdict_in(tab, "culprit").starts_with("A standstill.")
-  expect verdict_in(tab, "culprit").ends_with("{name} never updates.")
+  expect caption_in(tab, "culprit")[0] == "A standstill"
+  expect caption_in(tab, "culprit")[1].ends_with("{name} never updates.")
   expect tab.texts(css(".trail p")) == ["That was {name}’s opening price, so the trail ends."]
 
   tab.click("Switch off {name}’s robot")
-  expect verdict_in(tab, "culprit").starts_with("A spiral upward.")
+  expect caption_in(tab, "culprit")[0] == "A spiral upward"
 }
 
 // Switches off each robot in turn, and lists those that aren't called passengers.
@@ -140,7 +140,7 @@ fn shop_at(tab: BrowserTab, path: Str) -> Int? {
 
 test "each arrow runs from a shop to the rival it blames" {
   tab = open_tab("/")
-  tab.click(css("#culprit [role=tab]", text: "The loop"))
+  show_map(tab, "culprit")
   for shop, rival in [3, 4, 0, 2, 0] {
     expect shop_at(tab, ".shop-{shop} .shaft") == shop
     expect shop_at(tab, ".shop-{shop} .head") == rival

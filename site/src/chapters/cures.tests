@@ -1,11 +1,9 @@
 import test_tabs { BrowserTab, css, open_blank_tab, open_tab, wait }
-import ../reader { go_to_day, set_number, shelf_in }
+import ../reader { caption_in, go_to_day, open_touch_screen, set_number, shelf_in, show_map }
 
 with test_tabs
 
 const without = "Without rewrites: a spiral upward."
-
-fn words_in(tab: BrowserTab) -> List<Text> { tab.texts(css("#cures .verdict > *")) }
 
 fn prices_in(tab: BrowserTab) -> List<Text> { tab.texts(css("#cures .asking")) }
 
@@ -13,12 +11,12 @@ test "it comes before the last chapter, and opens with Burak only 2% above" {
   tab = open_tab("/")
   expect tab.texts(css("main h2"))[5..7] == ["6 Second thoughts", "7 A market of your own"]
   expect tab.texts(css("#cures [aria-pressed=true]")) == ["Only 2% above"]
-  expect words_in(tab)
+  expect caption_in(tab, "cures")
     == ["From day 60: a race downward", "After three years, nothing has repeated yet.", without]
   expect tab.texts(css("#cures .today")) == ["Day 1095, Wednesday"]
   expect prices_in(tab)[1] == "₺76,474.36"
 
-  tab.click(css("#cures [role=tab]", text: "The loop"))
+  show_map(tab, "cures")
   go_to_day(tab, "cures", 59)
   expect shelf_in(tab, "cures")[1] == "Burak ₺115,750.38 went 15.0% above Ayla’s ₺100,652.50"
   expect tab.texts(css("#cures .product")).first() == "0.98 × 1.15 = 1.127"
@@ -30,7 +28,7 @@ test "it comes before the last chapter, and opens with Burak only 2% above" {
 test "switching the robot off freezes the mad price" {
   tab = open_tab("/")
   tab.click("Switch it off")
-  expect words_in(tab)
+  expect caption_in(tab, "cures")
     == ["From day 60: a standstill", "Nothing moves after day 60: Burak never updates.", without]
   expect prices_in(tab) == ["₺113,435.37", "₺115,750.38"]
 }
@@ -38,7 +36,7 @@ test "switching the robot off freezes the mad price" {
 test "a ceiling brings both prices down" {
   tab = open_tab("/")
   tab.click("A ceiling of ₺150")
-  expect words_in(tab) == [
+  expect caption_in(tab, "cures") == [
     "From day 60: a standstill",
     "Nothing moves after day 61: Burak is at a ceiling of ₺150.00.",
     without,
@@ -53,7 +51,7 @@ test "a ceiling brings both prices down" {
 test "a quiet month under a ceiling isn't called a stop" {
   tab = open_tab("/")
   tab.click("A ceiling for a month")
-  expect words_in(tab) == [
+  expect caption_in(tab, "cures") == [
     "From day 90: a spiral upward",
     "It reaches a million lira on day 163. Nothing moves after day 183: the site won’t let Burak ask more than ₺9,999,999.99.",
     without,
@@ -69,7 +67,7 @@ test "the numbers can be changed in their sentences, and a button puts them back
   set_number(tab, "cures", "Burak’s percentage from day 60", "3")
   set_number(tab, "cures", "The day of Burak’s rewrite", "365")
   expect tab.texts(css("#cures .rules p")) == ["From day 365, Burak asks 3.0% above Ayla’s price."]
-  expect words_in(tab)[0] == "From day 365: a standstill"
+  expect caption_in(tab, "cures")[0] == "From day 365: a standstill"
   expect tab.count(css("#cures [aria-pressed=true]")) == 0
 
   tab.click("A ceiling of ₺150")
@@ -77,7 +75,7 @@ test "the numbers can be changed in their sentences, and a button puts them back
   expect prices_in(tab) == ["₺196.00", "₺200.00"]
 
   tab.click("Only 2% above")
-  expect words_in(tab)[0] == "From day 60: a race downward"
+  expect caption_in(tab, "cures")[0] == "From day 60: a race downward"
 }
 
 test "the old rule always comes back after the ceiling, however the days are dragged" {
@@ -97,16 +95,13 @@ test "the old rule always comes back after the ceiling, however the days are dra
   expect tab.texts(first) + tab.texts(second) == ["day 89", "day 90"]
 
   tab.press_in(second, "shift+right")
-  expect words_in(tab)[0] == "From day 100: a spiral upward"
+  expect caption_in(tab, "cures")[0] == "From day 100: a spiral upward"
 }
 
 test "each cure fits a phone, and the whole chart shows while a day is dragged" {
   (day, chart) =
     (css("#cures .rules p:first-child .scrubber:first-of-type"), css("#cures .timeline"))
-  tab = open_blank_tab()
-  tab.add_touch_screen()
-  tab.resize(each(340, 390), 700)
-  tab.visit("/")
+  tab = open_touch_screen("/", width: each(340, 390))
   for cure in Cure.all {
     tab.click(cure.label)
     expect not tab.overflows_horizontally(css("html"))

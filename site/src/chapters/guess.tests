@@ -1,5 +1,5 @@
 import test_tabs { css, open_tab, wait }
-import ../reader { open_phone, scroll_from }
+import ../reader { open_touch_screen, scroll_from }
 
 with test_tabs
 
@@ -35,7 +35,7 @@ expect remark_on(3600_00) == "You saw it coming."
 expect remark_on(10_000_00) == "You guessed 2.8 times that, but you were only early."
 
 test "a touch that scrolls the page leaves the guess alone" {
-  tab = open_phone()
+  tab = open_touch_screen("/")
   scroll_from(tab, css("#guess-slider"), 200, 10, each(0.0, 9.0), -150)
   expect tab.texts(css(".guessed")) == ["₺100.00"]
 }

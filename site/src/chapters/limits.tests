@@ -1,12 +1,12 @@
 import test_tabs { css, open_tab }
-import ../reader { go_to_day, set_number, shelf_in, verdict_in }
+import ../reader { caption_in, go_to_day, set_number, shelf_in, show_chart }
 
 with test_tabs
 
 test "a floor stops the race, and the change that hits it still names the rival" {
   tab = open_tab("/")
-  expect verdict_in(tab, "limits")
-    == "A race downward. Nothing moves after day 7: Ayla is at a floor of ₺40.00."
+  expect caption_in(tab, "limits")
+    == ["A race downward", "Nothing moves after day 7: Ayla is at a floor of ₺40.00."]
   go_to_day(tab, "limits", 7)
   expect shelf_in(tab, "limits") == [
     "Ayla ₺40.00 hit the floor chasing Burak’s ₺39.07",
@@ -22,8 +22,8 @@ test "a floor stops the race, and the change that hits it still names the rival"
 test "the lower ceiling stops the spiral" {
   tab = open_tab("/")
   tab.click("A spiral with a lid")
-  expect verdict_in(tab, "limits")
-    == "A spiral upward. Nothing moves after day 5: Ayla is at a ceiling of ₺150.00."
+  expect caption_in(tab, "limits")
+    == ["A spiral upward", "Nothing moves after day 5: Ayla is at a ceiling of ₺150.00."]
   set_number(tab, "limits", "Burak’s ceiling", "120,05")
   go_to_day(tab, "limits", 2)
   expect shelf_in(tab, "limits")[1] == "Burak ₺120.05 hit the ceiling chasing Ayla’s ₺110.45"
@@ -32,8 +32,9 @@ test "the lower ceiling stops the spiral" {
 test "giving up makes a cycle, whose laps are marked on the chart" {
   tab = open_tab("/")
   tab.type(css("#limits select"), "jumps to the ceiling")
-  expect verdict_in(tab, "limits")
-    .starts_with("A cycle of 9 days. Day 16 ends with the same prices and schedule as day 7,")
+  expect caption_in(tab, "limits")[0] == "A cycle of 9 days"
+  expect caption_in(tab, "limits")[1]
+    .starts_with("Day 16 ends with the same prices and schedule as day 7,")
   go_to_day(tab, "limits", 25)
   expect shelf_in(tab, "limits")[0] == "Ayla ₺150.00 gave up chasing Burak’s ₺40.70"
 
@@ -41,7 +42,7 @@ test "giving up makes a cycle, whose laps are marked on the chart" {
     == 7
 
   // Days 0 to 34 run from 68 to 532, and the laps begin on days 7, 16 and 25.
-  tab.click(css("#limits [role=tab]", text: "Day by day"))
+  show_chart(tab, "limits", "Day by day")
   expect tab.count(css("#limits .lap")) == 3
   expect tab.attribute(css("#limits .lap:first-of-type"), "x") == "163.5"
   expect tab.texts(css("#limits .shop-0 .note")) == ["floor", "ceiling"]

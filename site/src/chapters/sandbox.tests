@@ -4,7 +4,10 @@ import ../history { History }
 import ../link
 import ../scenes { pair }
 import ../verdict { caption_of }
-import ../reader { go_to_day, set_number, shelf_in, verdict_in }
+import ../reader {
+  caption_in, go_to_day, link_in, market_in, send_to_a_friend, set_number, shelf_in, show_chart,
+  show_map,
+}
 import ../samples { loopless_cycle, rewritten_market, rounded_climb, two_percent_cure }
 
 with test_tabs
@@ -25,7 +28,7 @@ test "a new shop joins in, and can be watched" {
 
 test "closing a watched shop turns its watcher to the cheapest, until it's undone" {
   tab = open_tab("/")
-  tab.click(css("#sandbox [role=tab]", text: each("Day by day", "The loop")))
+  show_chart(tab, "sandbox", each("Day by day", "The loop"))
   tab.type("Whom Burak watches", "Cem")
   tab.click("Close Cem’s shop")
   expect tab.value("Whom Burak watches") == "the cheapest rival"
@@ -44,17 +47,17 @@ test "there's room for six shops" {
 test "the examples show a cycle with no limits, and two loops at once" {
   tab = open_tab("/")
   tab.click("Copycats")
-  expect verdict_in(tab, "sandbox").starts_with("A cycle of 14 days.")
+  expect caption_in(tab, "sandbox")[0] == "A cycle of 14 days"
 
   tab.click("Two quarrels")
-  tab.click(css("#sandbox [role=tab]", text: "The loop"))
+  show_map(tab, "sandbox")
   expect tab.texts(css("#sandbox .loops p")) == [
     "The loop: Ayla → Burak → Ayla 0.98 × 1.15 = 1.127",
     "The loop: Cem → Defne → Cem 0.95 × 0.98 = 0.931",
   ]
 
   tab.click("Undo")
-  expect verdict_in(tab, "sandbox").starts_with("A cycle of 14 days.")
+  expect caption_in(tab, "sandbox")[0] == "A cycle of 14 days"
 }
 
 test "a spiral that ends at a bystander's price still has its loop named" {
@@ -63,8 +66,8 @@ test "a spiral that ends at a bystander's price still has its loop named" {
   tab.click("Close Defne’s shop")
   set_number(tab, "sandbox", "Cem’s floor", "2,000,000")
   tab.type("Whom Ayla watches", "the cheapest rival")
-  tab.click(css("#sandbox [role=tab]", text: "The loop"))
-  expect verdict_in(tab, "sandbox").starts_with("A spiral upward.")
+  show_map(tab, "sandbox")
+  expect caption_in(tab, "sandbox")[0] == "A spiral upward"
   expect tab.texts(css("#sandbox .loops p")) == [
     "No loop: every price on this day leads back to someone’s opening price.",
     "The loop behind the result: Ayla → Burak → Ayla 0.98 × 1.15 = 1.127",
@@ -76,27 +79,32 @@ test "a spiral that ends at a bystander's price still has its loop named" {
 }
 
 test "the verdict ends with the jump that explains it" {
-  (address, verdict) = each(
+  (address, headline, words) = each(
     (
       "/?market=1.-10.10000.8000.999999999.1.1111111_0.0.10000.1.999999999.0.1111111",
-      "A race downward. It reaches a million lira on day 23. After three years, nothing has repeated yet. On day 23, Ayla gives up and jumps to ₺9,999,999.99.",
+      "A race downward",
+      "It reaches a million lira on day 23. After three years, nothing has repeated yet. On day 23, Ayla gives up and jumps to ₺9,999,999.99.",
     ),
     (
       "/?market=1.-1.10000.4000.15000.1.1111111_0.0.10000.3000.20000.0.1111111",
-      "A race downward. After three years, nothing has repeated yet. On day 921, Ayla gives up and jumps to ₺150.00.",
+      "A race downward",
+      "After three years, nothing has repeated yet. On day 921, Ayla gives up and jumps to ₺150.00.",
     ),
     (
       "/",
-      "A cycle of 28 days. Day 40 ends with the same prices and schedule as day 12, so it all happens again, forever. Each lap, Ayla gives up and jumps to ₺240.00.",
+      "A cycle of 28 days",
+      "Day 40 ends with the same prices and schedule as day 12, so it all happens again, forever. Each lap, Ayla gives up and jumps to ₺240.00.",
     ),
   )
-  expect verdict_in(open_tab(address), "sandbox") == verdict
+  expect caption_in(open_tab(address), "sandbox") == [headline, words]
 }
 
 test "of two jumps on one day, the verdict names the earlier shop's" {
   tab = open_tab("/?market={loopless_cycle}")
-  expect verdict_in(tab, "sandbox")
-    == "A cycle of 2 days. Day 4 ends with the same prices and schedule as day 2, so it all happens again, forever. Each lap, Cem gives up and jumps to ₺150.00."
+  expect caption_in(tab, "sandbox") == [
+    "A cycle of 2 days",
+    "Day 4 ends with the same prices and schedule as day 2, so it all happens again, forever. Each lap, Cem gives up and jumps to ₺150.00.",
+  ]
   go_to_day(tab, "sandbox", 3)
   expect shelf_in(tab, "sandbox")[2..] == [
     "Cem ₺150.00 gave up chasing Defne’s ₺67.20",
@@ -107,13 +115,15 @@ test "of two jumps on one day, the verdict names the earlier shop's" {
 test "the verdict names no jump where nobody gives up" {
   tab = open_tab("/")
   tab.click("Copycats")
-  expect verdict_in(tab, "sandbox")
-    == "A cycle of 14 days. Day 14 ends with the same prices and schedule as day 0, so it all happens again, forever."
+  expect caption_in(tab, "sandbox") == [
+    "A cycle of 14 days",
+    "Day 14 ends with the same prices and schedule as day 0, so it all happens again, forever.",
+  ]
 }
 
 test "the map says on every day that no single loop explains a cycle" {
   tab = open_tab("/?market={loopless_cycle}")
-  tab.click(css("#sandbox [role=tab]", text: "The loop"))
+  show_map(tab, "sandbox")
   for day in 0..=14 {
     go_to_day(tab, "sandbox", day)
     expect tab.texts(css("#sandbox .loops p")).last()
@@ -126,18 +136,12 @@ test "the map says on every day that no single loop explains a cycle" {
 
 test "the bazaar's loop has its product on the line below" {
   tab = open_tab("/")
-  tab.click(css("#sandbox [role=tab]", text: "The loop"))
+  show_map(tab, "sandbox")
   go_to_day(tab, "sandbox", 96)
   expect tab.texts(css("#sandbox .loops p")) == ["The loop: Ayla → Cem → Ayla 0.97 × 0.95 = 0.9215"]
 
   names = tab.bounding_box(css("#sandbox .loops b:last-of-type"))
   expect tab.bounding_box(css("#sandbox .loops .product")).y >= names.y + names.height
-}
-
-// The address follows the market after a short pause.
-fn link_in(tab: BrowserTab) -> Text {
-  wait(400ms)
-  tab.address()
 }
 
 // The markets that the buttons above the sellers lead to.
@@ -217,7 +221,7 @@ test "a new floor moves Cem on a day when he isn't due" {
   tab.click("Rewrite Cem’s rule on day 63")
   set_number(tab, "sandbox", "Cem’s floor from day 63", "120")
   expect shelf_in(tab, "sandbox")[2] == "Cem ₺120.00 hit the floor chasing Ayla’s ₺64.88"
-  expect tab.texts(css("#sandbox .verdict > *")) == [
+  expect caption_in(tab, "sandbox") == [
     "From day 63: a standstill",
     "Nothing moves after day 66: Cem is at a floor of ₺120.00.",
     "Without rewrites: a cycle of 28 days.",
@@ -239,7 +243,7 @@ test "a new percentage waits for Cem's next update day" {
 test "a rewrite that changes nothing only moves the two matching days" {
   tab = open_tab("/")
   add_rewrite(tab, 1, 100)
-  expect tab.texts(css("#sandbox .verdict > *")) == [
+  expect caption_in(tab, "sandbox") == [
     "From day 100: a cycle of 28 days",
     "Day 128 ends with the same prices and schedule as day 100, so it all happens again, forever. Each lap, Ayla gives up and jumps to ₺240.00.",
     "Without rewrites: a cycle of 28 days.",
@@ -310,7 +314,7 @@ test "a rewrite starts as the rule then in force, and each part can then change 
 
 test "a rewrite survives a link, a reload and a draft, and removing it gives the bazaar again" {
   tab = open_tab("/")
-  usual = verdict_in(tab, "sandbox")
+  usual = caption_in(tab, "sandbox")
   add_rewrite(tab, 0, 100)
   tab.type("What Ayla does at the floor from day 100", "stays on the floor")
   words: List<Text> = [
@@ -318,22 +322,21 @@ test "a rewrite survives a link, a reload and a draft, and removing it gives the
     "Nothing moves after day 124: Ayla is at a floor of ₺50.00.",
     "Without rewrites: a cycle of 28 days.",
   ]
-  expect tab.texts(css("#sandbox .verdict > *")) == words
+  expect caption_in(tab, "sandbox") == words
   go_to_day(tab, "sandbox", 96)
   expect shelf_in(tab, "sandbox")[0].starts_with("Ayla ₺240.00 gave up chasing")
 
-  tab.click("Copy a link")
-  friend = open_tab("/?{(tab.copied() else "").cut('?').1 else ""}", browser: "friend")
-  expect friend.texts(css("#sandbox .verdict > *")) == words
+  friend = send_to_a_friend(tab)
+  expect caption_in(friend, "sandbox") == words
 
   tab.reload()
   tab.click("The bazaar")
-  expect verdict_in(tab, "sandbox") == usual
+  expect caption_in(tab, "sandbox") == usual
   tab.click("Draft 1")
-  expect tab.texts(css("#sandbox .verdict > *")) == words
+  expect caption_in(tab, "sandbox") == words
 
   tab.click("Remove this rewrite, Ayla’s on day 100")
-  expect verdict_in(tab, "sandbox") == usual
+  expect caption_in(tab, "sandbox") == usual
     and tab.attribute("The bazaar", "aria-pressed") == "true"
 }
 
@@ -350,10 +353,6 @@ test "closing a shop drops its rewrites and turns their watchers away, until it'
   tab.click("Undo")
   expect rewrite_days(tab) == ["day 50", "day 40"] and link_in(tab) == before
   expect tab.value("Whom Burak watches from day 50") == "Cem"
-}
-
-fn market_in(tab: BrowserTab) -> Market {
-  link.decode(link_in(tab).cut('#').0.cut('=').1 else "") else panic("a damaged link")
 }
 
 test "however rewrites and shops come and go, the page shows the market that its address holds" {
@@ -376,7 +375,7 @@ test "however rewrites and shops come and go, the page shows the market that its
     market = market_in(tab)
     expect rewrite_days(tab) == market.rewrites.sorted_by(it => it.shop).map(it => "day {it.day}")
     expect tab.count(css("#sandbox .flag")) == market.rewrites.size
-    expect tab.texts(css("#sandbox .verdict strong")) == [caption_of(History(market)).headline]
+    expect caption_in(tab, "sandbox")[0] == caption_of(History(market)).headline
   }
 }
 
@@ -416,9 +415,9 @@ test "the map still multiplies the percentages with both endings on" {
   tab = open_tab("/?market={link.encode(pair(-20, 150))}")
   for name in ["Ayla", "Burak"] { tab.type("How {name} rounds", to_90) }
   go_to_day(tab, "sandbox", 30)
-  tab.click(css("#sandbox [role=tab]", text: "The loop"))
-  expect verdict_in(tab, "sandbox")
-    .starts_with("A spiral upward. It reaches a million lira on day 77.")
+  show_map(tab, "sandbox")
+  expect caption_in(tab, "sandbox")[0] == "A spiral upward"
+  expect caption_in(tab, "sandbox")[1].starts_with("It reaches a million lira on day 77.")
   expect tab.texts(css("#sandbox .asking")) == ["₺3,160.90", "₺3,634.90"]
   expect tab.texts(css("#sandbox .loops p"))
     == ["The loop: Ayla → Burak → Ayla 0.98 × 1.15 = 1.127"]
@@ -436,8 +435,7 @@ test "a rewrite that only switches the ending on waits for Cem's next day, and g
   go_to_day(tab, "sandbox", 8)
   expect shelf_in(tab, "sandbox")[2] == "Cem ₺60.90 went 5.0% below Ayla’s ₺64.46, then rounded"
 
-  tab.click("Copy a link")
-  friend = open_tab("/?{(tab.copied() else "").cut('?').1 else ""}", browser: "friend")
+  friend = send_to_a_friend(tab)
   go_to_day(friend, "sandbox", 8)
   expect shelf_in(friend, "sandbox") == shelf_in(tab, "sandbox")
   expect roundings(friend) == [to_kurus, to_kurus, to_kurus, to_90]
@@ -472,13 +470,13 @@ test "the ending survives Undo, a draft and a reload, and goes to a new rewrite 
 
 test "a drift is in the headline, and in the line without rewrites" {
   tab = open_tab("/?market={rounded_climb}")
-  expect tab.texts(css("#sandbox .verdict > *")) == [
+  expect caption_in(tab, "sandbox") == [
     "A drift upward",
     "Rounding moved these prices, not the percentages. Nothing moves after day 42: what’s left of each step is lost in rounding.",
   ]
 
   add_rewrite(tab, 0, 50)
-  expect tab.texts(css("#sandbox .verdict > *")) == [
+  expect caption_in(tab, "sandbox") == [
     "From day 50: a standstill",
     "Nothing moves after day 42: what’s left of each step is lost in rounding.",
     "Without rewrites: a drift upward.",

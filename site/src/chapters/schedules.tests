@@ -1,5 +1,5 @@
 import test_tabs { css, open_tab }
-import ../reader { go_to_day, set_number, shelf_in, verdict_in }
+import ../reader { caption_in, go_to_day, set_number, shelf_in }
 
 with test_tabs
 
@@ -13,7 +13,7 @@ test "matching prices are a false alarm until the weekday matches too" {
     "Day 13, Saturday Ayla ₺150.00 Burak ₺142.50 Cem ₺165.00",
     "Day 27, Saturday Ayla ₺150.00 Burak ₺142.50 Cem ₺165.00",
   ]
-  expect verdict_in(tab, "schedules").starts_with("A cycle of 14 days.")
+  expect caption_in(tab, "schedules")[0] == "A cycle of 14 days"
 
   tab.click(css(".true-cycle .snapshot:first-of-type"))
   expect shelf_in(tab, "schedules") == [
@@ -39,13 +39,13 @@ test "when everyone updates daily there can be no false alarm" {
   expect tab.count(css(".false-alarm")) == 1
   tab.click("Everyone, every day")
   expect tab.count(css(".false-alarm")) == 0
-  expect verdict_in(tab, "schedules").starts_with("A cycle of 6 days.")
+  expect caption_in(tab, "schedules")[0] == "A cycle of 6 days"
 }
 
 test "with no cycle, the page says so in place of both pairs of days" {
   tab = open_tab("/")
   set_number(tab, "schedules", "Ayla’s percentage", "+10")
-  expect verdict_in(tab, "schedules")
-    == "A spiral upward. Nothing moves after day 27: Ayla is at a ceiling of ₺150.00."
+  expect caption_in(tab, "schedules")
+    == ["A spiral upward", "Nothing moves after day 27: Ayla is at a ceiling of ₺150.00."]
   expect tab.texts(css("#schedules .pair")) == ["No cycle turns up with these rules."]
 }

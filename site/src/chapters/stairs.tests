@@ -1,4 +1,5 @@
 import test_tabs { css, open_tab, wait }
+import ../reader { show_chart }
 
 with test_tabs
 
@@ -37,7 +38,7 @@ test "each suggestion does what the essay says, and unfolds from the start" {
 
 test "the timeline marks a million lira on its stretched scale" {
   tab = open_tab("/")
-  tab.click(css("#stairs [role=tab]", text: "Day by day"))
+  show_chart(tab, "stairs", "Day by day")
   expect tab.texts(css("#stairs .price-tick")).join(" ") == "₺10 ₺100 ₺1,000 ₺10k ₺100k ₺1M ₺10M"
   expect tab.attribute(css("#stairs .level"), "y1") == "72.3"
 }
