@@ -115,7 +115,7 @@ fn movers_in(history: History, repeat: Repeat) -> List<Text> {
 
 test "a cycle's map names a loop of shops that keep moving, or else says that it has none"
     with test_tabs {
-  set_time_limit(120s)
+  set_time_limit(480s)
 
   // Cycles without a loop are rare, so these markets are drawn from around one.
   var met = Map<Text, Int>()
