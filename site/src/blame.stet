@@ -4,7 +4,7 @@ must only panic explicitly
 import ./history { History, every_day_follows_the_rules }
 import ./market { Change }
 import ./money { Markup }
-import ./seller { Shop, max_shops }
+import ./shop { Shop, max_shops }
 
 // A change, with who made it and when.
 pub data Move { day: Size, shop: Shop, change: Change }

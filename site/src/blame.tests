@@ -1,14 +1,12 @@
-import ./market { Market }
+import ./rule { Rule }
 import ./samples { Sketch, lively_market, market_from }
-import ./scenes { pair }
-import ./seller { Seller }
+import ./scenes { market_of, pair }
 
-fn follower(rival: Shop, markup: Int) -> Seller { Seller { watch: :shop(rival), markup } }
+fn follower(rival: Shop, markup: Int) -> Rule { Rule { watch: :shop(rival), markup } }
 
 test "a trail leads from a bystander into the loop, which leaves the bystander out" {
-  history = History(Market {
-    sellers: [follower(2, 400), follower(3, 100), follower(1, 0), follower(2, -50)],
-  })
+  history =
+    History(market_of([follower(2, 400), follower(3, 100), follower(1, 0), follower(2, -50)]))
 
   expect trail(history, 0, 9).map(it => (it.day, it.shop)) == [(9, 0), (8, 2), (8, 1), (7, 3)]
   [only] = loops(history, 9) else panic("there should be one loop")
@@ -17,9 +15,7 @@ test "a trail leads from a bystander into the loop, which leaves the bystander o
 }
 
 test "two quarrels are two loops, each with its own direction" {
-  market = Market {
-    sellers: [follower(1, -20), follower(0, 150), follower(3, -20), follower(2, 10)],
-  }
+  market = market_of([follower(1, -20), follower(0, 150), follower(3, -20), follower(2, 10)])
 
   found = loops(History(market), 5)
   expect found.map(it => it.shops) == [[0, 1], [2, 3]]
@@ -28,19 +24,19 @@ test "two quarrels are two loops, each with its own direction" {
 
 test "there's no loop before anyone moves, or through a seller who never does" {
   expect loops(History(pair(-20, 150)), 0).is_empty()
-  history = History(Market { sellers: [follower(1, -20), Seller { ..follower(0, 150), days: [] }] })
+  history = History(market_of([follower(1, -20), Rule { ..follower(0, 150), days: [] }]))
   expect trail(history, 0, 9).size == 1 and loops(history, 9).is_empty()
 }
 
 test "a loop that its members have left isn't listed" {
-  racer = Seller { watch: :cheapest, markup: -50 }
-  history = History(Market { sellers: [Seller { ..racer, floor: 50_00 }, racer, racer] })
+  racer = Rule { watch: :cheapest, markup: -50 }
+  history = History(market_of([Rule { ..racer, floor: 50_00 }, racer, racer]))
   expect loops(history, 3).map(it => it.shops) == [[0, 2, 1]]
   expect loops(history, 20).map(it => it.shops) == [[1, 2]]
 }
 
 test "the largest gain doesn't overflow" {
-  market = Market { sellers: List.filled_by(6, shop => follower((shop + 1) % 6, 500)) }
+  market = market_of(List.filled_by(6, shop => follower((shop + 1) % 6, 500)))
   expect gain(loops(History(market), 9)[0].markups).0 == 11_390_625_000_000_000_000
 }
 

@@ -5,7 +5,8 @@ import ./blame { are_different, denominator, gain, numerator }
 import ./history { History, a_stop_contents_everyone }
 import ./market { Market }
 import ./money { Price, site_limit }
-import ./seller { Seller, Shop, max_shops }
+import ./rule { Rule }
+import ./shop { Shop, max_shops }
 
 pub type Brake = never_updates | at_site_limit | at_ceiling | at_floor | canceling | rounding
 
@@ -32,14 +33,14 @@ spec fn each_follows_the_next(market: Market, prices: [Price], chain: [Shop]) ->
 
 // The seller never updates, or is on a limit since their percentage, once it's rounded, would take
 // them past one.
-spec fn is_held(seller: Seller, price: Price, rival_price: Price, brake: Brake) -> Bool {
-  wanted = seller.aim(rival_price)
+spec fn is_held(rule: Rule, price: Price, rival_price: Price, brake: Brake) -> Bool {
+  wanted = rule.aim(rival_price)
   match brake {
-    :never_updates => seller.days.is_empty()
+    :never_updates => rule.days.is_empty()
     :at_site_limit => price == site_limit and wanted > site_limit
-    :at_ceiling => price == seller.ceiling
-      and (wanted > seller.ceiling or (wanted < seller.floor and seller.at_floor == :give_up))
-    :at_floor => price == seller.floor and wanted < seller.floor
+    :at_ceiling => price == rule.ceiling
+      and (wanted > rule.ceiling or (wanted < rule.floor and rule.at_floor == :give_up))
+    :at_floor => price == rule.floor and wanted < rule.floor
     :canceling | :rounding => false
   }
 }
@@ -117,10 +118,10 @@ fn brake_on(market: Market, start: Shop, prices: [Price]) -> Stop {
   }
 }
 
-fn why_stuck(seller: Seller, rival_price: Price) -> Brake? {
-  if seller.days.is_empty() { return :never_updates }
+fn why_stuck(rule: Rule, rival_price: Price) -> Brake? {
+  if rule.days.is_empty() { return :never_updates }
 
-  answer = seller.answer(rival_price)
+  answer = rule.answer(rival_price)
   match answer.reason {
     :followed | :rounded => none
     :held_at_ceiling if answer.price == site_limit => :at_site_limit

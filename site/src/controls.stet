@@ -5,19 +5,20 @@ import ./experiment { experiment }
 import ./market { Market }
 import ./money { max_markup, site_limit }
 import ./rewrite { RewriteDay, latest_rewrite_day }
+import ./rule { Rule, Watch }
 import ./scrubber { Scrubber }
-import ./seller { Seller, Shop, Watch }
+import ./shop { Shop }
 import ./week { Weekday }
 import ./wording { name_of, watch_text }
 
-helper editable_rule(lab: experiment, shop: Shop, rewrite: Size?) {
+helper rule_editor(lab: experiment, shop: Shop, rewrite: Size?) {
   live rewritten = rewrite.map(place => lab.market.rewrites[place])
-  pub live seller = @rewritten?.rule else lab.market.sellers[shop]
+  pub live rule = @rewritten?.rule else lab.market.sellers[shop].rule
 
   // It ends a control's label, to tell one of the shop's rules from another.
   pub live since: Text = if @rewritten is some(it) { " from day {it.day}" } else { "" }
 
-  pub fn revise(take changed: Seller) {
+  pub fn revise(take changed: Rule) {
     if rewrite is some(place) {
       lab.revise_rewrite(place, changed)
     } else {
@@ -27,15 +28,15 @@ helper editable_rule(lab: experiment, shop: Shop, rewrite: Size?) {
 }
 
 pub view Percentage(lab: experiment, shop: Shop, rewrite: Size? = none) {
-  live rule = editable_rule(lab, shop, rewrite)
+  live editor = rule_editor(lab, shop, rewrite)
 
   <Scrubber
-    label="{name_of(shop)}’s percentage{@rule.since}"
+    label="{name_of(shop)}’s percentage{@editor.since}"
     unit={:markup}
-    amount={@rule.seller.markup}
+    amount={@editor.rule.markup}
     low={-max_markup}
     high={max_markup}
-    on.change={@rule.revise(Seller { ..@rule.seller, markup: value })}
+    on.change={@editor.revise(Rule { ..@editor.rule, markup: value })}
   />
 }
 
@@ -47,38 +48,38 @@ pub view Preset(lab: experiment, market: Market, label: Str) {
 }
 
 pub view Floor(lab: experiment, shop: Shop, rewrite: Size? = none) {
-  live rule = editable_rule(lab, shop, rewrite)
+  live editor = rule_editor(lab, shop, rewrite)
 
   <Scrubber
-    label="{name_of(shop)}’s floor{@rule.since}"
+    label="{name_of(shop)}’s floor{@editor.since}"
     unit={:price}
-    amount={@rule.seller.floor}
+    amount={@editor.rule.floor}
     low={1}
-    high={@rule.seller.ceiling}
-    on.change={@rule.revise(Seller { ..@rule.seller, floor: value })}
+    high={@editor.rule.ceiling}
+    on.change={@editor.revise(Rule { ..@editor.rule, floor: value })}
   />
 }
 
 pub view Ceiling(lab: experiment, shop: Shop, rewrite: Size? = none) {
-  live rule = editable_rule(lab, shop, rewrite)
+  live editor = rule_editor(lab, shop, rewrite)
 
   <Scrubber
-    label="{name_of(shop)}’s ceiling{@rule.since}"
+    label="{name_of(shop)}’s ceiling{@editor.since}"
     unit={:price}
-    amount={@rule.seller.ceiling}
-    low={@rule.seller.floor}
+    amount={@editor.rule.ceiling}
+    low={@editor.rule.floor}
     high={site_limit}
-    on.change={@rule.revise(Seller { ..@rule.seller, ceiling: value })}
+    on.change={@editor.revise(Rule { ..@editor.rule, ceiling: value })}
   />
 }
 
 pub view FloorHabit(lab: experiment, shop: Shop, rewrite: Size? = none) {
-  live rule = editable_rule(lab, shop, rewrite)
+  live editor = rule_editor(lab, shop, rewrite)
 
   <select
-    aria-label="What {name_of(shop)} does at the floor{@rule.since}"
-    value={@rule.seller.at_floor}
-    on.change={@rule.revise(Seller { ..@rule.seller, at_floor: value })}
+    aria-label="What {name_of(shop)} does at the floor{@editor.since}"
+    value={@editor.rule.at_floor}
+    on.change={@editor.revise(Rule { ..@editor.rule, at_floor: value })}
   >
     <option value="hold">"stays on the floor"</option>
     <option value="give_up">"jumps to the ceiling"</option>
@@ -86,12 +87,12 @@ pub view FloorHabit(lab: experiment, shop: Shop, rewrite: Size? = none) {
 }
 
 pub view RoundingHabit(lab: experiment, shop: Shop, rewrite: Size? = none) {
-  live rule = editable_rule(lab, shop, rewrite)
+  live editor = rule_editor(lab, shop, rewrite)
 
   <select
-    aria-label="How {name_of(shop)} rounds{@rule.since}"
-    value={@rule.seller.rounding}
-    on.change={@rule.revise(Seller { ..@rule.seller, rounding: value })}
+    aria-label="How {name_of(shop)} rounds{@editor.since}"
+    value={@editor.rule.rounding}
+    on.change={@editor.revise(Rule { ..@editor.rule, rounding: value })}
   >
     <option value="to_kurus">"Rounds to the kuruş"</option>
     <option value="to_90">"Ends in 90 kuruş"</option>
@@ -99,11 +100,11 @@ pub view RoundingHabit(lab: experiment, shop: Shop, rewrite: Size? = none) {
 }
 
 pub view UpdateDays(lab: experiment, shop: Shop, rewrite: Size? = none) {
-  live rule = editable_rule(lab, shop, rewrite)
+  live editor = rule_editor(lab, shop, rewrite)
 
   fn toggle(pressed: Weekday) {
-    days = Weekday.all.filter(weekday => @rule.seller.days.has(weekday) != (weekday == pressed))
-    @rule.revise(Seller { ..@rule.seller, days })
+    days = Weekday.all.filter(weekday => @editor.rule.days.has(weekday) != (weekday == pressed))
+    @editor.revise(Rule { ..@editor.rule, days })
   }
 
   <span class="week">
@@ -111,9 +112,9 @@ pub view UpdateDays(lab: experiment, shop: Shop, rewrite: Size? = none) {
       <button
         type="button"
         class="plain"
-        aria-label="{name_of(shop)} updates on {weekday.label}{@rule.since}"
+        aria-label="{name_of(shop)} updates on {weekday.label}{@editor.since}"
         title={weekday.label}
-        aria-pressed={@rule.seller.days.has(weekday)}
+        aria-pressed={@editor.rule.days.has(weekday)}
         on.click={toggle(weekday)}
       >
         {weekday.label.first_bytes(2)}
@@ -129,24 +130,24 @@ pub view Opening(lab: experiment, shop: Shop) {
     label="{name_of(shop)}’s opening price"
     unit={:price}
     amount={@seller.opening_price()}
-    low={@seller.floor}
-    high={@seller.ceiling}
-    on.change={lab.revise(shop, Seller { ..@seller, opening: value })}
+    low={@seller.rule.floor}
+    high={@seller.rule.ceiling}
+    on.change={lab.set_opening(shop, value)}
   />
 }
 
 pub view Rival(lab: experiment, shop: Shop, rewrite: Size? = none) {
-  live rule = editable_rule(lab, shop, rewrite)
+  live editor = rule_editor(lab, shop, rewrite)
   live choices = watches_open_to(shop, lab.market)
 
   fn choose(words: Str) {
     watch = @choices.first_where(it => watch_text(it) == words) else return
-    @rule.revise(Seller { ..@rule.seller, watch })
+    @editor.revise(Rule { ..@editor.rule, watch })
   }
 
   <select
-    aria-label="Whom {name_of(shop)} watches{@rule.since}"
-    value={watch_text(@rule.seller.watch)}
+    aria-label="Whom {name_of(shop)} watches{@editor.since}"
+    value={watch_text(@editor.rule.watch)}
     on.change={choose(value)}
   >
     for words in @choices.map(it => watch_text(it)) { <option value={words}>{words}</option> }

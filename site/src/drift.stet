@@ -3,7 +3,7 @@ must only panic explicitly
 
 import ./blame { Direction, Loop, denominator, gain, goes, loop_behind, numerator }
 import ./history { History, every_day_follows_the_rules }
-import ./seller { Shop }
+import ./shop { Shop }
 
 const laps_in_a_drift = 10
 

@@ -2,8 +2,9 @@ import random
 import ./blame { Move }
 import ./market { Market }
 import ./rewrite { Rewrite }
+import ./rule { Rule, Watch }
 import ./samples { balanced_ring, linked, rewritten, rounded_climb, rounded_fall }
-import ./seller { Seller, Watch }
+import ./seller { Seller }
 import ./verdict { caption_of, comparison_with }
 
 // Cem ends each lap, and gains a lira in it, until he asks ₺100.90.
@@ -18,12 +19,12 @@ test "ten laps are a drift, and nine aren't" {
 
 test "a lap in which a limit had the last word isn't counted, but the ten before it are" {
   var market = climb_from(60_90)
-  market.sellers[0].ceiling = 70_90
+  market.sellers[0].rule.ceiling = 70_90
   expect caption_of(History(market)).headline == "A drift upward"
   expect caption_of(History(market)).words.ends_with("Ayla is at a ceiling of ₺70.90.")
 
   // The tenth lap still rises.
-  market.sellers[0].ceiling = 70_89
+  market.sellers[0].rule.ceiling = 70_89
   expect History(market).final_prices()[2] == 70_90
   expect caption_of(History(market)).headline == "A standstill"
 }
@@ -34,7 +35,7 @@ test "laps count from the last rewrite, and all of them count without rewrites" 
 
   // The fortieth lap is the last, on day 40.
   (day, headline) = each((31, "From day 31: a drift upward"), (32, "From day 32: a standstill"))
-  expect caption_of(History(rewritten(market, 0, day, market.sellers[0]))).headline == headline
+  expect caption_of(History(rewritten(market, 0, day, market.sellers[0].rule))).headline == headline
 }
 
 test "a line that zigzags can drift" {
@@ -51,19 +52,20 @@ test "a line that zigzags can drift" {
 
 // Each of three shops watches the one before it, at these places in the market.
 fn ring_at(first: Int, markups: [Int], opening: Int) -> List<Seller> {
-  List.filled_by(3, place => Seller {
-    watch: :shop(first + (place + 2) % 3),
-    markup: markups[place],
-    opening,
-    rounding: :to_90,
-  })
+  List.filled_by(
+    3,
+    place => Seller(
+      Rule { watch: :shop(first + (place + 2) % 3), markup: markups[place], rounding: :to_90 },
+      opening: opening,
+    ),
+  )
 }
 
 test "of two drifts, the first to finish ten laps decides" {
   sellers = ring_at(0, [10, -5, -5], 60_90) + ring_at(3, [-9, 5, 5], 90_90)
   (slower, headline) = each((0, "A drift downward"), (3, "A drift upward"))
   var market = Market { sellers }
-  market.sellers[slower].days = [:monday, :thursday]
+  market.sellers[slower].rule.days = [:monday, :thursday]
   history = History(market)
   expect history.final_prices()[2] > 70_90 and history.final_prices()[5] < 80_90
   expect caption_of(history).headline == headline
@@ -124,18 +126,18 @@ test "a drift is the one that reading the ledger finds" {
     var market = balanced_ring(seed)
     shop = rng.below(market.sellers.size)
     seller = copy market.sellers[shop]
-    reach = rng.below(15) * (if seller.rounding == :to_90 { 1_00 } else { 1 })
+    reach = rng.below(15) * (if seller.rule.rounding == :to_90 { 1_00 } else { 1 })
     twist = rng.below(5)
     match twist {
-      0 => market.sellers[shop].watch = [Watch.cheapest, :dearest][rng.below(2)]
-      1 => market.sellers[shop].ceiling = seller.opening + reach
-      2 => market.sellers[shop] = Seller {
-        ..seller,
+      0 => market.sellers[shop].rule.watch = [Watch.cheapest, :dearest][rng.below(2)]
+      1 => market.sellers[shop].rule.ceiling = seller.opening + reach
+      2 => market.sellers[shop].rule = Rule {
+        ..seller.rule,
         floor: seller.opening - reach,
         ceiling: seller.opening + reach,
         at_floor: :give_up,
       }
-      3 => market.rewrites = [Rewrite(shop, 1 + rng.below(100), seller)]
+      3 => market.rewrites = [Rewrite(shop, 1 + rng.below(100), seller.rule)]
       else => {}
     }
 

@@ -2,7 +2,9 @@
 // at.
 import ./history { History }
 import ./market { Market }
-import ./seller { Seller, Shop }
+import ./money { Price }
+import ./rule { Rule }
+import ./shop { Shop }
 import ./verdict { last_day_to_show }
 
 pub table Chart | label: Str {
@@ -40,9 +42,11 @@ pub helper experiment(chapter: Literal, start: Market, first_look: Size, offered
   pub live day: Size = min(@chosen_day, @last_day)
   pub live is_playing = play_between.running
 
-  pub fn revise(shop: Shop, take seller: Seller) { @market.sellers[shop] = seller }
+  pub fn set_opening(shop: Shop, price: Price) { @market.sellers[shop].opening = price }
 
-  pub fn revise_rewrite(place: Size, take rule: Seller) { @market.rewrites[place].rule = rule }
+  pub fn revise(shop: Shop, take rule: Rule) { @market.sellers[shop].rule = rule }
+
+  pub fn revise_rewrite(place: Size, take rule: Rule) { @market.rewrites[place].rule = rule }
 
   pub fn set_market(take other: Market) { @market = other }
 

@@ -6,7 +6,7 @@ import ./market {
   same_place_means_same_schedule, state_settles_next_day,
 }
 import ./money { Price }
-import ./seller { Shop }
+import ./shop { Shop }
 import ./week { weekday_of }
 
 // The page gives up looking for a repeat after three years.

@@ -9,8 +9,11 @@ test "any market comes back from its link" (a: Sketch, b: Sketch, more: List<Ske
   market = market_from(a, b, more)
 
   // A link keeps which days a seller has, but not their order.
-  sellers =
-    market.sellers.map(it => Seller { ..it, days: Weekday.all.filter(day => it.days.has(day)) })
+  var sellers = market.sellers
+  for edit seller in sellers {
+    seller.rule.days = Weekday.all.filter(day => seller.rule.days.has(day))
+  }
+
   expect decode(encode(market)) == Market { sellers }
 }
 
@@ -33,7 +36,7 @@ test "a link that breaks any rule is refused" {
 const spiral = "{first}_0.150.10000.1.999999999.0.1111111"
 
 test "a link's rewrites follow its shops" {
-  rule = Seller {
+  rule = Rule {
     watch: :dearest,
     markup: -20,
     floor: 5,
@@ -78,8 +81,11 @@ test "a link with an impossible rewrite is refused" {
 
 test "a rule with the ending on has one more field" {
   var market = pair(-20, 150)
-  market.sellers[0].rounding = :to_90
-  market.rewrites = [Rewrite(0, 6, pair(-20, 150).sellers[0]), Rewrite(0, 9, market.sellers[0])]
+  market.sellers[0].rule.rounding = :to_90
+  market.rewrites = [
+    Rewrite(0, 6, pair(-20, 150).sellers[0].rule),
+    Rewrite(0, 9, market.sellers[0].rule),
+  ]
   rule = "1.-20.1.999999999.0.1111111"
   text = "{first}.90_0.150.10000.1.999999999.0.1111111~0.6.{rule}~0.9.{rule}.90"
   expect encode(market) == text and decode(text) == market

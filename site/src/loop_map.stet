@@ -3,7 +3,7 @@ import ./amounts { signed_text }
 import ./blame { Loop, latest_move, loops }
 import ./history { History }
 import ./prose { Name, Product }
-import ./seller { Shop }
+import ./shop { Shop }
 import ./verdict { loops_behind_verdict }
 import ./wording { name_of }
 import ./plot

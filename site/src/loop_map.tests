@@ -123,7 +123,7 @@ test "a cycle's map names a loop of shops that keep moving, or else says that it
     var rng = random.new(seed)
     var market = linked(loopless_cycle)
     for edit seller in market.sellers {
-      if rng.chance(0.4) { seller.markup = 50 * (rng.below(13) - 6) }
+      if rng.chance(0.4) { seller.rule.markup = 50 * (rng.below(13) - 6) }
     }
 
     history = History(market)

@@ -3,12 +3,14 @@ must only panic explicitly
 
 import ./money { Markup, Price }
 import ./rewrite { Rewrite, RewriteDay, are_possible, max_rewrites }
-import ./seller { Reason, Seller, Shop, max_shops }
+import ./rule { Reason, Rule }
+import ./seller { Seller }
+import ./shop { Shop, max_shops }
 import ./week { Weekday }
 
 pub const min_shops = 2
 
-// `sellers` has the rules that the shops open with. The rewrites are in no order.
+// `sellers` has the rules and prices that the shops open with. The rewrites are in no order.
 pub data Market { sellers: List<Seller>, rewrites: List<Rewrite> = [] }
   where min_shops <= sellers.size <= max_shops
     and all_have_rivals(sellers)
@@ -35,11 +37,11 @@ pub spec fn Day.is_quiet(self) -> Bool {
 // Nobody watches their own shop, or one that isn't there.
 pub fn all_have_rivals(sellers: [Seller]) -> Bool {
   claim result == every shop in 0..sellers.size {
-    if sellers[shop].watch is :shop(rival) { rival != shop and rival < sellers.size }
+    if sellers[shop].rule.watch is :shop(rival) { rival != shop and rival < sellers.size }
   }
 
   for shop, seller in sellers {
-    if seller.watch is :shop(rival) and (rival == shop or rival >= sellers.size) { return false }
+    if not seller.rule.has_a_rival(shop, sellers.size) { return false }
   }
 
   true
@@ -53,10 +55,10 @@ spec fn Market.is_in_force(self, rewrite: Rewrite, shop: Shop, number: Size) -> 
 }
 
 // The rule that a shop goes by when its turn comes on that day.
-pub fn Market.rule_on(self, shop: Shop, number: Size) -> read Seller {
+pub fn Market.rule_on(self, shop: Shop, number: Size) -> read Rule {
   require shop < @sellers.size
   claim if @rewrites.all(it => it.shop != shop or it.day > number) {
-    result == @sellers[shop]
+    result == @sellers[shop].rule
   } else {
     any rewrite in @rewrites { @is_in_force(rewrite, shop, number) }
   }
@@ -84,7 +86,7 @@ pub fn Market.rule_on(self, shop: Shop, number: Size) -> read Seller {
     latest = at
   }
 
-  if latest is some(found) { @rewrites[found].rule } else { @sellers[shop] }
+  if latest is some(found) { @rewrites[found].rule } else { @sellers[shop].rule }
 }
 
 // The day from which no rule changes again. It's 0 if there are no rewrites.
@@ -103,7 +105,7 @@ pub fn Market.fresh_start(self) -> Size {
   max(@last_rewrite_day() - 1, 0)
 }
 
-pub fn Market.last_rule(self, shop: Shop) -> read Seller {
+pub fn Market.last_rule(self, shop: Shop) -> read Rule {
   require shop < @sellers.size
 
   @rule_on(shop, @last_rewrite_day())
@@ -153,26 +155,20 @@ pub spec fn prices_seen(shop: Shop, before: [Price], after: [Price]) -> [Price] 
 
 // A price stands still only if its seller isn't due or is content. Otherwise a change names the
 // rival that the seller watches, and answers what that rival was asking at that moment.
-pub spec fn accounts_for(
-  seller: Seller,
-  shop: Shop,
-  number: Size,
-  before: [Price],
-  day: Day,
-) -> Bool {
+pub spec fn accounts_for(rule: Rule, shop: Shop, number: Size, before: [Price], day: Day) -> Bool {
   seen = prices_seen(shop, before, day.prices)
   match day.changes[shop] {
     none => day.prices[shop] == before[shop]
-      and (not seller.is_due(number, before[shop]) or seller.is_content(shop, seen))
+      and (not rule.is_due(number, before[shop]) or rule.is_content(shop, seen))
     some(change) => change.from == before[shop]
       and change.to == day.prices[shop]
       and change.from != change.to
-      and seller.is_due(number, before[shop])
-      and seller.watches(shop, change.rival, seen)
+      and rule.is_due(number, before[shop])
+      and rule.watches(shop, change.rival, seen)
       and change.rival_price == seen[change.rival]
-      and change.markup == seller.markup
-      and change.to == seller.answer(change.rival_price).price
-      and change.reason == seller.answer(change.rival_price).reason
+      and change.markup == rule.markup
+      and change.to == rule.answer(change.rival_price).price
+      and change.reason == rule.answer(change.rival_price).reason
   }
 }
 
@@ -206,10 +202,10 @@ fn Market.take_turn(self, shop: Shop, number: Size, prices: [Price]) -> Change? 
     == (@rule_on(shop, number).is_due(number, prices[shop]) and wanted != prices[shop])
   claim if result is some(change) { change.rival == @rival_of(shop, number, prices) }
 
-  seller = @rule_on(shop, number)
-  if not seller.is_due(number, prices[shop]) { return none }
+  rule = @rule_on(shop, number)
+  if not rule.is_due(number, prices[shop]) { return none }
   rival = @rival_of(shop, number, prices)
-  answer = seller.answer(prices[rival])
+  answer = rule.answer(prices[rival])
   if answer.price == prices[shop] { return none }
 
   Change {
@@ -217,7 +213,7 @@ fn Market.take_turn(self, shop: Shop, number: Size, prices: [Price]) -> Change? 
     to: answer.price,
     rival,
     rival_price: prices[rival],
-    markup: seller.markup,
+    markup: rule.markup,
     reason: answer.reason,
   }
 }
@@ -339,7 +335,7 @@ pub fn Market.with_rewrite(self, shop: Shop, day: RewriteDay) -> Market? {
     == (@rewrites.size == max_rewrites or any it in @rewrites { it.shop == shop and it.day == day })
   claim if result is some(market) {
     market.sellers == @sellers
-      and market.rewrites == @rewrites + [Rewrite(shop, day, @rule_on(shop, day))]
+      and market.rewrites == @rewrites + [Rewrite { shop, day, rule: @rule_on(shop, day) }]
   }
 
   if @rewrites.size == max_rewrites or @has_rewrite(shop, day) { return none }
@@ -373,10 +369,8 @@ pub fn Market.without_rewrites(self) -> Market { Market { sellers: @sellers } }
 pub fn Market.with_newcomer(self) -> Market {
   require @sellers.size < max_shops
 
-  Market {
-    ..self,
-    sellers: @sellers + [Seller { watch: :cheapest, markup: -10, floor: 20_00, ceiling: 500_00 }],
-  }
+  rule = Rule { watch: :cheapest, markup: -10, floor: 20_00, ceiling: 500_00 }
+  Market { ..self, sellers: @sellers + [Seller(rule)] }
 }
 
 // The shop's rewrites go with it, and any rule that watched it turns to the cheapest rival.
@@ -395,9 +389,10 @@ pub fn Market.without_last_shop(self) -> Market {
     }
   }
 
-  Market { sellers: @sellers[..last].map(it => turned_from(last, it)), rewrites }
+  sellers = @sellers[..last].map(it => Seller { ..it, rule: turned_from(last, it.rule) })
+  Market { sellers, rewrites }
 }
 
-fn turned_from(closed: Shop, seller: Seller) -> Seller {
-  Seller { ..seller, watch: if seller.watch == :shop(closed) { :cheapest } else { seller.watch } }
+fn turned_from(closed: Shop, rule: Rule) -> Rule {
+  Rule { ..rule, watch: if rule.watch == :shop(closed) { :cheapest } else { rule.watch } }
 }

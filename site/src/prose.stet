@@ -1,6 +1,6 @@
 // Small pieces of the essay's text.
 import ./money { Markup }
-import ./seller { Shop }
+import ./shop { Shop }
 import ./wording { factor_text, name_of, product_text }
 
 pub view Name(shop: Shop) {

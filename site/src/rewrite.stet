@@ -1,19 +1,18 @@
 // A shop's new rule, from a later day.
 must only panic explicitly
 
-import ./seller { Seller, Shop, usual_opening }
+import ./rule { Rule }
+import ./shop { Shop }
 
 pub const max_rewrites = 4
 pub const latest_rewrite_day = 365
 
 pub type RewriteDay = Int where 1 <= it <= latest_rewrite_day
 
-// The shop is open already, so the rule's opening price means nothing. It's always the usual one,
-// so that two rewrites which say the same are equal.
-pub data Rewrite { shop: Shop, day: RewriteDay, rule: Seller } where rule.opening == usual_opening
+pub data Rewrite { shop: Shop, day: RewriteDay, rule: Rule }
 
-pub fn Rewrite.new(shop: Shop, day: RewriteDay, rule: Seller) -> Rewrite {
-  Rewrite { shop, day, rule: Seller { ..rule, opening: usual_opening } }
+pub fn Rewrite.new(shop: Shop, day: RewriteDay, take rule: Rule) -> Rewrite {
+  Rewrite { shop, day, rule }
 }
 
 // Whether a market with this many shops can have these rewrites.

@@ -4,27 +4,32 @@ import ./link
 import ./market { Market }
 import ./money { Markup, Price, site_limit }
 import ./rewrite { Rewrite, latest_rewrite_day, max_rewrites }
-import ./seller { AtFloor, Rounding, Seller, Watch, max_shops }
+import ./rule { AtFloor, Rounding, Rule, Watch }
+import ./seller { Seller }
+import ./shop { max_shops }
 import ./week { Weekday }
 
 pub fn linked(address: Str) -> Market { link.decode(address) else panic("it's a valid link") }
 
 // The market with one more rewrite.
-pub fn rewritten(market: Market, shop: Int, day: Int, rule: Seller) -> Market {
+pub fn rewritten(market: Market, shop: Int, day: Int, rule: Rule) -> Market {
   Market { ..market, rewrites: market.rewrites + [Rewrite(shop, day, rule)] }
 }
 
 pub fn all_rounding_to_90(market: Market) -> Market {
-  Market { ..market, sellers: market.sellers.map(it => Seller { ..it, rounding: :to_90 }) }
+  Market {
+    ..market,
+    sellers: market.sellers.map(it => Seller { ..it, rule: Rule { ..it.rule, rounding: :to_90 } }),
+  }
 }
 
 // Each of three sellers copies the next, so two prices chase each other round.
 pub fn copycats(days: List<Weekday>) -> Market {
   Market {
     sellers: [
-      Seller { watch: :shop(1), markup: 0, opening: 10_00, days },
-      Seller { watch: :shop(2), markup: 0, opening: 20_00, days },
-      Seller { watch: :shop(0), markup: 0, opening: 10_00, days },
+      Seller(Rule { watch: :shop(1), markup: 0, days }, opening: 10_00),
+      Seller(Rule { watch: :shop(2), markup: 0, days }, opening: 20_00),
+      Seller(Rule { watch: :shop(0), markup: 0, days }, opening: 10_00),
     ],
   }
 }
@@ -69,19 +74,20 @@ pub fn market_from(first: Sketch, second: Sketch, more: [Sketch]) -> Market {
 
   var sellers = List<Seller>()
   for shop, sketch in sketches {
-    sellers.push(Seller {
+    rule = Rule {
       watch: match sketch.watch {
         :shop(n) => :shop((shop + 1 + n % (sketches.size - 1)) % sketches.size)
         else => sketch.watch
       },
       markup: sketch.markup,
-      opening: sketch.opening,
       floor: min(sketch.limits.0, sketch.limits.1),
       ceiling: max(sketch.limits.0, sketch.limits.1),
       at_floor: sketch.at_floor,
       days: sketch.days else Weekday.all,
       rounding: sketch.rounding,
-    })
+    }
+
+    sellers.push(Seller { rule, opening: sketch.opening })
   }
 
   Market { sellers }
@@ -102,14 +108,17 @@ pub fn lively_market(seed: Int) -> Market {
 
 fn lively_seller(edit rng: random.Rng, shop: Int, count: Int, unit: Int) -> Seller {
   floor = if rng.chance(0.5) { 1 } else { unit * (1 + rng.below(10)) }
-  Seller {
-    watch: match rng.below(4) {
-      0 => :cheapest
-      1 => :dearest
-      else => :shop((shop + 1 + rng.below(count - 1)) % count)
-    },
-    markup: 50 * (rng.below(11) - 5),
-    opening: unit * (if rng.chance(0.5) { 10 } else { 1 + rng.below(30) }),
+  watch: Watch = match rng.below(4) {
+    0 => :cheapest
+    1 => :dearest
+    else => :shop((shop + 1 + rng.below(count - 1)) % count)
+  }
+
+  markup = 50 * (rng.below(11) - 5)
+  opening = unit * (if rng.chance(0.5) { 10 } else { 1 + rng.below(30) })
+  rule = Rule {
+    watch,
+    markup,
     floor,
     ceiling: if rng.chance(0.5) { site_limit } else { floor + unit * rng.below(40) },
     at_floor: if rng.chance(0.25) { :give_up } else { :hold },
@@ -119,6 +128,8 @@ fn lively_seller(edit rng: random.Rng, shop: Int, count: Int, unit: Int) -> Sell
       else => Weekday.all
     },
   }
+
+  Seller { rule, opening }
 }
 
 // A lively market with one to four rewrites, in no order. They often share a day or a shop, and
@@ -133,9 +144,9 @@ pub fn rewritten_market(seed: Int) -> Market {
     (shop, day) = (rng.below(sellers.size), 1 + rng.below(span))
     if rewrites.any(it => it.shop == shop and it.day == day) { continue }
     rule = if rng.chance(0.2) {
-      sellers[shop]
+      sellers[shop].rule
     } else {
-      lively_seller(edit rng, shop, sellers.size, unit)
+      lively_seller(edit rng, shop, sellers.size, unit).rule
     }
 
     rewrites.push(Rewrite(shop, day, rule))
@@ -150,7 +161,7 @@ pub fn mixed_rounding_market(seed: Int) -> Market {
   var rng = random.new(seed + 2)
   var market = if rng.chance(0.5) { lively_market(seed) } else { rewritten_market(seed) }
   for shop in 0..market.sellers.size {
-    market.sellers[shop] = with_drawn_rounding(edit rng, market.sellers[shop])
+    market.sellers[shop].rule = with_drawn_rounding(edit rng, market.sellers[shop].rule)
   }
 
   for place in 0..market.rewrites.size {
@@ -161,13 +172,13 @@ pub fn mixed_rounding_market(seed: Int) -> Market {
 }
 
 // It may round to 90 or not, and has its percentage and limits moved to where that matters.
-fn with_drawn_rounding(edit rng: random.Rng, seller: Seller) -> Seller {
+fn with_drawn_rounding(edit rng: random.Rng, rule: Rule) -> Rule {
   shift = 10 * rng.below(10)
-  Seller {
-    ..seller,
-    markup: if rng.chance(0.3) { seller.markup / 50 } else { seller.markup },
-    floor: if seller.floor == 1 { 1 } else { seller.floor + shift },
-    ceiling: min(seller.ceiling + shift, site_limit),
+  Rule {
+    ..rule,
+    markup: if rng.chance(0.3) { rule.markup / 50 } else { rule.markup },
+    floor: if rule.floor == 1 { 1 } else { rule.floor + shift },
+    ceiling: min(rule.ceiling + shift, site_limit),
     rounding: if rng.chance(0.7) { :to_90 } else { :to_kurus },
   }
 }
@@ -187,13 +198,15 @@ pub fn balanced_ring(seed: Int) -> Market {
   is_weekly = rng.chance(0.3)
   var sellers = List<Seller>()
   for shop in 0..count {
-    sellers.push(Seller {
+    price = unit * (opening + rng.below(spread))
+    rule = Rule {
       watch: :shop((shop + ahead) % count),
       markup: if shop == 0 { large } else { small },
-      opening: unit * (opening + rng.below(spread)),
       days: if is_weekly { [Weekday.all[rng.below(7)]] } else { Weekday.all },
       rounding,
-    })
+    }
+
+    sellers.push(Seller(rule, opening: price))
   }
 
   Market { sellers }

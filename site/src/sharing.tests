@@ -82,6 +82,6 @@ test "however the reader moves about, the address comes to hold the market that'
 
     wait(1s)
     saved = link.decode(tab.address().cut('#').0.cut('=').1 else "") else scenes.bazaar
-    expect saved.sellers[scenes.cem].floor == floor
+    expect saved.sellers[scenes.cem].rule.floor == floor
   }
 }

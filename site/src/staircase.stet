@@ -41,7 +41,7 @@ pub view Staircase(history: History, day: Size) {
           height={bottom - top}
           viewBox="{left} {top} {right - left} {bottom - top}"
         >
-          <path class="rule" d={@frame.rule_path(shop, seller)}/>
+          <path class="rule" d={@frame.rule_path(shop, seller.rule)}/>
         </svg>
         <path class="steps lead-in" d={@frame.steps_path(history, shop, 1, @lead_in)}/>
         <path class="steps earlier" d={@frame.steps_path(history, shop, @lead_in + 1, day - 1)}/>

@@ -3,8 +3,9 @@ import ./axis { Axis, linear_axis }
 import ./history { History }
 import ./money { Price, site_limit }
 import ./plot { x_at, y_at }
+import ./rule { Rule }
 import ./scenes { ayla, burak }
-import ./seller { Seller, Shop }
+import ./shop { Shop }
 
 pub data Frame { across: Axis, up: Axis }
 
@@ -42,7 +43,7 @@ pub fn Frame.steps_path(self, history: History, shop: Shop, from: Size, to: Int)
 }
 
 // A shop's answer to each price of its rival's. The line breaks where the shop gives up.
-pub fn Frame.rule_path(self, shop: Shop, seller: Seller) -> Text {
+pub fn Frame.rule_path(self, shop: Shop, rule: Rule) -> Text {
   ticks = if shop == ayla { @across.ticks } else { @up.ticks }
   (low, high) = (max(ticks[0], 1), min(ticks[ticks.size - 1], site_limit))
 
@@ -50,7 +51,7 @@ pub fn Frame.rule_path(self, shop: Shop, seller: Seller) -> Text {
   var was_giving_up: Bool? = none
   for sample in 0..=samples_per_rule {
     rival = low + (high - low) * sample / samples_per_rule
-    answer = seller.answer(rival)
+    answer = rule.answer(rival)
     is_giving_up = answer.reason == :gave_up
     pen = if was_giving_up == is_giving_up { "L" } else { "M" }
     strokes.push("{pen}{@point(shop, answer.price, rival)}")

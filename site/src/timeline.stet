@@ -6,7 +6,8 @@ import ./money { Price, million_lira, site_limit }
 import ./plot { BottomTick, BottomTitle, PriceGrid, x_at, y_at }
 import ./amounts { lira_text }
 import ./rewrite { Rewrite }
-import ./seller { Seller, Shop }
+import ./rule { Rule }
+import ./shop { Shop }
 import ./wording { name_of }
 
 // The days after `day` are drawn faintly, and so are the prices of `unrewritten`.
@@ -105,10 +106,10 @@ fn stretches(
   market: Market,
   shop: Shop,
   last_day: Size,
-  limit_of: fn(Seller) -> Price,
+  limit_of: fn(Rule) -> Price,
 ) -> List<Stretch> {
   var found: List<Stretch> = [
-    Stretch { price: limit_of(market.sellers[shop]), from: 0, to: last_day },
+    Stretch { price: limit_of(market.sellers[shop].rule), from: 0, to: last_day },
   ]
   for rewrite in market.rewrites.filter(it => it.shop == shop).sorted_by(it => it.day) {
     price = limit_of(rewrite.rule)

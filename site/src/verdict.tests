@@ -4,12 +4,13 @@ import ./blame { gain }
 import ./link
 import ./market { Market }
 import ./money { Markup }
+import ./rule { Rule }
 import ./samples {
   Sketch, all_rounding_to_90, balanced_ring, copycats, late_jump, linked, lively_market,
   market_from, mixed_rounding_market, rewritten, rewritten_market, rounded_climb, rounded_fall,
   weekly_climb, weekly_fall,
 }
-import ./scenes { pair }
+import ./scenes { market_of, pair }
 import ./seller { Seller }
 import ./week { Weekday }
 import ./wording { cause_text, product_text }
@@ -30,7 +31,7 @@ test "a race ends at a floor, or else in the rounding" {
     == "A race downward. Nothing moves after day 8: what’s left of each step is lost in rounding."
 
   var floored = pair(-500, -500)
-  floored.sellers[1].floor = 20_00
+  floored.sellers[1].rule.floor = 20_00
   expect said_of(floored)
     == "A race downward. Nothing moves after day 3: Burak is at a floor of ₺20.00."
 }
@@ -42,28 +43,26 @@ test "balanced rules are a standstill" {
 }
 
 test "a stop is put down to the shop that holds the last mover, however far off" {
-  var market = Market {
-    sellers: [
-      Seller { watch: :shop(1), markup: 100 },
-      Seller { watch: :shop(2), markup: 100 },
-      Seller { watch: :shop(3), markup: -500, floor: 60_00, ceiling: 200_00 },
-      Seller { watch: :shop(0), markup: 0, days: [] },
-    ],
-  }
+  var market = market_of([
+    Rule { watch: :shop(1), markup: 100 },
+    Rule { watch: :shop(2), markup: 100 },
+    Rule { watch: :shop(3), markup: -500, floor: 60_00, ceiling: 200_00 },
+    Rule { watch: :shop(0), markup: 0, days: [] },
+  ])
 
   expect said_of(market) == "A standstill. Nothing moves after day 3: Cem is at a floor of ₺60.00."
-  market.sellers[2].at_floor = :give_up
+  market.sellers[2].rule.at_floor = :give_up
   expect said_of(market)
     == "A standstill. Nothing moves after day 3: Cem is at a ceiling of ₺200.00. On day 1, Cem gives up and jumps to ₺200.00."
-  market.sellers[2].floor = 50_00
+  market.sellers[2].rule.floor = 50_00
   expect said_of(market) == "A standstill. Nothing moves after day 3: Defne never updates."
 }
 
 test "exactly a million counts as a million" {
   var market = pair(-20, 150)
-  market.sellers[1].ceiling = million_lira
+  market.sellers[1].rule.ceiling = million_lira
   expect first_million(History(market)) == 78
-  market.sellers[1].ceiling = million_lira - 1
+  market.sellers[1].rule.ceiling = million_lira - 1
   expect first_million(History(market)) is none
 }
 
@@ -75,8 +74,8 @@ test "a cycle names its two days, and a slow climb names none" {
 
 test "a race that's undone on the very last day is too soon to tell" {
   var market = pair(0, -1)
-  market.sellers[0] = Seller {
-    ..market.sellers[0],
+  market.sellers[0].rule = Rule {
+    ..market.sellers[0].rule,
     floor: 33_56,
     ceiling: 200_00,
     at_floor: :give_up,
@@ -88,20 +87,19 @@ test "a race that's undone on the very last day is too soon to tell" {
 }
 
 test "two loops can pull opposite ways" {
-  racers = [Seller { watch: :shop(3), markup: -100 }, Seller { watch: :shop(2), markup: 0 }]
-  expect verdict_on(History(Market { sellers: pair(-20, 150).sellers + racers })) == :split
+  racers = [Rule { watch: :shop(3), markup: -100 }, Rule { watch: :shop(2), markup: 0 }]
+  market = Market { sellers: pair(-20, 150).sellers + racers.map(it => Seller(it)) }
+  expect verdict_on(History(market)) == :split
 }
 
 test "a race elsewhere doesn't hide a spiral whose last lap is level" {
-  market = Market {
-    sellers: [
-      Seller { watch: :shop(1), markup: 100 },
-      Seller { watch: :shop(2), markup: -50 },
-      Seller { watch: :shop(0), markup: 50 },
-      Seller { watch: :shop(4), markup: 100 },
-      Seller { watch: :shop(3), markup: -250, floor: 10_00 },
-    ],
-  }
+  market = market_of([
+    Rule { watch: :shop(1), markup: 100 },
+    Rule { watch: :shop(2), markup: -50 },
+    Rule { watch: :shop(0), markup: 50 },
+    Rule { watch: :shop(4), markup: 100 },
+    Rule { watch: :shop(3), markup: -250, floor: 10_00 },
+  ])
 
   history = History(market)
   expect history.final_prices() == [9_999_999_99, 9_499_999_99, 9_999_999_99, 11_00, 10_00]
@@ -110,22 +108,24 @@ test "a race elsewhere doesn't hide a spiral whose last lap is level" {
 
 test "a spiral or a race isn't a standstill for ending at a bystander's price" {
   var climb = pair(-20, 150)
-  climb.sellers.push(Seller { watch: :cheapest, markup: 0, opening: 2 * million_lira, days: [] })
-  climb.sellers[0].watch = :cheapest
+  climb.sellers.push(
+    Seller(Rule { watch: :cheapest, markup: 0, days: [] }, opening: 2 * million_lira)
+  )
+  climb.sellers[0].rule.watch = :cheapest
   expect said_of(climb) == "A spiral upward. Nothing moves after day 84: Cem never updates."
 
   var slide = pair(-100, -100)
-  slide.sellers.push(Seller { watch: :cheapest, markup: 0, opening: 1_00, days: [] })
-  slide.sellers[0].watch = :dearest
+  slide.sellers.push(Seller(Rule { watch: :cheapest, markup: 0, days: [] }, opening: 1_00))
+  slide.sellers[0].rule.watch = :dearest
   expect said_of(slide) == "A race downward. Nothing moves after day 23: Cem never updates."
 }
 
 test "a race isn't a standstill for having a level last lap" {
   history = History(Market {
     sellers: [
-      Seller { watch: :shop(1), markup: 200, opening: 240_00 },
-      Seller { watch: :cheapest, markup: 50, opening: 80_00 },
-      Seller { watch: :shop(0), markup: -250, opening: 120_00 },
+      Seller(Rule { watch: :shop(1), markup: 200 }, opening: 240_00),
+      Seller(Rule { watch: :cheapest, markup: 50 }, opening: 80_00),
+      Seller(Rule { watch: :shop(0), markup: -250 }, opening: 120_00),
     ],
   })
 
@@ -136,15 +136,13 @@ test "a race isn't a standstill for having a level last lap" {
 test "one lap upward isn't a spiral if every price ends lower" {
   // Defne's only move leads back to Ayla and Burak's first lap, of 0.95 × 1.1. Then Cem joins their
   // loop with 0.8.
-  history = History(Market {
-    sellers: [
-      Seller { watch: :cheapest, markup: -50, floor: 70_00 },
-      Seller { watch: :shop(0), markup: 100 },
-      Seller { watch: :dearest, markup: -200 },
-      Seller { watch: :cheapest, markup: -250, floor: 90_00 },
-      Seller { watch: :cheapest, markup: 0, days: [] },
-    ],
-  })
+  history = History(market_of([
+    Rule { watch: :cheapest, markup: -50, floor: 70_00 },
+    Rule { watch: :shop(0), markup: 100 },
+    Rule { watch: :dearest, markup: -200 },
+    Rule { watch: :cheapest, markup: -250, floor: 90_00 },
+    Rule { watch: :cheapest, markup: 0, days: [] },
+  ]))
 
   expect history.day(9).prices == [76_00, 83_60, 80_00, 90_00, 100_00]
   expect verdict_on(history) == :race
@@ -153,18 +151,18 @@ test "one lap upward isn't a spiral if every price ends lower" {
 test "a race is still a race if a seller gives up, and leaves others at the bottom" {
   history = History(Market {
     sellers: [
-      Seller { watch: :cheapest, markup: 250, opening: 110_00 },
-      Seller {
+      Seller(Rule { watch: :cheapest, markup: 250 }, opening: 110_00),
+      Seller(Rule {
         watch: :cheapest,
         markup: 100,
         floor: 10_00,
         ceiling: 170_00,
         at_floor: :give_up,
         days: [:wednesday, :sunday],
-      },
-      Seller { watch: :shop(1), markup: -100, ceiling: 90_01 },
-      Seller { watch: :shop(2), markup: -150, days: [:wednesday, :thursday, :friday] },
-      Seller { watch: :shop(0), markup: -200, opening: 80_00, days: [:monday] },
+      }),
+      Seller(Rule { watch: :shop(1), markup: -100, ceiling: 90_01 }),
+      Seller(Rule { watch: :shop(2), markup: -150, days: [:wednesday, :thursday, :friday] }),
+      Seller(Rule { watch: :shop(0), markup: -200, days: [:monday] }, opening: 80_00),
     ],
   })
 
@@ -197,7 +195,7 @@ test "the whole story begins at the last rewrite, and is told without rewrites t
   var market = linked(weekly_fall)
   expect comparison_with(History(market)) == "Without rewrites: a race downward."
   market.sellers[0].opening = 1_00
-  expect caption_of(History(rewritten(market, 0, 30, market.sellers[0]))).headline
+  expect caption_of(History(rewritten(market, 0, 30, market.sellers[0].rule))).headline
     == "From day 30: a race downward"
 }
 
@@ -215,11 +213,11 @@ test "two rings of shops that run away in opposite directions are both in the he
   var met = 0
   for seed in 0..1000 {
     var rng = random.new(seed)
-    var sellers = List<Seller>()
+    var rules = List<Rule>()
     for _ in 0..2 {
-      (first, count) = (sellers.size, 2 + rng.below(2))
+      (first, count) = (rules.size, 2 + rng.below(2))
       for place in 0..count {
-        sellers.push(Seller {
+        rules.push(Rule {
           watch: :shop(first + (place + 1) % count),
           markup: 50 * (rng.below(11) - 5),
           days: Weekday.all.filter(_ => rng.chance(0.8)),
@@ -228,7 +226,7 @@ test "two rings of shops that run away in opposite directions are both in the he
     }
 
     // Everyone opens at ₺100.
-    history = History(Market { sellers })
+    history = History(market_of(rules))
     prices = history.final_prices()
     if prices.any(it => it > 1000_00) and prices.any(it => it < 10_00) and history.cycle() is none {
       expect verdict_on(history) == :split
@@ -289,16 +287,16 @@ test "the headline and its loop go the way that every moving price has gone a lo
     var rng = random.new(seed)
     var market = linked([weekly_fall, weekly_climb, late_jump][seed % 3])
     for edit seller in market.sellers {
-      if rng.chance(0.5) { seller.markup += rng.below(21) - 10 }
+      if rng.chance(0.5) { seller.rule.markup += rng.below(21) - 10 }
     }
 
     if rng.chance(0.3) {
-      market = rewritten(market, 0, 1 + rng.below(300), market.sellers[0])
+      market = rewritten(market, 0, 1 + rng.below(300), market.sellers[0].rule)
     }
 
     if rng.chance(0.3) {
       opening = if seed % 3 == 1 { 1 } else { million_lira }
-      market.sellers.push(Seller { watch: :cheapest, markup: 0, opening, days: [] })
+      market.sellers.push(Seller(Rule { watch: :cheapest, markup: 0, days: [] }, opening: opening))
     }
 
     history = History(market)
@@ -416,13 +414,13 @@ test "a market with rewrites and no ending has the prices, causes and words that
 }
 
 test "a spiral's headline goes by what happens once Burak rewrites his rule" {
-  (spiral, rule) = (pair(-20, 150), pair(-20, 150).sellers[1])
-  expect said_of(rewritten(spiral, 1, 60, Seller { ..rule, markup: 20 }))
+  (spiral, rule) = (pair(-20, 150), pair(-20, 150).sellers[1].rule)
+  expect said_of(rewritten(spiral, 1, 60, Rule { ..rule, markup: 20 }))
     == "From day 60: a race downward. After three years, nothing has repeated yet."
-  expect said_of(rewritten(spiral, 1, 60, Seller { ..rule, days: [] }))
+  expect said_of(rewritten(spiral, 1, 60, Rule { ..rule, days: [] }))
     == "From day 60: a standstill. Nothing moves after day 60: Burak never updates."
 
-  capped = rewritten(spiral, 1, 60, Seller { ..rule, ceiling: 150_00 })
+  capped = rewritten(spiral, 1, 60, Rule { ..rule, ceiling: 150_00 })
   expect said_of(capped)
     == "From day 60: a standstill. Nothing moves after day 61: Burak is at a ceiling of ₺150.00."
   expect said_of(rewritten(capped, 1, 90, rule))
@@ -430,7 +428,7 @@ test "a spiral's headline goes by what happens once Burak rewrites his rule" {
 }
 
 test "the first million and the last move go by the whole story, and the reason by the last rules" {
-  market = rewritten(pair(-20, 150), 1, 200, Seller { ..pair(-20, 150).sellers[1], days: [] })
+  market = rewritten(pair(-20, 150), 1, 200, Rule { ..pair(-20, 150).sellers[1].rule, days: [] })
   expect said_of(market)
     == "From day 200: a standstill. It reaches a million lira on day 78. Nothing moves after day 98: Burak never updates."
   expect last_day_to_show(History(market)) == 207
@@ -438,14 +436,14 @@ test "the first million and the last move go by the whole story, and the reason 
 
 test "a jump on the last rewrite's day is named, and one on the day before isn't" {
   // Ayla jumps on day 96, and Cem's rewrite then leaves her nothing to chase.
-  idle = Seller { ..scenes.bazaar.sellers[2], floor: 200_00, days: [] }
+  idle = Rule { ..scenes.bazaar.sellers[2].rule, floor: 200_00, days: [] }
   expect said_of(rewritten(scenes.bazaar, 2, 96, idle))
     .ends_with("On day 96, Ayla gives up and jumps to ₺240.00.")
   expect not said_of(rewritten(scenes.bazaar, 2, 97, idle)).contains("gives up")
 }
 
 test "giving up isn't called a jump when it brings a price down to a new ceiling" {
-  proud = Seller { watch: :shop(1), markup: -500, floor: 60_00, ceiling: 80_00, at_floor: :give_up }
+  proud = Rule { watch: :shop(1), markup: -500, floor: 60_00, ceiling: 80_00, at_floor: :give_up }
   var market = rewritten(pair(0, 0), 0, 5, proud)
   expect History(market).day(5).changes[0]?.reason == :gave_up
   expect said_of(market)
@@ -467,11 +465,11 @@ test "the headline is that of a market which opened the night before the last re
     history = History(market)
 
     var sellers = market.sellers
-    for rewrite in market.rewrites { sellers[rewrite.shop] = rewrite.rule }
+    for rewrite in market.rewrites { sellers[rewrite.shop].rule = rewrite.rule }
     for shop, price in history.day(eve).prices { sellers[shop].opening = price }
 
     // No market can open outside its limits, and the reopened one's search ends later.
-    if sellers.any(it => not it.allows(it.opening)) or history.repeat is none { continue }
+    if sellers.any(it => not it.rule.allows(it.opening)) or history.repeat is none { continue }
 
     reopened = verdict_on(History(Market { sellers })).headline()
     expect caption_of(history).headline == "From day {eve + 1}: {reopened.lower_ascii()}"
@@ -529,7 +527,7 @@ test "a ring whose prices have all gone far has a headline that says which way" 
 
     (from, to, headline) =
       (history.day(0).prices, history.final_prices(), caption_of(history).headline)
-    rounding = history.market.sellers[0].rounding
+    rounding = history.market.sellers[0].rule.rounding
     far = 12 * from.size * (if rounding == :to_90 { 1_00 } else { 1 })
     if to.all(end => from.all(start => end > start + far)) { expect headline.ends_with("upward") }
     if to.all(end => from.all(start => end < start - far)) { expect headline.ends_with("downward") }
@@ -549,11 +547,11 @@ test "a ring whose prices have all gone far has a headline that says which way" 
 test "a stop is put down to a limit only if the rounded price is past it" {
   // Each aims at ₺99.70 or so, which the ending turns into ₺99.90.
   var market = all_rounding_to_90(pair(-3, -3))
-  market.sellers[1].floor = 99_80
+  market.sellers[1].rule.floor = 99_80
   expect said_of(market).ends_with("what’s left of each step is lost in rounding.")
 
-  market.sellers[1].ceiling = 99_80
-  market.sellers[1].floor = 1
+  market.sellers[1].rule.ceiling = 99_80
+  market.sellers[1].rule.floor = 1
   expect said_of(market).ends_with("Burak is at a ceiling of ₺99.80.")
 }
 

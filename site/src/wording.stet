@@ -3,7 +3,8 @@ import ./amounts { lira_text, markup_text }
 import ./blame { gain }
 import ./market { Change }
 import ./money { Markup }
-import ./seller { Shop, Watch }
+import ./rule { Watch }
+import ./shop { Shop }
 import ./week { weekday_of }
 
 const names: List<Text> = ["Ayla", "Burak", "Cem", "Defne", "Emre", "Feride"]

@@ -1,6 +1,7 @@
 import ./history { History }
 import ./market { Market }
 import ./money { site_limit }
+import ./rule { Rule }
 import ./seller { Seller }
 
 test "a cause adds that the price was rounded only if the ending had the last word" {
@@ -10,9 +11,9 @@ test "a cause adds that the price was rounded only if the ending had the last wo
     (100_90, site_limit, 100_90, "matched Burak’s ₺100.90"),
     (100_40, 100_50, 100_50, "hit the ceiling chasing Burak’s ₺100.40"),
   )
-  ayla = Seller { watch: :shop(1), markup: 0, ceiling, rounding: :to_90 }
-  burak = Seller { watch: :shop(0), markup: 0, opening, days: [] }
-  day = History(Market { sellers: [ayla, burak] }).day(1)
+  ayla = Rule { watch: :shop(1), markup: 0, ceiling, rounding: :to_90 }
+  burak = Seller(Rule { watch: :shop(0), markup: 0, days: [] }, opening: opening)
+  day = History(Market { sellers: [Seller(ayla), burak] }).day(1)
   expect day.prices[0] == price and day.changes[0].map(it => cause_text(it)) == cause
 }
 

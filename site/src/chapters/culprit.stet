@@ -6,7 +6,7 @@ import ../history { History }
 import ../market { Market }
 import ../plate { Plate }
 import ../prose { Heading, Name }
-import ../seller { Shop }
+import ../shop { Shop }
 import ../verdict { final_loops, last_day_to_show }
 import ../week { Weekday }
 import ../wording { cause_text, name_of, watch_text }
@@ -15,7 +15,7 @@ import ../scenes
 // Every robot runs daily, except for the one that's switched off.
 fn with_robot_off(take market: Market, silenced: Shop?) -> Market {
   for shop in 0..market.sellers.size {
-    market.sellers[shop].days = if silenced == shop { [] } else { Weekday.all }
+    market.sellers[shop].rule.days = if silenced == shop { [] } else { Weekday.all }
   }
 
   market
@@ -38,7 +38,7 @@ fn remark_on(market: Market, suspect: Shop) -> Text {
 
 pub view CulpritChapter() {
   live lab = experiment("culprit", scenes.mystery, 150, [:timeline, :loop_map])
-  live silenced: Shop? = @lab.market.sellers.find_where(seller => seller.days.is_empty())
+  live silenced: Shop? = @lab.market.sellers.find_where(seller => seller.rule.days.is_empty())
   var has_phoned = false
 
   fn phone(shop: Shop) {
@@ -58,7 +58,7 @@ pub view CulpritChapter() {
             <Name shop={shop}/>
             " asks "
             <Percentage lab={@lab} shop={shop}/>
-            " {watch_text(seller.watch)}."
+            " {watch_text(seller.rule.watch)}."
           </p>
         }
       </div>

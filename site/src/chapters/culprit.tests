@@ -79,7 +79,10 @@ test "a shop is a link just when the rules or the price changes put it on a loop
     var market = scenes.mystery
 
     // These often cancel, or leave two shops level.
-    for edit seller in market.sellers { seller.markup = [-500, -200, 0, 100, 250][rng.below(5)] }
+    for edit seller in market.sellers {
+      seller.rule.markup = [-500, -200, 0, 100, 250][rng.below(5)]
+    }
+
     history = History(market)
     rings = shops_in_rings(market, history.day(last_day_to_show(history)).prices)
     for shop in 0..5 {

@@ -12,8 +12,8 @@ import ../plate { Plate }
 import ../prose { Heading, Name }
 import ../rewrite { RewriteDay, latest_rewrite_day, max_rewrites }
 import ../scenes
-import ../seller { Shop, max_shops }
 import ../sharing { Sharing, market_in_address }
+import ../shop { Shop, max_shops }
 import ../wording { name_of }
 
 const examples: List<(Text, Market)> = [

@@ -34,7 +34,7 @@ pub view StairsChapter() {
         "A whole day multiplies the price by"
       </p>
       <p class="formula">
-        <Product shops={[ayla, burak]} markups={@lab.market.sellers.map(it => it.markup)}/>
+        <Product shops={[ayla, burak]} markups={@lab.market.sellers.map(it => it.rule.markup)}/>
       </p>
       <p>
         "That one number decides everything. Above 1, the stairs climb, each step taller than "
