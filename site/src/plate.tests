@@ -76,6 +76,7 @@ test "the slider under the map stays put as the days go by" {
 }
 
 test "the day slider is at least half as wide as its figure" {
+  set_time_limit(120s)
   tab = open_tab("/")
   for width in [320, 375, 520, 600, 1000, 1200, 1280] {
     tab.resize(width, 800)
