@@ -1,6 +1,7 @@
 // The parts of a seller's rule, as controls that sit in a sentence. Each changes the rule that its
 // shop opens with, or if it's given `rewrite`, the one at that place among the market's rewrites.
 import widgets/toasts
+import ./edits { with_rewrite_moved }
 import ./experiment { experiment }
 import ./market { Market }
 import ./money { max_markup, site_limit }
@@ -169,7 +170,7 @@ pub view FirstDay(
     lab.market.rewrites.filter(it => it.shop == @current.shop and it.day != @current.day)
 
   fn move_to(day: RewriteDay) {
-    if lab.market.with_rewrite_moved(rewrite, day) is some(market) {
+    if with_rewrite_moved(lab.market, rewrite, day) is some(market) {
       lab.set_market(market)
     } else {
       refuse_second_rewrite(@current.shop, day)

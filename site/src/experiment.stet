@@ -1,5 +1,6 @@
 // The state of one chapter: a market that the reader can change, and the day that they're looking
 // at.
+import ./edits { without_rewrites }
 import ./history { History }
 import ./market { Market }
 import ./money { Price }
@@ -33,7 +34,7 @@ pub helper experiment(chapter: Literal, start: Market, first_look: Size, offered
   live unrewritten_market: Market? = if @market.rewrites.is_empty() {
     none
   } else {
-    @market.without_rewrites()
+    without_rewrites(@market)
   }
 
   pub live unrewritten: History? = @unrewritten_market.map(it => History(it))

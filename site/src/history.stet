@@ -1,9 +1,10 @@
 // A market's days, played until its whole state comes round again.
 must only panic explicitly
 
+import ./edits { earlier_rules_ignore_a_rewrite, without_rewrite }
 import ./market {
-  Day, Market, earlier_rules_ignore_a_rewrite, first_turns_agree, last_rules_stay, prices_seen,
-  same_place_means_same_schedule, state_settles_next_day,
+  Day, Market, first_turns_agree, last_rules_stay, prices_seen, same_place_means_same_schedule,
+  state_settles_next_day,
 }
 import ./money { Price }
 import ./shop { Shop }
@@ -159,7 +160,7 @@ pub proof fn a_rewrite_never_changes_the_past(
   number: Size,
 ) {
   require place < history.market.rewrites.size and number < history.market.rewrites[place].day
-  require without.market == history.market.without_rewrite(place)
+  require without.market == without_rewrite(history.market, place)
   claim history.reaches(number) and without.reaches(number)
   claim history.day(number) == without.day(number)
 

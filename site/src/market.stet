@@ -322,77 +322,3 @@ pub proof fn first_turns_agree(
     first_turns_agree(market, twin, number, before, one, other, turns - 1)
   }
 }
-
-pub fn Market.has_rewrite(self, shop: Shop, day: RewriteDay) -> Bool {
-  @rewrites.any(it => it.shop == shop and it.day == day)
-}
-
-// Adds a copy of the rule then in force. It's none if the market is full, or the shop has a rewrite
-// that day.
-pub fn Market.with_rewrite(self, shop: Shop, day: RewriteDay) -> Market? {
-  require shop < @sellers.size
-  claim (result is none)
-    == (@rewrites.size == max_rewrites or any it in @rewrites { it.shop == shop and it.day == day })
-  claim if result is some(market) {
-    market.sellers == @sellers
-      and market.rewrites == @rewrites + [Rewrite { shop, day, rule: @rule_on(shop, day) }]
-  }
-
-  if @rewrites.size == max_rewrites or @has_rewrite(shop, day) { return none }
-  Market { ..self, rewrites: @rewrites + [Rewrite(shop, day, @rule_on(shop, day))] }
-}
-
-// It's none if the shop has another rewrite that day.
-pub fn Market.with_rewrite_moved(self, place: Size, day: RewriteDay) -> Market? {
-  require place < @rewrites.size
-
-  if day != @rewrites[place].day and @has_rewrite(@rewrites[place].shop, day) { return none }
-  var rewrites = @rewrites
-  rewrites[place].day = day
-  Market { ..self, rewrites }
-}
-
-pub fn Market.without_rewrite(self, place: Size) -> Market {
-  require place < @rewrites.size
-
-  Market { ..self, rewrites: @rewrites[..place] + @rewrites[place + 1..] }
-}
-
-pub proof fn earlier_rules_ignore_a_rewrite(market: Market, place: Size, shop: Shop, number: Size) {
-  require place < market.rewrites.size and shop < market.sellers.size
-  require number < market.rewrites[place].day
-  claim market.rule_on(shop, number) == market.without_rewrite(place).rule_on(shop, number)
-}
-
-pub fn Market.without_rewrites(self) -> Market { Market { sellers: @sellers } }
-
-pub fn Market.with_newcomer(self) -> Market {
-  require @sellers.size < max_shops
-
-  rule = Rule { watch: :cheapest, markup: -10, floor: 20_00, ceiling: 500_00 }
-  Market { ..self, sellers: @sellers + [Seller(rule)] }
-}
-
-// The shop's rewrites go with it, and any rule that watched it turns to the cheapest rival.
-pub fn Market.without_last_shop(self) -> Market {
-  require @sellers.size > min_shops
-
-  last = @sellers.size - 1
-  var rewrites = List<Rewrite>()
-  for at, rewrite in @rewrites {
-    invariant every kept in rewrites {
-      any earlier in @rewrites[..at] { earlier.shop == kept.shop and earlier.day == kept.day }
-    }
-
-    if rewrite.shop != last {
-      rewrites.push(Rewrite { ..rewrite, rule: turned_from(last, rewrite.rule) })
-    }
-  }
-
-  sellers = @sellers[..last].map(it => Seller { ..it, rule: turned_from(last, it.rule) })
-  Market { sellers, rewrites }
-}
-
-fn turned_from(closed: Shop, rule: Rule) -> Rule {
-  Rule { ..rule, watch: if rule.watch == :shop(closed) { :cheapest } else { rule.watch } }
-}

@@ -5,6 +5,7 @@ import ../controls {
   Ceiling, FirstDay, Floor, FloorHabit, Opening, Percentage, Rival, RoundingHabit, UpdateDays,
   refuse_second_rewrite,
 }
+import ../edits { with_newcomer, with_rewrite, without_last_shop, without_rewrite }
 import ../experiment { experiment }
 import ../history { horizon }
 import ../market { Market, min_shops }
@@ -51,14 +52,14 @@ pub view SandboxChapter() {
   }
 
   fn close_last_shop() {
-    replace_market(@lab.market.without_last_shop(), "{name_of(@count - 1)}’s shop has closed.")
+    replace_market(without_last_shop(@lab.market), "{name_of(@count - 1)}’s shop has closed.")
     Window.focus("close-shop")
   }
 
   fn remove_rewrite(place: Size) {
     rewrite = copy @lab.market.rewrites[place]
     replace_market(
-      @lab.market.without_rewrite(place),
+      without_rewrite(@lab.market, place),
       "{name_of(rewrite.shop)}’s rewrite on day {rewrite.day} was removed.",
     )
 
@@ -91,7 +92,7 @@ pub view SandboxChapter() {
         <button
           type="button"
           disabled={@count == max_shops}
-          on.click={@lab.set_market(@lab.market.with_newcomer())}
+          on.click={@lab.set_market(with_newcomer(@lab.market))}
         >
           "Open another shop"
         </button>
@@ -116,7 +117,7 @@ view SellerSlip(lab: experiment, shop: Shop, on.remove_rewrite: Size) {
   live day: RewriteDay = lab.day.clamp(1, latest_rewrite_day)
 
   fn add_rewrite() {
-    if lab.market.with_rewrite(shop, @day) is some(market) {
+    if with_rewrite(lab.market, shop, @day) is some(market) {
       lab.set_market(market)
     } else {
       refuse_second_rewrite(shop, @day)

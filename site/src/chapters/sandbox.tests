@@ -544,13 +544,13 @@ test "whichever button takes something away, a double click takes one, and Undo 
   // Four shops, and three rewrites of Ayla's with one of Burak's among them.
   var market = scenes.two_quarrels
   for (shop, day) in [(0, 30), (0, 10), (1, 10), (0, 20)] {
-    market = market.with_rewrite(shop, day) else panic("there's room")
+    market = with_rewrite(market, shop, day) else panic("there's room")
   }
 
-  var removals: List<(Text, Market)> = [("Close Defne’s shop", market.without_last_shop())]
+  var removals: List<(Text, Market)> = [("Close Defne’s shop", without_last_shop(market))]
   for place, rewrite in market.rewrites {
     label = "Remove this rewrite, {name_of(rewrite.shop)}’s on day {rewrite.day}"
-    removals.push((label, market.without_rewrite(place)))
+    removals.push((label, without_rewrite(market, place)))
   }
 
   // Where the button is in the window decides what the browser holds still as the page shrinks.
