@@ -1,6 +1,7 @@
 // Follows a price back through the rivals that caused it, to find the loop of rules behind it.
 must only panic explicitly
 
+import ./direction { Direction, direction_of, goes }
 import ./history { History, every_day_follows_the_rules }
 import ./market { Change }
 import ./money { Markup }
@@ -41,8 +42,6 @@ pub spec fn are_different(shops: [Shop]) -> Bool {
 spec fn next_round(shops: [Shop], at: Size) -> Shop {
   shops[if at + 1 == shops.size { 0 } else { at + 1 }]
 }
-
-pub type Direction = up | down | level
 
 spec fn really_happened(history: History, step: Move) -> Bool {
   step.day >= 1
@@ -324,8 +323,15 @@ pub fn gain(markups: [Markup]) -> (i128, i128) {
 // The move that began its lap, in answer to the shop that ended it.
 pub fn Loop.first_move(self) -> Move { @lap[@lap.size - 1] }
 
-pub spec fn goes(way: Direction, from: Int, to: Int) -> Bool {
-  (way == :up and to > from) or (way == :down and to < from)
+// The way that its lap took the price, from the one that was first answered to the last one set.
+pub fn Loop.lap_direction(self) -> Direction {
+  direction_of(@first_move().change.rival_price, @lap[0].change.to)
+}
+
+// The way that its percentages alone would take a price.
+pub fn Loop.markup_direction(self) -> Direction {
+  (above, below) = gain(@markups)
+  direction_of(below, above)
 }
 
 // A loop only counts as pushing one way if its percentages and its latest lap agree.
@@ -339,11 +345,8 @@ pub fn Loop.direction(self) -> Direction {
   claim (result == :up) == @pushes(:up)
   claim (result == :down) == @pushes(:down)
 
-  (above, below) = gain(@markups)
-  (from, to) = (@first_move().change.rival_price, @lap[0].change.to)
-  if above > below and to > from { return :up }
-  if above < below and to < from { return :down }
-  :level
+  way = @lap_direction()
+  if way == @markup_direction() { way } else { :level }
 }
 
 // By that day, one of its shops has made a later change that names another rival.

@@ -1,7 +1,8 @@
 // Finds a drift, in which rounding alone takes a shop's price the same way, lap after lap.
 must only panic explicitly
 
-import ./blame { Direction, Loop, denominator, gain, goes, loop_behind, numerator }
+import ./blame { Loop, denominator, loop_behind, numerator }
+import ./direction { Direction, goes }
 import ./history { History, every_day_follows_the_rules }
 import ./shop { Shop }
 
@@ -81,9 +82,6 @@ fn rounding_push(circle: Loop) -> Direction {
 
   if not circle.lap.all(step => step.change.reason is :followed | :rounded) { return :level }
 
-  (above, below) = gain(circle.markups)
-  (from, to) = (circle.first_move().change.rival_price, circle.lap[0].change.to)
-  if to > from and above <= below { return :up }
-  if to < from and above >= below { return :down }
-  :level
+  went = circle.lap_direction()
+  if went == circle.markup_direction() { :level } else { went }
 }

@@ -1,6 +1,7 @@
 // A market's days, played until its whole state comes round again.
 must only panic explicitly
 
+import ./direction { Direction, direction_of }
 import ./edits { earlier_rules_ignore_a_rewrite, without_rewrite }
 import ./market {
   Day, Market, first_turns_agree, last_rules_stay, prices_seen, same_place_means_same_schedule,
@@ -245,6 +246,13 @@ proof fn remainder_comes_round(count: Int, length: Int) {
 
 // The prices on the last day that was played.
 pub fn History.final_prices(self) -> [Price] { @days[@days.size - 1].prices }
+
+// The way that a shop's price has gone, from the end of that day to the end of the last.
+pub fn History.direction_since(self, number: Size, shop: Shop) -> Direction {
+  require @reaches(number) and shop < @market.sellers.size
+
+  direction_of(@day(number).prices[shop], @final_prices()[shop])
+}
 
 // This is 0 if no price ever changed.
 pub fn History.last_busy_day(self) -> Size {

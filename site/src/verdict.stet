@@ -2,8 +2,9 @@
 must only panic explicitly
 
 import ./amounts { lira_text }
-import ./blame { Direction, Loop, goes, latest_move, loop_behind, loops }
+import ./blame { Loop, latest_move, loop_behind, loops }
 import ./brake { why_stopped }
+import ./direction { Direction, direction_of, goes }
 import ./drift { first_drift }
 import ./history { History, Repeat, horizon }
 import ./jump { first_jump }
@@ -155,9 +156,8 @@ fn has_gone(history: History, way: Direction) -> Bool {
   claim result == all_movers_end(history, way)
 
   start = history.market.fresh_start()
-  for shop, from in history.days[start].prices {
-    to = history.final_prices()[shop]
-    if from != to and (to > from) == (way == :up) { continue }
+  for shop in 0..history.market.sellers.size {
+    if history.direction_since(start, shop) == way { continue }
     if latest_move(history, shop, history.days.size - 1) is some(last) and last.day > start {
       return false
     }
@@ -259,9 +259,7 @@ fn has_run_apart(history: History, circle: Loop, way: Direction, others: [Loop])
   claim result == ran_apart(history, circle, way, others)
 
   for shop in circle.shops {
-    (from, to) =
-      (history.days[history.market.fresh_start()].prices[shop], history.final_prices()[shop])
-    if from == to or (to > from) != (way == :up) { return false }
+    if history.direction_since(history.market.fresh_start(), shop) != way { return false }
   }
 
   for other in others {
@@ -304,12 +302,9 @@ fn lasting_push(history: History, circle: Loop) -> Direction {
 
   if circle.first_move().day <= history.market.fresh_start() { return :level }
 
-  direction = circle.direction()
-  for shop, was in history.day(circle.first_move().day - 1).prices {
-    ends_at = history.final_prices()[shop]
-    if (direction == :up and ends_at > was) or (direction == :down and ends_at < was) {
-      return direction
-    }
+  (way, eve) = (circle.direction(), circle.first_move().day - 1)
+  for shop in 0..history.market.sellers.size {
+    if history.direction_since(eve, shop) == way { return way }
   }
 
   :level
