@@ -1,11 +1,11 @@
 import random
 import ./blame { Move }
+import ./caption { caption_of, comparison_with }
 import ./market { Market }
 import ./rewrite { Rewrite }
 import ./rule { Rule, Watch }
 import ./samples { balanced_ring, linked, rewritten, rounded_climb, rounded_fall }
 import ./seller { Seller }
-import ./verdict { caption_of, comparison_with }
 
 // Cem ends each lap, and gains a lira in it, until he asks ₺100.90.
 fn climb_from(opening: Int) -> Market {

@@ -1,12 +1,12 @@
 // The state of one chapter: a market that the reader can change, and the day that they're looking
 // at.
+import ./days_shown { last_day_to_show }
 import ./edits { without_rewrites }
 import ./history { History }
 import ./market { Market }
 import ./money { Price }
 import ./rule { Rule }
 import ./shop { Shop }
-import ./verdict { last_day_to_show }
 
 pub table Chart | label: Str {
   staircase     | "Staircase"

@@ -1,5 +1,7 @@
 import random
 import test_tabs { BrowserTab, css, open_tab }
+import ./caption { headline_of }
+import ./days_shown { final_loops, last_day_to_show }
 import ./history { Repeat }
 import ./link
 import ./market { Change }
@@ -9,7 +11,7 @@ import ./samples {
   two_percent_cure,
 }
 import ./scenes
-import ./verdict { final_loops, last_day_to_show, verdict_on }
+import ./verdict { verdict_on }
 
 // The changes that a loop's shops have made since their part in its lap, each beside that part.
 fn changes_since(circle: Loop, history: History, day: Size) -> List<(Change, Change)> {
@@ -85,7 +87,7 @@ test "the map names a loop that accounts for the headline" with test_tabs {
     if outcome is :standstill | :undecided { continue }
 
     left = final_loops(history).map(it => it.direction().name).sorted().join(" ")
-    if not met.add("{if outcome is :cycle(_) { "cycle" } else { outcome.headline() }} {left}") {
+    if not met.add("{if outcome is :cycle(_) { "cycle" } else { headline_of(outcome) }} {left}") {
       continue
     }
 

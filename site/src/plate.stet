@@ -3,6 +3,7 @@ import icons { Icon }
 import widgets/tabs
 import ./amounts { lira_text }
 import ./blame { latest_move }
+import ./caption { caption_of, comparison_with }
 import ./experiment { experiment }
 import ./history { History }
 import ./ledger { Ledger }
@@ -10,7 +11,6 @@ import ./loop_map { LoopMap }
 import ./prose { Name }
 import ./staircase { Staircase }
 import ./timeline { Timeline, day_under }
-import ./verdict { caption_of, comparison_with }
 import ./wording { cause_text, day_text }
 
 pub view Plate(lab: experiment) {

@@ -1,15 +1,12 @@
 // Sums up what became of a market. The headline counts only the moves since its last rewrite.
 must only panic explicitly
 
-import ./amounts { lira_text }
 import ./blame { Loop, latest_move, loop_behind, loops }
-import ./brake { why_stopped }
+import ./days_shown { last_day_to_show }
 import ./direction { Direction, direction_of, goes }
 import ./drift { first_drift }
 import ./history { History, Repeat, horizon }
 import ./jump { first_jump }
-import ./money { million_lira }
-import ./wording { name_of }
 
 pub type Verdict =
   | cycle(Repeat)
@@ -358,99 +355,4 @@ fn loops_within(history: History, repeat: Repeat) -> List<Loop> {
   }
 
   []
-}
-
-pub fn final_loops(history: History) -> List<Loop> { loops(history, last_day_to_show(history)) }
-
-// Far enough to see a cycle go round three times, or to see that a standstill lasts.
-pub fn last_day_to_show(history: History) -> Size {
-  claim history.reaches(result) and history.last_busy_day() <= result <= horizon
-  claim if history.cycle() is some(repeat) { result >= repeat.again }
-  claim every rewrite in history.market.rewrites { result >= rewrite.day + 7 }
-
-  least = max(14, history.market.last_rewrite_day() + 7)
-  if history.cycle() is some(repeat) {
-    return (repeat.again + 2 * repeat.length()).clamp(least, horizon)
-  }
-
-  (history.last_busy_day() * 9 / 8 + 7).clamp(least, horizon)
-}
-
-pub fn Verdict.headline(self) -> Text {
-  match self {
-    :cycle(repeat) => "A cycle of {repeat.length()} days"
-    :spiral => "A spiral upward"
-    :race => "A race downward"
-    :split => "A spiral and a race at once"
-    :drift_up => "A drift upward"
-    :drift_down => "A drift downward"
-    :standstill => "A standstill"
-    :undecided => "Too soon to tell"
-  }
-}
-
-// A headline and the words beneath it. They're made together, so that the verdict is only reached
-// once in each step of a drag.
-pub data Caption { headline: Text, words: Text }
-
-pub fn caption_of(history: History) -> Caption {
-  verdict = verdict_on(history)
-  var caption = Caption { headline: verdict.headline(), words: summary(history) }
-  if not history.market.rewrites.is_empty() {
-    caption.headline =
-      "From day {history.market.last_rewrite_day()}: {caption.headline.lower_ascii()}"
-  }
-
-  if verdict is :drift_up | :drift_down {
-    caption.words = "Rounding moved these prices, not the percentages. {caption.words}"
-  }
-
-  caption
-}
-
-pub fn comparison_with(unrewritten: History) -> Text {
-  "Without rewrites: {verdict_on(unrewritten).headline().lower_ascii()}."
-}
-
-fn summary(history: History) -> Text {
-  story = outline(history)
-  jump = first_jump(history) else return story
-  when: Text = if history.cycle() is none { "On day {jump.day}" } else { "Each lap" }
-  "{story} {when}, {name_of(jump.shop)} gives up and jumps to {lira_text(jump.change.to)}."
-}
-
-fn outline(history: History) -> Text {
-  if history.cycle() is some(repeat) {
-    return "Day {repeat.again} ends with the same prices and schedule as day {repeat.first}, so it all happens again, forever."
-  }
-
-  match first_million(history) {
-    some(day) if day > 0 => "It reaches a million lira on day {day}. {ending(history)}"
-    else => ending(history)
-  }
-}
-
-// The first day on which anyone asks a million lira or more.
-pub fn first_million(history: History) -> Size? {
-  history.days.find_where(day => day.prices.any(price => price >= million_lira))
-}
-
-fn ending(history: History) -> Text {
-  proved require history.cycle() is none
-
-  if history.repeat is none { return "After three years, nothing has repeated yet." }
-
-  stop = why_stopped(history) else return "No price ever changes."
-  number = history.last_busy_day()
-  (name, price) = (name_of(stop.shop()), lira_text(history.day(number).prices[stop.shop()]))
-  reason: Text = match stop.brake {
-    :never_updates => "{name} never updates"
-    :at_site_limit => "the site won’t let {name} ask more than {price}"
-    :at_ceiling => "{name} is at a ceiling of {price}"
-    :at_floor => "{name} is at a floor of {price}"
-    :canceling => "the percentages cancel exactly"
-    :rounding => "what’s left of each step is lost in rounding"
-  }
-
-  "Nothing moves after day {number}: {reason}."
 }

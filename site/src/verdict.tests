@@ -1,9 +1,13 @@
 import crc
 import random
+import ./amounts { lira_text }
 import ./blame { gain }
+import ./brake { why_stopped }
+import ./caption { caption_of, comparison_with, events_in, headline_of, said_of }
+import ./days_shown { final_loops }
 import ./link
 import ./market { Market }
-import ./money { Markup }
+import ./money { Markup, million_lira }
 import ./rule { Rule }
 import ./samples {
   Sketch, all_rounding_to_90, balanced_ring, copycats, late_jump, linked, lively_market,
@@ -13,12 +17,7 @@ import ./samples {
 import ./scenes { market_of, pair }
 import ./seller { Seller }
 import ./week { Weekday }
-import ./wording { cause_text, product_text }
-
-fn said_of(market: Market) -> Text {
-  caption = caption_of(History(market))
-  "{caption.headline}. {caption.words}"
-}
+import ./wording { cause_text, name_of, product_text }
 
 test "a spiral ends at the site's limit" {
   expect said_of(pair(-20, 150))
@@ -56,20 +55,6 @@ test "a stop is put down to the shop that holds the last mover, however far off"
     == "A standstill. Nothing moves after day 3: Cem is at a ceiling of ₺200.00. On day 1, Cem gives up and jumps to ₺200.00."
   market.sellers[2].rule.floor = 50_00
   expect said_of(market) == "A standstill. Nothing moves after day 3: Defne never updates."
-}
-
-test "exactly a million counts as a million" {
-  var market = pair(-20, 150)
-  market.sellers[1].rule.ceiling = million_lira
-  expect first_million(History(market)) == 78
-  market.sellers[1].rule.ceiling = million_lira - 1
-  expect first_million(History(market)) is none
-}
-
-test "a cycle names its two days, and a slow climb names none" {
-  expect said_of(copycats([:friday]))
-    .starts_with("A cycle of 14 days. Day 14 ends with the same prices and schedule as day 0,")
-  expect said_of(pair(0, 1)) == "A spiral upward. After three years, nothing has repeated yet."
 }
 
 test "a race that's undone on the very last day is too soon to tell" {
@@ -272,7 +257,7 @@ test "a headline never contradicts the prices" {
     if verdict is :spiral | :split { expect has_risen }
     if verdict is :race | :split { expect has_fallen }
     if verdict is :standstill { expect not has_run_away }
-    _ = met.add(verdict.headline())
+    _ = met.add(headline_of(verdict))
   }
 
   expect met.size == 4
@@ -313,7 +298,7 @@ test "the headline and its loop go the way that every moving price has gone a lo
     }
 
     last_laps = final_loops(history).map(it => it.direction().name).join(" ")
-    _ = met.add("{verdict_on(history).headline()} after {last_laps}")
+    _ = met.add("{headline_of(verdict_on(history))} after {last_laps}")
   }
 
   expect met.has("A race downward after up") and met.has("A spiral upward after down")
@@ -340,7 +325,7 @@ test "the words end with the first jump of the market or of every lap, and name 
   markets = List.filled_by(2000, seed => kind.market(seed))
   for market in markets + [copycats([:friday])] {
     history = History(market)
-    words = summary(history)
+    words = events_in(history)
     jumps = jumps_between(history, first_counted_day(history), history.days.size - 1)
     var named: Text? = jumps.first().map(((day, jump)) => "On day {day}, {jump}")
     if history.cycle() is some(repeat) {
@@ -357,19 +342,6 @@ test "the words end with the first jump of the market or of every lap, and name 
   }
 
   expect met.size == 5
-}
-
-test "the days that are shown include every change, and none that's unknown" (
-  a: Sketch,
-  b: Sketch,
-  more: List<Sketch>,
-  seed: u32,
-) {
-  history = History(each(market_from(a, b, more), rewritten_market(seed)))
-  for rewrite in history.market.rewrites { expect last_day_to_show(history) >= rewrite.day + 7 }
-  expect last_day_to_show(history) >= history.days.size - 1
-  expect history.reaches(last_day_to_show(history))
-  expect summary(history).ends_with(".")
 }
 
 // Its link, verdict and loops, and every change with its cause.
@@ -427,13 +399,6 @@ test "a spiral's headline goes by what happens once Burak rewrites his rule" {
     == "From day 90: a spiral upward. It reaches a million lira on day 163. Nothing moves after day 183: the site won’t let Burak ask more than ₺9,999,999.99."
 }
 
-test "the first million and the last move go by the whole story, and the reason by the last rules" {
-  market = rewritten(pair(-20, 150), 1, 200, Rule { ..pair(-20, 150).sellers[1].rule, days: [] })
-  expect said_of(market)
-    == "From day 200: a standstill. It reaches a million lira on day 78. Nothing moves after day 98: Burak never updates."
-  expect last_day_to_show(History(market)) == 207
-}
-
 test "a jump on the last rewrite's day is named, and one on the day before isn't" {
   // Ayla jumps on day 96, and Cem's rewrite then leaves her nothing to chase.
   idle = Rule { ..scenes.bazaar.sellers[2].rule, floor: 200_00, days: [] }
@@ -471,7 +436,7 @@ test "the headline is that of a market which opened the night before the last re
     // No market can open outside its limits, and the reopened one's search ends later.
     if sellers.any(it => not it.rule.allows(it.opening)) or history.repeat is none { continue }
 
-    reopened = verdict_on(History(Market { sellers })).headline()
+    reopened = headline_of(verdict_on(History(Market { sellers })))
     expect caption_of(history).headline == "From day {eve + 1}: {reopened.lower_ascii()}"
     _ = met.add(if history.cycle() is none { reopened } else { "A cycle" })
   }
@@ -500,7 +465,7 @@ test "ending in 90 kuruş doesn't stop the first spiral" {
   expect history.day(30).prices == [3_160_90, 3_634_90]
   expect said_of(history.market)
     .starts_with("A spiral upward. It reaches a million lira on day 77.")
-  expect summary(history).ends_with("the site won’t let Burak ask more than ₺9,999,999.99.")
+  expect events_in(history).ends_with("the site won’t let Burak ask more than ₺9,999,999.99.")
 }
 
 test "a long drift is put down to rounding, and a single step isn't" {
@@ -581,7 +546,7 @@ test "what's said of a change or a stop is true with the ending on" {
       }
     }
 
-    words = summary(history)
+    words = events_in(history)
     for shop, price in history.final_prices() {
       rule = history.market.last_rule(shop)
       for (name, limit) in [("floor", rule.floor), ("ceiling", rule.ceiling)] {

@@ -1,13 +1,13 @@
 // The reader hunts for the loop that drives five shops' prices.
 import ../blame { loop_behind, trail }
 import ../controls { Percentage }
+import ../days_shown { final_loops, last_day_to_show }
 import ../experiment { experiment }
 import ../history { History }
 import ../market { Market }
 import ../plate { Plate }
 import ../prose { Heading, Name }
 import ../shop { Shop }
-import ../verdict { final_loops, last_day_to_show }
 import ../week { Weekday }
 import ../wording { cause_text, name_of, watch_text }
 import ../scenes

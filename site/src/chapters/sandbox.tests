@@ -1,9 +1,9 @@
 import random
 import test_tabs { BrowserTab, css, open_tab, wait }
+import ../caption { caption_of }
 import ../history { History }
 import ../link
 import ../scenes { pair }
-import ../verdict { caption_of }
 import ../reader {
   caption_in, go_to_day, link_in, market_in, send_to_a_friend, set_number, shelf_in, show_chart,
   show_map,
