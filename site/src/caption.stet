@@ -35,9 +35,9 @@ pub fn comparison_with(unrewritten: History) -> Text {
 pub fn headline_of(verdict: Verdict) -> Text {
   match verdict {
     :cycle(repeat) => "A cycle of {repeat.length()} days"
-    :spiral => "A spiral upward"
-    :race => "A race downward"
-    :split => "A spiral and a race at once"
+    :spiral(_) => "A spiral upward"
+    :race(_) => "A race downward"
+    :split(_, _) => "A spiral and a race at once"
     :drift_up => "A drift upward"
     :drift_down => "A drift downward"
     :standstill => "A standstill"

@@ -29,7 +29,7 @@ fn place_of(shop: Shop, count: Size) -> Point {
 pub view LoopMap(history: History, day: Size) {
   live sellers = history.market.sellers
   live found = loops(history, day)
-  live culprits = loops_behind_verdict(history)
+  live behind_verdict = loops_behind_verdict(history)
   live changes = List.filled_by(@sellers.size, shop => latest_move(history, shop, day)?.change)
   live members = @found.filter(it => not it.is_broken(history, day)).flat_map(it => it.shops)
 
@@ -67,11 +67,11 @@ pub view LoopMap(history: History, day: Size) {
     if @found.is_empty() {
       <p>"No loop: every price on this day leads back to someone’s opening price."</p>
     }
-    for i, circle in @culprits key i {
+    for i, circle in @behind_verdict key i {
       if @found.any(it => it.shops == circle.shops and it.markups == circle.markups) { continue }
       <Round label="The loop behind the result" circle={circle}/>
     }
-    if history.cycle() is not none and @culprits.is_empty() {
+    if history.cycle() is not none and @behind_verdict.is_empty() {
       <p>"No single loop of rules explains this cycle."</p>
     }
   </div>

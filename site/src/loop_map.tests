@@ -95,8 +95,8 @@ test "the map names a loop that accounts for the headline" with test_tabs {
     show_map(tab, "sandbox")
     products = tab.texts(css("#sandbox .product")).filter_map(it => it.cut_last(' ').1?.to_float())
     expect not products.is_empty()
-    if outcome is :spiral | :split { expect products.any(it => it > 1.0) }
-    if outcome is :race | :split { expect products.any(it => it < 1.0) }
+    if outcome is :spiral(_) | :split(_, _) { expect products.any(it => it > 1.0) }
+    if outcome is :race(_) | :split(_, _) { expect products.any(it => it < 1.0) }
     tab.close()
   }
 

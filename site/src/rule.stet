@@ -95,7 +95,7 @@ pub fn Rule.answer(self, rival_price: Price) -> Answer {
 }
 
 // Among this many shops, the seller doesn't watch their own, or one that isn't there.
-pub fn Rule.has_a_rival(self, own: Shop, shops: Size) -> Bool {
+pub fn Rule.has_a_rival(self, own: Size, shops: Size) -> Bool {
   if @watch is :shop(rival) { rival != own and rival < shops } else { true }
 }
 

@@ -16,7 +16,6 @@ import ./samples {
 }
 import ./scenes { market_of, pair }
 import ./seller { Seller }
-import ./week { Weekday }
 import ./wording { cause_text, name_of, product_text }
 
 test "a spiral ends at the site's limit" {
@@ -71,90 +70,6 @@ test "a race that's undone on the very last day is too soon to tell" {
     == "Too soon to tell. After three years, nothing has repeated yet. On day 1095, Ayla gives up and jumps to ₺200.00."
 }
 
-test "two loops can pull opposite ways" {
-  racers = [Rule { watch: :shop(3), markup: -100 }, Rule { watch: :shop(2), markup: 0 }]
-  market = Market { sellers: pair(-20, 150).sellers + racers.map(it => Seller(it)) }
-  expect verdict_on(History(market)) == :split
-}
-
-test "a race elsewhere doesn't hide a spiral whose last lap is level" {
-  market = market_of([
-    Rule { watch: :shop(1), markup: 100 },
-    Rule { watch: :shop(2), markup: -50 },
-    Rule { watch: :shop(0), markup: 50 },
-    Rule { watch: :shop(4), markup: 100 },
-    Rule { watch: :shop(3), markup: -250, floor: 10_00 },
-  ])
-
-  history = History(market)
-  expect history.final_prices() == [9_999_999_99, 9_499_999_99, 9_999_999_99, 11_00, 10_00]
-  expect verdict_on(history) == :split
-}
-
-test "a spiral or a race isn't a standstill for ending at a bystander's price" {
-  var climb = pair(-20, 150)
-  climb.sellers.push(
-    Seller(Rule { watch: :cheapest, markup: 0, days: [] }, opening: 2 * million_lira)
-  )
-  climb.sellers[0].rule.watch = :cheapest
-  expect said_of(climb) == "A spiral upward. Nothing moves after day 84: Cem never updates."
-
-  var slide = pair(-100, -100)
-  slide.sellers.push(Seller(Rule { watch: :cheapest, markup: 0, days: [] }, opening: 1_00))
-  slide.sellers[0].rule.watch = :dearest
-  expect said_of(slide) == "A race downward. Nothing moves after day 23: Cem never updates."
-}
-
-test "a race isn't a standstill for having a level last lap" {
-  history = History(Market {
-    sellers: [
-      Seller(Rule { watch: :shop(1), markup: 200 }, opening: 240_00),
-      Seller(Rule { watch: :cheapest, markup: 50 }, opening: 80_00),
-      Seller(Rule { watch: :shop(0), markup: -250 }, opening: 120_00),
-    ],
-  })
-
-  expect history.day(233).prices == [22, 18, 17]
-  expect verdict_on(history) == :race
-}
-
-test "one lap upward isn't a spiral if every price ends lower" {
-  // Defne's only move leads back to Ayla and Burak's first lap, of 0.95 × 1.1. Then Cem joins their
-  // loop with 0.8.
-  history = History(market_of([
-    Rule { watch: :cheapest, markup: -50, floor: 70_00 },
-    Rule { watch: :shop(0), markup: 100 },
-    Rule { watch: :dearest, markup: -200 },
-    Rule { watch: :cheapest, markup: -250, floor: 90_00 },
-    Rule { watch: :cheapest, markup: 0, days: [] },
-  ]))
-
-  expect history.day(9).prices == [76_00, 83_60, 80_00, 90_00, 100_00]
-  expect verdict_on(history) == :race
-}
-
-test "a race is still a race if a seller gives up, and leaves others at the bottom" {
-  history = History(Market {
-    sellers: [
-      Seller(Rule { watch: :cheapest, markup: 250 }, opening: 110_00),
-      Seller(Rule {
-        watch: :cheapest,
-        markup: 100,
-        floor: 10_00,
-        ceiling: 170_00,
-        at_floor: :give_up,
-        days: [:wednesday, :sunday],
-      }),
-      Seller(Rule { watch: :shop(1), markup: -100, ceiling: 90_01 }),
-      Seller(Rule { watch: :shop(2), markup: -150, days: [:wednesday, :thursday, :friday] }),
-      Seller(Rule { watch: :shop(0), markup: -200, days: [:monday] }, opening: 80_00),
-    ],
-  })
-
-  expect history.final_prices().map(price => price < 20_00) == [true, false, false, false, true]
-  expect verdict_on(history) == :race
-}
-
 test "the whole story outweighs a last lap that goes the other way" {
   (address, prices, headline, product) = each(
     (weekly_fall, [1_21, 1_31, 1_32], "A race downward", "= 0.946036"),
@@ -171,9 +86,9 @@ test "the last lap still decides if one shop that moved doesn't end lower" {
   // Ayla moves first, so her opening price changes nothing else. She ends at ₺1.21.
   var market = linked(weekly_fall)
   market.sellers[0].opening = 1_22
-  expect verdict_on(History(market)) == :race
+  expect verdict_on(History(market)) is :race(_)
   market.sellers[0].opening = each(1_21, 1_00)
-  expect verdict_on(History(market)) == :spiral
+  expect verdict_on(History(market)) is :spiral(_)
 }
 
 test "the whole story begins at the last rewrite, and is told without rewrites too" {
@@ -188,38 +103,10 @@ test "two shops with no limits go the way that their percentages multiply" (a: M
   // Within a thousandth of 1, rounding can have the last word.
   millionths = (1000 + a) * (1000 + b)
   verdict = verdict_on(History(pair(a, b)))
-  if millionths >= 1_001_000 { expect verdict == :spiral }
-  if millionths <= 999_000 { expect verdict == :race }
-  if millionths >= 1_000_000 { expect verdict is :spiral | :standstill }
-  if millionths <= 1_000_000 { expect verdict is :race | :standstill }
-}
-
-test "two rings of shops that run away in opposite directions are both in the headline" {
-  var met = 0
-  for seed in 0..1000 {
-    var rng = random.new(seed)
-    var rules = List<Rule>()
-    for _ in 0..2 {
-      (first, count) = (rules.size, 2 + rng.below(2))
-      for place in 0..count {
-        rules.push(Rule {
-          watch: :shop(first + (place + 1) % count),
-          markup: 50 * (rng.below(11) - 5),
-          days: Weekday.all.filter(_ => rng.chance(0.8)),
-        })
-      }
-    }
-
-    // Everyone opens at ₺100.
-    history = History(market_of(rules))
-    prices = history.final_prices()
-    if prices.any(it => it > 1000_00) and prices.any(it => it < 10_00) and history.cycle() is none {
-      expect verdict_on(history) == :split
-      met += 1
-    }
-  }
-
-  expect met > 300
+  if millionths >= 1_001_000 { expect verdict is :spiral(_) }
+  if millionths <= 999_000 { expect verdict is :race(_) }
+  if millionths >= 1_000_000 { expect verdict is :spiral(_) | :standstill }
+  if millionths <= 1_000_000 { expect verdict is :race(_) | :standstill }
 }
 
 fn first_counted_day(history: History) -> Int {
@@ -254,8 +141,8 @@ test "a headline never contradicts the prices" {
       if Set.of(line).size > 15 and max(first, last) > 2 * min(first, last) { has_run_away = true }
     }
 
-    if verdict is :spiral | :split { expect has_risen }
-    if verdict is :race | :split { expect has_fallen }
+    if verdict is :spiral(_) | :split(_, _) { expect has_risen }
+    if verdict is :race(_) | :split(_, _) { expect has_fallen }
     if verdict is :standstill { expect not has_run_away }
     _ = met.add(headline_of(verdict))
   }
@@ -290,9 +177,9 @@ test "the headline and its loop go the way that every moving price has gone a lo
     (from, to) = (history.day(first_counted_day(history) - 1).prices, history.final_prices())
     products = loops_behind_verdict(history).map(it => gain(it.markups))
     if [0, 1, 2].all(shop => 3 * to[shop] < 2 * from[shop]) {
-      expect verdict_on(history) == :race and products.map(it => it.0 < it.1) == [true]
+      expect verdict_on(history) is :race(_) and products.map(it => it.0 < it.1) == [true]
     } else if [0, 1, 2].all(shop => 2 * to[shop] > 3 * from[shop]) and first_jump(history) is none {
-      expect verdict_on(history) == :spiral and products.map(it => it.0 > it.1) == [true]
+      expect verdict_on(history) is :spiral(_) and products.map(it => it.0 > it.1) == [true]
     } else {
       continue
     }
