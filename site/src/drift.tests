@@ -1,15 +1,31 @@
 import random
 import ./blame { Move }
-import ./caption { caption_of, comparison_with }
+import ./caption { caption_of, comparison_with, said_of }
 import ./market { Market }
 import ./rewrite { Rewrite }
 import ./rule { Rule, Watch }
-import ./samples { balanced_ring, linked, rewritten, rounded_climb, rounded_fall }
+import ./samples {
+  all_rounding_to_90, balanced_ring, linked, rewritten, rounded_climb, rounded_fall,
+}
+import ./scenes { pair }
 import ./seller { Seller }
 
 // Cem ends each lap, and gains a lira in it, until he asks ₺100.90.
 fn climb_from(opening: Int) -> Market {
   Market { sellers: linked(rounded_climb).sellers.map(it => Seller { ..it, opening }) }
+}
+
+test "a long drift is put down to rounding, and a single step isn't" {
+  expect said_of(linked(rounded_climb))
+    == "A drift upward. Rounding moved these prices, not the percentages. Nothing moves after day 42: what’s left of each step is lost in rounding."
+  expect History(linked(rounded_climb)).final_prices() == [101_90, 100_90, 100_90]
+
+  expect said_of(linked(rounded_fall))
+    == "A drift downward. Rounding moved these prices, not the percentages. Nothing moves after day 307: what’s left of each step is lost in rounding."
+  expect History(linked(rounded_fall)).final_prices().all(it => it == 125_90)
+
+  expect said_of(all_rounding_to_90(pair(0, 0)))
+    == "A standstill. Nothing moves after day 1: the percentages cancel exactly."
 }
 
 test "ten laps are a drift, and nine aren't" {
@@ -147,4 +163,32 @@ test "a drift is the one that reading the ledger finds" {
   }
 
   expect met.size == 15
+}
+
+// It only looks at prices. Rounding moves one by less than a step for each shop in a lap, so twelve
+// steps for each is well over ten laps.
+test "a ring whose prices have all gone far has a headline that says which way" {
+  set_time_limit(120s)
+  var met = Set<Text>()
+  for seed in 0..1000 {
+    history = History(balanced_ring(seed))
+    if history.cycle() is not none { continue }
+
+    (from, to, headline) =
+      (history.day(0).prices, history.final_prices(), caption_of(history).headline)
+    rounding = history.market.sellers[0].rule.rounding
+    far = 12 * from.size * (if rounding == :to_90 { 1_00 } else { 1 })
+    if to.all(end => from.all(start => end > start + far)) { expect headline.ends_with("upward") }
+    if to.all(end => from.all(start => end < start - far)) { expect headline.ends_with("downward") }
+
+    if headline == "A drift upward" { expect to.any(end => from.all(start => end > start)) }
+    if headline == "A drift downward" { expect to.any(end => from.all(start => end < start)) }
+    expect caption_of(history).words.starts_with("Rounding moved")
+      == headline.starts_with("A drift")
+    if headline.starts_with("A drift") {
+      _ = met.add("{headline} {rounding.name} {history.has_stopped()}")
+    }
+  }
+
+  expect met.size == 8
 }

@@ -4,7 +4,7 @@ must only panic explicitly
 import ./direction { Direction, direction_of }
 import ./edits { earlier_rules_ignore_a_rewrite, without_rewrite }
 import ./market {
-  Day, Market, first_turns_agree, last_rules_stay, prices_seen, same_place_means_same_schedule,
+  Day, Market, first_turns_agree, last_rules_stay, same_place_means_same_schedule,
   state_settles_next_day,
 }
 import ./money { Price }

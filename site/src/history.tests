@@ -38,7 +38,7 @@ test "a market that has stopped repeats, but isn't a cycle" {
   expect history.cycle() is none and history.last_busy_day() == 1
 }
 
-test "a slow drift is never declared anything" {
+test "a slow climb has no repeat when the search ends" {
   history = History(pair(0, 1))
   expect history.repeat is none and history.days.size == 1096
 }

@@ -2,7 +2,7 @@
 must only panic explicitly
 
 import ./money { Markup, Price }
-import ./rewrite { Rewrite, RewriteDay, are_possible, max_rewrites }
+import ./rewrite { Rewrite, are_possible }
 import ./rule { Reason, Rule }
 import ./seller { Seller }
 import ./shop { Shop, max_shops }

@@ -1,5 +1,6 @@
 // Markets for the tests to share.
 import random
+import ./history { History }
 import ./link
 import ./market { Market }
 import ./money { Markup, Price, site_limit }
@@ -210,4 +211,20 @@ pub fn balanced_ring(seed: Int) -> Market {
   }
 
   Market { sellers }
+}
+
+// The kinds of market that a reader might build, for a test that tries each.
+pub type Kind = lively | rewritten | mixed_rounding
+
+pub fn Kind.market(self, seed: Int) -> Market {
+  match self {
+    :lively => lively_market(seed)
+    :rewritten => rewritten_market(seed)
+    :mixed_rounding => mixed_rounding_market(seed)
+  }
+}
+
+// The first day whose moves count toward a verdict. It shares nothing with `Market.fresh_start`.
+pub fn first_counted_day(history: History) -> Int {
+  history.market.rewrites.map(it => it.day).max() else 1
 }

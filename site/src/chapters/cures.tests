@@ -1,4 +1,4 @@
-import test_tabs { BrowserTab, css, open_blank_tab, open_tab, wait }
+import test_tabs { BrowserTab, css, open_tab, wait }
 import ../reader { caption_in, go_to_day, open_touch_screen, set_number, shelf_in, show_map }
 
 with test_tabs

@@ -1,6 +1,6 @@
 // The reader meets two shops, and guesses what the book will cost in a month.
 import ../amounts { lira_text }
-import ../money { Price, site_limit }
+import ../money { Price }
 import ../prose { Heading, Name }
 import ../scenes { ayla, burak, first_story }
 import ../timeline { Timeline }

@@ -2,7 +2,7 @@
 import ../amounts { lira_text }
 import ../controls { Ceiling, Floor, Percentage, Preset, UpdateDays }
 import ../experiment { experiment }
-import ../history { History, horizon }
+import ../history { horizon }
 import ../plate { Plate }
 import ../prose { Heading, Name }
 import ../scenes { ayla, burak, cem }
