@@ -1,7 +1,9 @@
 import random
+import test_tabs { open_tab }
 import ./blame { Move }
 import ./caption { caption_of, comparison_with, said_of }
 import ./market { Market }
+import ./reader { add_rewrite, caption_in }
 import ./rewrite { Rewrite }
 import ./rule { Rule, Watch }
 import ./samples {
@@ -26,6 +28,21 @@ test "a long drift is put down to rounding, and a single step isn't" {
 
   expect said_of(all_rounding_to_90(pair(0, 0)))
     == "A standstill. Nothing moves after day 1: the percentages cancel exactly."
+}
+
+test "a drift is in the headline, and in the line without rewrites" with test_tabs {
+  tab = open_tab("/?market={rounded_climb}")
+  expect caption_in(tab, "sandbox") == [
+    "A drift upward",
+    "Rounding moved these prices, not the percentages. Nothing moves after day 42: what’s left of each step is lost in rounding.",
+  ]
+
+  add_rewrite(tab, 0, 50)
+  expect caption_in(tab, "sandbox") == [
+    "From day 50: a standstill",
+    "Nothing moves after day 42: what’s left of each step is lost in rounding.",
+    "Without rewrites: a drift upward.",
+  ]
 }
 
 test "ten laps are a drift, and nine aren't" {

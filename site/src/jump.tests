@@ -1,7 +1,9 @@
+import test_tabs { open_tab }
 import ./amounts { lira_text }
 import ./caption { events_in, said_of }
+import ./reader { caption_in, go_to_day, shelf_in }
 import ./rule { Rule }
-import ./samples { Kind, copycats, first_counted_day, rewritten }
+import ./samples { Kind, copycats, first_counted_day, loopless_cycle, rewritten }
 import ./scenes { pair }
 import ./wording { name_of }
 
@@ -62,4 +64,47 @@ test "the words end with the first jump of the market or of every lap, and name 
   }
 
   expect met.size == 5
+}
+
+test "the verdict ends with the jump that explains it" with test_tabs {
+  (address, headline, words) = each(
+    (
+      "/?market=1.-10.10000.8000.999999999.1.1111111_0.0.10000.1.999999999.0.1111111",
+      "A race downward",
+      "It reaches a million lira on day 23. After three years, nothing has repeated yet. On day 23, Ayla gives up and jumps to ₺9,999,999.99.",
+    ),
+    (
+      "/?market=1.-1.10000.4000.15000.1.1111111_0.0.10000.3000.20000.0.1111111",
+      "A race downward",
+      "After three years, nothing has repeated yet. On day 921, Ayla gives up and jumps to ₺150.00.",
+    ),
+    (
+      "/",
+      "A cycle of 28 days",
+      "Day 40 ends with the same prices and schedule as day 12, so it all happens again, forever. Each lap, Ayla gives up and jumps to ₺240.00.",
+    ),
+  )
+  expect caption_in(open_tab(address), "sandbox") == [headline, words]
+}
+
+test "of two jumps on one day, the verdict names the earlier shop's" with test_tabs {
+  tab = open_tab("/?market={loopless_cycle}")
+  expect caption_in(tab, "sandbox") == [
+    "A cycle of 2 days",
+    "Day 4 ends with the same prices and schedule as day 2, so it all happens again, forever. Each lap, Cem gives up and jumps to ₺150.00.",
+  ]
+  go_to_day(tab, "sandbox", 3)
+  expect shelf_in(tab, "sandbox")[2..] == [
+    "Cem ₺150.00 gave up chasing Defne’s ₺67.20",
+    "Defne ₺150.00 gave up chasing Burak’s ₺76.80",
+  ]
+}
+
+test "the verdict names no jump where nobody gives up" with test_tabs {
+  tab = open_tab("/")
+  tab.click("Copycats")
+  expect caption_in(tab, "sandbox") == [
+    "A cycle of 14 days",
+    "Day 14 ends with the same prices and schedule as day 0, so it all happens again, forever.",
+  ]
 }

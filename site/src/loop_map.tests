@@ -5,13 +5,15 @@ import ./days_shown { final_loops, last_day_to_show }
 import ./history { Repeat }
 import ./link
 import ./market { Change }
-import ./reader { caption_in, go_to_day, set_number, shelf_in, show_map }
+import ./reader { caption_in, go_to_day, set_number, shelf_in, show_map, to_90_label }
 import ./samples {
   broken_loop, keener_cem, linked, lively_market, loopless_cycle, rewritten_market,
   two_percent_cure,
 }
-import ./scenes
+import ./scenes { pair }
 import ./verdict { verdict_on }
+
+with test_tabs
 
 // The changes that a loop's shops have made since their part in its lap, each beside that part.
 fn changes_since(circle: Loop, history: History, day: Size) -> List<(Change, Change)> {
@@ -33,8 +35,7 @@ fn arrow_from(tab: BrowserTab, shop: Shop) -> Text {
   tab.name_of(css("#sandbox .arrow.shop-{shop}"))
 }
 
-test "each arrow names the rival in its shop's cause, and a loop drives until a shop leaves it"
-    with test_tabs {
+test "each arrow names the rival in its shop's cause, and a loop drives until a shop leaves it" {
   set_time_limit(120s)
 
   // The page is opened once for each mix of what the listed loops' shops have done since.
@@ -76,7 +77,25 @@ test "each arrow names the rival in its shop's cause, and a loop drives until a 
   expect met.has("true false, false") or met.has("false true, false")
 }
 
-test "the map names a loop that accounts for the headline" with test_tabs {
+test "the map follows a shop to its new rival, and calls the loop that it left an earlier one" {
+  tab = open_tab("/?market={broken_loop}")
+  show_map(tab, "sandbox")
+  go_to_day(tab, "sandbox", 29)
+  expect [arrow_from(tab, 0), arrow_from(tab, 1)] == ["Ayla blames Burak", "Burak blames Ayla"]
+  expect tab.texts(css("#sandbox .loops p"))
+    == ["The loop: Ayla → Burak → Ayla 0.98 × 1.15 = 1.127"]
+  expect tab.count(css("#sandbox .driving")) == 4
+
+  go_to_day(tab, "sandbox", each(30, 40))
+  expect shelf_in(tab, "sandbox")[0].ends_with("matched Cem’s ₺100.00")
+  expect [arrow_from(tab, 0), arrow_from(tab, 1)] == ["Ayla blames Cem", "Burak blames Ayla"]
+  expect tab.texts(css("#sandbox .markup"))[..2] == ["+0.0%", "+15.0%"]
+  expect tab.texts(css("#sandbox .loops p"))
+    == ["An earlier loop: Ayla → Burak → Ayla 0.98 × 1.15 = 1.127"]
+  expect tab.count(css("#sandbox .driving")) == 0
+}
+
+test "the map names a loop that accounts for the headline" {
   set_time_limit(120s)
 
   // The page is opened once for each verdict and each mix of loops that are left on the last day.
@@ -103,6 +122,37 @@ test "the map names a loop that accounts for the headline" with test_tabs {
   expect met.size > 20 and met.has("cycle ")
 }
 
+test "a spiral that ends at a bystander's price still has its loop named" {
+  tab = open_tab("/")
+  tab.click("Two quarrels")
+  tab.click("Close Defne’s shop")
+  set_number(tab, "sandbox", "Cem’s floor", "2,000,000")
+  tab.type("Whom Ayla watches", "the cheapest rival")
+  show_map(tab, "sandbox")
+  expect caption_in(tab, "sandbox")[0] == "A spiral upward"
+  expect tab.texts(css("#sandbox .loops p")) == [
+    "No loop: every price on this day leads back to someone’s opening price.",
+    "The loop behind the result: Ayla → Burak → Ayla 0.98 × 1.15 = 1.127",
+  ]
+
+  go_to_day(tab, "sandbox", 30)
+  expect tab.texts(css("#sandbox .loops p"))
+    == ["The loop: Ayla → Burak → Ayla 0.98 × 1.15 = 1.127"]
+}
+
+test "the map says on every day that no single loop explains a cycle" {
+  tab = open_tab("/?market={loopless_cycle}")
+  show_map(tab, "sandbox")
+  for day in 0..=14 {
+    go_to_day(tab, "sandbox", day)
+    expect tab.texts(css("#sandbox .loops p")).last()
+      == "No single loop of rules explains this cycle."
+  }
+
+  expect tab.count(css("#sandbox .loops p")) == 2
+  expect tab.has_text(css("#sandbox .loops"), "The loop: Ayla → Cem → Ayla")
+}
+
 // The shops whose prices change in each lap.
 fn movers_in(history: History, repeat: Repeat) -> List<Text> {
   var names = List<Text>()
@@ -115,8 +165,7 @@ fn movers_in(history: History, repeat: Repeat) -> List<Text> {
   names
 }
 
-test "a cycle's map names a loop of shops that keep moving, or else says that it has none"
-    with test_tabs {
+test "a cycle's map names a loop of shops that keep moving, or else says that it has none" {
   set_time_limit(480s)
 
   // Cycles without a loop are rare, so these markets are drawn from around one.
@@ -153,7 +202,17 @@ test "a cycle's map names a loop of shops that keep moving, or else says that it
   expect met.size == 4
 }
 
-test "every loop's product is on a line of its own, on any screen" with test_tabs {
+test "the bazaar's loop has its product on the line below" {
+  tab = open_tab("/")
+  show_map(tab, "sandbox")
+  go_to_day(tab, "sandbox", 96)
+  expect tab.texts(css("#sandbox .loops p")) == ["The loop: Ayla → Cem → Ayla 0.97 × 0.95 = 0.9215"]
+
+  names = tab.bounding_box(css("#sandbox .loops b:last-of-type"))
+  expect tab.bounding_box(css("#sandbox .loops .product")).y >= names.y + names.height
+}
+
+test "every loop's product is on a line of its own, on any screen" {
   set_time_limit(120s)
 
   // On day 0 these are the loops behind the result, and on day 9 they're the day's own.
@@ -174,7 +233,7 @@ test "every loop's product is on a line of its own, on any screen" with test_tab
   }
 }
 
-test "a loop's product has the percentages that its lap was made with" with test_tabs {
+test "a loop's product has the percentages that its lap was made with" {
   tab = open_tab("/?market={two_percent_cure}")
   show_map(tab, "sandbox")
   go_to_day(tab, "sandbox", 59)
@@ -192,7 +251,7 @@ test "a loop's product has the percentages that its lap was made with" with test
   expect tab.bounding_box(css("#sandbox .loops")).height == height
 }
 
-test "a rewrite in one of two quarrels changes only that loop's product" with test_tabs {
+test "a rewrite in one of two quarrels changes only that loop's product" {
   tab = open_tab("/")
   tab.click("Two quarrels")
   go_to_day(tab, "sandbox", 10)
@@ -206,7 +265,19 @@ test "a rewrite in one of two quarrels changes only that loop's product" with te
   expect shelf_in(tab, "sandbox")[2].starts_with("Cem ₺47.30 ")
 }
 
-test "a shop keeps its old percentage on the shelf and the map until it moves" with test_tabs {
+test "the map still multiplies the percentages with both endings on" {
+  tab = open_tab("/?market={link.encode(pair(-20, 150))}")
+  for name in ["Ayla", "Burak"] { tab.type("How {name} rounds", to_90_label) }
+  go_to_day(tab, "sandbox", 30)
+  show_map(tab, "sandbox")
+  expect caption_in(tab, "sandbox")[0] == "A spiral upward"
+  expect caption_in(tab, "sandbox")[1].starts_with("It reaches a million lira on day 77.")
+  expect tab.texts(css("#sandbox .asking")) == ["₺3,160.90", "₺3,634.90"]
+  expect tab.texts(css("#sandbox .loops p"))
+    == ["The loop: Ayla → Burak → Ayla 0.98 × 1.15 = 1.127"]
+}
+
+test "a shop keeps its old percentage on the shelf and the map until it moves" {
   tab = open_tab("/?market={keener_cem}")
   show_map(tab, "sandbox")
   go_to_day(tab, "sandbox", 63)
@@ -220,30 +291,11 @@ test "a shop keeps its old percentage on the shelf and the map until it moves" w
   expect tab.texts(css("#sandbox .product")) == ["0.97 × 0.9 = 0.873"]
 }
 
-test "a shop that hasn't moved yet shows the percentage then in force" with test_tabs {
+test "a shop that hasn't moved yet shows the percentage then in force" {
   tab = open_tab("/?market={link.encode(scenes.bazaar)}~1.1.high.70.8000.40000.0.0100010")
   show_map(tab, "sandbox")
   for day, markup in ["+15.0%", "+7.0%"] {
     go_to_day(tab, "sandbox", day)
     expect tab.texts(css("#sandbox .shop-1 .markup")) == [markup]
   }
-}
-
-test "the map follows a shop to its new rival, and calls the loop that it left an earlier one"
-    with test_tabs {
-  tab = open_tab("/?market={broken_loop}")
-  show_map(tab, "sandbox")
-  go_to_day(tab, "sandbox", 29)
-  expect [arrow_from(tab, 0), arrow_from(tab, 1)] == ["Ayla blames Burak", "Burak blames Ayla"]
-  expect tab.texts(css("#sandbox .loops p"))
-    == ["The loop: Ayla → Burak → Ayla 0.98 × 1.15 = 1.127"]
-  expect tab.count(css("#sandbox .driving")) == 4
-
-  go_to_day(tab, "sandbox", each(30, 40))
-  expect shelf_in(tab, "sandbox")[0].ends_with("matched Cem’s ₺100.00")
-  expect [arrow_from(tab, 0), arrow_from(tab, 1)] == ["Ayla blames Cem", "Burak blames Ayla"]
-  expect tab.texts(css("#sandbox .markup"))[..2] == ["+0.0%", "+15.0%"]
-  expect tab.texts(css("#sandbox .loops p"))
-    == ["An earlier loop: Ayla → Burak → Ayla 0.98 × 1.15 = 1.127"]
-  expect tab.count(css("#sandbox .driving")) == 0
 }

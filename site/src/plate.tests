@@ -1,9 +1,5 @@
 import test_tabs { css, open_tab, wait }
-import ./link
-import ./reader {
-  caption_in, go_to_day, open_touch_screen, scroll_from, shelf_in, show_chart, show_map,
-}
-import ./scenes
+import ./reader { open_touch_screen, scroll_from, show_chart, show_map }
 
 with test_tabs
 
@@ -163,19 +159,4 @@ test "a tap or a sideways drag on the slider still chooses a day" {
   expect tab.texts(today) == ["Day 0, Sunday"]
   tab.tap(slider)
   expect tab.texts(today) != ["Day 0, Sunday"]
-}
-
-test "one rewrite can bring a floor, a jump and prices that end in 90 kuruş" {
-  tab = open_tab("/?market={link.encode(scenes.bazaar)}~2.63.0.-50.7000.30000.1.1111100.90")
-  expect caption_in(tab, "sandbox") == [
-    "From day 63: a cycle of 49 days",
-    "Day 119 ends with the same prices and schedule as day 70, so it all happens again, forever. Each lap, Cem gives up and jumps to ₺300.00.",
-    "Without rewrites: a cycle of 28 days.",
-  ]
-
-  // Day 63 is a Sunday, so only the new floor wakes Cem's robot.
-  go_to_day(tab, "sandbox", 63)
-  expect shelf_in(tab, "sandbox")[2] == "Cem ₺300.00 gave up chasing Ayla’s ₺64.88"
-  go_to_day(tab, "sandbox", 64)
-  expect shelf_in(tab, "sandbox")[2] == "Cem ₺73.90 went 5.0% below Ayla’s ₺77.60, then rounded"
 }

@@ -2,6 +2,7 @@
 import test_tabs { BrowserTab, css, open_blank_tab, open_tab, wait }
 import ./market { Market }
 import ./samples { linked }
+import ./wording { name_of }
 
 pub fn set_number(tab: BrowserTab, chapter: Str, label: Str, typed: Str) {
   tab.click(css("#{chapter} [aria-label='{label}']"))
@@ -26,6 +27,24 @@ pub fn caption_in(tab: BrowserTab, chapter: Str) -> List<Text> {
 
 pub fn shelf_in(tab: BrowserTab, chapter: Str) -> List<Text> {
   tab.texts(css("#{chapter} .shelf li"))
+}
+
+// Adds a shop's first rewrite in the last chapter, and moves it to that day.
+pub fn add_rewrite(tab: BrowserTab, shop: Int, day: Int) {
+  tab.click(css("#rewrite-shop-{shop}"))
+  set_number(tab, "sandbox", "The day of {name_of(shop)}’s rewrite", "{day}")
+}
+
+pub fn rewrite_days(tab: BrowserTab) -> List<Text> {
+  tab.texts(css("#sandbox .rewrite .nameplate .scrubber"))
+}
+
+pub const to_kurus_label = "Rounds to the kuruş"
+pub const to_90_label = "Ends in 90 kuruş"
+
+// What each rule's choice shows, from the top of the last chapter down.
+pub fn roundings(tab: BrowserTab) -> List<Text> {
+  tab.texts(css("#sandbox select[aria-label*=' rounds'] option:checked"))
 }
 
 // The address follows the last chapter's market after a short pause.

@@ -1,7 +1,14 @@
 import random
 import test_tabs { css, open_tab, wait }
-import ./reader { caption_in, send_to_a_friend, set_number, shelf_in }
+import ./caption { caption_of }
+import ./history { History }
+import ./reader {
+  add_rewrite, caption_in, go_to_day, market_in, rewrite_days, roundings, send_to_a_friend,
+  set_number, shelf_in, to_90_label, to_kurus_label,
+}
+import ./samples { rewritten_market }
 import ./scenes
+import ./wording { name_of }
 
 with test_tabs
 
@@ -24,6 +31,52 @@ test "a link that's copied straight after a change opens that market for a frien
   expect copied.starts_with("http") and copied.ends_with("#sandbox")
   expect shelf_in(friend, "sandbox") == shelf_in(tab, "sandbox")
   expect caption_in(friend, "sandbox")[0] == "A spiral and a race at once"
+}
+
+test "a rewrite survives a link, a reload and a draft, and removing it gives the bazaar again" {
+  tab = open_tab("/")
+  usual = caption_in(tab, "sandbox")
+  add_rewrite(tab, 0, 100)
+  tab.type("What Ayla does at the floor from day 100", "stays on the floor")
+  words: List<Text> = [
+    "From day 100: a race downward",
+    "Nothing moves after day 124: Ayla is at a floor of ₺50.00.",
+    "Without rewrites: a cycle of 28 days.",
+  ]
+  expect caption_in(tab, "sandbox") == words
+  go_to_day(tab, "sandbox", 96)
+  expect shelf_in(tab, "sandbox")[0].starts_with("Ayla ₺240.00 gave up chasing")
+
+  friend = send_to_a_friend(tab)
+  expect caption_in(friend, "sandbox") == words
+
+  tab.reload()
+  tab.click("The bazaar")
+  expect caption_in(tab, "sandbox") == usual
+  tab.click("Draft 1")
+  expect caption_in(tab, "sandbox") == words
+
+  tab.click("Remove this rewrite, Ayla’s on day 100")
+  expect caption_in(tab, "sandbox") == usual
+    and tab.attribute("The bazaar", "aria-pressed") == "true"
+}
+
+test "the ending survives Undo, a draft and a reload, and goes to a new rewrite but not a new shop" {
+  tab = open_tab("/")
+  tab.type("How Ayla rounds", to_90_label)
+  tab.click("Copycats")
+  expect roundings(tab) == [to_kurus_label, to_kurus_label, to_kurus_label]
+  tab.click(each("Undo", "Draft 1"))
+  expect roundings(tab) == [to_90_label, to_kurus_label, to_kurus_label]
+
+  add_rewrite(tab, 0, 20)
+  tab.click("Open another shop")
+  expect roundings(tab)
+    == [to_90_label, to_90_label, to_kurus_label, to_kurus_label, to_kurus_label]
+  wait(1s)
+  tab.reload()
+  expect roundings(tab)
+    == [to_90_label, to_90_label, to_kurus_label, to_kurus_label, to_kurus_label]
 }
 
 test "a damaged link opens the usual market, and says so" {
@@ -83,5 +136,29 @@ test "however the reader moves about, the address comes to hold the market that'
     wait(1s)
     saved = link.decode(tab.address().cut('#').0.cut('=').1 else "") else scenes.bazaar
     expect saved.sellers[scenes.cem].rule.floor == floor
+  }
+}
+
+test "however rewrites and shops come and go, the page shows the market that its address holds" {
+  set_time_limit(120s)
+  seed = each(0..5)
+  var rng = random.new(seed)
+  tab = open_tab("/?market={link.encode(rewritten_market(seed))}")
+  for _ in 0..12 {
+    labels = tab.texts(css("#sandbox :is(.seller, .row) > button:enabled"))
+    removal = css("#sandbox .rewrite > button")
+    if tab.is_visible("Undo") and rng.chance(0.3) {
+      tab.click("Undo")
+    } else if tab.count(removal) > 0 and rng.chance(0.3) {
+      rewrite = market_in(tab).rewrites[rng.below(tab.count(removal))]
+      tab.click("Remove this rewrite, {name_of(rewrite.shop)}’s on day {rewrite.day}")
+    } else {
+      tab.click(labels[rng.below(labels.size)])
+    }
+
+    market = market_in(tab)
+    expect rewrite_days(tab) == market.rewrites.sorted_by(it => it.shop).map(it => "day {it.day}")
+    expect tab.count(css("#sandbox .flag")) == market.rewrites.size
+    expect caption_in(tab, "sandbox")[0] == caption_of(History(market)).headline
   }
 }
