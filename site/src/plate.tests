@@ -151,6 +151,35 @@ test "a touch that scrolls the page doesn't stop Play, or keep the day from foll
   expect tab.texts(css("#sandbox .player button")) == ["Pause"]
 }
 
+test "a drag that's interrupted goes back to the day that it left, and not to an earlier drag's" {
+  (target, y) = each((css("#sandbox .timeline"), 150.0), (css("#sandbox .player input"), 10.0))
+  day = css("#sandbox .today")
+  tab = open_touch_screen("/")
+  tab.finger_down(target, 200, y)
+  tab.finger_move(target, 150, y)
+  tab.finger_up()
+  chosen = tab.texts(day)
+  expect chosen != ["Day 96, Friday"]
+
+  wait(1s)
+  tab.finger_down(target, 150, y)
+  tab.finger_move(target, 100, y)
+  expect tab.texts(day) != chosen
+  tab.cancel_touch()
+  expect tab.texts(day) == chosen
+}
+
+test "Play isn't wound back by a touch that never chose a day" {
+  (chart, day) = (css("#sandbox .timeline"), css("#sandbox .today"))
+  tab = open_touch_screen("/")
+  tab.click(css("#sandbox .player button"))
+  tab.finger_down(chart, 100, 150)
+  pressed_on = tab.texts(day)
+  wait(300ms)
+  tab.cancel_touch()
+  expect tab.texts(day) != pressed_on
+}
+
 test "a tap or a sideways drag on the slider still chooses a day" {
   tab = open_touch_screen("/")
   tab.finger_down(slider, 100, 10)
