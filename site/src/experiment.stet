@@ -14,6 +14,9 @@ pub table Chart | label: Str {
   loop_map      | "The loop"
 }
 
+// Where the reader is in the story, so that they can be put back there.
+pub data Bookmark { day: Size, is_playing: Bool }
+
 // It opens on the day `first_look`, with the first of the charts that are offered.
 pub helper experiment(chapter: Literal, start: Market, first_look: Size, offered: List<Chart>) {
   pub var market = start
@@ -22,9 +25,6 @@ pub helper experiment(chapter: Literal, start: Market, first_look: Size, offered
 
   // This is kept as it was chosen, so that it comes back when a drag makes the story longer again.
   var chosen_day = first_look
-
-  // The day that the latest press moved away from, and whether Play was on.
-  var before_press: (Size, Bool)? = none
 
   pub live plate_id: HtmlName = "{chapter}-plate"
   pub live charts = offered
@@ -56,18 +56,15 @@ pub helper experiment(chapter: Literal, start: Market, first_look: Size, offered
   pub fn set_comparing(is_on: Bool) { @is_comparing = is_on }
 
   pub fn go_to(number: Size) {
-    if @before_press is none { @before_press = (@chosen_day, @is_playing) }
     pause()
     @chosen_day = number
   }
 
-  pub fn begin_press() { @before_press = none }
+  pub fn bookmark() -> Bookmark { Bookmark { day: @chosen_day, is_playing: @is_playing } }
 
-  // A finger can choose a day before the browser decides that it's scrolling.
-  pub fn take_back_press() {
-    (number, was_playing) = @before_press.take() else return
-    @chosen_day = number
-    if was_playing { play() }
+  pub fn return_to(mark: Bookmark) {
+    @chosen_day = mark.day
+    if mark.is_playing { play() }
   }
 
   pub fn pause() { play_between.stop() }

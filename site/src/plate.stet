@@ -4,10 +4,11 @@ import widgets/tabs
 import ./amounts { lira_text }
 import ./blame { latest_move }
 import ./caption { caption_of, comparison_with }
-import ./experiment { experiment }
+import ./experiment { Bookmark, experiment }
 import ./history { History }
 import ./ledger { Ledger }
 import ./loop_map { LoopMap }
+import ./press { Press }
 import ./prose { Name }
 import ./staircase { Staircase }
 import ./timeline { Timeline, day_under }
@@ -52,26 +53,49 @@ pub view Plate(lab: experiment) {
   }
 }
 
-// A finger that has gone less far than this may yet turn out to be scrolling.
-const wobble_pixels = 8.0
+// A press that chooses days, on the timeline or the slider.
+helper day_chooser(lab: experiment) {
+  pub var press = Press<Bookmark>()
+
+  pub fn begin(event: PointerEvent) { @press.begin(event) }
+
+  // The bookmark waits until now, since Play goes on under a finger that hasn't chosen a day.
+  pub fn choose(day: Size) {
+    @press.remember(lab.bookmark())
+    lab.go_to(day)
+  }
+
+  pub fn end() { @press.end() }
+
+  pub fn take_back() {
+    if @press.take_back() is some(mark) { lab.return_to(mark) }
+  }
+}
+
+// A finger that has gone sideways by no more than this may yet turn out to be scrolling.
+const scroll_sway_pixels = 8.0
+
+// A mouse can't scroll the page by dragging, but a finger or a pen can.
+fn may_be_scrolling(start: PointerEvent, now: PointerEvent) -> Bool {
+  (across, down) = (now.client_x - start.client_x, now.client_y - start.client_y)
+  (start.touch or start.pen) and across.abs() <= max(down.abs(), scroll_sway_pixels)
+}
 
 // The timeline, on which a press or a drag chooses the day.
 view DayPicker(lab: experiment) {
-  var press: PointerEvent? = none
-  var is_dragging = false
-
-  fn grab(event: PointerEvent) {
-    if event.button != 0 { return }
-    lab.begin_press()
-    @press = event
-    @is_dragging = not event.touch and not event.pen
-  }
+  live chooser = day_chooser(lab)
 
   fn follow(event: PointerEvent) {
-    start = @press else return
-    (across, down) = (event.client_x - start.client_x, event.client_y - start.client_y)
-    if across.abs() > max(down.abs(), wobble_pixels) { @is_dragging = true }
-    if @is_dragging { lab.go_to(day_under(event, lab.last_day)) }
+    start = @chooser.press.start else return
+    has_chosen = @chooser.press.before is not none
+    if has_chosen or not may_be_scrolling(start, event) {
+      @chooser.choose(day_under(event, lab.last_day))
+    }
+  }
+
+  fn lift(event: PointerEvent) {
+    if @chooser.press.is_under_way() { @chooser.choose(day_under(event, lab.last_day)) }
+    @chooser.end()
   }
 
   <Timeline
@@ -80,10 +104,10 @@ view DayPicker(lab: experiment) {
     day={lab.day}
     unrewritten={if lab.is_comparing { lab.unrewritten } else { none }}
     class="picker"
-    on.pointerdown={grab(event)}
+    on.pointerdown={if event.button == 0 { @chooser.begin(event) }}
     on.pointermove={follow(event)}
-    on.pointerup={if @press.take() is not none { lab.go_to(day_under(event, lab.last_day)) }}
-    on.pointercancel={if @press.take() is not none { lab.take_back_press() }}
+    on.pointerup={lift(event)}
+    on.pointercancel={@chooser.take_back()}
   />
   if lab.unrewritten is not none {
     <label class="comparing">
@@ -99,6 +123,8 @@ view DayPicker(lab: experiment) {
 }
 
 view Player(lab: experiment) {
+  live chooser = day_chooser(lab)
+
   <div class="player">
     <button class="primary" on.click={if lab.is_playing { lab.pause() } else { lab.play() }}>
       <Icon name={if lab.is_playing { icons.pause } else { icons.play }}/>
@@ -110,9 +136,10 @@ view Player(lab: experiment) {
       min="0"
       max={lab.last_day}
       value={lab.day}
-      on.input={lab.go_to(value)}
-      on.pointerdown={lab.begin_press()}
-      on.pointercancel={lab.take_back_press()}
+      on.pointerdown={@chooser.begin(event)}
+      on.input={@chooser.choose(value)}
+      on.pointerup={@chooser.end()}
+      on.pointercancel={@chooser.take_back()}
     />
     <span class="today">{day_text(lab.day)}</span>
   </div>

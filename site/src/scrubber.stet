@@ -4,6 +4,7 @@ import widgets/toasts
 import ./amounts {
   lira_text, markup_text, nudged_markup, nudged_price, read_day, read_markup, read_price,
 }
+import ./press { Press }
 
 pub table Unit | pixels_per_step: F64 {
   markup       | 1.0
@@ -35,11 +36,8 @@ fn Unit.nudge(self, amount: Int, steps: Int) -> Int {
   }
 }
 
-// Where a drag began, and with what amount.
-data Grip { pointer: Int, x: F64, amount: Int }
-
 // A press that wobbles by less than this is still a click.
-const wobble_pixels = 4.0
+const click_wobble_pixels = 4.0
 
 // A drag or an arrow key passes over the amounts in `skipped`.
 pub view Scrubber(
@@ -52,9 +50,11 @@ pub view Scrubber(
   on.change: Int,
 ) {
   var id = page.uuid()
-  var grip: Grip? = none
-  var has_dragged = false
+  var press = Press<Int>()
   var is_typing = false
+
+  // This outlasts the press, so that the click which follows a drag doesn't start the typing.
+  var has_dragged = false
 
   fn step_from(start: Int, steps: Int) {
     var wanted = unit.nudge(start, steps).clamp(low, high)
@@ -67,34 +67,34 @@ pub view Scrubber(
 
   fn grab(event: PointerEvent) {
     if event.button != 0 { return }
-    @grip = Grip { pointer: event.id, x: event.client_x, amount }
+    @press.begin(event)
+    @press.remember(amount)
     @has_dragged = false
   }
 
   fn drag(event: PointerEvent) {
-    held = @grip else return
-    if held.pointer != event.id { return }
+    (some(start), some(before)) = (@press.start, @press.before) else return
+    if start.id != event.id { return }
 
-    distance = event.client_x - held.x
-    if distance.abs() >= wobble_pixels { @has_dragged = true }
+    distance = event.client_x - start.client_x
+    if distance.abs() >= click_wobble_pixels { @has_dragged = true }
     if @has_dragged {
-      step_from(held.amount, (distance / unit.pixels_per_step).round().to_int_clamped(-9999, 9999))
+      step_from(before, (distance / unit.pixels_per_step).round().to_int_clamped(-9999, 9999))
     }
   }
 
   // The limits may have moved since the drag began.
-  fn cancel_drag() {
-    held = @grip.take() else return
-    on.change(held.amount.clamp(low, high))
+  fn take_back() {
+    if @press.take_back() is some(before) { on.change(before.clamp(low, high)) }
   }
 
-  fn press(event: KeyEvent) {
+  fn use_key(event: KeyEvent) {
     stride = if event.shift { 10 } else { 1 }
     match event.key {
       "ArrowRight" | "ArrowUp" => step_from(amount, stride)
       "ArrowLeft" | "ArrowDown" => step_from(amount, -stride)
-      "Enter" if @grip is none => @is_typing = true
-      "Escape" => cancel_drag()
+      "Enter" if not @press.is_under_way() => @is_typing = true
+      "Escape" => take_back()
       else => return
     }
 
@@ -128,7 +128,7 @@ pub view Scrubber(
     <span
       id="number-{@id}"
       class="scrubber"
-      class.dragging={@grip is not none and @has_dragged}
+      class.dragging={@press.is_under_way() and @has_dragged}
       role="slider"
       tabindex="0"
       aria-label={label}
@@ -138,10 +138,10 @@ pub view Scrubber(
       aria-valuetext={unit.show(amount)}
       on.pointerdown={grab(event)}
       on.pointermove={drag(event)}
-      on.pointerup={@grip = none}
-      on.pointercancel={cancel_drag()}
+      on.pointerup={@press.end()}
+      on.pointercancel={take_back()}
       on.click={@is_typing = not @has_dragged}
-      on.keydown={press(event)}
+      on.keydown={use_key(event)}
     >
       {unit.show(amount)}
     </span>

@@ -1,6 +1,7 @@
 // The reader meets two shops, and guesses what the book will cost in a month.
 import ../amounts { lira_text }
 import ../money { Price }
+import ../press { Press }
 import ../prose { Heading, Name }
 import ../scenes { ayla, burak, first_story }
 import ../timeline { Timeline }
@@ -59,8 +60,12 @@ pub view GuessChapter() {
 }
 
 view GuessForm() {
-  // A finger moves the slider before the browser decides that it's scrolling.
-  var stop_before_press = @stop
+  var press = Press<Int>()
+
+  fn grab(event: PointerEvent) {
+    @press.begin(event)
+    @press.remember(@stop)
+  }
 
   <form class="slip guess-form" on.submit={run_month()}>
     <label for="guess-slider">"What will Burak be asking in 30 days?"</label>
@@ -73,8 +78,9 @@ view GuessForm() {
       value={edit @stop}
       disabled={@is_locked_in}
       aria-valuetext={lira_text(@guess)}
-      on.pointerdown={@stop_before_press = @stop}
-      on.pointercancel={@stop = @stop_before_press}
+      on.pointerdown={grab(event)}
+      on.pointerup={@press.end()}
+      on.pointercancel={if @press.take_back() is some(before) { @stop = before }}
     />
     <div class="scale" aria-hidden="true">
       for label in ["₺10", "₺100", "₺1,000", "₺10k", "₺100k"] { <span>{label}</span> }
