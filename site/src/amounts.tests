@@ -40,12 +40,12 @@ test "whatever the page prints reads back" (price: Price, markup: Markup, showin
 // Every way to write a price in English and in Turkish, without a sign or leading zeros.
 fn spellings(price: Price) -> List<Text> {
   (liras, kurus) = (price / 100, price % 100)
-  var endings: List<Text> = [".{kurus.zero_pad(2)}"]
-  if kurus % 10 == 0 { endings.push(".{kurus / 10}") }
-  if kurus == 0 { endings += [".", ""] }
+  var decimals: List<Text> = [".{kurus.zero_pad(2)}"]
+  if kurus % 10 == 0 { decimals.push(".{kurus / 10}") }
+  if kurus == 0 { decimals += [".", ""] }
 
   wholes: List<Text> = if liras == 0 { [""] } else { ["{liras}", liras.with_commas()] }
-  english = wholes.flat_map(whole => endings.map(ending => whole + ending))
+  english = wholes.flat_map(whole => decimals.map(part => whole + part))
   english + english.map(it => it.replace(",", "_").replace(".", ",").replace("_", "."))
 }
 

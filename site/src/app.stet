@@ -2,7 +2,7 @@ import site
 import widgets/toasts
 import ./chapters/culprit { CulpritChapter }
 import ./chapters/cures { CuresChapter }
-import ./chapters/ending { Ending }
+import ./chapters/epilogue { Epilogue }
 import ./chapters/guess { GuessChapter }
 import ./chapters/limits { LimitsChapter }
 import ./chapters/sandbox { SandboxChapter }
@@ -22,7 +22,7 @@ view Page() {
     <CulpritChapter/>
     <CuresChapter/>
     <SandboxChapter/>
-    <Ending/>
+    <Epilogue/>
   </main>
   <toasts.ToastList/>
 }

@@ -15,8 +15,7 @@ pub data Stop { chain: List<Shop>, brake: Brake } where chain.size >= 1
 
 pub fn Stop.shop(self) -> Shop { @chain[@chain.size - 1] }
 
-// A shop updates, and is asking just what its percentage of the rival that it watches rounds to,
-// with its ending if it has one.
+// A shop updates, and is asking just what its percentage of the rival that it watches rounds to.
 spec fn follows(market: Market, prices: [Price], shop: Shop, rival: Shop) -> Bool {
   shop < market.sellers.size
     and prices.size == market.sellers.size
@@ -34,13 +33,13 @@ spec fn each_follows_the_next(market: Market, prices: [Price], chain: [Shop]) ->
 // The seller never updates, or is on a limit since their percentage, once it's rounded, would take
 // them past one.
 spec fn is_held(rule: Rule, price: Price, rival_price: Price, brake: Brake) -> Bool {
-  wanted = rule.aim(rival_price)
+  aim = rule.aim(rival_price)
   match brake {
     :never_updates => rule.days.is_empty()
-    :at_site_limit => price == site_limit and wanted > site_limit
+    :at_site_limit => price == site_limit and aim > site_limit
     :at_ceiling => price == rule.ceiling
-      and (wanted > rule.ceiling or (wanted < rule.floor and rule.at_floor == :give_up))
-    :at_floor => price == rule.floor and wanted < rule.floor
+      and (aim > rule.ceiling or (aim < rule.floor and rule.at_floor == :give_up))
+    :at_floor => price == rule.floor and aim < rule.floor
     :canceling | :rounding => false
   }
 }

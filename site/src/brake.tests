@@ -38,7 +38,7 @@ test "a stop is put down to the shop that holds the last mover, however far off"
 }
 
 test "a stop is put down to a limit only if the rounded price is past it" {
-  // Each aims at ₺99.70 or so, which the ending turns into ₺99.90.
+  // Each percentage gives ₺99.70 or so, which rounds to ₺99.90.
   var market = all_rounding_to_90(pair(-3, -3))
   market.sellers[1].rule.floor = 99_80
   expect said_of(market).ends_with("what’s left of each step is lost in rounding.")
@@ -48,7 +48,7 @@ test "a stop is put down to a limit only if the rounded price is past it" {
   expect said_of(market).ends_with("Burak is at a ceiling of ₺99.80.")
 }
 
-test "ending in 90 kuruş stops a slow race on its first day" {
+test "rounding to 90 stops a slow race on its first day" {
   slow = pair(-3, -3)
   expect said_of(slow)
     == "A race downward. Nothing moves after day 663: what’s left of each step is lost in rounding."
@@ -63,7 +63,7 @@ test "ending in 90 kuruş stops a slow race on its first day" {
   expect said_of(market) == "A standstill. No price ever changes."
 }
 
-test "ending in 90 kuruş doesn't stop the first spiral" {
+test "rounding to 90 doesn't stop the first spiral" {
   history = History(all_rounding_to_90(scenes.spiral))
   expect history.day(1).prices == [97_90, 112_90]
   expect history.day(30).prices == [3_160_90, 3_634_90]

@@ -1,5 +1,5 @@
 // The parts of a seller's rule, as controls that sit in a sentence. Each changes the rule that its
-// shop opens with, or if it's given `rewrite`, the one at that place among the market's rewrites.
+// shop opens with, or if it's given `rewrite_index`, the rule of that one of the market's rewrites.
 import widgets/toasts
 import ./edits { with_rewrite_moved }
 import ./experiment { experiment }
@@ -12,24 +12,24 @@ import ./shop { Shop }
 import ./week { Weekday }
 import ./wording { name_of, watch_text }
 
-helper rule_editor(lab: experiment, shop: Shop, rewrite: Size?) {
-  live rewritten = rewrite.map(place => lab.market.rewrites[place])
-  pub live rule = @rewritten?.rule else lab.market.sellers[shop].rule
+helper rule_editor(lab: experiment, shop: Shop, rewrite_index: Size?) {
+  live rewrite = rewrite_index.map(index => lab.market.rewrites[index])
+  pub live rule = @rewrite?.rule else lab.market.sellers[shop].rule
 
   // It ends a control's label, to tell one of the shop's rules from another.
-  pub live since: Text = if @rewritten is some(it) { " from day {it.day}" } else { "" }
+  pub live since: Text = if @rewrite is some(it) { " from day {it.day}" } else { "" }
 
   pub fn revise(take changed: Rule) {
-    if rewrite is some(place) {
-      lab.revise_rewrite(place, changed)
+    if rewrite_index is some(index) {
+      lab.revise_rewrite(index, changed)
     } else {
       lab.revise(shop, changed)
     }
   }
 }
 
-pub view Percentage(lab: experiment, shop: Shop, rewrite: Size? = none) {
-  live editor = rule_editor(lab, shop, rewrite)
+pub view Percentage(lab: experiment, shop: Shop, rewrite_index: Size? = none) {
+  live editor = rule_editor(lab, shop, rewrite_index)
 
   <Scrubber
     label="{name_of(shop)}’s percentage{@editor.since}"
@@ -48,8 +48,8 @@ pub view Preset(lab: experiment, market: Market, label: Str) {
   </button>
 }
 
-pub view Floor(lab: experiment, shop: Shop, rewrite: Size? = none) {
-  live editor = rule_editor(lab, shop, rewrite)
+pub view Floor(lab: experiment, shop: Shop, rewrite_index: Size? = none) {
+  live editor = rule_editor(lab, shop, rewrite_index)
 
   <Scrubber
     label="{name_of(shop)}’s floor{@editor.since}"
@@ -61,8 +61,8 @@ pub view Floor(lab: experiment, shop: Shop, rewrite: Size? = none) {
   />
 }
 
-pub view Ceiling(lab: experiment, shop: Shop, rewrite: Size? = none) {
-  live editor = rule_editor(lab, shop, rewrite)
+pub view Ceiling(lab: experiment, shop: Shop, rewrite_index: Size? = none) {
+  live editor = rule_editor(lab, shop, rewrite_index)
 
   <Scrubber
     label="{name_of(shop)}’s ceiling{@editor.since}"
@@ -74,8 +74,8 @@ pub view Ceiling(lab: experiment, shop: Shop, rewrite: Size? = none) {
   />
 }
 
-pub view FloorHabit(lab: experiment, shop: Shop, rewrite: Size? = none) {
-  live editor = rule_editor(lab, shop, rewrite)
+pub view FloorHabit(lab: experiment, shop: Shop, rewrite_index: Size? = none) {
+  live editor = rule_editor(lab, shop, rewrite_index)
 
   <select
     aria-label="What {name_of(shop)} does at the floor{@editor.since}"
@@ -87,8 +87,8 @@ pub view FloorHabit(lab: experiment, shop: Shop, rewrite: Size? = none) {
   </select>
 }
 
-pub view RoundingHabit(lab: experiment, shop: Shop, rewrite: Size? = none) {
-  live editor = rule_editor(lab, shop, rewrite)
+pub view RoundingHabit(lab: experiment, shop: Shop, rewrite_index: Size? = none) {
+  live editor = rule_editor(lab, shop, rewrite_index)
 
   <select
     aria-label="How {name_of(shop)} rounds{@editor.since}"
@@ -100,8 +100,8 @@ pub view RoundingHabit(lab: experiment, shop: Shop, rewrite: Size? = none) {
   </select>
 }
 
-pub view UpdateDays(lab: experiment, shop: Shop, rewrite: Size? = none) {
-  live editor = rule_editor(lab, shop, rewrite)
+pub view UpdateDays(lab: experiment, shop: Shop, rewrite_index: Size? = none) {
+  live editor = rule_editor(lab, shop, rewrite_index)
 
   fn toggle(pressed: Weekday) {
     days = Weekday.all.filter(weekday => @editor.rule.days.has(weekday) != (weekday == pressed))
@@ -137,8 +137,8 @@ pub view Opening(lab: experiment, shop: Shop) {
   />
 }
 
-pub view Rival(lab: experiment, shop: Shop, rewrite: Size? = none) {
-  live editor = rule_editor(lab, shop, rewrite)
+pub view Rival(lab: experiment, shop: Shop, rewrite_index: Size? = none) {
+  live editor = rule_editor(lab, shop, rewrite_index)
   live choices = watches_open_to(shop, lab.market)
 
   fn choose(words: Str) {
@@ -161,26 +161,26 @@ pub fn refuse_second_rewrite(shop: Shop, day: RewriteDay) {
 
 pub view FirstDay(
   lab: experiment,
-  rewrite: Size,
+  rewrite_index: Size,
   low: RewriteDay = 1,
   high: RewriteDay = latest_rewrite_day,
 ) {
-  live current = lab.market.rewrites[rewrite]
+  live rewrite = lab.market.rewrites[rewrite_index]
   live others =
-    lab.market.rewrites.filter(it => it.shop == @current.shop and it.day != @current.day)
+    lab.market.rewrites.filter(it => it.shop == @rewrite.shop and it.day != @rewrite.day)
 
   fn move_to(day: RewriteDay) {
-    if with_rewrite_moved(lab.market, rewrite, day) is some(market) {
+    if with_rewrite_moved(lab.market, rewrite_index, day) is some(market) {
       lab.set_market(market)
     } else {
-      refuse_second_rewrite(@current.shop, day)
+      refuse_second_rewrite(@rewrite.shop, day)
     }
   }
 
   <Scrubber
-    label="The day of {name_of(@current.shop)}’s rewrite"
+    label="The day of {name_of(@rewrite.shop)}’s rewrite"
     unit={:day}
-    amount={@current.day}
+    amount={@rewrite.day}
     low={low}
     high={high}
     skipped={@others.map(it => Int(it.day))}

@@ -7,7 +7,7 @@ import ./samples { two_percent_cure }
 
 with test_tabs
 
-test "Ayla's ending leaves her opening price alone, and Cem sees what she really asks" {
+test "rounding to 90 leaves Ayla's opening price alone, and Cem sees what she really asks" {
   tab = open_tab("/")
   expect roundings(tab) == [to_kurus_label, to_kurus_label, to_kurus_label]
   tab.type("How Ayla rounds", to_90_label)

@@ -29,28 +29,28 @@ pub fn with_rewrite(market: Market, shop: Shop, day: RewriteDay) -> Market? {
 }
 
 // It's none if the shop has another rewrite that day.
-pub fn with_rewrite_moved(market: Market, place: Size, day: RewriteDay) -> Market? {
-  require place < market.rewrites.size
+pub fn with_rewrite_moved(market: Market, index: Size, day: RewriteDay) -> Market? {
+  require index < market.rewrites.size
 
-  if day != market.rewrites[place].day and has_rewrite(market, market.rewrites[place].shop, day) {
+  if day != market.rewrites[index].day and has_rewrite(market, market.rewrites[index].shop, day) {
     return none
   }
 
   var rewrites = market.rewrites
-  rewrites[place].day = day
+  rewrites[index].day = day
   Market { ..market, rewrites }
 }
 
-pub fn without_rewrite(market: Market, place: Size) -> Market {
-  require place < market.rewrites.size
+pub fn without_rewrite(market: Market, index: Size) -> Market {
+  require index < market.rewrites.size
 
-  Market { ..market, rewrites: market.rewrites[..place] + market.rewrites[place + 1..] }
+  Market { ..market, rewrites: market.rewrites[..index] + market.rewrites[index + 1..] }
 }
 
-pub proof fn earlier_rules_ignore_a_rewrite(market: Market, place: Size, shop: Shop, number: Size) {
-  require place < market.rewrites.size and shop < market.sellers.size
-  require number < market.rewrites[place].day
-  claim market.rule_on(shop, number) == without_rewrite(market, place).rule_on(shop, number)
+pub proof fn earlier_rules_ignore_a_rewrite(market: Market, index: Size, shop: Shop, number: Size) {
+  require index < market.rewrites.size and shop < market.sellers.size
+  require number < market.rewrites[index].day
+  claim market.rule_on(shop, number) == without_rewrite(market, index).rule_on(shop, number)
 }
 
 pub fn without_rewrites(market: Market) -> Market { Market { sellers: market.sellers } }

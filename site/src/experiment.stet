@@ -47,7 +47,7 @@ pub helper experiment(chapter: Literal, start: Market, first_look: Size, offered
 
   pub fn revise(shop: Shop, take rule: Rule) { @market.sellers[shop].rule = rule }
 
-  pub fn revise_rewrite(place: Size, take rule: Rule) { @market.rewrites[place].rule = rule }
+  pub fn revise_rewrite(index: Size, take rule: Rule) { @market.rewrites[index].rule = rule }
 
   pub fn set_market(take other: Market) { @market = other }
 

@@ -157,16 +157,16 @@ pub proof fn every_day_follows_the_rules(history: History, number: Size) {
 pub proof fn a_rewrite_never_changes_the_past(
   history: History,
   without: History,
-  place: Size,
+  index: Size,
   number: Size,
 ) {
-  require place < history.market.rewrites.size and number < history.market.rewrites[place].day
-  require without.market == without_rewrite(history.market, place)
+  require index < history.market.rewrites.size and number < history.market.rewrites[index].day
+  require without.market == without_rewrite(history.market, index)
   claim history.reaches(number) and without.reaches(number)
   claim history.day(number) == without.day(number)
 
   if number > 0 {
-    a_rewrite_never_changes_the_past(history, without, place, number - 1)
+    a_rewrite_never_changes_the_past(history, without, index, number - 1)
     every_day_follows_the_rules(history, number)
 
     // Both days begin with the same prices, and follow their market's rules.
@@ -176,7 +176,7 @@ pub proof fn a_rewrite_never_changes_the_past(
     prove every shop in 0..history.market.sellers.size {
       history.market.rule_on(shop, number) == without.market.rule_on(shop, number)
     } by {
-      earlier_rules_ignore_a_rewrite(history.market, place, shop, number)
+      earlier_rules_ignore_a_rewrite(history.market, index, shop, number)
     }
 
     first_turns_agree(

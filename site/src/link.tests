@@ -79,7 +79,7 @@ test "a link with an impossible rewrite is refused" {
   expect decode("{spiral}~{rewrites}") is none
 }
 
-test "a rule with the ending on has one more field" {
+test "a rule that rounds to 90 has one more field" {
   var market = pair(-20, 150)
   market.sellers[0].rule.rounding = :to_90
   market.rewrites = [
@@ -91,12 +91,12 @@ test "a rule with the ending on has one more field" {
   expect encode(market) == text and decode(text) == market
 }
 
-test "any endings come back from their link" (seed: u32) {
+test "any mix of roundings comes back from its link" (seed: u32) {
   expect decode(encode(mixed_rounding_market(seed))) == mixed_rounding_market(seed)
 }
 
-test "a link with any other ending is refused" {
-  ending = each("", "0", "1", "9", "99", "090", "90.", "90.90")
-  expect decode("{spiral}.{ending}") is none
-  expect decode("{spiral}~1.60.low.0.1.200.0.1111111.{ending}") is none
+test "a link with any other rounding is refused" {
+  rounding = each("", "0", "1", "9", "99", "090", "90.", "90.90")
+  expect decode("{spiral}.{rounding}") is none
+  expect decode("{spiral}~1.60.low.0.1.200.0.1111111.{rounding}") is none
 }

@@ -265,7 +265,7 @@ test "a rewrite in one of two quarrels changes only that loop's product" {
   expect shelf_in(tab, "sandbox")[2].starts_with("Cem ₺47.30 ")
 }
 
-test "the map still multiplies the percentages with both endings on" {
+test "the map still multiplies the percentages when both shops round to 90" {
   tab = open_tab("/?market={link.encode(pair(-20, 150))}")
   for name in ["Ayla", "Burak"] { tab.type("How {name} rounds", to_90_label) }
   go_to_day(tab, "sandbox", 30)

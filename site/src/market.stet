@@ -197,9 +197,9 @@ fn Market.take_turn(self, shop: Shop, number: Size, prices: [Price]) -> Change? 
   require shop < @sellers.size and prices.size == @sellers.size
 
   // A seller who is due never sits on a price that their rule would change.
-  spec wanted = @rule_on(shop, number).answer(prices[@rival_of(shop, number, prices)]).price
+  spec answered = @rule_on(shop, number).answer(prices[@rival_of(shop, number, prices)]).price
   claim (result is not none)
-    == (@rule_on(shop, number).is_due(number, prices[shop]) and wanted != prices[shop])
+    == (@rule_on(shop, number).is_due(number, prices[shop]) and answered != prices[shop])
   claim if result is some(change) { change.rival == @rival_of(shop, number, prices) }
 
   rule = @rule_on(shop, number)

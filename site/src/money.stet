@@ -35,7 +35,7 @@ expect marked_up(25, -20) == 25
 expect marked_up(site_limit, max_markup) == 1_499_999_999
 
 // The nearest price that ends in 90 kuruş. It may be past the site's limit too.
-pub fn ended_in_90(kurus: Int) -> Int {
+pub fn rounded_to_90(kurus: Int) -> Int {
   require 1 <= kurus <= 2 * site_limit
   claim result >= 1 and result % lira == 90
 
@@ -50,7 +50,7 @@ pub fn ended_in_90(kurus: Int) -> Int {
   max((kurus + 60) / lira * lira - 10, 90)
 }
 
-expect ended_in_90(100_39) == 99_90
-expect ended_in_90(each(100_40, 100_90, 101_39)) == 100_90
-expect ended_in_90(each(1, 39, 40, 1_39)) == 90
-expect ended_in_90(site_limit) == 9_999_999_90
+expect rounded_to_90(100_39) == 99_90
+expect rounded_to_90(each(100_40, 100_90, 101_39)) == 100_90
+expect rounded_to_90(each(1, 39, 40, 1_39)) == 90
+expect rounded_to_90(site_limit) == 9_999_999_90

@@ -63,7 +63,7 @@ test "a rewrite that changes nothing only moves the two matching days" with test
     == tab.attribute(css("#sandbox .shop-1.unrewritten"), "d")
 }
 
-test "a rewrite that only switches the ending on waits for Cem's next day, and goes in a link"
+test "a rewrite that only starts rounding to 90 waits for Cem's next day, and goes in a link"
     with test_tabs {
   tab = open_tab("/")
   add_rewrite(tab, 2, 6)
@@ -82,7 +82,7 @@ test "a rewrite that only switches the ending on waits for Cem's next day, and g
   expect roundings(friend) == [to_kurus_label, to_kurus_label, to_kurus_label, to_90_label]
 }
 
-test "a price that was rounded still says so once a rewrite has switched the ending off"
+test "a price that was rounded still says so once a rewrite has gone back to the kuruş"
     with test_tabs {
   tab = open_tab("/")
   tab.type("How Cem rounds", to_90_label)

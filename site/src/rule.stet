@@ -1,7 +1,7 @@
 // The rule by which a shop's robot answers a rival's price.
 must only panic explicitly
 
-import ./money { Markup, Price, ended_in_90, lira, marked_up, site_limit }
+import ./money { Markup, Price, rounded_to_90, lira, marked_up, site_limit }
 import ./shop { Shop }
 import ./week { Weekday, weekday_of }
 
@@ -10,7 +10,8 @@ pub type Watch = shop(Shop) | cheapest | dearest
 // What a seller does when following the rival would take them below their floor.
 pub type AtFloor = hold | give_up
 
-// Whether a seller's prices go to the nearest kuruş, or on to the nearest that ends in 90.
+// Whether a seller's prices go to the nearest kuruş, or on to the nearest that ends in 90. The page
+// calls the second "Ends in 90 kuruş", and the code calls it rounding to 90.
 pub type Rounding = to_kurus | to_90
 
 pub data Rule {
@@ -23,8 +24,8 @@ pub data Rule {
   rounding: Rounding = :to_kurus,
 } where floor <= ceiling
 
-// The part of the rule that had the last word on a price. It's `rounded` if ending in 90 kuruş
-// moved it.
+// The part of the rule that had the last word on a price. It's `rounded` if rounding to 90 moved
+// it.
 pub type Reason = followed | rounded | held_at_floor | held_at_ceiling | gave_up
 
 pub data Answer { price: Price, reason: Reason }
@@ -48,14 +49,14 @@ pub fn Rule.minds_the_weekday(self) -> Bool { not @days.is_empty() and not @is_d
 pub fn Rule.aim(self, rival_price: Price) -> Int {
   claim result == match @rounding {
     :to_kurus => marked_up(rival_price, @markup)
-    :to_90 => ended_in_90(marked_up(rival_price, @markup))
+    :to_90 => rounded_to_90(marked_up(rival_price, @markup))
   }
 
   exact = marked_up(rival_price, @markup)
-  if @rounding == :to_90 { ended_in_90(exact) } else { exact }
+  if @rounding == :to_90 { rounded_to_90(exact) } else { exact }
 }
 
-// The price that the robot asks on seeing a rival's. The limits come last, so that no ending can
+// The price that the robot asks on seeing a rival's. The limits come last, so that rounding can't
 // take a price past one.
 pub fn Rule.answer(self, rival_price: Price) -> Answer {
   claim @floor <= result.price <= @ceiling
@@ -70,22 +71,22 @@ pub fn Rule.answer(self, rival_price: Price) -> Answer {
     :gave_up => aim < @floor and @at_floor == :give_up and result.price == @ceiling
   }
 
-  // Only a limit keeps a seller from their ending.
+  // Only a limit keeps a rule that rounds to 90 from asking such a price.
   claim if @rounding == :to_90 {
     result.price % lira == 90 or result.price == @floor or result.price == @ceiling
   }
 
-  // "Then rounded" is never said of a seller without the ending, of a price that doesn't show it,
-  // or to cover a difference of a lira.
+  // "Then rounded" is never said of a rule that rounds to the kuruş, of a price that doesn't show
+  // it, or to cover a difference of a lira.
   claim if result.reason == :rounded {
     @rounding == :to_90 and result.price % lira == 90 and (result.price - exact).abs() < lira
   }
 
-  wanted = @aim(rival_price)
-  if wanted > @ceiling { return Answer { price: @ceiling, reason: :held_at_ceiling } }
-  if wanted >= @floor {
-    is_rounded = wanted != marked_up(rival_price, @markup)
-    return Answer { price: wanted, reason: if is_rounded { :rounded } else { :followed } }
+  price = @aim(rival_price)
+  if price > @ceiling { return Answer { price: @ceiling, reason: :held_at_ceiling } }
+  if price >= @floor {
+    is_rounded = price != marked_up(rival_price, @markup)
+    return Answer { price, reason: if is_rounded { :rounded } else { :followed } }
   }
 
   match @at_floor {

@@ -15,7 +15,7 @@ test "a seller gives up below the floor, and not on it" {
 
 const ninety = Rule { watch: :cheapest, markup: 0, rounding: :to_90 }
 
-test "the ending comes after the percentage has been rounded to the kuruş" {
+test "rounding to 90 comes after the percentage has been rounded to the kuruş" {
   // A tenth of a percent above ₺100.30 is ₺100.4003, and below ₺100.50 is ₺100.3995.
   expect Rule { ..ninety, markup: 1 }.answer(100_30) == Answer { price: 100_90, reason: :rounded }
   expect Rule { ..ninety, markup: -1 }.answer(100_50).price == 100_90
@@ -24,7 +24,7 @@ test "the ending comes after the percentage has been rounded to the kuruş" {
     == Answer { price: 90_90, reason: :followed }
 }
 
-test "the ending never takes a price past a limit" {
+test "rounding to 90 never takes a price past a limit" {
   limited = Rule { ..ninety, floor: 50_00, ceiling: 60_50 }
   expect limited.answer(50_20) == Answer { price: 50_00, reason: :held_at_floor }
   expect limited.answer(60_40) == Answer { price: 60_50, reason: :held_at_ceiling }
@@ -33,13 +33,13 @@ test "the ending never takes a price past a limit" {
   expect Rule { ..ninety, ceiling: 50 }.answer(20) == Answer { price: 50, reason: :held_at_ceiling }
 }
 
-test "a limit plays no part if the ending brings the price back inside it" {
+test "a limit plays no part if rounding to 90 brings the price back inside it" {
   limited = Rule { ..ninety, floor: 49_60, ceiling: 60_00, at_floor: each(:hold, :give_up) }
   expect limited.answer(49_50) == Answer { price: 49_90, reason: :rounded }
   expect limited.answer(60_39) == Answer { price: 59_90, reason: :rounded }
 }
 
-test "the ending keeps within the site's limits, and nobody gives up over a few kuruş" {
+test "rounding to 90 keeps within the site's limits, and nobody gives up over a few kuruş" {
   proud = Rule { ..ninety, at_floor: :give_up }
   expect proud.answer(each(1, 39)) == Answer { price: 90, reason: :rounded }
   expect proud.answer(site_limit) == Answer { price: 9_999_999_90, reason: :rounded }

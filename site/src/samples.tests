@@ -165,8 +165,8 @@ pub fn mixed_rounding_market(seed: Int) -> Market {
     market.sellers[shop].rule = with_drawn_rounding(edit rng, market.sellers[shop].rule)
   }
 
-  for place in 0..market.rewrites.size {
-    market.rewrites[place].rule = with_drawn_rounding(edit rng, market.rewrites[place].rule)
+  for index in 0..market.rewrites.size {
+    market.rewrites[index].rule = with_drawn_rounding(edit rng, market.rewrites[index].rule)
   }
 
   market

@@ -61,7 +61,7 @@ test "a rewrite survives a link, a reload and a draft, and removing it gives the
     and tab.attribute("The bazaar", "aria-pressed") == "true"
 }
 
-test "the ending survives Undo, a draft and a reload, and goes to a new rewrite but not a new shop" {
+test "rounding survives Undo, a draft and a reload, and goes to a new rewrite but not a new shop" {
   tab = open_tab("/")
   tab.type("How Ayla rounds", to_90_label)
   tab.click("Copycats")

@@ -66,8 +66,8 @@ pub view Timeline(
         />
       }
     }
-    for place, rewrite in history.market.rewrites key place {
-      <Flag rewrite={rewrite} place={place} last_day={last_day}/>
+    for index, rewrite in history.market.rewrites key index {
+      <Flag rewrite={rewrite} index={index} last_day={last_day}/>
     }
     for shop, price in history.day(day).prices key shop {
       <g class="shop-{shop}">
@@ -89,13 +89,13 @@ view Laps(repeat: Repeat, last_day: Size) {
 }
 
 // Each flag hangs at its own height, so that two rewrites on one day can both be seen.
-view Flag(rewrite: Rewrite, place: Size, last_day: Size) {
+view Flag(rewrite: Rewrite, index: Size, last_day: Size) {
   live x = day_x(rewrite.day, last_day)
 
   <g class="flag shop-{rewrite.shop}">
     <title>"{name_of(rewrite.shop)}’s rule is rewritten on day {rewrite.day}"</title>
     <line x1={@x} x2={@x} y1={plot.top} y2={plot.bottom}/>
-    <path d="M{@x} {plot.top + 13.0 * F64(place)} l13 6 l-13 6 Z"/>
+    <path d="M{@x} {plot.top + 13.0 * F64(index)} l13 6 l-13 6 Z"/>
   </g>
 }
 

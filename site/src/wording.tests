@@ -5,7 +5,7 @@ import ./rule { Rule }
 import ./samples { mixed_rounding_market }
 import ./seller { Seller }
 
-test "a cause adds that the price was rounded only if the ending had the last word" {
+test "a cause adds that the price was rounded only if rounding to 90 had the last word" {
   (opening, ceiling, price, cause) = each(
     (100_40, site_limit, 100_90, "matched Burak’s ₺100.40, then rounded"),
     (100_39, site_limit, 99_90, "matched Burak’s ₺100.39, then rounded"),

@@ -73,22 +73,28 @@ view Prescription(lab: experiment, cure: Cure) {
     <p>
       // The old rule can only come back after the cure has begun.
       "From "
-      <FirstDay lab={lab} rewrite={0} high={(@days.get(1) else latest_rewrite_day + 1) - 1}/> ", "
+      <FirstDay
+        lab={lab}
+        rewrite_index={0}
+        high={(@days.get(1) else latest_rewrite_day + 1) - 1}
+      /> ", "
       <Name shop={burak}/>
       match cure {
         :modesty => {
-          " asks " <Percentage lab={lab} shop={burak} rewrite={0}/> " Ayla’s price."
+          " asks " <Percentage lab={lab} shop={burak} rewrite_index={0}/> " Ayla’s price."
         }
         :switching_off => " leaves his robot switched off."
         :ceiling | :brief_ceiling => {
           " still asks 15% above Ayla’s price, but never more than "
-          <Ceiling lab={lab} shop={burak} rewrite={0}/> "."
+          <Ceiling lab={lab} shop={burak} rewrite_index={0}/> "."
         }
       }
     </p>
     if cure == :brief_ceiling {
       <p>
-        "On " <FirstDay lab={lab} rewrite={1} low={@days[0] + 1}/> ", he restores his old rule."
+        "On "
+        <FirstDay lab={lab} rewrite_index={1} low={@days[0] + 1}/>
+        ", he restores his old rule."
       </p>
     }
   </div>

@@ -56,10 +56,10 @@ pub view SandboxChapter() {
     Window.focus("close-shop")
   }
 
-  fn remove_rewrite(place: Size) {
-    rewrite = copy @lab.market.rewrites[place]
+  fn remove_rewrite(index: Size) {
+    rewrite = copy @lab.market.rewrites[index]
     replace_market(
-      without_rewrite(@lab.market, place),
+      without_rewrite(@lab.market, index),
       "{name_of(rewrite.shop)}’s rewrite on day {rewrite.day} was removed.",
     )
 
@@ -129,21 +129,21 @@ view SellerSlip(lab: experiment, shop: Shop, on.remove_rewrite: Size) {
     <p>"Opens at " <Opening lab={lab} shop={shop}/></p>
     <Terms lab={lab} shop={shop}/>
     // They stay in the order that they were added, so that none moves while its day is dragged.
-    for place, rewrite in lab.market.rewrites key place {
+    for index, rewrite in lab.market.rewrites key index {
       if rewrite.shop != shop { continue }
       <div class="rewrite">
         <p class="nameplate">
-          <span>"From " <FirstDay lab={lab} rewrite={place}/></span>
-          <UpdateDays lab={lab} shop={shop} rewrite={place}/>
+          <span>"From " <FirstDay lab={lab} rewrite_index={index}/></span>
+          <UpdateDays lab={lab} shop={shop} rewrite_index={index}/>
         </p>
-        <Terms lab={lab} shop={shop} rewrite={place}/>
+        <Terms lab={lab} shop={shop} rewrite_index={index}/>
         // The next rewrite takes this one's place, but mustn't get the rest of a double click.
         <button
           key={lab.market.rewrites.size}
           type="button"
           class="ghost small"
           aria-label="Remove this rewrite, {name_of(shop)}’s on day {rewrite.day}"
-          on.click={on.remove_rewrite(place)}
+          on.click={on.remove_rewrite(index)}
         >
           <Icon name={icons.x}/>"Remove this rewrite"
         </button>
@@ -161,18 +161,18 @@ view SellerSlip(lab: experiment, shop: Shop, on.remove_rewrite: Size) {
   </div>
 }
 
-view Terms(lab: experiment, shop: Shop, rewrite: Size? = none) {
+view Terms(lab: experiment, shop: Shop, rewrite_index: Size? = none) {
   <p>
     "Asks "
-    <Percentage lab={lab} shop={shop} rewrite={rewrite}/> " "
-    <Rival lab={lab} shop={shop} rewrite={rewrite}/>
+    <Percentage lab={lab} shop={shop} rewrite_index={rewrite_index}/> " "
+    <Rival lab={lab} shop={shop} rewrite_index={rewrite_index}/>
   </p>
-  <p><RoundingHabit lab={lab} shop={shop} rewrite={rewrite}/></p>
+  <p><RoundingHabit lab={lab} shop={shop} rewrite_index={rewrite_index}/></p>
   <p>
     "Ranges from "
-    <Floor lab={lab} shop={shop} rewrite={rewrite}/>
+    <Floor lab={lab} shop={shop} rewrite_index={rewrite_index}/>
     " to "
-    <Ceiling lab={lab} shop={shop} rewrite={rewrite}/>
+    <Ceiling lab={lab} shop={shop} rewrite_index={rewrite_index}/>
   </p>
-  <p>"Pushed too low, " <FloorHabit lab={lab} shop={shop} rewrite={rewrite}/></p>
+  <p>"Pushed too low, " <FloorHabit lab={lab} shop={shop} rewrite_index={rewrite_index}/></p>
 }

@@ -207,9 +207,9 @@ test "whichever button takes something away, a double click takes one, and Undo 
   }
 
   var removals: List<(Text, Market)> = [("Close Defne’s shop", without_last_shop(market))]
-  for place, rewrite in market.rewrites {
+  for index, rewrite in market.rewrites {
     label = "Remove this rewrite, {name_of(rewrite.shop)}’s on day {rewrite.day}"
-    removals.push((label, without_rewrite(market, place)))
+    removals.push((label, without_rewrite(market, index)))
   }
 
   // Where the button is in the window decides what the browser holds still as the page shrinks.

@@ -1,5 +1,5 @@
 // The true story behind the essay, and the model's small print.
-pub view Ending() {
+pub view Epilogue() {
   <section class="chapter" id="ending">
     <div class="lead">
       <h2>"It really happens"</h2>
