@@ -164,8 +164,9 @@ fn has_run_apart(history: History, circle: Loop, way: Direction, others: [Loop])
   proved require every other in others { other.went_round(history, history.days.size - 1) }
   claim result == ran_apart(history, circle, way, others)
 
+  start = history.market.fresh_start()
   for shop in circle.shops {
-    if history.direction_since(history.market.fresh_start(), shop) != way { return false }
+    if history.direction_since(start, shop) != way { return false }
   }
 
   for other in others {

@@ -167,9 +167,11 @@ pub proof fn a_rewrite_never_changes_the_past(
 
   if number > 0 {
     a_rewrite_never_changes_the_past(history, without, index, number - 1)
+
+    // So both days begin with the same prices. This one follows its market's rules.
     every_day_follows_the_rules(history, number)
 
-    // Both days begin with the same prices, and follow their market's rules.
+    // The one without the rewrite does too.
     every_day_follows_the_rules(without, number)
 
     // Those rules are the same until the rewrite's day.
@@ -249,9 +251,9 @@ pub fn History.final_prices(self) -> [Price] { @days[@days.size - 1].prices }
 
 // The way that a shop's price has gone, from the end of that day to the end of the last.
 pub fn History.direction_since(self, number: Size, shop: Shop) -> Direction {
-  require @reaches(number) and shop < @market.sellers.size
+  require number < @days.size and shop < @market.sellers.size
 
-  direction_of(@day(number).prices[shop], @final_prices()[shop])
+  direction_of(@days[number].prices[shop], @final_prices()[shop])
 }
 
 // This is 0 if no price ever changed.

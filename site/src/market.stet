@@ -292,6 +292,8 @@ pub proof fn state_settles_next_day(
   claim after_a == after_b
 
   last_rules_stay(market, a + 1)
+
+  // The second day goes by the same rules as the first.
   last_rules_stay(market, b + 1)
 
   // The same sellers are due on both days, and each turn is settled by the ones before it.
