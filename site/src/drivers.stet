@@ -56,6 +56,9 @@ pub data Drivers { up: Loop?, down: Loop? }
 
 // The loops that still count when the story ends, one for each way.
 pub fn drivers_at_the_end(history: History) -> Drivers {
+  claim result.up == driver_at_the_end(history, :up, last_driven_day(history))
+  claim result.down == driver_at_the_end(history, :down, last_driven_day(history))
+
   last_day = last_driven_day(history)
   Drivers {
     up: driver_at_the_end(history, :up, last_day),
