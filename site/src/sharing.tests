@@ -12,6 +12,22 @@ import ./wording { name_of }
 
 with test_tabs
 
+test "the example in README.md shows what it says" {
+  tab = open_tab(
+    "/?market=1.-20.10000.1.999999999.0.1111111_0.150.10000.1.999999999.0.1111111#sandbox"
+  )
+  expect caption_in(tab, "sandbox") == [
+    "A spiral upward",
+    "It reaches a million lira on day 78. Nothing moves after day 98: the site won’t let Burak ask more than ₺9,999,999.99.",
+  ]
+  expect tab.texts(css("#sandbox .asking")) == ["₺9,799,999.99", "₺9,999,999.99"]
+  go_to_day(tab, "sandbox", 1)
+  expect shelf_in(tab, "sandbox") == [
+    "Ayla ₺98.00 went 2.0% below Burak’s ₺100.00",
+    "Burak ₺112.70 went 15.0% above Ayla’s ₺98.00",
+  ]
+}
+
 test "the address is left alone until the market changes, and then survives a reload" {
   tab = open_tab("/")
   wait(1s)
